@@ -1,0 +1,137 @@
+// A tune as it's played in a pairing. The promises to each family are kept here.
+import ../music/tune { Tune }
+
+// What's done to a whole tune: it's moved by `shift` semitones, may go at half speed, and begins
+// at the tick `start`.
+pub data Placement { shift: Int = 0, is_slow: Bool = false, start: Int = 0 }
+
+pub fn Placement.stretch(self) -> Int {
+  if @is_slow { 2 } else { 1 }
+}
+
+// `moves` has the semitones by which each note is altered. Only this file can make a Part, so no
+// search can break these rules, however it's written.
+pub type Part {
+  pub readonly tune: Tune,
+  pub readonly placement: Placement,
+  pub readonly moves: List<Int>,
+}
+  claim @moves.size == @tune.notes.size
+  claim every i in 0..@moves.size { -2 <= @moves[i] <= 2 }
+  claim every i in 0..@moves.size {
+    if @tune.notes[i].is_locked or @tune.notes[i].pitch is none { @moves[i] == 0 }
+  }
+  claim @moves.count(move => move != 0) <= @tune.allowance
+
+// One note as it's heard and drawn. `altered_from` is its mark: the pitch that it would have had.
+pub data Played {
+  index: Int,
+  start: Int,
+  length: Int,
+  pitch: Int?,
+  altered_from: Int?,
+  is_locked: Bool,
+}
+
+pub fn Part.new(tune: Tune, placement: Placement) -> Part {
+  claim result.tune == tune and result.placement == placement and result.tally() == 0
+
+  Part { tune, placement, moves: List.filled(tune.notes.size, 0) }
+}
+
+// Alters a note that hasn't been altered yet, or returns false if its family wouldn't allow that.
+pub fn Part.alter(edit self, index: Int, move: Int) -> Bool {
+  require 0 <= index < @moves.size
+  claim @tune == old @tune and @placement == old @placement
+  claim if result { @moves[index] == move and @tally() == old @tally() + 1 }
+  claim if not result { identical(self, old self) }
+
+  note = @tune.notes[index]
+  if note.is_locked or note.pitch is none or @moves[index] != 0 { return false }
+  if move == 0 or move < -2 or move > 2 or @tally() >= @tune.allowance { return false }
+  @moves[index] = move
+  true
+}
+
+// The number of notes that the family has conceded.
+pub fn Part.tally(self) -> Int { @moves.count(move => move != 0) }
+
+// The score, the tallies, the costs and the sound are all made from this list.
+pub fn Part.played(self) -> List<Played> {
+  spec notes = @tune.notes
+  spec pace = if @placement.is_slow { 2 } else { 1 }
+  claim result.size == notes.size
+
+  // No note is dropped, reordered or given another rhythm.
+  claim every i in 0..notes.size {
+    result[i].index == i
+      and result[i].length == notes[i].length * pace
+      and result[i].start == @placement.start + notes[..i].sum(note => note.length) * pace
+  }
+
+  // A locked note moves only with its whole melody.
+  claim every i in 0..notes.size {
+    if notes[i].is_locked { @is_faithful(i, result[i]) }
+  }
+
+  // A note has a mark exactly when it's altered.
+  claim every i in 0..notes.size {
+    (result[i].altered_from is none) == @is_faithful(i, result[i])
+  }
+
+  claim result.count(note => note.altered_from is not none) == @tally()
+
+  // The tune is still recognizable: no note is silenced, or moved by more than a whole tone.
+  claim every i in 0..notes.size {
+    if notes[i].pitch is some(written) {
+      result[i].pitch is some(heard) and -2 <= heard - written - @placement.shift <= 2
+    } else {
+      result[i].pitch is none
+    }
+  }
+
+  var played = List<Played>(), elapsed = 0
+  for index, note in @tune.notes {
+    move = @moves[index]
+    unaltered = note.pitch.map(pitch => pitch + @placement.shift)
+    played.push(Played {
+      index,
+      start: @placement.start + elapsed * @placement.stretch(),
+      length: note.length * @placement.stretch(),
+      pitch: unaltered.map(pitch => pitch + move),
+      altered_from: if move == 0 { none } else { unaltered },
+      is_locked: note.is_locked,
+    })
+
+    elapsed += note.length
+  }
+
+  played
+}
+
+// Whether a note is heard as it was written, in its tune's new key.
+spec fn Part.is_faithful(self, index: Int, heard: Played) -> Bool {
+  require 0 <= index < @tune.notes.size
+
+  if @tune.notes[index].pitch is some(written) {
+    heard.pitch is some(pitch) and pitch == written + @placement.shift
+  } else {
+    heard.pitch is none
+  }
+}
+
+pub fn Part.pitches(self) -> List<Int> { @played().filter_map(note => note.pitch) }
+
+pub fn Part.length(self) -> Int { @tune.length() * @placement.stretch() }
+
+pub fn Part.end(self) -> Int { @placement.start + @length() }
+
+pub fn Part.bar(self) -> Int { @tune.meter.bar * @placement.stretch() }
+
+pub fn Part.first_downbeat(self) -> Int { @placement.start + @tune.pickup * @placement.stretch() }
+
+pub fn Part.is_downbeat(self, time: Int) -> Bool { (time - @first_downbeat()) % @bar() == 0 }
+
+pub fn Part.is_strong_beat(self, time: Int) -> Bool {
+  (time - @first_downbeat()) % (@tune.meter.stride * @placement.stretch()) == 0
+}
