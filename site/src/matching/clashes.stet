@@ -1,0 +1,59 @@
+// Where two parts meet on a strong beat, and how badly they clash there.
+import ./part { Part, Played }
+
+pub table Interval | title: Str      | points: Int {
+  unison           | "unison"        | 0
+  minor_second     | "minor second"  | 4
+  major_second     | "major second"  | 3
+  minor_third      | "minor third"   | 0
+  major_third      | "major third"   | 0
+  fourth           | "fourth"        | 1
+  tritone          | "tritone"       | 4
+  fifth            | "fifth"         | 0
+  minor_sixth      | "minor sixth"   | 0
+  major_sixth      | "major sixth"   | 0
+  minor_seventh    | "minor seventh" | 3
+  major_seventh    | "major seventh" | 4
+}
+
+// Whole octaves make no difference.
+pub fn Interval.between(a: Int, b: Int) -> Interval { Interval.all[(a - b).abs() % 12] }
+
+// A note that's sounding, by its place in its tune.
+pub data Sounding { index: Int, pitch: Int }
+
+// A strong beat of either part, at which both are sounding.
+pub data Meeting { key time: Int, is_downbeat: Bool, first: Sounding, second: Sounding }
+
+pub fn Meeting.interval(self) -> Interval { Interval.between(@first.pitch, @second.pitch) }
+
+pub fn Meeting.points(self) -> Int { @points_after(0, 0) }
+
+// The points that it would cost if its notes were moved by these semitones.
+pub fn Meeting.points_after(self, first_move: Int, second_move: Int) -> Int {
+  interval = Interval.between(@first.pitch + first_move, @second.pitch + second_move)
+  if @is_downbeat { 2 * interval.points } else { interval.points }
+}
+
+// The meetings are in order of time.
+pub fn meetings(first: Part, second: Part) -> List<Meeting> {
+  (first_notes, second_notes) = (first.played(), second.played())
+  var found = List<Meeting>()
+  for time in max(first.placement.start, second.placement.start)..min(first.end(), second.end()) {
+    if not (first.is_strong_beat(time) or second.is_strong_beat(time)) { continue }
+    found.push(Meeting {
+      time,
+      is_downbeat: first.is_downbeat(time) or second.is_downbeat(time),
+      first: sounding_at(first_notes, time) else continue,
+      second: sounding_at(second_notes, time) else continue,
+    })
+  }
+
+  found
+}
+
+// The time has to be within the part. It's none during a rest.
+fn sounding_at(notes: [Played], time: Int) -> Sounding? {
+  note = notes[notes.partition_point(it => it.start + it.length <= time)]
+  Sounding { index: note.index, pitch: try note.pitch }
+}

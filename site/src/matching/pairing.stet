@@ -1,0 +1,87 @@
+// One way to play two tunes together, what it costs, and how such ways are ranked.
+import ../music/key { Key }
+import ./clashes { Meeting }
+import ./part { Part }
+
+pub const points_per_altered_note = 2
+pub const points_per_stray = 1
+pub const points_for_new_key = 1
+pub const points_for_half_speed = 2
+pub const ticks_waited_per_point = 16
+
+pub const shortlist_size = 5
+
+// Which of the two families something belongs to.
+pub type Side = first | second
+
+pub type Instrument = flute | strings
+
+// `key` is the signature that both parts are written in.
+pub data Pairing { first: Part, second: Part, flute: Side, key: Key }
+
+// The points for what one family gives up.
+pub data Concessions { notes: Int, new_key: Int, half_speed: Int, waiting: Int }
+
+pub fn Concessions.of(part: Part) -> Concessions {
+  claim result.notes == 2 * part.played().count(note => note.altered_from is not none)
+
+  Concessions {
+    notes: part.tally() * points_per_altered_note,
+    new_key: if part.placement.shift % 12 == 0 { 0 } else { points_for_new_key },
+    half_speed: if part.placement.is_slow { points_for_half_speed } else { 0 },
+    waiting: part.placement.start / ticks_waited_per_point,
+  }
+}
+
+pub fn Concessions.total(self) -> Int { @notes + @new_key + @half_speed + @waiting }
+
+// The four figures that the page shows for a pairing.
+pub data Costs { clashes: Int, strays: Int, first: Int, second: Int }
+
+pub fn Pairing.part(self, side: Side) -> read Part {
+  if side == :first { @first } else { @second }
+}
+
+pub fn Pairing.instrument(self, side: Side) -> Instrument {
+  if side == @flute { :flute } else { :strings }
+}
+
+pub fn Pairing.end(self) -> Int { max(@first.end(), @second.end()) }
+
+pub fn Pairing.clashes(self) -> List<Meeting> {
+  clashes.meetings(@first, @second).filter(meeting => meeting.points() > 0)
+}
+
+// A stray is a note that's outside the shared key.
+pub fn Pairing.strays(self) -> Int { @key.count_strays(@first.pitches() + @second.pitches()) }
+
+// Costs are always worked out from the notes, and never stored, so they can't be out of date.
+pub fn Pairing.costs(self) -> Costs {
+  Costs {
+    clashes: @clashes().sum(meeting => meeting.points()),
+    strays: @strays() * points_per_stray,
+    first: Concessions.of(@first).total(),
+    second: Concessions.of(@second).total(),
+  }
+}
+
+pub fn Pairing.total(self) -> Int {
+  costs = @costs()
+  costs.clashes + costs.strays + costs.first + costs.second
+}
+
+// Returns the cheapest few, cheapest first. Those that tie stay in the order that they came.
+pub fn shortlist(pairings: [Pairing]) -> List<Pairing> {
+  claim result.size == min(pairings.size, shortlist_size)
+  claim every i in 1..result.size { result[i - 1].total() <= result[i].total() }
+  claim every kept in result { pairings.has(kept) }
+
+  // The couple never misses a pairing that's cheaper than one they're shown.
+  claim every other in pairings {
+    result.has(other) or every kept in result { kept.total() <= other.total() }
+  }
+
+  var ranked = pairings.sorted_by(pairing => pairing.total())
+  ranked.truncate(shortlist_size)
+  ranked
+}
