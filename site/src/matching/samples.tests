@@ -1,6 +1,7 @@
+import random
 import ../music/key { Key }
 import ../music/notation
-import ../music/tune { Allowance, Meter, Tune }
+import ../music/tune { Allowance, Meter, Note, Pitch, Tune }
 import ./pairing { Pairing }
 import ./part { Part, Placement }
 
@@ -15,5 +16,25 @@ pub fn plain_pairing(first: Tune, second: Tune, placement: Placement = Placement
     second: Part(second, placement),
     flute: :first,
     key: Key { sharps: 0 },
+  }
+}
+
+// A tune that wanders mostly in C major, with a few rests, locks and strays.
+pub fn random_tune(seed: Int, size: Int) -> Tune {
+  var dice = random.new(u64.wrap(seed))
+  pitches = [60, 62, 64, 65, 66, 67, 69, 71, 72]
+  notes = List.filled_by(size, _ => Note {
+    pitch: if dice.below(8) == 0 { none } else { Pitch.of(pitches[dice.below(pitches.size)]) },
+    length: [2, 4, 6, 8, 8, 16][dice.below(6)],
+    is_locked: dice.below(4) == 0,
+  })
+
+  Tune {
+    notes,
+    meter: Meter.all[dice.below(4)],
+    pickup: 2 * dice.below(3),
+    allowance: dice.below(4),
+    may_change_key: dice.below(4) > 0,
+    may_slow_down: dice.below(4) > 0,
   }
 }
