@@ -29,6 +29,30 @@ pub fn repaired(take pairing: Pairing) -> Pairing {
   pairing
 }
 
+// A total that no repairs could get below, which is much quicker to find than the repairs are. It
+// supposes that each family alters its worst notes, and that all their clashes vanish.
+pub fn least_total(pairing: Pairing) -> Int {
+  found = pairing.clashes()
+  pairing.total() - Side.all.sum(side => most_saved(pairing, side, found))
+}
+
+fn most_saved(pairing: Pairing, side: Side, found: [Meeting]) -> Int {
+  var savings = Map<Int, Int>()
+  for clash in found {
+    note = note_of(clash, side)
+    savings.get_or_insert(note.index, -price_of_altering(pairing, note)) += clash.points()
+  }
+
+  var largest = savings.values().filter(saving => saving > 0).sorted_by(saving => -saving)
+  largest.truncate(pairing.part(side).tune.allowance)
+  largest.sum()
+}
+
+// A step always lands in the key, so a stray stops being one.
+fn price_of_altering(pairing: Pairing, note: Sounding) -> Int {
+  points_per_altered_note - (if pairing.key.has(note.pitch) { 0 } else { points_per_stray })
+}
+
 fn best_changes(pairing: Pairing) -> List<Change> {
   meetings = clashes.meetings(pairing.first, pairing.second)
   var drafts: List<Draft> = [Draft { moves: [0, 0], used: [0, 0], extra_cost: 0, changes: [] }]
@@ -76,9 +100,6 @@ fn begin_note(
   moves: [Int],
 ) -> List<Draft> {
   allowance = pairing.part(side).tune.allowance
-
-  // A step always lands in the key, so a stray stops being one.
-  refund = if pairing.key.has(note.pitch) { 0 } else { points_per_stray }
   var best = Map<Int, Draft>()
   for draft in take drafts {
     var unaltered = draft
@@ -86,7 +107,7 @@ fn begin_note(
     for move in moves {
       if unaltered.used[Int(side)] == allowance { break }
       change = Change { side, index: note.index, move }
-      keep_if_best(edit best, unaltered.after(change, points_per_altered_note - refund))
+      keep_if_best(edit best, unaltered.after(change, price_of_altering(pairing, note)))
     }
 
     keep_if_best(edit best, unaltered)
