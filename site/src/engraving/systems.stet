@@ -1,0 +1,108 @@
+// Breaks music into systems, which are its lines, and spaces the notes along each.
+import ../music/key { Key }
+import ./pieces { Piece, Staff }
+
+// The room for what begins at one time. A bar line goes at `edge`, and the note heads at `x`.
+pub data Column { key time: Int, edge: F64, x: F64 }
+
+// It has the music from one time up to another, and its staves end at `right`.
+pub data System { key from: Int, to: Int, columns: List<Column>, right: F64 }
+
+type Slot { time: Int, before: F64, after: F64 }
+
+fn Slot.width(self) -> F64 { @before + @after }
+
+pub const signature_left = 34.0
+pub const signature_spacing = 7.0
+
+// Where the clef and the key signature end.
+pub fn signature_right(key: Key) -> F64 {
+  signature_left + signature_spacing * F64(key.sharps.abs())
+}
+
+// The first system has a time signature too.
+fn music_left(staves: [Staff], from: Int) -> F64 {
+  signature_right(staves[0].key) + (if from == 0 { 16.0 } else { 0.0 })
+}
+
+pub fn lay_out(staves: [Staff], width: F64) -> List<System> {
+  end = staves.map(staff => staff.part.end()).max() else panic("there's always a staff")
+  if end == 0 {
+    return [System { from: 0, to: 0, columns: [], right: width }]
+  }
+
+  var found = List<System>(), from = 0
+  while from < end {
+    to = next_break(staves, from, end, width - music_left(staves, from))
+    found.push(spread(staves, from, to, width))
+    from = to
+  }
+
+  found
+}
+
+// Ends a system near its even share of what's left, so that the last isn't nearly empty. It breaks
+// at a bar line, unless a single bar is too wide.
+fn next_break(staves: [Staff], from: Int, end: Int, room: F64) -> Int {
+  remaining = slots(staves, from, end)
+  total = remaining.sum(slot => slot.width())
+  if total <= room { return end }
+
+  share = total / (total / (room * 0.92)).ceil()
+  var breaks = List<(Int, F64)>(), used = 0.0
+  for slot in remaining {
+    if used > room and not breaks.is_empty() { break }
+    if slot.time > from { breaks.push((slot.time, (used - share).abs())) }
+    used += slot.width()
+  }
+
+  at_bars = breaks.filter(((time, _)) => staves.any(staff => staff.has_bar_line(time)))
+  choices = if at_bars.is_empty() { breaks } else { at_bars }
+  choices.min_by(((_, miss)) => miss)?.0 else end
+}
+
+fn slots(staves: [Staff], from: Int, to: Int) -> List<Slot> {
+  pieces = staves.flat_map(staff => staff.pieces(from, to)).sorted_by(piece => piece.start)
+  var leads = Map<Int, F64>()
+  for piece in pieces {
+    edit lead = leads.get_or_insert(piece.start, 0.0)
+    lead = max(lead, room_before(piece, staves[0].key))
+  }
+
+  times = leads.keys() + [to]
+  var found = List<Slot>()
+  for time, lead in leads {
+    gap = if staves.any(staff => staff.has_bar_line(time)) { 4.0 } else { 0.0 }
+    length = times[found.size + 1] - time
+    found.push(Slot { time, before: gap + lead, after: 3.0 + 5.0 * F64(length).sqrt() })
+  }
+
+  found
+}
+
+// An altered note has its old self drawn before it, and a stray has an accidental.
+fn room_before(piece: Piece, key: Key) -> F64 {
+  if piece.mark() is not none { return 22.0 }
+  if piece.note.pitch is some(pitch) and not key.has(pitch) { 16.0 } else { 8.0 }
+}
+
+// Stretches the slots to fill the width, though not so far that a few notes look lost.
+fn spread(staves: [Staff], from: Int, to: Int, width: F64) -> System {
+  within = slots(staves, from, to)
+  var edge = music_left(staves, from), columns = List<Column>()
+  scale = min((width - edge) / within.sum(slot => slot.width()), 2.4)
+  for slot in within {
+    columns.push(Column { time: slot.time, edge, x: edge + slot.before * min(scale, 1.3) })
+    edge += slot.width() * scale
+  }
+
+  System { from, to, columns, right: width }
+}
+
+// Where a time is along the system. It may be between two notes.
+pub fn System.x_at(self, time: F64) -> F64 {
+  at = @columns.find_last_where(column => F64(column.time) <= time) else return 0.0
+  column = @columns[at]
+  next = @columns.get(at + 1) else Column { time: @to, edge: @right, x: @right }
+  column.x + (next.x - column.x) * (time - F64(column.time)) / F64(next.time - column.time)
+}
