@@ -12,7 +12,7 @@ type Slot { time: Int, before: F64, after: F64 }
 
 fn Slot.width(self) -> F64 { @before + @after }
 
-pub const signature_left = 34.0
+pub const signature_left = 35.0
 pub const signature_spacing = 7.0
 
 // Where the clef and the key signature end.

@@ -14,6 +14,10 @@ pub const shortlist_size = 5
 // Which of the two families something belongs to.
 pub type Side = first | second
 
+pub fn Side.other(self) -> Side {
+  if self == :first { :second } else { :first }
+}
+
 pub type Instrument = flute | strings
 
 // `key` is the signature that both parts are written in.

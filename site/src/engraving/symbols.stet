@@ -1,0 +1,128 @@
+// Places each piece on its staff, with its accidental, stem and beams. Heights are measured down
+// from the middle line.
+import ./pieces { Piece, Staff }
+import ./systems { System }
+
+// The height from a line to the next space.
+pub const step_height = 4.0
+
+const stem_length = 26.0
+const head_radius = 4.5
+const beam_gap = 6.0
+
+pub data Line { x1: F64, y1: F64, x2: F64, y2: F64 }
+
+// `direction` is -1 for a stem that points up, and 1 for one that points down.
+pub data Stem { x: F64, tip: F64, direction: F64, flags: Int }
+
+pub data Symbol {
+  piece: Piece,
+  x: F64,
+  y: F64,
+  accidental: Int? = none,
+  stem: Stem? = none,
+  beams: List<Line> = [],
+}
+
+pub fn height_of(staff: Staff, pitch: Int) -> F64 {
+  F64(staff.clef.middle - staff.key.spell(pitch).step) * step_height
+}
+
+// How far the drawing reaches above and below the middle line.
+pub fn extent(staff: Staff) -> (F64, F64) {
+  heights = staff.part.pitches().map(pitch => height_of(staff, pitch))
+  (max(14.0 - (heights.min() else 0.0), 36.0), max(14.0 + (heights.max() else 0.0), 36.0))
+}
+
+pub fn place(staff: Staff, system: System) -> List<Symbol> {
+  var placed = place_heads(staff, system), from = 0
+  while from < placed.size {
+    var to = from + 1
+    while to < placed.size and share_a_beam(staff, placed[from].piece, placed[to].piece) { to += 1 }
+    piece = placed[from].piece
+    if piece.note.pitch is not none and piece.length < 16 { add_stems(edit placed[from..to]) }
+    from = to
+  }
+
+  placed
+}
+
+fn place_heads(staff: Staff, system: System) -> List<Symbol> {
+  // An accidental lasts to the end of its bar. This has those in force, by step.
+  var in_force = Map<Int, Int>(), placed = List<Symbol>()
+  for piece in staff.pieces(system.from, system.to) {
+    if staff.has_bar_line(piece.start) { in_force.clear() }
+    var symbol = Symbol { piece, x: system.x_at(F64(piece.start)), y: 0.0 }
+    if piece.note.pitch is some(pitch) {
+      spelling = staff.key.spell(pitch)
+      symbol.y = height_of(staff, pitch)
+      expected = in_force.get(spelling.step) else staff.key.accidental_at(spelling.step)
+      if piece.is_first() and spelling.accidental != expected {
+        symbol.accidental = spelling.accidental
+        in_force[spelling.step] = spelling.accidental
+      }
+    }
+
+    placed.push(symbol)
+  }
+
+  placed
+}
+
+// An eighth note has one flag or beam, and a sixteenth has two.
+fn tails(piece: Piece) -> Int {
+  if piece.note.pitch is none or piece.length >= 4 { 0 } else if piece.length >= 2 { 1 } else { 2 }
+}
+
+fn share_a_beam(staff: Staff, a: Piece, b: Piece) -> Bool {
+  span = staff.part.tune.meter.beam * staff.part.placement.stretch()
+  origin = staff.part.first_downbeat()
+  tails(a) > 0
+    and tails(b) > 0
+    and (a.start - origin).floor_div(span) == (b.start - origin).floor_div(span)
+}
+
+// The group is one note, or several under a beam that slopes gently the way that they go.
+fn add_stems(edit group: [Symbol]) {
+  direction = if group.sum(symbol => symbol.y) > 0.0 { -1.0 } else { 1.0 }
+  (left, right) = (group[0].x, group[group.size - 1].x)
+  slope = (group[group.size - 1].y - group[0].y).clamp(-4.0, 4.0) / max(right - left, 1.0)
+  reaches = group.map(symbol => (symbol.y - slope * (symbol.x - left)) * direction)
+  first_tip = max((reaches.max() else 0.0) + stem_length, 0.0) * direction
+  is_alone = group.size == 1
+  for edit symbol in group {
+    symbol.stem = Stem {
+      x: symbol.x - direction * head_radius,
+      tip: first_tip + slope * (symbol.x - left),
+      direction,
+      flags: if is_alone { tails(symbol.piece) } else { 0 },
+    }
+  }
+
+  if not is_alone {
+    for at in 0..group.size { group[at].beams = beams_from(group, at, slope) }
+  }
+}
+
+// Each beam runs on to the next note. One that no neighbor shares is a stub.
+fn beams_from(group: [Symbol], at: Int, slope: F64) -> List<Line> {
+  stem = group[at].stem else return []
+  is_last = at + 1 == group.size
+  var beams = List<Line>()
+  for level in 0..tails(group[at].piece) {
+    goes_on = not is_last and tails(group[at + 1].piece) > level
+    if not goes_on and at > 0 and tails(group[at - 1].piece) > level { continue }
+    run = if goes_on { group[at + 1].x - group[at].x } else if is_last { -7.0 } else { 7.0 }
+    y = stem.tip - stem.direction * (beam_gap * F64(level) + 1.5)
+    beams.push(Line { x1: stem.x, y1: y, x2: stem.x + run, y2: y + slope * run })
+  }
+
+  beams
+}
+
+// The heights of the short lines that a note needs when it's outside the staff.
+pub fn ledger_lines(y: F64) -> List<F64> {
+  count = (y.abs() / (2.0 * step_height) - 2.0).floor().to_int_clamped(0, 20)
+  side = if y < 0.0 { -1.0 } else { 1.0 }
+  List.filled_by(count, i => side * 2.0 * step_height * F64(i + 3))
+}

@@ -1,0 +1,26 @@
+import ../matching/part { Part, Placement }
+import ../matching/samples { tune_of }
+import ../music/key { Key }
+
+fn symbols_of(text: Str) -> List<Symbol> {
+  staff = Staff { part: Part(tune_of(text), Placement {}), clef: :treble, key: Key { sharps: 1 } }
+  place(staff, systems.lay_out([staff], 900.0)[0])
+}
+
+test "notes sit on their lines, with stems toward the middle" {
+  placed = symbols_of("C4 B4 F#5 A:4")
+  expect placed.map(it => it.y) == [24.0, 0.0, -16.0, -24.0, -24.0]
+  expect placed[..3].map(it => it.stem?.direction else 0.0) == [-1.0, 1.0, 1.0]
+  expect ledger_lines(20.0).is_empty() and ledger_lines(-36.0) == [-24.0, -32.0]
+}
+
+test "an accidental lasts for its bar" {
+  shown = symbols_of("F#4 F F F# | F F:3 | F").map(it => it.accidental)
+  expect shown == [none, some(0), none, some(1), some(0), none, some(0)]
+}
+
+test "short notes are beamed within a beat, and flagged when alone" {
+  placed = symbols_of("G:.5 A:.5 G:.75 A:.25 G:1.5 A:.5")
+  expect placed.map(it => it.beams.size) == [1, 0, 1, 1, 0, 0]
+  expect placed.map(it => it.stem?.flags else 0) == [0, 0, 0, 0, 0, 1]
+}

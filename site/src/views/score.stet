@@ -1,0 +1,84 @@
+// A pairing's score, with the flute above the strings, and its altered notes and clashes marked.
+import ../engraving/glyphs
+import ../engraving/pieces { Staff }
+import ../engraving/symbols { Symbol }
+import ../engraving/systems { System }
+import ../matching/clashes { Meeting }
+import ../matching/pairing { Pairing, Side }
+import ./staff { NoteSymbol, StaffLines }
+
+// The room between the staves, where clashes are shown.
+const clash_band = 14.0
+
+fn staff_for(pairing: Pairing, side: Side) -> Staff {
+  Staff {
+    part: pairing.part(side),
+    clef: if side == pairing.flute { :treble } else { :bass },
+    key: pairing.key,
+  }
+}
+
+pub view Score(pairing: Pairing, width: F64) {
+  live lines = systems.lay_out(Side.all.map(side => staff_for(pairing, side)), width)
+
+  <div class="score">
+    for index, system in @lines {
+      <ScoreLine pairing={pairing} system={system} number={index + 1}/>
+    }
+  </div>
+}
+
+view ScoreLine(pairing: Pairing, system: System, number: Int) {
+  (upper, lower) = (pairing.flute, pairing.flute.other())
+  (upper_y, below_upper) = symbols.extent(staff_for(pairing, upper))
+  (above_lower, below_lower) = symbols.extent(staff_for(pairing, lower))
+  lower_y = upper_y + below_upper + clash_band + above_lower
+
+  <svg
+    viewBox="0 0 {system.right} {lower_y + below_lower}"
+    role="img"
+    aria-label="Score, line {number}"
+  >
+    <path class="brace" d="M1 {upper_y - 16.0}V{lower_y + 16.0}"/>
+    for clash in pairing.clashes() {
+      if not (system.from <= clash.time < system.to) { continue }
+      <Clash
+        clash={clash}
+        x={system.x_at(F64(clash.time))}
+        y={upper_y + below_upper + clash_band / 2.0}
+      />
+    }
+    <Voice staff={staff_for(pairing, upper)} side={upper} system={system} y={upper_y}/>
+    <Voice staff={staff_for(pairing, lower)} side={lower} system={system} y={lower_y}/>
+  </svg>
+}
+
+view Voice(staff: Staff, side: Side, system: System, y: F64) {
+  <g class="voice side-{side.name}" transform="translate(0 {y})">
+    <StaffLines staff={staff} system={system}/>
+    for symbol in symbols.place(staff, system) key symbol.piece.start {
+      if symbol.piece.mark() is some(was) { <Mark staff={staff} symbol={symbol} was={was}/> }
+      <NoteSymbol symbol={symbol} system={system}/>
+    }
+  </g>
+}
+
+// A gold ring round an altered note, after a ghost of the note that it replaces.
+view Mark(staff: Staff, symbol: Symbol, was: Int) {
+  <g class="mark" data-note={symbol.piece.note.index + 1}>
+    <title>"Note {symbol.piece.note.index + 1} was {staff.key.name_of(was)}"</title>
+    <circle cx={symbol.x} cy={symbol.y} r="9"/>
+    <path
+      transform="translate({symbol.x - 16.0} {symbols.height_of(staff, was)}) scale(0.8)"
+      d={glyphs.filled_head}
+    />
+  </g>
+}
+
+view Clash(clash: Meeting, x: F64, y: F64) {
+  <g class="clash" transform="translate({x} {y})">
+    <title>"A {clash.interval().title} on a strong beat"</title>
+    <path d="M1-9L-4 1H-.5L-2 9L4-2H.5Z"/>
+    <text x="6" y="4">"{clash.points()}"</text>
+  </g>
+}

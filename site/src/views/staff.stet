@@ -1,0 +1,86 @@
+// Draws a staff and its notes, for both the score and the editor.
+import ../engraving/glyphs
+import ../engraving/pieces { Staff }
+import ../engraving/symbols { Symbol, step_height }
+import ../engraving/systems { System }
+
+// Where each sharp or flat of a key signature goes, in steps above a treble staff's middle line.
+const sharp_steps = [4, 1, 5, 2, -1, 3]
+const flat_steps = [0, 3, -1, 2, -2, 1]
+
+pub view StaffLines(staff: Staff, system: System) {
+  <g class="lines" aria-hidden="true">
+    for line in -2..=2 { <path d="M0 {F64(2 * line) * step_height}H{system.right}"/> }
+    for column in system.columns {
+      is_bar = staff.has_bar_line(column.time) or column.time == staff.part.end()
+      if is_bar and column.time > system.from { <path class="bar" d="M{column.edge} -16v32"/> }
+    }
+    if system.to == staff.part.end() {
+      <path class="bar final" d="M{system.right - 1.5} -16v32"/>
+    } else if staff.has_bar_line(system.to) {
+      <path class="bar" d="M{system.right - 0.5} -16v32"/>
+    }
+  </g>
+  <Signatures staff={staff} has_meter={system.from == 0}/>
+}
+
+view Signatures(staff: Staff, has_meter: Bool) {
+  sharps = staff.key.sharps
+
+  <g class="ink" aria-hidden="true">
+    <path class="clef" transform="translate(14 0)" d={glyphs.clef_line(staff.clef)}/>
+    <path transform="translate(14 0)" d={glyphs.clef_fill(staff.clef)}/>
+    for i in 0..sharps.abs() {
+      step = (if sharps > 0 { sharp_steps } else { flat_steps })[i]
+      x = systems.signature_left + systems.signature_spacing * F64(i)
+      y = F64((if staff.clef == :bass { 2 } else { 0 }) - step) * step_height
+      <path transform="translate({x} {y})" d={glyphs.accidental(sharps.clamp(-1, 1))}/>
+    }
+    if has_meter {
+      meter = staff.part.tune.meter
+      x = systems.signature_right(staff.key) + 5.0
+      <text class="meter" x={x} y="-1.5">"{meter.count}"</text>
+      <text class="meter" x={x} y="14.5">"{meter.unit / staff.part.placement.stretch()}"</text>
+    }
+  </g>
+}
+
+pub view NoteSymbol(symbol: Symbol, system: System) {
+  (piece, x, y) = (symbol.piece, symbol.x, symbol.y)
+  is_rest = piece.note.pitch is none
+
+  <g class="ink">
+    for i, line in symbols.ledger_lines(y) key i { <path class="stem" d="M{x - 8.0} {line}h16"/> }
+    <path
+      class="head"
+      transform="translate({x} {y})"
+      d={if is_rest { glyphs.rest(piece.length) } else { glyphs.head(piece.length) }}
+    />
+    if piece.length % 3 == 0 {
+      // A dot always goes in a space.
+      <circle cx={x + 9.0} cy={(y / 8.0).ceil() * 8.0 - step_height} r="1.5"/>
+    }
+    if symbol.accidental is some(semitones) {
+      <path transform="translate({x - 10.5} {y})" d={glyphs.accidental(semitones)}/>
+    }
+    <StemAndBeams symbol={symbol}/>
+    if not is_rest and not piece.is_last() {
+      span = system.x_at(F64(piece.start + piece.length)) - x - 6.0
+      side = if y > 0.0 { 1.0 } else { -1.0 }
+      <path class="stem" d="M{x + 3.0} {y + side * 6.0}q{span / 2.0} {side * 8.0} {span} 0"/>
+    }
+  </g>
+}
+
+view StemAndBeams(symbol: Symbol) {
+  stem = symbol.stem else return
+
+  <path class="stem" d="M{stem.x} {symbol.y + stem.direction}V{stem.tip}"/>
+  for flag in 0..stem.flags {
+    y = stem.tip - stem.direction * F64(5 * flag)
+    <path transform="translate({stem.x} {y}) scale(1 {-stem.direction})" d={glyphs.flag}/>
+  }
+  for i, beam in symbol.beams key i {
+    <path class="beam" d="M{beam.x1} {beam.y1}L{beam.x2} {beam.y2}"/>
+  }
+}
