@@ -30,3 +30,12 @@ main {
 }
 
 h1, h2, h3 { font-family: var(--font-heading); font-weight: 500; }
+h2 { font-size: 1.75rem; }
+
+.sheet {
+  padding: clamp(0.75rem, 2vw, 1.25rem);
+  border: 1px solid var(--border);
+  border-radius: calc(var(--radius) * 1.4);
+  background: var(--paper);
+  box-shadow: 0 10px 30px -22px #4a341488;
+}

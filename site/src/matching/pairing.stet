@@ -52,6 +52,14 @@ pub fn Pairing.instrument(self, side: Side) -> Instrument {
 
 pub fn Pairing.end(self) -> Int { max(@first.end(), @second.end()) }
 
+pub fn Pairing.unrepaired(self) -> Pairing {
+  Pairing {
+    ..self,
+    first: Part(@first.tune, @first.placement),
+    second: Part(@second.tune, @second.placement),
+  }
+}
+
 pub fn Pairing.clashes(self) -> List<Meeting> {
   clashes.meetings(@first, @second).filter(meeting => meeting.points() > 0)
 }

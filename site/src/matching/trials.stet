@@ -14,6 +14,13 @@ const strings_center = 53
 // When each tune enters, and how fast it goes. The shifts are left to a Voicing.
 pub data Timing { first: Placement, second: Placement }
 
+pub fn Timing.of(pairing: Pairing) -> Timing {
+  Timing {
+    first: Placement { ..pairing.first.placement, shift: 0 },
+    second: Placement { ..pairing.second.placement, shift: 0 },
+  }
+}
+
 // Who has the flute, and how far each tune is moved.
 pub data Voicing { flute: Side, first_shift: Int, second_shift: Int, key: Key, strays: Int }
 

@@ -9,10 +9,22 @@ pub data Spelling { step: Int, accidental: Int }
 // The simplest signatures come first, so that they win ties.
 const signatures = [0, 1, -1, 2, -2, 3, -3, 4, -4, 5, -5, 6]
 
-// Returns the key that leaves the fewest of these pitches outside its scale.
+// Returns the key that leaves the fewest of these pitches outside its scale. A tune of five or six
+// pitches fits several keys, and is most likely in the one whose keynote it ends on.
 pub fn Key.fitting(pitches: [Int]) -> Key {
+  last = pitches.last() else return Key { sharps: 0 }
   keys = signatures.map(sharps => Key { sharps })
-  keys.min_by(key => key.count_strays(pitches)) else panic("there are twelve keys")
+  best = keys.min_by(key => (key.count_strays(pitches), key.distance_from_home(last)))
+  best else panic("there are twelve keys")
+}
+
+// This is 0 for the major keynote, 1 for the minor keynote and 2 for any other pitch.
+fn Key.distance_from_home(self, pitch: Int) -> Int {
+  match (pitch * 7 - @sharps).floor_mod(12) {
+    0 => 0
+    3 => 1
+    else => 2
+  }
 }
 
 // A scale is seven neighbors on the circle of fifths, beginning one before its major keynote.

@@ -7,11 +7,16 @@ test "a scale has its own seven notes" {
   expect octave.filter(it => Key { sharps: -2 }.has(it)) == [60, 62, 63, 65, 67, 69, 70]
 }
 
-test "the simplest key that fits is chosen" {
+test "the key that fits is chosen" {
   expect Key.fitting([]) == c_major
-  expect Key.fitting([67, 69, 71, 74]) == c_major
   expect Key.fitting([62, 66, 69, 73]).sharps == 2
-  expect Key.fitting([65, 69, 70]).sharps == -1
+  expect Key.fitting([65, 69, 70]).sharps == -2
+}
+
+test "where several keys fit, the last note decides" {
+  expect Key.fitting([67, 69, 71, 74]).sharps == 2
+  expect Key.fitting([74, 71, 69, 67]).sharps == 1
+  expect Key.fitting([65, 69, 62]).sharps == -1
 }
 
 test "a step goes to the next note of the scale" {

@@ -1,0 +1,17 @@
+// How wide the music is drawn. A smaller window gets fewer bars to a line, and not smaller notes.
+var window_width = Window.size().0
+
+task follow_window {
+  loop {
+    await Window.wait_for(["resize"])
+    @window_width = Window.size().0
+  }
+}
+
+pub live score_width = if @window_width < 600 {
+  320.0
+} else if @window_width < 1100 {
+  560.0
+} else {
+  720.0
+}

@@ -1,0 +1,79 @@
+// The best pairings as a row of tabs, and the chosen one's score beside its tallies.
+import widgets/tabs
+import ../matching/pairing { Pairing, Side }
+import ../music/tune { beats_text }
+import ../state/couple
+import ../state/proposals
+import ../state/screen
+import ./contour { Contour }
+import ./price_list { PriceList }
+import ./score { Score }
+import ./tally { Tallies }
+
+pub view Pairings() {
+  <section class="stack" id="pairings">
+    <hgroup>
+      <h2>"The proposals"</h2>
+      <p>"The best ways to play them together, with the lowest cost first."</p>
+    </hgroup>
+    if proposals.chosen is some(chosen) {
+      <Choices/>
+      <tabs.Panel id="proposals" class="sheet">
+        <div class="spread">
+          <Score pairing={chosen} width={screen.score_width}/>
+          <Tallies pairing={chosen}/>
+        </div>
+      </tabs.Panel>
+      <PriceList/>
+    } else {
+      <p class="empty">
+        "It takes two. Give each family a few notes, and the proposals will appear here."
+      </p>
+    }
+  </section>
+}
+
+view Choices() {
+  <tabs.Tabs
+    id="proposals"
+    class="choices"
+    aria-label="Pairings"
+    items={List.filled_by(proposals.pairings.size, index => Int(index))}
+    selected={Int(proposals.chosen_index)}
+    on.select={proposals.choose(value)}
+  >
+    view label(index) {
+      if proposals.pairings.get(index) is some(found) {
+        <Summary pairing={found} rank={index + 1}/>
+      }
+    }
+  </tabs.Tabs>
+}
+
+view Summary(pairing: Pairing, rank: Int) {
+  costs = pairing.costs()
+
+  <span class="heading">
+    <span>"No. {rank}"</span><b class="total">"Cost {pairing.total()}"</b>
+  </span>
+  <Contour pairing={pairing}/>
+  <span class="idea">{idea_of(pairing)}</span>
+  <span class="cost side-first"><span>{couple.name_of(:first)}</span><b>"{costs.first}"</b></span>
+  <span class="cost side-second">
+    <span>{couple.name_of(:second)}</span><b>"{costs.second}"</b>
+  </span>
+  <span class="cost"><span>"Between them"</span><b>"{costs.clashes + costs.strays}"</b></span>
+}
+
+fn idea_of(pairing: Pairing) -> Text {
+  wait = max(pairing.first.placement.start, pairing.second.placement.start)
+  lead = if pairing.part(pairing.flute).placement.start == 0 {
+    "Flute leads"
+  } else {
+    "Strings lead"
+  }
+
+  entry = if wait == 0 { "Side by side" } else { "{lead} by {beats_text(wait)}" }
+  is_slow = Side.all.any(side => pairing.part(side).placement.is_slow)
+  if is_slow { "{entry}, one at half speed" } else { entry }
+}

@@ -1,0 +1,30 @@
+import test_tabs { css, open_tab }
+import ../reading { expect_honest_figures, numbers }
+
+with test_tabs
+
+test "each pairing's tallies match its marks, and add up to its rank's cost" {
+  tab = open_tab("/")
+  expect tab.count(css("[role=tab]")) == 5
+  for rank in 1..=5 {
+    tab.click(css("[role=tab]", showing: "No. {rank}"))
+    expect tab.has_text(css("[role=tab][aria-selected=true]"), "No. {rank}")
+    expect_honest_figures(tab)
+  }
+}
+
+// With Jasmine Flower two beats late, London Bridge's G in its third bar meets an F sharp, and its
+// A in the sixth meets a B. Every other strong beat is consonant.
+test "the sample's best pairing mends its two clashes, one from each family" {
+  tab = open_tab("/")
+  expect tab.texts(css(".tally h3")) == ["The Bakers on flute", "The Lins on strings"]
+  expect tab.texts(css(".tally li > span")) == ["Note 10: G5 → F♯5", "Note 28: B3 → A3"]
+  expect tab.texts(css(".tally.side-first dt"))
+    == ["Notes altered: 1 of 3 allowed", "Keeps its key", "Keeps its speed", "Waits 2 beats"]
+  expect tab.texts(css(".friction dt"))[0] == "Clashes: 0, from 2 before repairs"
+  expect numbers(tab, ".grand-total dd") == [4]
+
+  // F sharp is on the treble staff's top line, and A on the bass staff's.
+  expect tab.attribute(css(".side-second .mark circle"), "cy") == "-16"
+  expect tab.attribute(css(".side-first .mark circle"), "cy") == "-16"
+}
