@@ -9,6 +9,7 @@ import ./contour { Contour }
 import ./price_list { PriceList }
 import ./score { Score }
 import ./tally { Tallies }
+import ./transport { Transport }
 
 pub view Pairings() {
   <section class="stack" id="pairings">
@@ -19,6 +20,7 @@ pub view Pairings() {
     if proposals.chosen is some(chosen) {
       <Choices/>
       <tabs.Panel id="proposals" class="sheet">
+        <Transport/>
         <div class="spread">
           <Score pairing={chosen} width={screen.score_width}/>
           <Tallies pairing={chosen}/>

@@ -8,3 +8,4 @@ svg { display: block; width: 100%; overflow: visible; break-inside: avoid; }
 .mark path { fill: var(--muted-foreground); opacity: 0.55; }
 
 .clash { fill: var(--clash); font-size: 11px; font-weight: 700; }
+.playhead { stroke: var(--gold-wash); stroke-width: 5; stroke-linecap: round; }

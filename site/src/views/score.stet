@@ -5,6 +5,7 @@ import ../engraving/symbols { Symbol }
 import ../engraving/systems { System }
 import ../matching/clashes { Meeting }
 import ../matching/pairing { Pairing, Side }
+import ../state/player
 import ./staff { NoteSymbol, StaffLines }
 
 // The room between the staves, where clashes are shown.
@@ -40,6 +41,7 @@ view ScoreLine(pairing: Pairing, system: System, number: Int) {
     aria-label="Score, line {number}"
   >
     <path class="brace" d="M1 {upper_y - 16.0}V{lower_y + 16.0}"/>
+    <Playhead system={system} height={lower_y + below_lower}/>
     for clash in pairing.clashes() {
       if not (system.from <= clash.time < system.to) { continue }
       <Clash
@@ -53,12 +55,18 @@ view ScoreLine(pairing: Pairing, system: System, number: Int) {
   </svg>
 }
 
+view Playhead(system: System, height: F64) {
+  if not player.heard.is_empty() and system.from <= player.tick < system.to {
+    <path class="playhead" d="M{system.x_at(player.position)} 6V{height - 6.0}"/>
+  }
+}
+
 view Voice(staff: Staff, side: Side, system: System, y: F64) {
   <g class="voice side-{side.name}" transform="translate(0 {y})">
     <StaffLines staff={staff} system={system}/>
     for symbol in symbols.place(staff, system) key symbol.piece.start {
       if symbol.piece.mark() is some(was) { <Mark staff={staff} symbol={symbol} was={was}/> }
-      <NoteSymbol symbol={symbol} system={system}/>
+      <NoteSymbol symbol={symbol} system={system} is_heard={player.heard.has(side)}/>
     }
   </g>
 }

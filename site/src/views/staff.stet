@@ -3,6 +3,7 @@ import ../engraving/glyphs
 import ../engraving/pieces { Staff }
 import ../engraving/symbols { Symbol, step_height }
 import ../engraving/systems { System }
+import ../state/player
 
 // Where each sharp or flat of a key signature goes, in steps above a treble staff's middle line.
 const sharp_steps = [4, 1, 5, 2, -1, 3]
@@ -45,11 +46,12 @@ view Signatures(staff: Staff, has_meter: Bool) {
   </g>
 }
 
-pub view NoteSymbol(symbol: Symbol, system: System) {
+// `is_heard` says that its staff is being played, so the note lights up when its time comes.
+pub view NoteSymbol(symbol: Symbol, system: System, is_heard: Bool) {
   (piece, x, y) = (symbol.piece, symbol.x, symbol.y)
   is_rest = piece.note.pitch is none
 
-  <g class="ink">
+  <g class="ink" class.sounding={is_heard and 0 <= player.tick - piece.start < piece.length}>
     for i, line in symbols.ledger_lines(y) key i { <path class="stem" d="M{x - 8.0} {line}h16"/> }
     <path
       class="head"

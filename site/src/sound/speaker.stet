@@ -1,0 +1,54 @@
+// The loudspeaker is a port, so that a test can listen to what the page plays.
+import browser
+import ./passage { Tone }
+import ./synth { Hall }
+
+pub port Speaker {
+  // The audio clock, in seconds. It's none if this browser has no sound.
+  now() -> F64?
+  play(tone: Tone)
+
+  // Stops what's sounding, and what's waiting to.
+  silence()
+}
+
+// A browser allows sound only after a click or a key press, so this is made for the first note.
+var hall: Hall? = none
+
+// Every tone since the last silence goes through this, so they can all be faded at once.
+var fader: GainNode? = none
+
+fn open_hall() -> Hall? {
+  if @hall is none and window.supports("AudioContext") { @hall = Hall(AudioContext()) }
+  @hall
+}
+
+fn play_tone(tone: Tone) {
+  room = open_hall() else return
+  output = @fader else GainNode(room.context)
+  output.connect(room.input)
+  room.play(tone, output)
+  @fader = output
+  if room.context.state != :running { wake() }
+}
+
+// A phone suspends sound for a call, and doesn't bring it back by itself.
+action wake() {
+  overlap if running
+
+  context = @hall?.context.as<AudioContext>() else return
+  await context.resume()
+}
+
+fn fade_out() {
+  output = @fader.take() else return
+  output.gain.set_target_at_time(0, output.context.current_time, 0.02)
+}
+
+pub data WebAudio {}
+
+pub WebAudio is Speaker {
+  fn now(self) -> F64? { open_hall()?.context.current_time }
+  fn play(self, tone: Tone) { play_tone(tone) }
+  fn silence(self) { fade_out() }
+}

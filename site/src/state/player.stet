@@ -1,0 +1,95 @@
+// Plays the chosen pairing round and round.
+import widgets/toasts
+import ../matching/pairing { Side }
+import ../sound/passage { Passage, Section, Tempo, seconds_per_tick }
+import ../sound/speaker { Speaker }
+import ./proposals
+
+// Notes are sent this many seconds ahead, since a hidden tab's timers may run only once a second.
+const lookahead = 1.5
+
+// The first note is put off by this many seconds, so that its beginning isn't lost.
+const lead_in = 0.1
+
+pub var section: Section? = none
+pub var tempo: Tempo = 104
+
+// Whether the next pairing follows this one.
+pub var is_touring = false
+
+// The tick of the score that's being heard.
+pub var position = 0.0
+
+// The same in whole ticks, for views that needn't be redrawn as often.
+pub live tick = @position.floor().to_int() else 0
+
+live current: Passage? = current_passage()
+
+// The families whose parts of the score are being heard.
+pub live heard: List<Side> = match (@section, proposals.chosen) {
+  (some(part), some(pairing)) => part.sides(pairing)
+  else => []
+}
+
+fn current_passage() -> Passage? { Passage.of(try proposals.chosen, try @section) }
+
+pub fn play(from: Section) { @section = from }
+
+pub fn stop() { @section = none }
+
+pub fn set_tempo(chosen: Tempo) { @tempo = chosen }
+
+pub fn set_touring(is_on: Bool) { @is_touring = is_on }
+
+task perform {
+  restart on @current
+
+  Speaker.silence()
+  music = copy (@current else return stop())
+  @position = F64(music.from)
+  while @position < F64(music.to) {
+    if not await play_at_one_tempo(music) {
+      toasts.show("This browser can’t make sound.", kind: :warning)
+      return stop()
+    }
+
+    Speaker.silence()
+  }
+
+  move_on()
+}
+
+// Plays on from the position until the passage ends or the tempo is changed. Returns false if
+// there's no sound.
+fn play_at_one_tempo(music: Passage) -> Bool {
+  (pace, from) = (@tempo, @position)
+  begin = (Speaker.now() else return false) + lead_in
+  tones = music.tones(from, pace, begin)
+  var sent = 0
+  while @tempo == pace and @position < F64(music.to) {
+    now = Speaker.now() else return false
+    @position = from + max(now - begin, 0.0) / seconds_per_tick(pace)
+    while sent < tones.size and tones[sent].at <= now + lookahead {
+      Speaker.play(tones[sent])
+      sent += 1
+    }
+
+    await sleep(30ms)
+  }
+
+  true
+}
+
+fn move_on() {
+  match @section else return {
+    :flute => play(:strings)
+    :strings => play(:together)
+    :together => {
+      if @is_touring {
+        proposals.choose((proposals.chosen_index + 1) % proposals.pairings.size)
+      }
+
+      play(:flute)
+    }
+  }
+}

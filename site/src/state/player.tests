@@ -1,0 +1,76 @@
+import test_tabs { css, open_tab }
+import ../listening { FakeSpeaker, listen, tones }
+
+with test_tabs, Speaker = FakeSpeaker {}
+
+const pressed = css(".transport [aria-pressed=true]")
+
+// At 120 beats a minute, each of the sample's tunes takes 16 seconds.
+test "the tunes play apart, then together, and then go round again" {
+  set_time_limit(120s)
+  tab = open_tab("/")
+  tab.type("Pace", "120")
+  tab.click("Play")
+  listen(8s)
+  for (title, staves) in [
+    ("Flute alone", 1), ("Strings alone", 1), ("Together", 2), ("Flute alone", 1),
+  ] {
+    expect tab.texts(pressed) == [title] and tab.count(css(".score .sounding")) == staves
+    expect tab.count(css(".playhead")) == 1
+    listen(17s)
+  }
+
+  (flute, strings, both) = (tones()[..24], tones()[24..64], tones()[64..128])
+  expect flute.all(it => it.instrument == :flute) and strings.all(it => it.instrument == :strings)
+
+  // The tenth note is the repaired one, F sharp for G.
+  expect flute[..10].map(it => it.pitch) == [81, 83, 81, 79, 78, 79, 81, 76, 78, 78]
+  expect flute[..3].map(it => it.seconds) == [0.75, 0.25, 0.5]
+  under = both.filter(it => it.instrument == :strings)
+  expect under.map(it => it.pitch) == strings.map(it => it.pitch)
+  expect (under[0].at - both[0].at).to_fixed(3) == "1.000"
+}
+
+test "Stop silences the notes that were sent ahead, and sends no more" {
+  tab = open_tab("/")
+  tab.click("Together")
+  listen(2s)
+  (sent, silences) = (tones().size, Speaker.silence.calls.size)
+  tab.click("Stop")
+  listen(5s)
+  expect tones().size == sent and Speaker.silence.calls.size > silences
+  expect tab.count(css(".playhead, .sounding")) == 0
+}
+
+test "a change of pace carries on from the same note" {
+  tab = open_tab("/")
+  tab.type("Pace", "120")
+  tab.click("Play")
+  listen(3500ms)
+  sent = tones().size
+  tab.type("Pace", "60")
+  listen(2s)
+  expect tones()[sent..sent + 2].map(it => it.pitch) == [81, 76]
+  expect tones()[sent + 1].seconds == 1.0
+}
+
+test "the next pairing follows only if that's asked for" {
+  set_time_limit(120s)
+  is_asked = each(false, true)
+  tab = open_tab("/")
+  if is_asked { tab.click("Play each pairing in turn") }
+  tab.click("Together")
+  listen(25s)
+  expect tab.has_text(
+    css("[role=tab][aria-selected=true]"),
+    if is_asked { "No. 2" } else { "No. 1" },
+  )
+  expect tab.texts(pressed) == ["Flute alone"]
+}
+
+test "a browser with no sound says so" {
+  tab = open_tab("/")
+  Speaker.now.answer_next(none)
+  tab.click("Play")
+  expect tab.is_visible("This browser can’t make sound.") and tab.is_visible("Play")
+}

@@ -1,0 +1,16 @@
+.transport {
+  display: flex;
+  flex-wrap: wrap;
+  align-items: center;
+  gap: 0.75rem 1.25rem;
+  margin-bottom: 1rem;
+  padding-bottom: 1rem;
+  border-bottom: 1px solid var(--border);
+}
+
+.primary { min-width: 6rem; }
+.tempo { display: flex; align-items: center; gap: 0.5rem; white-space: nowrap; }
+.tempo input { width: 8rem; }
+.tempo .muted { min-width: 5.5rem; }
+
+@media (min-width: 900px) { .tempo { margin-inline-start: auto; } }

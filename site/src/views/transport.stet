@@ -1,0 +1,50 @@
+// The controls for listening to a pairing.
+import icons { Icon }
+import ../sound/passage { Section }
+import ../state/player
+
+pub view Transport() {
+  <div class="transport">
+    <button
+      class="primary"
+      on.click={if player.section is none { player.play(:flute) } else { player.stop() }}
+    >
+      if player.section is none {
+        <Icon name={icons.play}/>
+        "Play"
+      } else {
+        <Icon name={icons.square}/>
+        "Stop"
+      }
+    </button>
+    <div class="segmented" role="group" aria-label="Play from">
+      for section in Section.all {
+        <button aria-pressed={player.section == section} on.click={player.play(section)}>
+          {section.title}
+        </button>
+      }
+    </div>
+    <label>
+      <input
+        type="checkbox"
+        role="switch"
+        checked={player.is_touring}
+        on.change={player.set_touring(checked)}
+      />
+      "Play each pairing in turn"
+    </label>
+    <div class="tempo">
+      <span aria-hidden="true">"Pace"</span>
+      <input
+        type="range"
+        aria-label="Pace"
+        min="60"
+        max="160"
+        step="2"
+        value={player.tempo}
+        on.input={player.set_tempo(value)}
+      />
+      <span class="muted">"{player.tempo} a minute"</span>
+    </div>
+  </div>
+}
