@@ -7,13 +7,18 @@ pub data Key { sharps: Int } where -5 <= sharps <= 6
 pub data Spelling { step: Int, accidental: Int }
 
 // The simplest signatures come first, so that they win ties.
-const signatures = [0, 1, -1, 2, -2, 3, -3, 4, -4, 5, -5, 6]
+const keys = [0, 1, -1, 2, -2, 3, -3, 4, -4, 5, -5, 6].map(sharps => Key { sharps })
 
-// Returns the key that leaves the fewest of these pitches outside its scale. A tune of five or six
-// pitches fits several keys, and is most likely in the one whose keynote it ends on.
+// Returns the simplest key that leaves the fewest of these pitches outside its scale. It suits a
+// tune that's still being entered, since one more note seldom changes it.
+pub fn Key.simplest(pitches: [Int]) -> Key {
+  keys.min_by(key => key.count_strays(pitches)) else panic("there are twelve keys")
+}
+
+// The same for a finished tune. One with five or six pitches fits several keys, and is most likely
+// in the one whose keynote it ends on.
 pub fn Key.fitting(pitches: [Int]) -> Key {
   last = pitches.last() else return Key { sharps: 0 }
-  keys = signatures.map(sharps => Key { sharps })
   best = keys.min_by(key => (key.count_strays(pitches), key.distance_from_home(last)))
   best else panic("there are twelve keys")
 }

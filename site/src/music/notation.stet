@@ -63,7 +63,7 @@ fn parse_pitch(name: Str, previous: Int) -> Int? {
 
 // Writes a tune's notes so that `parse` reads them back, with a "|" where a note begins a bar.
 pub fn write(tune: Tune) -> Text {
-  key = Key.fitting(tune.pitches())
+  key = Key.simplest(tune.pitches())
   var words = List<Text>(), time = 0
   for note in tune.notes {
     if time > 0 and (time - tune.pickup) % tune.meter.bar == 0 { words.push("|") }
