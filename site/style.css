@@ -8,6 +8,7 @@
 
   --linen: light-dark(#f8f2e8, #191614);
   --paper: light-dark(#fffdf9, #231f1c);
+  --ivory: light-dark(#fff, #e8e1d6);
   --staff-line: light-dark(#b9ae9f, #5f574e);
   --gold: light-dark(#c08a12, #edc15c);
   --gold-wash: light-dark(#f9d97766, #edc15c33);

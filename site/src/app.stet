@@ -1,5 +1,7 @@
 import widgets/toasts
+import widgets/tooltips
 import ./sound/speaker { Speaker, WebAudio }
+import ./views/families { Families }
 import ./views/pairings { Pairings }
 
 with Speaker = WebAudio {}
@@ -7,7 +9,9 @@ with Speaker = WebAudio {}
 view Page() {
   <main>
     <h1>"Two Tunes Get Married"</h1>
+    <Families/>
     <Pairings/>
     <toasts.ToastList/>
+    <tooltips.Tooltips/>
   </main>
 }

@@ -1,8 +1,10 @@
-// Plays the chosen pairing round and round.
+// Plays the chosen pairing round and round, or one family's tune once.
 import widgets/toasts
 import ../matching/pairing { Side }
-import ../sound/passage { Passage, Section, Tempo, seconds_per_tick }
+import ../matching/part { Part, Placement }
+import ../sound/passage { Passage, Section, Tempo, Tone, seconds_per_tick }
 import ../sound/speaker { Speaker }
+import ./couple
 import ./proposals
 
 // Notes are sent this many seconds ahead, since a hidden tab's timers may run only once a second.
@@ -11,7 +13,15 @@ const lookahead = 1.5
 // The first note is put off by this many seconds, so that its beginning isn't lost.
 const lead_in = 0.1
 
-pub var section: Section? = none
+type Program = silence | pairing(Section) | solo(Side)
+
+var program = Program.silence
+
+pub live section: Section? = if @program is :pairing(part) { part } else { none }
+
+// The family whose tune is being played as they wrote it.
+pub live soloist: Side? = if @program is :solo(side) { side } else { none }
+
 pub var tempo: Tempo = 104
 
 // Whether the next pairing follows this one.
@@ -31,11 +41,25 @@ pub live heard: List<Side> = match (@section, proposals.chosen) {
   else => []
 }
 
-fn current_passage() -> Passage? { Passage.of(try proposals.chosen, try @section) }
+fn current_passage() -> Passage? {
+  match @program {
+    :silence => none
+    :pairing(part) => Passage.of(try proposals.chosen, part)
+    :solo(side) => Passage.solo(Part(couple.family(side).tune, Placement {}), :flute)
+  }
+}
 
-pub fn play(from: Section) { @section = from }
+pub fn play(from: Section) { @program = :pairing(from) }
 
-pub fn stop() { @section = none }
+pub fn play_solo(side: Side) { @program = :solo(side) }
+
+pub fn stop() { @program = :silence }
+
+// Sounds one note, as it's entered or chosen.
+pub fn touch(pitch: Int) {
+  now = Speaker.now() else return
+  Speaker.play(Tone { instrument: :flute, pitch, at: now + 0.02, seconds: 0.35 })
+}
 
 pub fn set_tempo(chosen: Tempo) { @tempo = chosen }
 
@@ -81,7 +105,7 @@ fn play_at_one_tempo(music: Passage) -> Bool {
 }
 
 fn move_on() {
-  match @section else return {
+  match @section else return stop() {
     :flute => play(:strings)
     :strings => play(:together)
     :together => {

@@ -8,10 +8,10 @@ task follow_window {
   }
 }
 
-pub live score_width = if @window_width < 600 {
-  320.0
-} else if @window_width < 1100 {
-  560.0
-} else {
-  720.0
+pub live score_width = match @window_width {
+  0..=599 => 320.0
+  600..=1099 => 560.0
+  else => 720.0
 }
+
+pub live editor_width = if @window_width < 600 { 320.0 } else { 520.0 }

@@ -12,6 +12,7 @@ dd { font-weight: 600; font-variant-numeric: tabular-nums; }
 
 ul { margin: 0; padding: 0; list-style: none; }
 li { display: flex; align-items: center; gap: 0.5rem; min-height: 1.75rem; }
+li button { margin-inline-start: auto; margin-inline-end: 1rem; }
 
 /* This is the ring that marks the note in the score. */
 li::before {

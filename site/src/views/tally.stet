@@ -1,4 +1,5 @@
 // What each family gives up in a pairing, and the friction that's left.
+import icons { Icon }
 import ../matching/pairing { Concessions, Pairing, Side }
 import ../matching/part { Part, Played }
 import ../music/key { Key }
@@ -26,7 +27,9 @@ view Tally(pairing: Pairing, side: Side) {
       />
     </dl>
     <ul>
-      for note in part.played() key note.index { <Repair note={note} in_key={pairing.key}/> }
+      for note in part.played() key note.index {
+        <Repair side={side} note={note} in_key={pairing.key}/>
+      }
     </ul>
     <dl>
       <Entry label={key_text(part)} points={points.new_key}/>
@@ -36,11 +39,19 @@ view Tally(pairing: Pairing, side: Side) {
   </div>
 }
 
-view Repair(note: Played, in_key: Key) {
+view Repair(side: Side, note: Played, in_key: Key) {
   (some(was), some(pitch)) = (note.altered_from, note.pitch) else return
 
   <li>
     <span>"Note {note.index + 1}: {in_key.name_of(was)} → {in_key.name_of(pitch)}"</span>
+    <button
+      class="ghost small"
+      aria-label="Lock note {note.index + 1} for {couple.name_of(side)}"
+      on.click={couple.change(side, it => it.tune.notes[note.index].is_locked = true)}
+    >
+      <Icon name={icons.lock}/>
+      "Lock"
+    </button>
   </li>
 }
 
