@@ -2,7 +2,7 @@
 import widgets/toasts
 import ../matching/pairing { Side }
 import ../music/editing { Edit }
-import ../music/tune { max_notes }
+import ../music/tune { Tune, max_notes }
 import ../music/wedding { Family, Wedding, sample_wedding }
 
 pub var entered = sample_wedding
@@ -37,4 +37,14 @@ pub fn edit_notes(side: Side, step: Edit) -> Bool {
   change(side, it => it.tune = copy edited)
   move_cursor(side, next)
   true
+}
+
+// The family's terms stay as they are.
+pub fn replace_song(side: Side, title: Str, song: Tune) {
+  change(side, it => {
+    it.title = title
+    it.tune = Tune { ..it.tune, notes: song.notes, meter: song.meter, pickup: song.pickup }
+  })
+
+  move_cursor(side, max_notes)
 }

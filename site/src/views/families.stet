@@ -5,6 +5,8 @@ import ../music/wedding { Family }
 import ../state/couple
 import ../state/player
 import ./editor { Editor }
+import ./sources { Sources }
+import ./terms { Terms }
 
 pub view Families() {
   <section class="stack families">
@@ -41,7 +43,9 @@ view Card(side: Side, family: Family) {
       </div>
       <Listen side={side} is_silent={family.tune.is_silent()}/>
     </header>
+    <Sources side={side} tune={family.tune}/>
     <Editor side={side} tune={family.tune}/>
+    <Terms side={side} tune={family.tune}/>
   </article>
 }
 

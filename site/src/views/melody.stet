@@ -8,7 +8,8 @@ import ../music/tune { Tune }
 import ../state/screen
 import ./staff { NoteSymbol, StaffLines }
 
-// `on.pick` and `on.lock` send the index of a note.
+// `on.pick` and `on.lock` send the index of a note. The drawing is only for the eye and the
+// pointer, since the editor round it has keys for both, and says which note is chosen.
 pub view Melody(tune: Tune, selected: Int, is_heard: Bool, on.pick: Int, on.lock: Int) {
   live written = Staff {
     part: Part(tune, Placement {}),
@@ -26,7 +27,7 @@ pub view Melody(tune: Tune, selected: Int, is_heard: Bool, on.pick: Int, on.lock
       for symbol in symbols.place(@written, system) key symbol.piece.start {
         note = symbol.piece.note
         <g class="note" class.selected={note.index == selected} data-note={note.index + 1}>
-          <g on.click={on.pick(note.index)} class="body">
+          <g class="body" role="presentation" on.click={on.pick(note.index)}>
             <rect
               x={symbol.x - 9.0}
               y={4.0 - above}
@@ -51,7 +52,13 @@ pub view Melody(tune: Tune, selected: Int, is_heard: Bool, on.pick: Int, on.lock
 }
 
 view Padlock(x: F64, y: F64, is_locked: Bool, on.click) {
-  <g class="padlock" class.locked={is_locked} transform="translate({x} {y})" on.click={on.click()}>
+  <g
+    class="padlock"
+    role="presentation"
+    class.locked={is_locked}
+    transform="translate({x} {y})"
+    on.click={on.click()}
+  >
     <title>
       if is_locked { "Unlock" } else { "Lock" }
     </title>

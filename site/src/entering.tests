@@ -1,0 +1,20 @@
+// Helpers that work a family's card. A side is "first" or "second".
+import test_tabs { BrowserTab, css }
+
+pub fn button(side: Str, text: Str) -> Text { css(".family.side-{side} button", text: text) }
+
+pub fn field(side: Str, name: Str) -> Text { css(".family.side-{side} [name={name}]") }
+
+pub fn enter_notes(tab: BrowserTab, side: Str, notes: Str) {
+  tab.click(button(side, "Type the notes"))
+  tab.type("Notes", "")
+  tab.paste("Notes", notes)
+  tab.click("Use these notes")
+}
+
+pub fn notes_of(tab: BrowserTab, side: Str) -> Text {
+  tab.click(button(side, "Type the notes"))
+  notes = tab.value("Notes")
+  tab.click("Cancel")
+  notes
+}

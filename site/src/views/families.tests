@@ -1,0 +1,73 @@
+import test_tabs { css, open_tab }
+import ../entering { button, enter_notes, field, notes_of }
+import ../reading { expect_honest_figures, numbers }
+
+with test_tabs
+
+test "a song from the songbook brings its meter, and keeps the family's terms" {
+  tab = open_tab("/")
+  tab.type(field("second", "allowance"), "1")
+  tab.click(button("second", "Songbook"))
+  tab.click("Amazing Grace")
+  expect tab.value("Title of the second tune") == "Amazing Grace"
+  expect notes_of(tab, "second").starts_with("D4! | G4:2! B4:0.5 G4:0.5 | B4:2")
+  expect tab.has_text(css(".tally.side-second"), "of 1 allowed")
+  expect_honest_figures(tab)
+}
+
+test "a mistake in the typed notes is explained, and Cancel leaves the tune alone" {
+  tab = open_tab("/")
+  before = notes_of(tab, "first")
+  enter_notes(tab, "first", "C D H")
+  expect tab.has_text(css("dialog [role=alert]"), "“H” isn’t a note.")
+  expect tab.value("Notes") == "C D H"
+  tab.click("Cancel")
+  expect notes_of(tab, "first") == before
+}
+
+test "with a tune cleared there are no pairings, until it has a note" {
+  tab = open_tab("/")
+  tab.click(button("first", "Clear"))
+  expect tab.count(css(".score")) == 0 and tab.has_text(css(".empty"), "It takes two.")
+  enter_notes(tab, "first", "D")
+  expect_honest_figures(tab)
+}
+
+test "a shorter meter shortens a pickup that no longer fits" {
+  tab = open_tab("/")
+  enter_notes(tab, "first", "C D E F")
+  tab.type(field("first", "pickup"), "3 beats")
+  expect notes_of(tab, "first") == "C4 D4 E4 | F4"
+  tab.type(field("first", "meter"), "2/4")
+  expect notes_of(tab, "first") == "C4 | D4 E4 | F4"
+}
+
+// A whole note of D against one of C costs 6 on the downbeat and 3 on the third beat.
+test "stubborn families are left with the clash, until one allows a repair" {
+  tab = open_tab("/")
+  enter_notes(tab, "first", "D:4")
+  enter_notes(tab, "second", "C:4")
+  for side in ["first", "second"] {
+    tab.click(field(side, "key"))
+    tab.click(field(side, "speed"))
+    tab.type(field(side, "allowance"), "0")
+  }
+
+  expect numbers(tab, ".total") == [9] and numbers(tab, ".clash text") == [6, 3]
+  expect_honest_figures(tab)
+  tab.type(field("second", "allowance"), "1")
+  expect numbers(tab, ".total") == [2] and numbers(tab, ".cost b") == [0, 2, 0]
+  expect_honest_figures(tab)
+}
+
+test "the tally says how a tune was moved, slowed and delayed" {
+  tab = open_tab("/")
+  enter_notes(tab, "first", "C4:4 D:4 E:4 F:4 B:4 A:4 G:4 C:4")
+  enter_notes(tab, "second", "D4:2 E:2 F#:2 G:2 C#:2 B:2 A:2 D:2")
+  tab.click(field("first", "key"))
+  tab.click(css("[role=tab]", showing: "Side by side, one at half speed"))
+  expect tab.texts(css(".tally.side-second dt"))[1..]
+    == ["Moves down 2 semitones", "Goes at half speed", "Starts at once"]
+  expect numbers(tab, ".tally.side-second dd") == [0, 1, 2, 0]
+  expect tab.texts(css(".score .side-second .meter")) == ["4", "2"]
+}
