@@ -1,5 +1,6 @@
+import ./clashes { Sounding }
 import ./part { Part }
-import ./samples { plain_pairing, random_tune, tune_of }
+import ./samples { plain_pairing, random_tune, repaired, tune_of }
 
 test "the note that isn't locked gives way" {
   mended = repaired(plain_pairing(tune_of("B4:2!"), tune_of("C4:2")))
@@ -25,6 +26,11 @@ test "a repair that saves nothing isn't made" {
 test "the families share the repairs when it costs no more" {
   mended = repaired(plain_pairing(tune_of("D5:2 D:2 D:2 D:2"), tune_of("C4:2 C:2 C:2 C:2")))
   expect (mended.first.tally(), mended.second.tally()) == (2, 2)
+}
+
+test "a semitone is preferred to a whole tone" {
+  mended = repaired(plain_pairing(tune_of("B4:2"), tune_of("C4:2!")))
+  expect mended.first.moves == [1]
 }
 
 // Every version of a part in which some of these notes have moved by a step.

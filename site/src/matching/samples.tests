@@ -2,8 +2,10 @@ import random
 import ../music/key { Key }
 import ../music/notation
 import ../music/tune { Allowance, Meter, Note, Pitch, Tune }
+import ./clashes
 import ./pairing { Pairing }
 import ./part { Part, Placement }
+import ./repair
 
 pub fn tune_of(text: Str, allowance: Allowance = 3, meter: Meter = :four_four) -> Tune {
   Tune { notes: notation.parse(text), allowance, meter }
@@ -37,4 +39,8 @@ pub fn random_tune(seed: Int, size: Int) -> Tune {
     may_change_key: dice.below(4) > 0,
     may_slow_down: dice.below(4) > 0,
   }
+}
+
+pub fn repaired(plain: Pairing) -> Pairing {
+  repair.best_plan(plain, clashes.meetings(plain.first, plain.second)).carry_out(plain)
 }

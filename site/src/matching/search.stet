@@ -1,6 +1,7 @@
 // Finds the best few ways to play two tunes together.
 import ../music/tune { Tune }
-import ./pairing { Pairing, points_per_stray, shortlist, shortlist_size }
+import ./clashes
+import ./pairing { Concessions, Pairing, points_per_stray, shortlist, shortlist_size }
 import ./repair
 import ./trials { Timing, Voicing }
 
@@ -36,14 +37,29 @@ fn best_voiced(
 
   var best: Pairing? = none, ceiling = to_beat
   for voicing in voicings {
-    // Mending a stray costs more than leaving it, so its point is never won back.
-    if voicing.strays * points_per_stray >= ceiling { continue }
     plain = trials.arrange(first, second, timing, voicing)
-    if repair.least_total(plain) >= ceiling { continue }
-    mended = repair.repaired(plain)
-    total = mended.total()
-    if total < ceiling { (best, ceiling) = (mended, total) }
+    mended = repaired_below(ceiling, plain, voicing.strays) else continue
+    ceiling = mended.total()
+    best = mended
   }
 
   best
+}
+
+// Repairs a pairing, if that brings its total below the ceiling. Most can't get there, so the tests
+// go from the quickest to the slowest.
+fn repaired_below(ceiling: Int, plain: Pairing, strays: Int) -> Pairing? {
+  // Mending a stray costs more than leaving it, so none of these points can be won back.
+  settled = strays * points_per_stray
+    + Concessions.of(plain.first).total()
+    + Concessions.of(plain.second).total()
+  if settled >= ceiling { return none }
+
+  meetings = clashes.meetings(plain.first, plain.second)
+  total = settled + meetings.sum(meeting => meeting.points())
+  if total - repair.most_saved(plain, meetings) >= ceiling { return none }
+
+  plan = repair.best_plan(plain, meetings)
+  if total - plan.saving >= ceiling { return none }
+  plan.carry_out(plain)
 }

@@ -1,6 +1,6 @@
 import ../music/songbook
 import ./pairing { Side }
-import ./samples { random_tune, tune_of }
+import ./samples { random_tune, repaired, tune_of }
 
 test "a tune with no notes has no pairings" {
   expect best_pairings(tune_of(each("", "r r")), tune_of("C D E")).is_empty()
@@ -31,7 +31,7 @@ test "the shortcuts lose nothing against repairing every trial" (seed: u32) {
   if first.is_silent() or second.is_silent() { return }
   voicings = trials.voicings(first, second)
   var totals = trials.timings(first, second).filter_map(timing => {
-    voicings.map(it => repair.repaired(trials.arrange(first, second, timing, it)).total()).min()
+    voicings.map(it => repaired(trials.arrange(first, second, timing, it)).total()).min()
   })
 
   totals.sort()

@@ -1,11 +1,23 @@
-// The couple's two tunes.
+// The couple's two tunes, which are kept in the browser, and the steps that can be undone.
+import storage
+import extra/undo
 import widgets/toasts
 import ../matching/pairing { Side }
 import ../music/editing { Edit }
 import ../music/tune { Tune, max_notes }
 import ../music/wedding { Family, Wedding, sample_wedding }
 
-pub var entered = sample_wedding
+var history = undo.History<Wedding>.new()
+
+// Undo would erase another tab's work, so that clears the history.
+live saved = storage.slot("wedding", sample_wedding, on.outside_change: @history.clear())
+
+pub live entered = @saved.value
+pub live can_undo = @history.can_undo()
+pub live can_redo = @history.can_redo()
+
+// The field whose text was the last thing changed, so that a run of typing is one step.
+var last_typed: Text? = none
 
 // A cursor that's past the end of its tune is at the end.
 var cursors = [max_notes, max_notes]
@@ -18,8 +30,50 @@ pub fn name_of(side: Side) -> Text { @entered.name_of(side) }
 
 pub fn family(side: Side) -> Family { @entered.family(side) }
 
-// Every change to what the couple has entered is made here.
-pub fn change(side: Side, make_change: fn(edit Family)) { make_change(edit @entered.family(side)) }
+// Every step that can be undone is made here.
+pub fn replace_all(next: Wedding, typed_in: Text? = none) {
+  if next == @entered { return }
+  if typed_in is none or typed_in != @last_typed { @history.record(@entered) }
+  @last_typed = typed_in
+  @saved.set(next)
+}
+
+pub fn change(side: Side, make_change: fn(edit Family), typed_in: Text? = none) {
+  var next = copy @entered
+  make_change(edit next.family(side))
+  replace_all(next, typed_in: typed_in)
+}
+
+pub fn rename(side: Side, name: Str) {
+  change(side, it => it.name = name, typed_in: "{side.name} name")
+}
+
+pub fn retitle(side: Side, title: Str) {
+  change(side, it => it.title = title, typed_in: "{side.name} title")
+}
+
+pub fn step_back() {
+  var earlier = copy @entered
+  if @history.undo(edit earlier) { restore(earlier) }
+}
+
+pub fn step_forward() {
+  var later = copy @entered
+  if @history.redo(edit later) { restore(later) }
+}
+
+// A cursor keeps its distance from the end, so it moves back over a note that's taken away again.
+fn restore(version: Wedding) {
+  for side in Side.all {
+    move_cursor(
+      side,
+      cursor(side) + version.family(side).tune.notes.size - family(side).tune.notes.size,
+    )
+  }
+
+  @last_typed = none
+  @saved.set(version)
+}
 
 // How many of a family's notes come before its cursor.
 pub fn cursor(side: Side) -> Int { min(@cursors[Int(side)], family(side).tune.notes.size) }

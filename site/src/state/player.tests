@@ -23,8 +23,8 @@ test "the tunes play apart, then together, and then go round again" {
   (flute, strings, both) = (tones()[..24], tones()[24..64], tones()[64..128])
   expect flute.all(it => it.instrument == :flute) and strings.all(it => it.instrument == :strings)
 
-  // The tenth note is the repaired one, F sharp for G.
-  expect flute[..10].map(it => it.pitch) == [81, 83, 81, 79, 78, 79, 81, 76, 78, 78]
+  // The twentieth note is the repaired one, G for A.
+  expect flute[16..].map(it => it.pitch) == [79, 78, 79, 79, 76, 81, 78, 74]
   expect flute[..3].map(it => it.seconds) == [0.75, 0.25, 0.5]
   under = both.filter(it => it.instrument == :strings)
   expect under.map(it => it.pitch) == strings.map(it => it.pitch)

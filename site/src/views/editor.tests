@@ -43,10 +43,10 @@ test "a locked note can't be deleted until its padlock is opened" {
 
 test "a repair can be vetoed from the tally, and then no pairing has it" {
   tab = open_tab("/")
-  mark = css(".score .side-first .mark[data-note='28']")
+  mark = css(".score .side-first .mark[data-note='12']")
   expect tab.count(mark) == 1
-  tab.click("Lock note 28 for The Lins")
-  expect tab.count(lins("[data-note='28'] .locked")) == 1
+  tab.click("Lock note 12 for The Lins")
+  expect tab.count(lins("[data-note='12'] .locked")) == 1
   for rank in 1..=5 {
     tab.click(css("[role=tab]", showing: "No. {rank}"))
     expect tab.count(mark) == 0
@@ -68,6 +68,6 @@ test "Listen plays a tune once, as it was written" {
   tab.type("Pace", "160")
   tab.click(css(".side-second .listen"))
   listen(14s)
-  expect tones().size == 24 and tones()[9].pitch == 67
+  expect tones().size == 24 and tones()[19].pitch == 69
   expect tab.texts(css(".listen")) == ["Listen", "Listen"]
 }

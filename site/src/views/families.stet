@@ -4,16 +4,30 @@ import ../matching/pairing { Side }
 import ../music/wedding { Family }
 import ../state/couple
 import ../state/player
+import ../state/sharing
 import ./editor { Editor }
 import ./sources { Sources }
 import ./terms { Terms }
 
 pub view Families() {
   <section class="stack families">
-    <hgroup>
-      <h2>"The two families"</h2>
-      <p>"Enter each tune, and close the padlock under any note that nobody may touch."</p>
-    </hgroup>
+    <div class="row">
+      <hgroup>
+        <h2>"The two families"</h2>
+        <p>"Enter each tune, and close the padlock under any note that nobody may touch."</p>
+      </hgroup>
+      <div class="row end">
+        <button class="ghost" disabled={not couple.can_undo} on.click={couple.step_back()}>
+          <Icon name={icons.undo_2}/>"Undo"
+        </button>
+        <button class="ghost" disabled={not couple.can_redo} on.click={couple.step_forward()}>
+          <Icon name={icons.redo_2}/>"Redo"
+        </button>
+        <button class="ghost" on.click={sharing.copy_link()}>
+          <Icon name={icons.link}/>"Copy a link"
+        </button>
+      </div>
+    </div>
     <div class="cards">
       for side in Side.all { <Card side={side} family={couple.family(side)}/> }
     </div>
@@ -30,7 +44,7 @@ view Card(side: Side, family: Family) {
           placeholder="Family name"
           maxlength="40"
           value={family.name}
-          on.input={couple.change(side, it => it.name = copy value)}
+          on.input={couple.rename(side, value)}
         />
         <input
           class="title"
@@ -38,7 +52,7 @@ view Card(side: Side, family: Family) {
           placeholder="The song’s title"
           maxlength="60"
           value={family.title}
-          on.input={couple.change(side, it => it.title = copy value)}
+          on.input={couple.retitle(side, value)}
         />
       </div>
       <Listen side={side} is_silent={family.tune.is_silent()}/>

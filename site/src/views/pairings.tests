@@ -18,13 +18,13 @@ test "each pairing's tallies match its marks, and add up to its rank's cost" {
 test "the sample's best pairing mends its two clashes, one from each family" {
   tab = open_tab("/")
   expect tab.texts(css(".tally h3")) == ["The Bakers on flute", "The Lins on strings"]
-  expect tab.texts(css(".tally li > span")) == ["Note 10: G5 → F♯5", "Note 28: B3 → A3"]
+  expect tab.texts(css(".tally li > span")) == ["Note 20: A5 → G5", "Note 12: F♯3 → G3"]
   expect tab.texts(css(".tally.side-first dt"))
     == ["Notes altered: 1 of 3 allowed", "Keeps its key", "Keeps its speed", "Waits 2 beats"]
   expect tab.texts(css(".friction dt"))[0] == "Clashes: 0, from 2 before repairs"
   expect numbers(tab, ".grand-total dd") == [4]
 
-  // F sharp is on the treble staff's top line, and A on the bass staff's.
-  expect tab.attribute(css(".side-second .mark circle"), "cy") == "-16"
-  expect tab.attribute(css(".side-first .mark circle"), "cy") == "-16"
+  // G is just above the treble staff, and in the top space of the bass staff.
+  expect tab.attribute(css(".side-second .mark circle"), "cy") == "-20"
+  expect tab.attribute(css(".side-first .mark circle"), "cy") == "-12"
 }
