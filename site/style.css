@@ -40,3 +40,11 @@ h2 { font-size: 1.75rem; }
   background: var(--paper);
   box-shadow: 0 10px 30px -22px #4a341488;
 }
+
+/* Paper gets only the chosen score and its tallies. */
+@media print {
+  html, body { background: none; }
+  main { padding: 0; }
+  .families, .choices, .transport, .keepsakes, #pairings > hgroup, details, button { display: none !important; }
+  .sheet { padding: 0; border: 0; background: none; box-shadow: none; }
+}

@@ -73,3 +73,16 @@ pub fn Passage.tones(self, from: F64, tempo: Tempo, begin: F64) -> List<Tone> {
     }
   })
 }
+
+// The whole processional once through, with its sections end to end.
+pub fn Passage.whole(pairing: Pairing) -> Passage {
+  var whole = Passage { from: 0, to: 0, cues: [] }
+  for section in Section.all {
+    next = Passage.of(pairing, section)
+    offset = whole.to - next.from
+    whole.cues += next.cues.map(cue => Cue { ..cue, start: cue.start + offset })
+    whole.to = next.to + offset
+  }
+
+  whole
+}

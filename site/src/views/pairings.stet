@@ -6,6 +6,7 @@ import ../state/couple
 import ../state/proposals
 import ../state/screen
 import ./contour { Contour }
+import ./keepsakes { Keepsakes }
 import ./price_list { PriceList }
 import ./score { Score }
 import ./tally { Tallies }
@@ -22,7 +23,10 @@ pub view Pairings() {
       <tabs.Panel id="proposals" class="sheet">
         <Transport/>
         <div class="spread">
-          <Score pairing={chosen} width={screen.score_width}/>
+          <div class="stack">
+            <Score pairing={chosen} width={screen.score_width}/>
+            <Keepsakes pairing={chosen}/>
+          </div>
           <Tallies pairing={chosen}/>
         </div>
       </tabs.Panel>

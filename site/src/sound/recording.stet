@@ -1,0 +1,45 @@
+// Plays a passage into a WAV file.
+import browser
+import ./passage { Passage, Tempo, seconds_per_tick }
+import ./synth { Hall }
+
+const sample_rate = 32_000
+const bytes_per_frame = 4
+
+pub fn seconds_of(music: Passage, tempo: Tempo) -> F64 {
+  F64(music.to - music.from) * seconds_per_tick(tempo) + synth.reverberation
+}
+
+pub fn record(music: Passage, tempo: Tempo) -> List<u8> {
+  studio = OfflineAudioContext(2, (seconds_of(music, tempo) * F64(sample_rate)).ceil(), sample_rate)
+  hall = Hall(studio)
+  for tone in music.tones(F64(music.from), tempo, 0.1) { hall.play(tone, hall.input) }
+  sound = await studio.start_rendering()
+  wav(sound.get_channel_data(0).list(), sound.get_channel_data(1).list())
+}
+
+fn wav(left: [F32], right: [F32]) -> List<u8> {
+  size = left.size * bytes_per_frame
+  var file = concat(["RIFF"])
+  file.put_le32(u32(36 + size))
+  file.extend("WAVEfmt ")
+  file.put_le32(16)
+  file.put_le16(1)  // The samples aren't compressed.
+  file.put_le16(2)  // There are two channels.
+  file.put_le32(sample_rate)
+  file.put_le32(sample_rate * bytes_per_frame)
+  file.put_le16(bytes_per_frame)
+  file.put_le16(16)  // Each sample has this many bits.
+  file.extend("data")
+  file.put_le32(u32(size))
+  for at in 0..left.size {
+    file.put_le16(sample_bits(left[at]))
+    file.put_le16(sample_bits(right[at]))
+  }
+
+  file
+}
+
+fn sample_bits(sample: F32) -> u16 {
+  u16.wrap((F64(sample) * 32_767.0).to_int_clamped(-32_767, 32_767))
+}

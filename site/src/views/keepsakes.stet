@@ -1,0 +1,42 @@
+// Ways to take the chosen pairing to the wedding.
+import browser
+import icons { Icon }
+import widgets/toasts
+import ../matching/pairing { Pairing }
+import ../sound/midi
+import ../sound/passage { Passage, Tempo }
+import ../sound/recording
+import ../state/player
+
+// A recording is made in memory, and a longer one could be too much for a phone.
+const most_minutes = 6
+
+pub view Keepsakes(pairing: Pairing) {
+  <div class="row keepsakes">
+    <button
+      aria-busy={save_recording.running}
+      on.click={save_recording(Passage.whole(pairing), player.tempo)}
+    >
+      <Icon name={icons.audio_lines}/>
+      if save_recording.running { "Recording…" } else { "Save a recording" }
+    </button>
+    <button on.click={save(midi.write(Passage.whole(pairing), player.tempo), "processional.mid")}>
+      <Icon name={icons.file_music}/>
+      "Save as MIDI"
+    </button>
+    <button on.click={Window.print()}><Icon name={icons.printer}/>"Print the score"</button>
+  </div>
+}
+
+action save_recording(music: Passage, tempo: Tempo) {
+  skip if running
+
+  if recording.seconds_of(music, tempo) > F64(60 * most_minutes) {
+    toasts.show("A recording can last up to {most_minutes} minutes. Try a faster pace, or MIDI.")
+    return
+  }
+
+  save(await recording.record(music, tempo), "processional.wav")
+}
+
+fn save(bytes: [u8], name: Str) { Files.download(File([Uint8Array(bytes)], name)) }

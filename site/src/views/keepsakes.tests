@@ -1,0 +1,43 @@
+import math { tau }
+import test_tabs { becomes_true, open_tab }
+import ../entering { enter_notes }
+
+with test_tabs
+
+test "the MIDI file has the pace that was set" {
+  tab = open_tab("/")
+  tab.type("Pace", "120")
+  tab.click("Save as MIDI")
+  [file] = tab.downloads() else panic("there should be one file")
+  expect file.name == "processional.mid" and file.body.contains([0x51, 3, 0x07, 0xA1, 0x20])
+}
+
+// How loud a frequency is in the left channel, over a tenth of a second.
+fn loudness(wav: [u8], from_ms: Int, hertz: F64) -> F64 {
+  var across = 0.0, along = 0.0
+  for frame in 0..3200 {
+    bits = Int(wav.le16(44 + 4 * (32 * from_ms + frame)) else panic("the file is too short"))
+    sample = F64((bits + 32_768) % 65_536 - 32_768) / 32_768.0
+    angle = tau * hertz * F64(frame) / 32_000.0
+    across += sample * angle.sin()
+    along += sample * angle.cos()
+  }
+
+  (across * across + along * along).sqrt() / 1600.0
+}
+
+// Each section is one second of A, and a pause of three quarters of a second.
+test "the real instruments are in tune, and are recorded apart and then together" {
+  set_time_limit(120s)
+  tab = open_tab("/")
+  enter_notes(tab, "first", "A4:2")
+  enter_notes(tab, "second", "A4:2")
+  tab.type("Pace", "120")
+  tab.click("Save a recording")
+  expect becomes_true(60s, () => tab.downloads().size == 1)
+  wav = tab.downloads()[0].body
+  expect loudness(wav, 200, 880.0) > 0.08 and loudness(wav, 200, 220.0) < 0.01
+  expect loudness(wav, 200, 831.0) < 0.02 and loudness(wav, 200, 932.0) < 0.02
+  expect loudness(wav, 1950, 220.0) > 0.05 and loudness(wav, 1950, 880.0) < 0.05
+  expect loudness(wav, 3700, 220.0) > 0.05 and loudness(wav, 3700, 880.0) > 0.08
+}
