@@ -6,6 +6,7 @@ import ./sound/speaker { Speaker, WebAudio }
 import ./state/couple
 import ./state/sharing
 import ./views/families { Families }
+import ./views/invitation { Invitation }
 import ./views/pairings { Pairings }
 
 with Speaker = WebAudio {}
@@ -26,7 +27,7 @@ view Page() {
       :forward => couple.step_forward()
     }}
   >
-    <h1>"Two Tunes Get Married"</h1>
+    <Invitation/>
     <Families/>
     <Pairings/>
     if sharing.offered is not none { <LinkQuestion/> }

@@ -9,3 +9,7 @@ svg { display: block; width: 100%; overflow: visible; break-inside: avoid; }
 
 .clash { fill: var(--clash); font-size: 11px; font-weight: 700; }
 .playhead { stroke: var(--gold-wash); stroke-width: 5; stroke-linecap: round; }
+
+h3 { font-size: 1.4rem; font-style: italic; text-align: center; overflow-wrap: anywhere; }
+h3 span { color: var(--family); }
+.legend { color: var(--muted-foreground); font-size: 0.8125rem; }

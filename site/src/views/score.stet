@@ -5,6 +5,7 @@ import ../engraving/symbols { Symbol }
 import ../engraving/systems { System }
 import ../matching/clashes { Meeting }
 import ../matching/pairing { Pairing, Side }
+import ../state/couple
 import ../state/player
 import ./staff { NoteSymbol, StaffLines }
 
@@ -23,10 +24,23 @@ pub view Score(pairing: Pairing, width: F64) {
   live lines = systems.lay_out(Side.all.map(side => staff_for(pairing, side)), width)
 
   <div class="score">
+    <h3><Title side={pairing.flute}/> " & " <Title side={pairing.flute.other()}/></h3>
     for index, system in @lines {
       <ScoreLine pairing={pairing} system={system} number={index + 1}/>
     }
+    <p class="legend">
+      "A gold ring marks an altered note, and the gray note before it is the one that was given up. "
+      "A bolt marks a clash that’s left, with its cost."
+    </p>
   </div>
+}
+
+view Title(side: Side) {
+  title = couple.family(side).title
+
+  <span class="side-{side.name}">
+    if title.is_blank() { {couple.name_of(side)} } else { {title} }
+  </span>
 }
 
 view ScoreLine(pairing: Pairing, system: System, number: Int) {
