@@ -49,7 +49,7 @@ pub fn Hall.play(self, tone: Tone, output: GainNode) {
 }
 
 fn Hall.blow(self, tone: Tone) -> GainNode {
-  swell = @envelope(tone, level: 0.24, attack: 0.02, decay: 0.03)
+  swell = @envelope(tone, level: 0.17, attack: 0.02, decay: 0.03)
   wave = PeriodicWave(@context, imag: flute_harmonics)
   pipe = OscillatorNode(@context, frequency: tone.frequency(), periodic_wave: wave)
   @vibrato(tone, rate: 5.2, cents: 11.0).connect(pipe.detune)
@@ -70,7 +70,7 @@ fn Hall.blow(self, tone: Tone) -> GainNode {
 
 // Three players who are slightly out of tune with each other sound like a section.
 fn Hall.bow(self, tone: Tone) -> GainNode {
-  swell = @envelope(tone, level: 0.13, attack: 0.045, decay: 0.07)
+  swell = @envelope(tone, level: 0.18, attack: 0.045, decay: 0.07)
   body = BiquadFilterNode(@context, type: :lowpass, frequency: 900.0 + 4.0 * tone.frequency())
   body.connect(swell)
   for (cents, rate) in [(-6.0, 4.7), (0.0, 5.4), (7.0, 6.1)] {

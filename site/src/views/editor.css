@@ -4,4 +4,5 @@
 
 .tools { display: flex; flex-wrap: wrap; justify-content: space-between; gap: 0.25rem 0.5rem; }
 .tools > div { display: flex; align-items: center; }
-.segmented button { min-width: 2rem; padding-inline: 0.3rem; }
+.segmented small { padding-inline: 0.45rem 0.2rem; }
+.segmented button { min-width: 1.8rem; padding-inline: 0.2rem; }

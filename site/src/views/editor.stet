@@ -49,6 +49,7 @@ pub view Editor(side: Side, tune: Tune) {
 view Tools(selected: Note?, on.change: Edit) {
   <div class="tools">
     <div class="segmented" role="group" aria-label="Length">
+      <small class="muted">"Beats"</small>
       for length in usual_lengths {
         <button
           aria-label={beats_text(length)}

@@ -1,3 +1,5 @@
+section { scroll-margin-top: 1rem; }
+
 .choices {
   display: grid;
   grid-template-columns: repeat(5, minmax(11rem, 1fr));

@@ -1,8 +1,9 @@
-.score { display: grid; gap: 0.75rem; }
+.score { display: grid; gap: 1.25rem; }
 svg { display: block; width: 100%; overflow: visible; break-inside: avoid; }
 
 .brace { stroke: var(--muted-foreground); stroke-width: 2; }
 .voice { color: var(--family); }
+.instrument { fill: var(--family); font: italic 11px var(--font-heading); }
 
 .mark circle { fill: var(--gold-wash); stroke: var(--gold); stroke-width: 2; }
 .mark path { fill: var(--muted-foreground); opacity: 0.55; }

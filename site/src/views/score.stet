@@ -5,6 +5,7 @@ import ../engraving/symbols { Symbol }
 import ../engraving/systems { System }
 import ../matching/clashes { Meeting }
 import ../matching/pairing { Pairing, Side }
+import ../music/tune { beats_text }
 import ../state/couple
 import ../state/player
 import ./staff { NoteSymbol, StaffLines }
@@ -78,11 +79,21 @@ view Playhead(system: System, height: F64) {
 view Voice(staff: Staff, side: Side, system: System, y: F64) {
   <g class="voice side-{side.name}" transform="translate(0 {y})">
     <StaffLines staff={staff} system={system}/>
+    if system.from == 0 {
+      <text class="instrument" y="38">{instruction(staff)}</text>
+    }
     for symbol in symbols.place(staff, system) key symbol.piece.start {
       if symbol.piece.mark() is some(was) { <Mark staff={staff} symbol={symbol} was={was}/> }
       <NoteSymbol symbol={symbol} system={system} is_heard={player.heard.has(side)}/>
     }
   </g>
+}
+
+// A staff is blank until its tune enters, so this tells the player how long to wait.
+fn instruction(staff: Staff) -> Text {
+  name = if staff.clef == :treble { "Flute" } else { "Strings" }
+  start = staff.part.placement.start
+  if start == 0 { name } else { "{name}, after {beats_text(start)}" }
 }
 
 // A gold ring round an altered note, after a ghost of the note that it replaces.

@@ -1,4 +1,9 @@
-aside { display: grid; gap: 1rem; align-content: start; outline: none; }
+aside {
+  display: grid;
+  grid-template-columns: repeat(auto-fit, minmax(min(100%, 16rem), 1fr));
+  gap: 1rem 2.5rem;
+  outline: none;
+}
 
 h3 { margin-bottom: 0.25rem; color: var(--family, inherit); font-size: 1.2rem; overflow-wrap: anywhere; }
 h3 small { color: var(--muted-foreground); font-size: 0.85em; font-style: italic; }
