@@ -81,6 +81,13 @@ pub fn Part.played(self) -> List<Played> {
 
   claim result.count(note => note.altered_from is not none) == @tally()
 
+  // A mark names the pitch that was given up.
+  claim every i in 0..notes.size {
+    if result[i].altered_from is some(was) {
+      notes[i].pitch is some(written) and was == written + @placement.shift
+    }
+  }
+
   // The tune is still recognizable: no note is silenced, or moved by more than a whole tone.
   claim every i in 0..notes.size {
     if notes[i].pitch is some(written) {

@@ -7,6 +7,7 @@ import ./trials { Timing, Voicing }
 
 // Each pairing has a timing of its own, so the couple doesn't hear one idea in five keys.
 pub fn best_pairings(first: Tune, second: Tune) -> List<Pairing> {
+  claim result.size <= shortlist_size
   claim every i in 1..result.size { result[i - 1].total() <= result[i].total() }
 
   // So the locks and allowances that each Part keeps are the ones that the families set.

@@ -52,3 +52,10 @@ test "every pairing keeps to both families' terms, and has the tunes overlap" (s
     }
   }
 }
+
+test "the longest tunes, with the largest allowances, get five pairings" {
+  set_time_limit(120s)
+  first = Tune { ..random_tune(1, 96), allowance: 8 }
+  second = Tune { ..random_tune(2, 96), allowance: 8 }
+  expect best_pairings(first, second).size == 5
+}

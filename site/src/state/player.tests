@@ -74,3 +74,14 @@ test "a browser with no sound says so" {
   tab.click("Play")
   expect tab.is_visible("This browser can’t make sound.") and tab.is_visible("Play")
 }
+
+test "clearing a tune stops the music, and Undo doesn't start it again" {
+  tab = open_tab("/")
+  tab.click("Together")
+  listen(1s)
+  tab.click(css(".side-first button", text: "Clear"))
+  sent = tones().size
+  tab.click("Undo")
+  listen(2s)
+  expect tones().size == sent and tab.is_visible("Play")
+}

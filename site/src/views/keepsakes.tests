@@ -41,3 +41,13 @@ test "the real instruments are in tune, and are recorded apart and then together
   expect loudness(wav, 1950, 220.0) > 0.05 and loudness(wav, 1950, 880.0) < 0.05
   expect loudness(wav, 3700, 220.0) > 0.05 and loudness(wav, 3700, 880.0) > 0.08
 }
+
+test "a recording that would be too long is refused" {
+  set_time_limit(120s)
+  tab = open_tab("/")
+  enter_notes(tab, "second", "C")
+  enter_notes(tab, "first", "C:6 ".repeat(32))
+  tab.type("Pace", "60")
+  tab.click("Save a recording")
+  expect tab.is_visible("A recording can last up to 6 minutes. Try a faster pace, or MIDI.")
+}

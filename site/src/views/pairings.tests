@@ -28,3 +28,12 @@ test "the sample's best pairing mends its two clashes, one from each family" {
   expect tab.attribute(css(".side-second .mark circle"), "cy") == "-20"
   expect tab.attribute(css(".side-first .mark circle"), "cy") == "-12"
 }
+
+test "the chosen pairing stays chosen when an edit changes its rank" {
+  tab = open_tab("/")
+  tab.click(css("[role=tab]", showing: "Flute leads by 10 beats"))
+  chosen = css("[role=tab][aria-selected=true]")
+  expect tab.has_text(chosen, "No. 3")
+  tab.click(css(".side-first [name=speed]"))
+  expect tab.has_text(chosen, "No. 2") and tab.has_text(chosen, "Flute leads by 10 beats")
+}
