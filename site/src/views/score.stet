@@ -80,7 +80,9 @@ view Voice(staff: Staff, side: Side, system: System, y: F64) {
   <g class="voice side-{side.name}" transform="translate(0 {y})">
     <StaffLines staff={staff} system={system}/>
     if system.from == 0 {
-      <text class="instrument" y="38">{instruction(staff)}</text>
+      (above, below) = symbols.extent(staff)
+      baseline = if staff.clef == :treble { -above } else { below }
+      <text class="instrument" y={baseline}>{instruction(staff)}</text>
     }
     for symbol in symbols.place(staff, system) key symbol.piece.start {
       if symbol.piece.mark() is some(was) { <Mark staff={staff} symbol={symbol} was={was}/> }
