@@ -71,3 +71,13 @@ test "the tally says how a tune was moved, slowed and delayed" {
   expect numbers(tab, ".tally.side-second dd") == [0, 1, 2, 0]
   expect tab.texts(css(".score .side-second .meter")) == ["4", "2"]
 }
+
+// No key has more than three of these five neighbors.
+test "notes outside the shared key are counted, even on weak beats" {
+  tab = open_tab("/")
+  enter_notes(tab, "first", "C4:0.5 C#:0.5 D:0.5 Eb:0.5 E:2")
+  enter_notes(tab, "second", "C:4")
+  expect tab.texts(css(".friction dt")) == ["Clashes: 0", "Notes outside the key: 2"]
+  expect numbers(tab, ".grand-total dd") == [2]
+  expect_honest_figures(tab)
+}

@@ -27,6 +27,10 @@ test "the sample's best pairing mends its two clashes, one from each family" {
   // G is just above the treble staff, and in the top space of the bass staff.
   expect tab.attribute(css(".side-second .mark circle"), "cy") == "-20"
   expect tab.attribute(css(".side-first .mark circle"), "cy") == "-12"
+
+  // The ghost of the F sharp is on the line below.
+  ghost = tab.attribute(css(".side-first .mark path"), "transform") else ""
+  expect ghost.contains(" -8) ")
 }
 
 test "the chosen pairing stays chosen when an edit changes its rank" {
