@@ -9,6 +9,11 @@ pub fn Placement.stretch(self) -> Int {
   if @is_slow { 2 } else { 1 }
 }
 
+// Whether a family's terms let this be done to its tune. Moving by octaves isn't a change of key.
+pub spec fn Placement.is_allowed_for(self, tune: Tune) -> Bool {
+  (tune.may_change_key or @shift % 12 == 0) and (tune.may_slow_down or not @is_slow)
+}
+
 // `moves` has the semitones by which each note is altered. Only this file can make a Part, so no
 // search can break these rules, however it's written.
 pub type Part {
@@ -16,6 +21,7 @@ pub type Part {
   pub readonly placement: Placement,
   pub readonly moves: List<Int>,
 }
+  claim @placement.is_allowed_for(@tune)
   claim @moves.size == @tune.notes.size
   claim every i in 0..@moves.size { -2 <= @moves[i] <= 2 }
   claim every i in 0..@moves.size {
@@ -34,6 +40,7 @@ pub data Played {
 }
 
 pub fn Part.new(tune: Tune, placement: Placement) -> Part {
+  proved require placement.is_allowed_for(tune)
   claim result.tune == tune and result.placement == placement and result.tally() == 0
 
   Part { tune, placement, moves: List.filled(tune.notes.size, 0) }
@@ -72,6 +79,18 @@ pub fn Part.played(self) -> List<Played> {
   // A locked note moves only with its whole melody.
   claim every i in 0..notes.size {
     if notes[i].is_locked { @is_faithful(i, result[i]) }
+  }
+
+  // A family that won't slow down hears every note at its written length.
+  claim every i in 0..notes.size { @tune.may_slow_down or result[i].length == notes[i].length }
+
+  // A family that won't change key hears every unmarked note under its written name.
+  claim every i in 0..notes.size {
+    if not @tune.may_change_key and result[i].altered_from is none {
+      if notes[i].pitch is some(written) {
+        result[i].pitch is some(heard) and (heard - written) % 12 == 0
+      }
+    }
   }
 
   // A note has a mark exactly when it's altered.

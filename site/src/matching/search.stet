@@ -10,7 +10,7 @@ pub fn best_pairings(first: Tune, second: Tune) -> List<Pairing> {
   claim result.size <= shortlist_size
   claim every i in 1..result.size { result[i - 1].total() <= result[i].total() }
 
-  // So the locks and allowances that each Part keeps are the ones that the families set.
+  // So the terms that each Part keeps are the ones that the families set.
   claim every found in result { found.first.tune == first and found.second.tune == second }
 
   if first.is_silent() or second.is_silent() { return [] }
@@ -34,6 +34,8 @@ fn best_voiced(
   voicings: [Voicing],
   to_beat: Int,
 ) -> Pairing? {
+  proved require timing.is_allowed_for(first, second)
+  proved require every voicing in voicings { voicing.is_allowed_for(first, second) }
   claim if result is some(found) { found.first.tune == first and found.second.tune == second }
 
   var best: Pairing? = none, ceiling = to_beat

@@ -20,10 +20,12 @@ test "a tune in a far key is moved, unless its family says no" {
   expect best.first.placement.shift.floor_mod(12) == 6 and best.total() == 1
 }
 
-test "half speed is found where it fits" {
+test "half speed is found where it fits, unless its family says no" {
   slow = tune_of("C4:4 D:4 E:4 F:4 B:4 A:4 G:4 B:4", allowance: 0)
   quick = tune_of("C4:2 D:2 E:2 F:2 B:2 A:2 G:2 B:2", allowance: 0)
   expect best_pairings(slow, quick).any(it => it.second.placement.is_slow and it.total() == 2)
+  refused = best_pairings(slow, Tune { ..quick, may_slow_down: false })
+  expect refused.map(it => it.second.length()) == [64; 5]
 }
 
 test "the shortcuts lose nothing against repairing every trial" (seed: u32) {

@@ -21,10 +21,21 @@ pub fn Timing.of(pairing: Pairing) -> Timing {
   }
 }
 
+pub spec fn Timing.is_allowed_for(self, first: Tune, second: Tune) -> Bool {
+  (first.may_slow_down or not @first.is_slow) and (second.may_slow_down or not @second.is_slow)
+}
+
 // Who has the flute, and how far each tune is moved.
 pub data Voicing { flute: Side, first_shift: Int, second_shift: Int, key: Key, strays: Int }
 
+pub spec fn Voicing.is_allowed_for(self, first: Tune, second: Tune) -> Bool {
+  (first.may_change_key or @first_shift % 12 == 0)
+    and (second.may_change_key or @second_shift % 12 == 0)
+}
+
 pub fn timings(first: Tune, second: Tune) -> List<Timing> {
+  claim every timing in result { timing.is_allowed_for(first, second) }
+
   var found = List<Timing>()
   for (first_is_slow, second_is_slow) in [(false, false), (false, true), (true, false)] {
     if first_is_slow and not first.may_slow_down { continue }
@@ -60,6 +71,8 @@ fn delayed(first: Part, second: Part, delay: Int) -> Timing? {
 // Either tune may move to any key while the other stays, since moving both would gain nothing. The
 // most promising come first.
 pub fn voicings(first: Tune, second: Tune) -> List<Voicing> {
+  claim every voiced in result { voiced.is_allowed_for(first, second) }
+
   var found = List<Voicing>()
   for flute in Side.all {
     found.push(voicing(first, second, flute, 0, 0))
@@ -91,6 +104,8 @@ fn into_range(tune: Tune, rise: Int, is_flute: Bool) -> Int {
 
 // The pairing before any repairs.
 pub fn arrange(first: Tune, second: Tune, timing: Timing, voiced: Voicing) -> Pairing {
+  proved require timing.is_allowed_for(first, second) and voiced.is_allowed_for(first, second)
+
   Pairing {
     first: Part(first, Placement { ..timing.first, shift: voiced.first_shift }),
     second: Part(second, Placement { ..timing.second, shift: voiced.second_shift }),
