@@ -16,6 +16,18 @@ pub table Refusal | advice: Str {
 pub fn apply(edit tune: Tune, cursor: Int, change: Edit) -> Int {
   require 0 <= cursor <= tune.notes.size
   claim if fails { identical(tune, old tune) } else { 0 <= result <= tune.notes.size }
+  claim identical(tune, Tune { ..old tune, notes: tune.notes })
+
+  // Every edit but the padlock leaves the locked notes with their pitches, lengths and order.
+  spec was = old tune.notes
+  claim if change != :toggle_lock { locked_notes(tune.notes) == locked_notes(was) }
+
+  // An edit does what it says, and touches no other note.
+  claim if succeeds { is_result_of(change, was, cursor, tune.notes) }
+
+  // A lock refuses just the edits that would touch its own note.
+  claim (fails Refusal.locked)
+    == (cursor > 0 and was[cursor - 1].is_locked and change is :delete | :move(_) | :set_length(_))
 
   match change {
     :add(pitch) => return insert(edit tune, cursor, pitch)
@@ -43,6 +55,27 @@ pub fn apply(edit tune: Tune, cursor: Int, change: Edit) -> Int {
   cursor
 }
 
+spec fn locked_notes(notes: [Note]) -> List<Note> { notes.filter(note => note.is_locked) }
+
+spec fn is_result_of(change: Edit, was: [Note], cursor: Int, now: [Note]) -> Bool {
+  require 0 <= cursor <= was.size
+
+  (at, selected) = (cursor - 1, was.get(cursor - 1))
+  match (change, selected) {
+    (:add(pitch), _) =>
+      cursor < now.size and now[cursor].pitch == pitch and now.without(cursor) == was
+    (:add_rest, _) => cursor < now.size and now[cursor].pitch is none and now.without(cursor) == was
+    (_, none) => false
+    (:delete, _) => now == was.without(at)
+    (:move(semitones), some(note)) => note.pitch is some(from)
+      and Pitch.of(from + semitones) is some(pitch)
+      and now == was.with_item_at(at, Note { ..note, pitch })
+    (:set_length(length), some(note)) => now == was.with_item_at(at, Note { ..note, length })
+    (:toggle_lock, some(note)) =>
+      now == was.with_item_at(at, Note { ..note, is_locked: not note.is_locked })
+  }
+}
+
 // A new note is as long as the one before it.
 fn insert(edit tune: Tune, cursor: Int, pitch: Pitch?) -> Int {
   if tune.notes.size == max_notes { fail Refusal.full }
@@ -64,8 +97,21 @@ pub fn nearest_pitch(tune: Tune, cursor: Int, semitone: Int) -> Pitch {
   choices.min_by(pitch => (pitch - previous).abs()) else panic("the range has every note")
 }
 
+// Locks a note that a repair would alter. It keeps its written pitch, and not the repaired one.
+pub fn lock(edit tune: Tune, index: Int) {
+  require 0 <= index < tune.notes.size
+  spec was = old tune.notes
+  claim tune.notes == was.with_item_at(index, Note { ..was[index], is_locked: true })
+  claim identical(tune, Tune { ..old tune, notes: tune.notes })
+
+  tune.notes[index].is_locked = true
+}
+
 // A pickup is always shorter than a bar.
 pub fn set_meter(edit tune: Tune, meter: Meter) {
+  claim tune.pickup < meter.bar
+  claim identical(tune, Tune { ..old tune, meter, pickup: tune.pickup })
+
   tune.meter = meter
   tune.pickup = tune.pickup % meter.bar
 }

@@ -1,4 +1,5 @@
 import test_tabs { css, open_tab }
+import ../entering { enter_notes, field, notes_of }
 import ../listening { FakeSpeaker, listen, tones }
 import ../reading { expect_honest_figures }
 import ../sound/speaker { Speaker }
@@ -41,12 +42,30 @@ test "a locked note can't be deleted until its padlock is opened" {
   expect tab.has_text(lins(".selection"), "Note 39 of 39") and tab.count(lins(".locked")) == 3
 }
 
+test "no tool, key or term changes a locked note, or the other family's tune" {
+  tab = open_tab("/")
+  enter_notes(tab, "second", "G4 A4!")
+  enter_notes(tab, "first", "C4 E4:0.5!")
+  for label in ["Higher", "Lower", "Lower", "2 beats", "Delete the note"] {
+    tab.click(lins_button(label))
+  }
+
+  tab.focus(lins(".melody"))
+  for key in ["up", "up", "down", "shift+left", "backspace", "f"] { tab.press(key) }
+  tab.type(field("first", "meter"), "3/4")
+  tab.type(field("first", "pickup"), "1 beat")
+  tab.type(field("first", "allowance"), "0")
+  for term in ["key", "speed"] { tab.click(field("first", term)) }
+  expect notes_of(tab, "first") == "C4 | E4:0.5! F4:0.5" and notes_of(tab, "second") == "G4 A4!"
+}
+
 test "a repair can be vetoed from the tally, and then no pairing has it" {
   tab = open_tab("/")
   mark = css(".score .side-first .mark[data-note='12']")
   expect tab.count(mark) == 1
   tab.click("Lock note 12 for The Lins")
   expect tab.count(lins("[data-note='12'] .locked")) == 1
+  expect notes_of(tab, "first").contains("A4:2 | F#4! F#4:0.5")
   for rank in 1..=5 {
     tab.click(css("[role=tab]", showing: "No. {rank}"))
     expect tab.count(mark) == 0

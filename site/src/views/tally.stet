@@ -2,6 +2,7 @@
 import icons { Icon }
 import ../matching/pairing { Concessions, Pairing, Side }
 import ../matching/part { Part, Played }
+import ../music/editing
 import ../music/key { Key }
 import ../music/tune { beats_text }
 import ../state/couple
@@ -47,7 +48,7 @@ view Repair(side: Side, note: Played, in_key: Key) {
     <button
       class="ghost small"
       aria-label="Lock note {note.index + 1} for {couple.name_of(side)}"
-      on.click={couple.change(side, it => it.tune.notes[note.index].is_locked = true)}
+      on.click={couple.change(side, it => editing.lock(edit it.tune, note.index))}
     >
       <Icon name={icons.lock}/>
       "Lock"
