@@ -41,6 +41,28 @@ pub fn random_tune(seed: Int, size: Int) -> Tune {
   }
 }
 
+// A tune of up to `most` notes, with any of the pitches, lengths and terms that can be entered.
+pub fn wild_tune(seed: Int, most: Int) -> Tune {
+  var dice = random.new(u64.wrap(seed))
+  (lowest, longest) = (48 + dice.below(30), [4, 8, 24][dice.below(3)])
+  size = 1 + dice.below(most)
+  notes = List.filled_by(size, _ => Note {
+    pitch: if dice.below(10) == 0 { none } else { Pitch.of(lowest + dice.below(85 - lowest)) },
+    length: 1 + dice.below(longest),
+    is_locked: dice.below(6) == 0,
+  })
+
+  meter = Meter.all[dice.below(4)]
+  Tune {
+    notes,
+    meter,
+    pickup: dice.below(meter.bar),
+    allowance: dice.below(9),
+    may_change_key: dice.below(3) > 0,
+    may_slow_down: dice.below(3) > 0,
+  }
+}
+
 pub fn repaired(plain: Pairing) -> Pairing {
   repair.best_plan(plain, clashes.meetings(plain.first, plain.second)).carry_out(plain)
 }

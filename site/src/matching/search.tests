@@ -1,6 +1,7 @@
 import ../music/songbook
+import ./model
 import ./pairing { Side }
-import ./samples { random_tune, repaired, tune_of }
+import ./samples { random_tune, repaired, tune_of, wild_tune }
 
 test "a tune with no notes has no pairings" {
   expect best_pairings(tune_of(each("", "r r")), tune_of("C D E")).is_empty()
@@ -28,17 +29,33 @@ test "half speed is found where it fits, unless its family says no" {
   expect refused.map(it => it.second.length()) == [64; 5]
 }
 
-test "the shortcuts lose nothing against repairing every trial" (seed: u32) {
-  (first, second) = (random_tune(seed, 5), random_tune(Int(seed) + 1, 4))
+// Repairs every trial that the model lists, and compares the cheapest with what the search found.
+fn expect_nothing_lost(first: Tune, second: Tune) {
   if first.is_silent() or second.is_silent() { return }
-  voicings = trials.voicings(first, second)
-  var totals = trials.timings(first, second).filter_map(timing => {
-    voicings.map(it => repaired(trials.arrange(first, second, timing, it)).total()).min()
+  voicings = model.every_voicing(first, second)
+  cheapest = Map.of(model.every_timing(first, second), timing => {
+    totals = voicings.map(it => repaired(model.unrepaired(first, second, timing, it)).total())
+    (timing, totals.sorted()[0])
   })
 
-  totals.sort()
-  totals.truncate(5)
-  expect best_pairings(first, second).map(it => it.total()) == totals
+  found = best_pairings(first, second)
+  expect found.map(it => it.total()) == cheapest.values().sorted()[..min(cheapest.size, 5)]
+  expect found.all(it => cheapest.get(Timing.of(it)) == it.total())
+}
+
+test "the shortcuts lose nothing against repairing every trial" (seed: u32) {
+  expect_nothing_lost(random_tune(seed, 5), random_tune(Int(seed) + 1, 4))
+}
+
+test "the shortcuts lose nothing on longer tunes, with any allowance" (seed: u32) {
+  set_time_limit(120s)
+  expect_nothing_lost(wild_tune(seed, 40), wild_tune(Int(seed) + 1, 40))
+}
+
+test "the shortcuts lose nothing on the songbook" {
+  set_time_limit(120s)
+  at = each(0..songbook.songs.size / 2)
+  expect_nothing_lost(songbook.songs[2 * at].tune, songbook.songs[2 * at + 1].tune)
 }
 
 test "every pairing keeps to both families' terms, and has the tunes overlap" (seed: u32) {
@@ -55,9 +72,11 @@ test "every pairing keeps to both families' terms, and has the tunes overlap" (s
   }
 }
 
-test "the longest tunes, with the largest allowances, get five pairings" {
+test "the longest tunes, with the largest allowances, get the five cheapest pairings" {
   set_time_limit(120s)
   first = Tune { ..random_tune(1, 96), allowance: 8 }
   second = Tune { ..random_tune(2, 96), allowance: 8 }
-  expect best_pairings(first, second).size == 5
+  found = best_pairings(first, second)
+  expect found.size == 5 and found.any(it => it.first.tally() == 8 and it.second.tally() == 8)
+  expect_nothing_lost(first, second)
 }
