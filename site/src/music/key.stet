@@ -51,7 +51,7 @@ pub fn Key.spell(self, pitch: Int) -> Spelling {
   flattest = min(@sharps - 3, 1)
   fifths = flattest + (pitch * 7 - flattest).floor_mod(12)
   accidental = (fifths + 1).floor_div(7)
-  octave = (pitch - accidental) / 12 - 1
+  octave = (pitch - accidental).floor_div(12) - 1
   Spelling { step: octave * 7 + (fifths * 4).floor_mod(7), accidental }
 }
 
@@ -61,10 +61,10 @@ pub fn Key.accidental_at(self, step: Int) -> Int {
   (@sharps - place_among_sharps + 6).floor_div(7)
 }
 
-// Names a pitch, as in "F♯4".
+// Names a pitch, as in "F♯4". The octave below C0 is -1.
 pub fn Key.name_of(self, pitch: Int) -> Text {
   spelling = @spell(pitch)
-  letter = ["C", "D", "E", "F", "G", "A", "B"][spelling.step % 7]
+  letter = ["C", "D", "E", "F", "G", "A", "B"][spelling.step.floor_mod(7)]
   sign = ["♭", "", "♯"][spelling.accidental + 1]
-  "{letter}{sign}{spelling.step / 7}"
+  "{letter}{sign}{spelling.step.floor_div(7)}"
 }

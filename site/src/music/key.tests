@@ -28,13 +28,14 @@ test "a pitch is named for its key" {
   expect [60, 66, 70, 59].map(it => c_major.name_of(it)) == ["C4", "F♯4", "B♭4", "B3"]
   expect Key { sharps: 6 }.name_of(65) == "E♯4"
   expect Key { sharps: -5 }.name_of(59) == "C♭4"
+  expect c_major.name_of(11) == "B-1" and Key { sharps: 6 }.name_of(12) == "B♯-1"
 }
 
 test "a spelling gives its pitch back, and needs an accidental only outside the scale" {
   key = Key { sharps: each(-5..7) }
-  for pitch in 24..108 {
+  for pitch in 0..128 {
     spelling = key.spell(pitch)
-    natural = [0, 2, 4, 5, 7, 9, 11][spelling.step % 7] + 12 * (spelling.step / 7 + 1)
+    natural = [0, 2, 4, 5, 7, 9, 11][spelling.step.floor_mod(7)] + 12 * (spelling.step.floor_div(7) + 1)
     expect natural + spelling.accidental == pitch and spelling.accidental.abs() <= 1
     expect key.has(pitch) == (spelling.accidental == key.accidental_at(spelling.step))
   }
