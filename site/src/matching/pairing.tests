@@ -1,5 +1,6 @@
 import ./part { Placement }
-import ./samples { plain_pairing, tune_of }
+import ./pricing
+import ./samples { plain_pairing, repaired, tune_of, wild_pairing }
 
 fn clash_list(pairing: Pairing) -> List<Text> {
   pairing.clashes().map(it => "{it.time}: {it.interval().title} {it.points()}")
@@ -28,6 +29,13 @@ test "the total adds the clashes, the strays and both families' concessions" {
   // The second tune is now D and F sharp, and its D is under an E on its own downbeat.
   expect pairing.costs() == Costs { clashes: 6, strays: 1, first: 2, second: 1 + 2 + 1 }
   expect pairing.total() == 13
+}
+
+test "the costs are those of the price list, counted tick by tick" (seed: u32) {
+  pairing = repaired(wild_pairing(seed, 96))
+  costs = pricing.costs_of(pairing)
+  expect pairing.costs() == costs
+  expect pairing.total() == costs.clashes + costs.strays + costs.first + costs.second
 }
 
 test "moving by octaves isn't a change of key" {

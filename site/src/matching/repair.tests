@@ -1,6 +1,7 @@
 import ./clashes { Sounding }
 import ./part { Part }
-import ./samples { plain_pairing, random_tune, repaired, tune_of }
+import ./pricing
+import ./samples { plain_pairing, random_tune, repaired, tune_of, wild_pairing }
 
 test "the note that isn't locked gives way" {
   mended = repaired(plain_pairing(tune_of("B4:2!"), tune_of("C4:2")))
@@ -57,4 +58,20 @@ test "no other choice of repairs is cheaper, or as cheap with fewer changes" (se
       expect best <= (Pairing { ..plain, first, second }.total(), first.tally() + second.tally())
     }
   }
+}
+
+test "the repairs are the cheapest and fewest for tunes of any size and allowance" (seed: u32) {
+  set_time_limit(120s)
+  plain = wild_pairing(seed, 96)
+  mended = repaired(plain)
+  expect (mended.total(), mended.first.tally() + mended.second.tally())
+    == pricing.cheapest_repairs(plain)
+}
+
+// The search skips a trial on the word of these two figures.
+test "a plan saves what it says, and no more than the quick bound" (seed: u32) {
+  plain = wild_pairing(seed, 96)
+  meetings = clashes.meetings(plain.first, plain.second)
+  saved = plain.total() - repaired(plain).total()
+  expect best_plan(plain, meetings).saving == saved and saved <= most_saved(plain, meetings)
 }

@@ -3,7 +3,7 @@ import ../music/key { Key }
 import ../music/notation
 import ../music/tune { Allowance, Meter, Note, Pitch, Tune }
 import ./clashes
-import ./pairing { Pairing }
+import ./pairing { Pairing, Side }
 import ./part { Part, Placement }
 import ./repair
 
@@ -60,6 +60,23 @@ pub fn wild_tune(seed: Int, most: Int) -> Tune {
     allowance: dice.below(9),
     may_change_key: dice.below(3) > 0,
     may_slow_down: dice.below(3) > 0,
+  }
+}
+
+// Two wild tunes in any key, each placed in some way that its family allows.
+pub fn wild_pairing(seed: Int, most: Int) -> Pairing {
+  var dice = random.new(u64.wrap(seed))
+  parts = [wild_tune(seed + 1, most), wild_tune(seed + 2, most)].map(tune => Part(tune, Placement {
+    shift: 12 * (dice.below(6) - 3) + (if tune.may_change_key { dice.below(12) } else { 0 }),
+    is_slow: tune.may_slow_down and dice.below(3) == 0,
+    start: dice.below(2) * dice.below(95),
+  }))
+
+  Pairing {
+    first: parts[0],
+    second: parts[1],
+    flute: Side.all[dice.below(2)],
+    key: Key { sharps: dice.below(12) - 5 },
   }
 }
 

@@ -35,7 +35,8 @@ test "a spelling gives its pitch back, and needs an accidental only outside the 
   key = Key { sharps: each(-5..7) }
   for pitch in 0..128 {
     spelling = key.spell(pitch)
-    natural = [0, 2, 4, 5, 7, 9, 11][spelling.step.floor_mod(7)] + 12 * (spelling.step.floor_div(7) + 1)
+    natural =
+      [0, 2, 4, 5, 7, 9, 11][spelling.step.floor_mod(7)] + 12 * (spelling.step.floor_div(7) + 1)
     expect natural + spelling.accidental == pitch and spelling.accidental.abs() <= 1
     expect key.has(pitch) == (spelling.accidental == key.accidental_at(spelling.step))
   }
