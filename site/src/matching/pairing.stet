@@ -87,6 +87,11 @@ pub fn shortlist(pairings: [Pairing]) -> List<Pairing> {
   claim result.size == min(pairings.size, shortlist_size)
   claim every i in 1..result.size { result[i - 1].total() <= result[i].total() }
   claim every kept in result { pairings.has(kept) }
+  claim if pairings.size <= shortlist_size {
+    every other in pairings { result.has(other) }
+  }
+
+  claim if has_no_repeats(pairings) { has_no_repeats(result) }
 
   // The couple never misses a pairing that's cheaper than one they're shown.
   claim every other in pairings {
@@ -96,4 +101,10 @@ pub fn shortlist(pairings: [Pairing]) -> List<Pairing> {
   var ranked = pairings.sorted_by(pairing => pairing.total())
   ranked.truncate(shortlist_size)
   ranked
+}
+
+pub spec fn has_no_repeats(pairings: [Pairing]) -> Bool {
+  every j in 0..pairings.size {
+    every i in 0..j { pairings[i] != pairings[j] }
+  }
 }

@@ -53,6 +53,8 @@ pub fn Plan.fits_with(self, other: Plan, pairing: Pairing) -> Bool {
 
 pub fn Plan.carry_out(self, take pairing: Pairing) -> Pairing {
   claim result.first.tune == pairing.first.tune and result.second.tune == pairing.second.tune
+  claim result.first.placement == pairing.first.placement
+  claim result.second.placement == pairing.second.placement
 
   for change in @changes {
     edit part = if change.side == :first { pairing.first } else { pairing.second }

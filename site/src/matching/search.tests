@@ -7,6 +7,13 @@ test "a tune with no notes has no pairings" {
   expect best_pairings(tune_of(each("", "r r")), tune_of("C D E")).is_empty()
 }
 
+test "tiny tunes have a pairing only if their pickups let them overlap" {
+  // They start together, and either may go at half speed.
+  expect best_pairings(tune_of("C"), tune_of("E")).map(it => it.total()) == [0, 2, 2]
+  upbeat = Tune { ..tune_of("E"), pickup: 4, may_slow_down: false }
+  expect best_pairings(tune_of("C"), upbeat).is_empty()
+}
+
 test "a round is found to fit with itself, with no note altered" {
   round = songbook.named("Frère Jacques").tune
   found = best_pairings(round, round)

@@ -1,6 +1,6 @@
 // The ways of placing two tunes that the search tries: every timing, in every voicing.
 import ../music/key { Key }
-import ../music/tune { Tune }
+import ../music/tune { Tune, ticks_per_beat }
 import ./pairing { Pairing, Side }
 import ./part { Part, Placement }
 
@@ -21,9 +21,49 @@ pub fn Timing.of(pairing: Pairing) -> Timing {
   }
 }
 
+// The timings that README.md promises to try, said without the code that finds them.
 pub spec fn Timing.is_allowed_for(self, first: Tune, second: Tune) -> Bool {
-  (first.may_slow_down or not @first.is_slow) and (second.may_slow_down or not @second.is_slow)
+  opaque
+
+  (first_pace, second_pace) = (pace_of(@first), pace_of(@second))
+  (first_length, second_length) = (ticks_of(first) * first_pace, ticks_of(second) * second_pace)
+  delay = @delay(first, second)
+  stride = if delay >= 0 {
+    first.meter.stride * first_pace
+  } else {
+    second.meter.stride * second_pace
+  }
+
+  overlap = min(@first.start + first_length, @second.start + second_length)
+    - max(@first.start, @second.start)
+
+  (first.may_slow_down or not @first.is_slow)
+    and (second.may_slow_down or not @second.is_slow)
+    and not (@first.is_slow and @second.is_slow)
+    and @first.shift == 0
+    and @second.shift == 0
+    and min(@first.start, @second.start) == 0
+    and -64 <= delay <= 64
+    and max(delay, -delay) % stride == 0
+    and 3 * overlap >= 2 * min(first_length, second_length)
 }
+
+// The ticks from the first tune's first downbeat to the second's.
+spec fn Timing.delay(self, first: Tune, second: Tune) -> Int {
+  @second.start + second.pickup * pace_of(@second) - @first.start - first.pickup * pace_of(@first)
+}
+
+spec fn Timing.is_allowed_at_speeds_of(self, first: Part, second: Part) -> Bool {
+  @is_allowed_for(first.tune, second.tune)
+    and @first.is_slow == first.placement.is_slow
+    and @second.is_slow == second.placement.is_slow
+}
+
+spec fn pace_of(placement: Placement) -> Int {
+  if placement.is_slow { 2 } else { 1 }
+}
+
+pub spec fn ticks_of(tune: Tune) -> Int { tune.notes.sum(note => note.length) }
 
 // Who has the flute, and how far each tune is moved.
 pub data Voicing { flute: Side, first_shift: Int, second_shift: Int, key: Key, strays: Int }
@@ -35,25 +75,111 @@ pub spec fn Voicing.is_allowed_for(self, first: Tune, second: Tune) -> Bool {
 
 pub fn timings(first: Tune, second: Tune) -> List<Timing> {
   claim every timing in result { timing.is_allowed_for(first, second) }
-
-  var found = List<Timing>()
-  for (first_is_slow, second_is_slow) in [(false, false), (false, true), (true, false)] {
-    if first_is_slow and not first.may_slow_down { continue }
-    if second_is_slow and not second.may_slow_down { continue }
-    first_part = Part(first, Placement { is_slow: first_is_slow })
-    second_part = Part(second, Placement { is_slow: second_is_slow })
-    for delay in -longest_delay..=longest_delay {
-      if delayed(first_part, second_part, delay) is some(timing) { found.push(timing) }
-    }
+  claim every timing: Timing {
+    if timing.is_allowed_for(first, second) { result.has(timing) }
   }
 
+  claim every j in 0..result.size {
+    every i in 0..j { result[i] != result[j] }
+  }
+
+  claim if can_overlap(first, second) { not result.is_empty() } by {
+    some_timing_is_allowed(first, second)
+  }
+
+  (first_part, second_part) = (Part(first, Placement {}), Part(second, Placement {}))
+  slow = Placement { is_slow: true }
+  var found = entries(first_part, second_part)
+  if second.may_slow_down { found += entries(first_part, Part(second, slow)) }
+  if first.may_slow_down { found += entries(Part(first, slow), second_part) }
   found.sorted_by(timing => timing.first.start + timing.second.start)
+}
+
+// Two very short tunes with different pickups may have no timing that overlaps them enough.
+pub spec fn can_overlap(first: Tune, second: Tune) -> Bool {
+  first.pickup == second.pickup or max(ticks_of(first), ticks_of(second)) >= 5 * ticks_per_beat
+}
+
+proof fn some_timing_is_allowed(first: Tune, second: Tune) {
+  require can_overlap(first, second)
+  claim any timing: Timing { timing.is_allowed_for(first, second) }
+
+  // The twelve lags from `earliest` on all overlap enough, and one of them is on a strong beat.
+  slack = min(min(ticks_of(first), ticks_of(second)) / 3, 11)
+  earliest = if ticks_of(first) >= ticks_of(second) { -slack } else { slack - 11 }
+  from = earliest - first.pickup + second.pickup
+  stride = if from >= 0 { first.meter.stride } else { second.meter.stride }
+  lag = if first.pickup == second.pickup { 0 } else { earliest + (-from).floor_mod(stride) }
+  timing = Timing {
+    first: Placement { start: max(-lag, 0) },
+    second: Placement { start: max(lag, 0) },
+  }
+
+  prove timing.is_allowed_for(first, second) by {
+    cases first.meter
+    cases second.meter
+  }
+}
+
+// Nothing has been done to these parts yet, except that one may have been slowed.
+spec fn are_unplaced(first: Part, second: Part) -> Bool {
+  first.placement == Placement { is_slow: first.placement.is_slow }
+    and second.placement == Placement { is_slow: second.placement.is_slow }
+    and not (first.placement.is_slow and second.placement.is_slow)
+}
+
+// The timings at the speeds that these parts have.
+fn entries(first: Part, second: Part) -> List<Timing> {
+  proved require are_unplaced(first, second)
+  claim every timing in result { timing.is_allowed_at_speeds_of(first, second) }
+  claim every timing: Timing {
+    if timing.is_allowed_at_speeds_of(first, second) { result.has(timing) }
+  }
+
+  claim every j in 0..result.size {
+    every i in 0..j { result[i] != result[j] }
+  }
+
+  var found = List<Timing>()
+  for delay in -longest_delay..longest_delay + 1 {
+    invariant every timing in found {
+      timing.is_allowed_at_speeds_of(first, second)
+        and timing.delay(first.tune, second.tune) < delay
+    }
+
+    invariant every timing: Timing {
+      if timing.is_allowed_at_speeds_of(first, second)
+          and timing.delay(first.tune, second.tune) < delay {
+        found.has(timing)
+      }
+    }
+
+    invariant every j in 0..found.size {
+      every i in 0..j { found[i] != found[j] }
+    }
+
+    if delayed(first, second, delay) is some(timing) { found.push(timing) }
+  }
+
+  found
 }
 
 // Puts the second part's first downbeat `delay` ticks after the first's. It's none unless the later
 // one lands on a strong beat of the earlier, and they overlap for two thirds of the shorter.
 // Without that rule, the way to avoid every clash would be to play one tune after the other.
 fn delayed(first: Part, second: Part, delay: Int) -> Timing? {
+  proved require are_unplaced(first, second) and -longest_delay <= delay <= longest_delay
+  claim if result is some(timing) {
+    timing.is_allowed_at_speeds_of(first, second) and timing.delay(first.tune, second.tune) == delay
+  }
+
+  claim every timing: Timing {
+    if timing.is_allowed_at_speeds_of(first, second)
+        and timing.delay(first.tune, second.tune) == delay {
+      result == timing
+    }
+  }
+
   leader = if delay >= 0 { first } else { second }
   if not leader.is_strong_beat(leader.first_downbeat() + delay.abs()) { return none }
 
@@ -72,20 +198,51 @@ fn delayed(first: Part, second: Part, delay: Int) -> Timing? {
 // most promising come first.
 pub fn voicings(first: Tune, second: Tune) -> List<Voicing> {
   claim every voiced in result { voiced.is_allowed_for(first, second) }
+  claim not result.is_empty()
+  claim every flute: Side { has_every_key(result, first, second, flute, 12) }
 
-  var found = List<Voicing>()
-  for flute in Side.all {
-    found.push(voicing(first, second, flute, 0, 0))
-    for semitones in 1..12 {
-      if second.may_change_key { found.push(voicing(first, second, flute, 0, semitones)) }
-      if first.may_change_key { found.push(voicing(first, second, flute, semitones, 0)) }
-    }
-  }
-
+  found = keys_with(first, second, :first) + keys_with(first, second, :second)
   found.sorted_by(it => (it.strays, it.key.sharps.abs()))
 }
 
+fn keys_with(first: Tune, second: Tune, flute: Side) -> List<Voicing> {
+  claim every voiced in result { voiced.is_allowed_for(first, second) }
+  claim has_every_key(result, first, second, flute, 12)
+
+  var found: List<Voicing> = [voicing(first, second, flute, 0, 0)]
+  for semitones in 1..12 {
+    invariant has_every_key(found, first, second, flute, semitones)
+
+    if second.may_change_key { found.push(voicing(first, second, flute, 0, semitones)) }
+    if first.may_change_key { found.push(voicing(first, second, flute, semitones, 0)) }
+  }
+
+  found
+}
+
+// Both tunes are tried in their own keys, and each that may move is tried at every rise below
+// `end`.
+spec fn has_every_key(all: [Voicing], first: Tune, second: Tune, flute: Side, end: Int) -> Bool {
+  has_voicing(all, flute, 0, 0) and every rise in 1..end {
+    (not first.may_change_key or has_voicing(all, flute, rise, 0))
+      and (not second.may_change_key or has_voicing(all, flute, 0, rise))
+  }
+}
+
+spec fn has_voicing(all: [Voicing], flute: Side, first_rise: Int, second_rise: Int) -> Bool {
+  any voiced in all {
+    voiced.flute == flute
+      and voiced.first_shift.floor_mod(12) == first_rise
+      and voiced.second_shift.floor_mod(12) == second_rise
+  }
+}
+
 fn voicing(first: Tune, second: Tune, flute: Side, first_rise: Int, second_rise: Int) -> Voicing {
+  proved require 0 <= first_rise < 12 and 0 <= second_rise < 12
+  claim result.flute == flute
+  claim result.first_shift.floor_mod(12) == first_rise
+  claim result.second_shift.floor_mod(12) == second_rise
+
   first_shift = into_range(first, first_rise, flute == :first)
   second_shift = into_range(second, second_rise, flute == :second)
   pitches =
