@@ -35,11 +35,39 @@ pub fn Meeting.points_after(self, first_move: Int, second_move: Int) -> Int {
   if @is_downbeat { 2 * interval.points } else { interval.points }
 }
 
+// Each meeting is of two notes that aren't rests, and none goes back to an earlier note.
+pub spec fn follow(found: [Meeting], first: Part, second: Part) -> Bool {
+  (every meeting in found {
+    meeting.first.is_note_of(first) and meeting.second.is_note_of(second)
+  })
+    and every j in 0..found.size {
+      every i in 0..j {
+        found[i].first.index <= found[j].first.index
+          and found[i].second.index <= found[j].second.index
+      }
+    }
+}
+
+spec fn Sounding.is_note_of(self, part: Part) -> Bool {
+  0 <= @index < part.tune.notes.size and part.tune.notes[@index].pitch is not none
+}
+
 // The meetings are in order of time.
 pub fn meetings(first: Part, second: Part) -> List<Meeting> {
+  claim follow(result, first, second)
+
   (first_notes, second_notes) = (first.played(), second.played())
   var found = List<Meeting>()
   for time in max(first.placement.start, second.placement.start)..min(first.end(), second.end()) {
+    invariant every meeting in found {
+      meeting.first.is_note_of(first)
+        and meeting.second.is_note_of(second)
+        and have_ended(first_notes[..meeting.first.index], time)
+        and have_ended(second_notes[..meeting.second.index], time)
+    }
+
+    invariant follow(found, first, second)
+
     if not (first.is_strong_beat(time) or second.is_strong_beat(time)) { continue }
     found.push(Meeting {
       time,
@@ -50,6 +78,10 @@ pub fn meetings(first: Part, second: Part) -> List<Meeting> {
   }
 
   found
+}
+
+spec fn have_ended(notes: [Played], time: Int) -> Bool {
+  every note in notes { note.start + note.length <= time }
 }
 
 // The time has to be within the part. It's none during a rest.

@@ -2,7 +2,7 @@
 // the next. Repairs in different knots affect each other only by using up the allowances.
 import ./clashes { Meeting, Sounding }
 import ./pairing { Pairing, Side }
-import ./plan { Change, Plan, price_of_altering }
+import ./plan { Change, Plan, is_movable, price_of_altering }
 
 // What may be done with one side's note at a meeting. Only an unlocked note that clashes may move,
 // and that's decided when it's `fresh`. It's `held` at any later meetings.
@@ -19,11 +19,73 @@ pub fn note_of(meeting: Meeting, side: Side) -> Sounding {
   if side == :first { meeting.first } else { meeting.second }
 }
 
+spec fn Link.role(self, side: Side) -> Role {
+  if side == :first { @first } else { @second }
+}
+
+// Whether this is where it's decided how a change's note moves.
+spec fn Link.decides(self, change: Change) -> Bool {
+  @role(change.side) == :fresh and note_of(@meeting, change.side).index == change.index
+}
+
+spec fn Link.is_open_in(self, pairing: Pairing) -> Bool {
+  (@first != :fresh or is_movable(pairing, :first, @meeting.first.index))
+    and (@second != :fresh or is_movable(pairing, :second, @meeting.second.index))
+}
+
+// Its fresh notes weren't yet sounding at an earlier meeting, so no note is decided twice.
+spec fn Link.is_after(self, earlier: Meeting) -> Bool {
+  (@first != :fresh or earlier.first.index < @meeting.first.index)
+    and (@second != :fresh or earlier.second.index < @meeting.second.index)
+}
+
+spec fn decide(links: [Link], plan: Plan) -> Bool {
+  every change in plan.changes {
+    any link in links { link.decides(change) }
+  }
+}
+
+pub spec fn Knot.decides(self, plan: Plan) -> Bool { decide(@links, plan) }
+
+pub spec fn Knot.decides_change(self, change: Change) -> Bool {
+  any link in @links { link.decides(change) }
+}
+
+pub spec fn Knot.is_sound(self, pairing: Pairing) -> Bool {
+  (every link in @links { link.is_open_in(pairing) }) and every j in 0..@links.size {
+    every i in 0..j { @links[j].is_after(@links[i].meeting) }
+  }
+}
+
+pub spec fn Knot.is_after(self, earlier: Knot) -> Bool {
+  every link in @links {
+    every other in earlier.links { link.is_after(other.meeting) }
+  }
+}
+
 pub fn find(pairing: Pairing, meetings: [Meeting]) -> List<Knot> {
+  proved require clashes.follow(meetings, pairing.first, pairing.second)
+  claim every knot in result { knot.is_sound(pairing) }
+  claim every j in 0..result.size {
+    every i in 0..j { result[j].is_after(result[i]) }
+  }
+
   (firsts, seconds) = (roles(pairing, :first, meetings), roles(pairing, :second, meetings))
   var found = List<Knot>()
   for at, meeting in meetings {
+    invariant every knot in found {
+      every link in knot.links { meetings[..at].has(link.meeting) }
+    }
+
+    invariant every knot in found { knot.is_sound(pairing) }
+    invariant every j in 0..found.size {
+      every i in 0..j { found[j].is_after(found[i]) }
+    }
+
     (first, second) = (firsts[at], seconds[at])
+    spec next = Link { meeting, first, second }
+    prove next.is_open_in(pairing)
+    prove every earlier in meetings[..at] { next.is_after(earlier) }
     if first == :fixed and second == :fixed { continue }
     if first != :held and second != :held { found.push(Knot { links: [] }) }
     found[found.size - 1].links.push(Link { meeting, first, second })
@@ -33,6 +95,16 @@ pub fn find(pairing: Pairing, meetings: [Meeting]) -> List<Knot> {
 }
 
 fn roles(pairing: Pairing, side: Side, meetings: [Meeting]) -> List<Role> {
+  proved require clashes.follow(meetings, pairing.first, pairing.second)
+  claim result.size == meetings.size
+  claim every at in 0..meetings.size {
+    index = note_of(meetings[at], side).index
+    if result[at] == :fresh {
+      is_movable(pairing, side, index)
+        and (at == 0 or note_of(meetings[at - 1], side).index < index)
+    }
+  }
+
   notes = pairing.part(side).tune.notes
   var may_move = List.filled(notes.size, false)
   for meeting in meetings {
@@ -50,15 +122,33 @@ fn roles(pairing: Pairing, side: Side, meetings: [Meeting]) -> List<Role> {
 // The plans for this knot that save something, including the best for each pair of counts. It goes
 // through the meetings in order, and keeps one draft for each case that later ones can tell apart.
 pub fn Knot.plans(self, pairing: Pairing) -> List<Plan> {
+  proved require @is_sound(pairing)
+  claim every plan in result { plan.keeps_terms_of(pairing) and @decides(plan) }
+
   var drafts: List<Draft> = [Draft { plan: Plan {} }]
-  for link in @links {
+  for at, link in @links {
+    invariant every draft in drafts {
+      draft.plan.keeps_terms_of(pairing) and decide(@links[..at], draft.plan)
+    }
+
     meeting = link.meeting
     if link.first != :held {
       drafts = begin_note(drafts, :first, options(pairing, link, :first), pairing)
     }
 
+    prove every draft in drafts {
+      draft.plan.keeps_terms_of(pairing) and every change in draft.plan.changes {
+        (change.side == :first and link.decides(change))
+          or any earlier in @links[..at] { earlier.decides(change) }
+      }
+    }
+
     if link.second != :held {
       drafts = begin_note(drafts, :second, options(pairing, link, :second), pairing)
+    }
+
+    prove every draft in drafts {
+      draft.plan.keeps_terms_of(pairing) and decide(@links[..at + 1], draft.plan)
     }
 
     for edit draft in drafts {
@@ -72,6 +162,12 @@ pub fn Knot.plans(self, pairing: Pairing) -> List<Plan> {
 
 // A plan for each way to move a side's note.
 fn options(pairing: Pairing, link: Link, side: Side) -> List<Plan> {
+  proved require link.is_open_in(pairing) and link.role(side) != :held
+  claim every choice in result {
+    choice.is_sound_for(pairing)
+      and every change in choice.changes { change.side == side and link.decides(change) }
+  }
+
   if (if side == :first { link.first } else { link.second }) == :fixed { return [] }
   note = note_of(link.meeting, side)
   [-1, 1].map(way => {
@@ -87,10 +183,39 @@ fn begin_note(
   choices: [Plan],
   pairing: Pairing,
 ) -> List<Draft> {
+  proved require every draft in drafts { draft.plan.keeps_terms_of(pairing) }
+  proved require every choice in choices {
+    choice.is_sound_for(pairing)
+      and every draft in drafts { draft.plan.shares_no_note_with(choice) }
+  }
+
+  claim every draft in result {
+    draft.plan.keeps_terms_of(pairing) and is_made_from(draft.plan, old drafts, choices)
+  }
+
   var next = List<Draft>()
-  for draft in take drafts { keep_if_best(edit next, draft.moving(side, 0)) }
+  spec given = drafts
+  for draft in take drafts {
+    invariant every kept in next {
+      any earlier in given { kept.plan == earlier.plan }
+    }
+
+    keep_if_best(edit next, draft.moving(side, 0))
+  }
+
+  spec unaltered = next
   for at in 0..next.size {
+    invariant unaltered.is_prefix_of(next)
+    invariant every draft in next {
+      draft.plan.keeps_terms_of(pairing) and is_made_from(draft.plan, given, choices)
+    }
+
     for choice in choices {
+      invariant unaltered.is_prefix_of(next)
+      invariant every draft in next {
+        draft.plan.keeps_terms_of(pairing) and is_made_from(draft.plan, given, choices)
+      }
+
       if not next[at].plan.fits_with(choice, pairing) { break }
       altered = Draft { ..next[at], plan: next[at].plan.plus(choice) }
       next.push(altered.moving(side, choice.changes[0].move))
@@ -98,6 +223,13 @@ fn begin_note(
   }
 
   next
+}
+
+spec fn is_made_from(plan: Plan, drafts: [Draft], choices: [Plan]) -> Bool {
+  every change in plan.changes {
+    (any draft in drafts { draft.plan.changes.has(change) })
+      or any choice in choices { choice.changes.has(change) }
+  }
 }
 
 fn Draft.moving(take self, side: Side, move: Int) -> Draft {

@@ -52,6 +52,8 @@ pub fn Pairing.instrument(self, side: Side) -> Instrument {
 
 pub fn Pairing.end(self) -> Int { max(@first.end(), @second.end()) }
 
+pub spec fn Pairing.is_unrepaired(self) -> Bool { @first.tally() == 0 and @second.tally() == 0 }
+
 pub fn Pairing.unrepaired(self) -> Pairing {
   Pairing {
     ..self,

@@ -76,6 +76,11 @@ pub fn Part.played(self) -> List<Played> {
       and result[i].start == @placement.start + notes[..i].sum(note => note.length) * pace
   }
 
+  // A note ends before any later one begins.
+  claim every j in 0..notes.size {
+    every i in 0..j { result[i].start + result[i].length <= result[j].start }
+  }
+
   // A locked note moves only with its whole melody.
   claim every i in 0..notes.size {
     if notes[i].is_locked { @is_faithful(i, result[i]) }

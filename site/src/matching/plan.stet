@@ -4,6 +4,12 @@ import ./pairing { Pairing, Side, points_per_altered_note, points_per_stray }
 
 pub data Change { side: Side, index: Int, move: Int }
 
+// Whether a side has a note at this index that's neither locked nor a rest.
+pub spec fn is_movable(pairing: Pairing, side: Side, index: Int) -> Bool {
+  notes = if side == :first { pairing.first.tune.notes } else { pairing.second.tune.notes }
+  0 <= index < notes.size and not notes[index].is_locked and notes[index].pitch is not none
+}
+
 // `saving` is what it takes off a pairing's total, and the counts are of each family's changes.
 // `distance` is the semitones that its notes move in all.
 pub data Plan {
@@ -12,6 +18,32 @@ pub data Plan {
   first_count: Int = 0,
   second_count: Int = 0,
   changes: List<Change> = [],
+}
+
+pub spec fn Plan.keeps_terms_of(self, pairing: Pairing) -> Bool {
+  @is_sound_for(pairing)
+    and @first_count <= pairing.first.tune.allowance
+    and @second_count <= pairing.second.tune.allowance
+}
+
+// Its counts are right, and it moves only notes that may move, each just once and by a step.
+pub spec fn Plan.is_sound_for(self, pairing: Pairing) -> Bool {
+  @first_count == @changes.count(change => change.side == :first)
+    and @second_count == @changes.count(change => change.side == :second)
+    and every change in @changes {
+      is_movable(pairing, change.side, change.index) and change.move != 0 and -2 <= change.move <= 2
+    }
+    and every j in 0..@changes.size {
+      every i in 0..j { are_apart(@changes[i], @changes[j]) }
+    }
+}
+
+pub spec fn are_apart(a: Change, b: Change) -> Bool { a.side != b.side or a.index != b.index }
+
+pub spec fn Plan.shares_no_note_with(self, other: Plan) -> Bool {
+  every a in @changes {
+    every b in other.changes { are_apart(a, b) }
+  }
 }
 
 // A step always lands in the key, so a stray stops being one.
@@ -31,6 +63,13 @@ pub fn Plan.of(change: Change, price: Int) -> Plan {
 }
 
 pub fn Plan.plus(self, other: Plan) -> Plan {
+  claim result.changes == @changes + other.changes
+  claim every pairing: Pairing {
+    if @is_sound_for(pairing) and other.is_sound_for(pairing) and @shares_no_note_with(other) {
+      result.is_sound_for(pairing)
+    }
+  }
+
   Plan {
     saving: @saving + other.saving,
     distance: @distance + other.distance,
@@ -52,11 +91,22 @@ pub fn Plan.fits_with(self, other: Plan, pairing: Pairing) -> Bool {
 }
 
 pub fn Plan.carry_out(self, take pairing: Pairing) -> Pairing {
+  proved require pairing.is_unrepaired() and @keeps_terms_of(pairing)
+  claim never panics
+  claim result.first.tally() == @first_count and result.second.tally() == @second_count
   claim result.first.tune == pairing.first.tune and result.second.tune == pairing.second.tune
   claim result.first.placement == pairing.first.placement
   claim result.second.placement == pairing.second.placement
 
-  for change in @changes {
+  for at, change in @changes {
+    invariant pairing.first.tune == (old pairing).first.tune
+      and pairing.second.tune == (old pairing).second.tune
+    invariant pairing.first.tally() == @changes[..at].count(it => it.side == :first)
+    invariant pairing.second.tally() == @changes[..at].count(it => it.side == :second)
+    invariant every i in at..@changes.size {
+      pairing.part(@changes[i].side).moves.get(@changes[i].index) == 0
+    }
+
     edit part = if change.side == :first { pairing.first } else { pairing.second }
     if not part.alter(change.index, change.move) { panic("a repair broke a family's terms") }
   }

@@ -89,6 +89,7 @@ fn best_voiced(
 // Repairs a pairing, if that brings its total below the ceiling. Most can't get there, so the tests
 // go from the quickest to the slowest.
 fn repaired_below(ceiling: Int?, plain: Pairing, strays: Int) -> Pairing? {
+  proved require plain.is_unrepaired()
   claim if ceiling is none { result is not none }
 
   // Mending a stray costs more than leaving it, so none of these points can be won back.
