@@ -1,9 +1,12 @@
 // A tune as it's played in a pairing. The promises to each family are kept here.
 import ../music/tune { Tune }
 
+// Three octaves can take any tune to either instrument, and leave every note within MIDI's range.
+pub type Shift = Int where -36 <= it <= 36
+
 // What's done to a whole tune: it's moved by `shift` semitones, may go at half speed, and begins
 // at the tick `start`.
-pub data Placement { shift: Int = 0, is_slow: Bool = false, start: Int = 0 }
+pub data Placement { shift: Shift = 0, is_slow: Bool = false, start: Size = 0 }
 
 pub fn Placement.stretch(self) -> Int {
   if @is_slow { 2 } else { 1 }
@@ -67,6 +70,7 @@ pub fn Part.tally(self) -> Int { @moves.count(move => move != 0) }
 pub fn Part.played(self) -> List<Played> {
   spec notes = @tune.notes
   spec pace = if @placement.is_slow { 2 } else { 1 }
+  claim never panics
   claim result.size == notes.size
 
   // No note is dropped, reordered or given another rhythm.

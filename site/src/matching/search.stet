@@ -6,6 +6,7 @@ import ./repair
 import ./trials { Timing, Voicing }
 
 pub fn best_pairings(first: Tune, second: Tune) -> List<Pairing> {
+  claim terminates
   claim result.size <= shortlist_size
   claim every i in 1..result.size { result[i - 1].total() <= result[i].total() }
 

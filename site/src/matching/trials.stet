@@ -2,7 +2,7 @@
 import ../music/key { Key }
 import ../music/tune { Tune, ticks_per_beat }
 import ./pairing { Pairing, Side }
-import ./part { Part, Placement }
+import ./part { Part, Placement, Shift }
 
 // One tune's first downbeat comes at most sixteen beats after the other's.
 const longest_delay = 64
@@ -66,7 +66,7 @@ spec fn pace_of(placement: Placement) -> Int {
 pub spec fn ticks_of(tune: Tune) -> Int { tune.notes.sum(note => note.length) }
 
 // Who has the flute, and how far each tune is moved.
-pub data Voicing { flute: Side, first_shift: Int, second_shift: Int, key: Key, strays: Int }
+pub data Voicing { flute: Side, first_shift: Shift, second_shift: Shift, key: Key, strays: Int }
 
 pub spec fn Voicing.is_allowed_for(self, first: Tune, second: Tune) -> Bool {
   (first.may_change_key or @first_shift % 12 == 0)
@@ -197,6 +197,7 @@ fn delayed(first: Part, second: Part, delay: Int) -> Timing? {
 // Either tune may move to any key while the other stays, since moving both would gain nothing. The
 // most promising come first.
 pub fn voicings(first: Tune, second: Tune) -> List<Voicing> {
+  proved require not first.is_silent() and not second.is_silent()
   claim every voiced in result { voiced.is_allowed_for(first, second) }
   claim not result.is_empty()
   claim every flute: Side { has_every_key(result, first, second, flute, 12) }
@@ -206,6 +207,7 @@ pub fn voicings(first: Tune, second: Tune) -> List<Voicing> {
 }
 
 fn keys_with(first: Tune, second: Tune, flute: Side) -> List<Voicing> {
+  proved require not first.is_silent() and not second.is_silent()
   claim every voiced in result { voiced.is_allowed_for(first, second) }
   claim has_every_key(result, first, second, flute, 12)
 
@@ -238,6 +240,7 @@ spec fn has_voicing(all: [Voicing], flute: Side, first_rise: Int, second_rise: I
 }
 
 fn voicing(first: Tune, second: Tune, flute: Side, first_rise: Int, second_rise: Int) -> Voicing {
+  proved require not first.is_silent() and not second.is_silent()
   proved require 0 <= first_rise < 12 and 0 <= second_rise < 12
   claim result.flute == flute
   claim result.first_shift.floor_mod(12) == first_rise
@@ -252,7 +255,10 @@ fn voicing(first: Tune, second: Tune, flute: Side, first_rise: Int, second_rise:
 }
 
 // Adds to a rise the octaves that put a tune where its instrument sounds best.
-fn into_range(tune: Tune, rise: Int, is_flute: Bool) -> Int {
+fn into_range(tune: Tune, rise: Int, is_flute: Bool) -> Shift {
+  proved require not tune.is_silent() and 0 <= rise < 12
+  claim never panics
+
   pitches = tune.pitches()
   center = if is_flute { flute_center } else { strings_center }
   gap = center - (pitches.sum() / pitches.size + rise)
