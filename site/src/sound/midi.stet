@@ -1,7 +1,7 @@
 // Writes a Standard MIDI File, for the musicians' own software.
 import ../matching/pairing { Instrument }
 import ../music/tune { ticks_per_beat }
-import ./passage { Passage, Tempo }
+import ./passage { Heard, Passage, Tempo, heard }
 
 const note_off = 0x80
 const note_on = 0x90
@@ -16,6 +16,12 @@ table program(instrument: Instrument) -> u8 {
 
 // There's a track for the tempo, and then one for each instrument.
 pub fn write(music: Passage, tempo: Tempo) -> List<u8> {
+  claim result
+    == chunk("MThd", [0, 1, 0, 3, 0, 4])
+      + track([0, 0xFF, 0x51, 3] + big_endian_bytes(60_000_000 / tempo, 3))
+      + track([0, 0xC0, 73] + events_for(music.heard_on(:flute), 0, 0))
+      + track([0, 0xC1, 48] + events_for(music.heard_on(:strings), 1, 0))
+
   var file = concat(["MThd"])
   file.put_be32(6)
   for field in [1, 1 + Instrument.all.size, ticks_per_beat] { file.put_be16(u16(field)) }
@@ -24,7 +30,27 @@ pub fn write(music: Passage, tempo: Tempo) -> List<u8> {
   file
 }
 
+spec fn chunk(name: Str, body: [u8]) -> [u8] { name.bytes + big_endian_bytes(body.size, 4) + body }
+
+spec fn track(events: [u8]) -> [u8] { chunk("MTrk", events + [0, 0xFF, 0x2F, 0]) }
+
+// From `time` on, each note is a wait, a key pressed, a wait and that key released.
+spec fn events_for(notes: [Heard], channel: Int, time: Int) -> [u8] {
+  note = notes.first() else return []
+  wait_for(note.start - time, 0)
+    + [u8.wrap(0x90 + channel), u8.wrap(note.pitch), velocity]
+    + wait_for(note.length, 0)
+    + [u8.wrap(0x80 + channel), u8.wrap(note.pitch), 0]
+    + events_for(notes[1..], channel, note.start + note.length)
+}
+
+spec fn wait_for(ticks: Int, top_bit: Int) -> [u8] {
+  (if ticks >= 128 { wait_for(ticks / 128, 128) } else { [] }) + [u8.wrap(top_bit + ticks % 128)]
+}
+
 fn add_track(edit file: List<u8>, events: [u8]) {
+  claim file == old file + track(events)
+
   end_of_track: List<u8> = [0, 0xFF, 0x2F, 0]
   file.extend("MTrk")
   file.put_be32(u32(events.size + end_of_track.size))
@@ -33,14 +59,25 @@ fn add_track(edit file: List<u8>, events: [u8]) {
 }
 
 fn tempo_event(tempo: Tempo) -> List<u8> {
+  claim result == [0, 0xFF, 0x51, 3] + big_endian_bytes(60_000_000 / tempo, 3)
+
   microseconds = 60_000_000 / tempo
   [0, 0xFF, 0x51, 3, u8(microseconds >> 16), u8.wrap(microseconds >> 8), u8.wrap(microseconds)]
 }
 
 fn note_events(music: Passage, instrument: Instrument) -> List<u8> {
+  spec expected = [0, u8(0xC0 + Int(instrument)), program(instrument)]
+    + events_for(music.heard_on(instrument), Int(instrument), 0)
+  claim result == expected
+  claim never panics
+
   channel = Int(instrument)
   var events: List<u8> = [0, u8(program_change + channel), program(instrument)], time = 0
-  for cue in music.cues.filter(it => it.instrument == instrument) {
+  cues = music.cues.filter(it => it.instrument == instrument)
+  for at, cue in cues {
+    invariant events + events_for(heard(cues, 0)[at..], channel, time) == expected
+    invariant 0 <= time and every later in cues[at..] { time <= later.start }
+
     events += wait_bytes(cue.start - time)
     events.extend([u8(note_on + channel), u8(cue.pitch), velocity])
     events += wait_bytes(cue.length)
@@ -53,8 +90,14 @@ fn note_events(music: Passage, instrument: Instrument) -> List<u8> {
 
 // Each byte has seven bits of the number, and all but the last have their top bit set.
 fn wait_bytes(ticks: Int) -> List<u8> {
+  proved require ticks >= 0
+  claim result == wait_for(ticks, 0)
+
   var bytes: List<u8> = [u8(ticks % 128)], rest = ticks / 128
   while rest > 0 {
+    invariant rest >= 0
+      and (if rest > 0 { wait_for(rest, 128) } else { [] }) + bytes == wait_for(ticks, 0)
+
     bytes.insert(0, u8(128 + rest % 128))
     rest /= 128
   }
