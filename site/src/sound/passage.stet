@@ -140,9 +140,24 @@ pub data Tone { instrument: Instrument, pitch: Int, at: F64, seconds: F64 }
 
 pub fn Tone.frequency(self) -> F64 { 440.0 * 2.0.pow(F64(@pitch - 69) / 12.0) }
 
+pub spec fn Tone.sounds(self, cue: Cue) -> Bool {
+  @instrument == cue.instrument and @pitch == cue.pitch
+}
+
+// Beyond this, which is some years of music, a proof can't count on a float to tell ticks apart.
+pub spec fn Passage.has_exact_times(self) -> Bool { @to <= 1_000_000_000 }
+
 // The tones from one tick on, if that's heard at the time `begin`. A note that's already under way
 // is sounded for what's left of it.
 pub fn Passage.tones(self, from: F64, tempo: Tempo, begin: F64) -> List<Tone> {
+  spec left = @cues.filter(cue => F64(cue.start + cue.length) > from)
+  claim result.size == left.size and every i in 0..left.size { result[i].sounds(left[i]) }
+
+  // From the top, that's every note.
+  claim if from == F64(@from) and @has_exact_times() {
+    result.size == @cues.size and every i in 0..@cues.size { result[i].sounds(@cues[i]) }
+  }
+
   seconds = seconds_per_tick(tempo)
   @cues.filter(cue => F64(cue.start + cue.length) > from).map(cue => {
     start = max(F64(cue.start), from)

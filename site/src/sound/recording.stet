@@ -11,6 +11,15 @@ pub fn seconds_of(music: Passage, tempo: Tempo) -> F64 {
 }
 
 pub fn record(music: Passage, tempo: Tempo) -> List<u8> {
+  // The instruments are given each of its notes once, in order, and no others.
+  claim before Hall.play(_, tone, _) {
+    if music.has_exact_times() {
+      music.cues.get(Hall.play.calls.size) is some(cue) and tone.sounds(cue)
+    }
+  }
+
+  claim if succeeds and music.has_exact_times() { Hall.play.calls.size == music.cues.size }
+
   studio = OfflineAudioContext(2, (seconds_of(music, tempo) * F64(sample_rate)).ceil(), sample_rate)
   hall = Hall(studio)
   for tone in music.tones(F64(music.from), tempo, 0.1) { hall.play(tone, hall.input) }

@@ -86,14 +86,26 @@ task perform {
 // Plays on from the position until the passage ends or the tempo is changed. Returns false if
 // there's no sound.
 fn play_at_one_tempo(music: Passage) -> Bool {
+  // The speaker gets the passage's tones in order, with none skipped, repeated or added.
+  claim Passage.tones.calls.size <= 1
+  claim before Speaker.play(tone) {
+    any Passage.tones(played, _, _, _) returned all {
+      played == music and all.get(Speaker.play.calls.size) is some(next) and identical(tone, next)
+    }
+  }
+
   (pace, from) = (@tempo, @position)
   begin = (Speaker.now() else return false) + lead_in
   tones = music.tones(from, pace, begin)
   var sent = 0
   while @tempo == pace and @position < F64(music.to) {
+    invariant sent == Speaker.play.calls.size
+
     now = Speaker.now() else return false
     @position = from + max(now - begin, 0.0) / seconds_per_tick(pace)
     while sent < tones.size and tones[sent].at <= now + lookahead {
+      invariant sent == Speaker.play.calls.size
+
       Speaker.play(tones[sent])
       sent += 1
     }

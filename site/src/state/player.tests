@@ -1,5 +1,10 @@
 import test_tabs { css, open_tab }
+import ../entering { enter_notes, field }
 import ../listening { FakeSpeaker, listen, tones }
+import ../matching/samples { tune_of }
+import ../matching/search
+import ../music/tune { Tune }
+import ../sound/reading_back { processional }
 
 with test_tabs, Speaker = FakeSpeaker {}
 
@@ -29,6 +34,37 @@ test "the tunes play apart, then together, and then go round again" {
   under = both.filter(it => it.instrument == :strings)
   expect under.map(it => it.pitch) == strings.map(it => it.pitch)
   expect (under[0].at - both[0].at).to_fixed(3) == "1.000"
+}
+
+test "the loop sounds every note of the chosen pairing, with its repairs, and then repeats" {
+  set_time_limit(120s)
+  (first, second) = ("C4:2! D r E:2 B3:2 C4:0.25", "D4:2 C:2! F:2 A:2 G:0.5")
+  tunes = [first, second].map(it => Tune { ..tune_of(it), may_change_key: false })
+  pairing = search.best_pairings(tunes[0], tunes[1])[3]
+  expect pairing.first.tally() + pairing.second.tally() > 0
+
+  tab = open_tab("/")
+  for (side, notes) in [("first", first), ("second", second)] {
+    enter_notes(tab, side, notes)
+    tab.click(field(side, "key"))
+  }
+
+  tab.click(css("[role=tab]", showing: "No. 4"))
+  tab.type("Pace", "120")
+  tab.click("Play")
+  listen(26s)
+  (score, sounded) = (processional(pairing), tones())
+  for at, cue in score + [score[0]] {
+    tone = sounded[at]
+    expect (tone.instrument, tone.pitch, tone.seconds)
+      == (cue.instrument, cue.pitch, F64(cue.length) / 8.0)
+  }
+
+  together = score.size / 2
+  for at in together..score.size {
+    ticks = 8.0 * (sounded[at].at - sounded[together].at)
+    expect ticks.to_fixed(3) == "{score[at].start - score[together].start}.000"
+  }
 }
 
 test "Stop silences the notes that were sent ahead, and sends no more" {

@@ -1,6 +1,9 @@
 import math { tau }
-import test_tabs { becomes_true, open_tab }
-import ../entering { enter_notes }
+import test_tabs { becomes_true, css, open_tab }
+import ../entering { enter_notes, field }
+import ../matching/search
+import ../music/wedding { sample_wedding }
+import ../sound/reading_back { midi_notes, processional }
 
 with test_tabs
 
@@ -10,6 +13,16 @@ test "the MIDI file has the pace that was set" {
   tab.click("Save as MIDI")
   [file] = tab.downloads() else panic("there should be one file")
   expect file.name == "processional.mid" and file.body.contains([0x51, 3, 0x07, 0xA1, 0x20])
+}
+
+test "the MIDI file has the notes of whichever pairing is chosen" {
+  set_time_limit(120s)
+  tab = open_tab("/")
+  for at, pairing in search.best_pairings(sample_wedding.first.tune, sample_wedding.second.tune) {
+    tab.click(css("[role=tab]", showing: "No. {at + 1}"))
+    tab.click("Save as MIDI")
+    expect midi_notes(tab.downloads()[at].body) == processional(pairing)
+  }
 }
 
 // How loud a frequency is in the left channel, over a tenth of a second.
@@ -40,6 +53,25 @@ test "the real instruments are in tune, and are recorded apart and then together
   expect loudness(wav, 200, 831.0) < 0.02 and loudness(wav, 200, 932.0) < 0.02
   expect loudness(wav, 1950, 220.0) > 0.05 and loudness(wav, 1950, 880.0) < 0.05
   expect loudness(wav, 3700, 220.0) > 0.05 and loudness(wav, 3700, 880.0) > 0.08
+}
+
+// B4 is 494 Hz, and C5 is 523 Hz.
+test "a recording has the repaired note in place of the written one, alone and together" {
+  set_time_limit(120s)
+  tab = open_tab("/")
+  for (side, notes) in [("first", "B4:2"), ("second", "C4:2!")] {
+    enter_notes(tab, side, notes)
+    tab.click(field(side, "key"))
+  }
+
+  expect tab.texts(css(".tally li > span")) == ["Note 1: B4 → C5"]
+  tab.type("Pace", "120")
+  tab.click("Save a recording")
+  expect becomes_true(60s, () => tab.downloads().size == 1)
+  wav = tab.downloads()[0].body
+  for from_ms in [200, 3700] {
+    expect loudness(wav, from_ms, 523.0) > 0.08 and loudness(wav, from_ms, 494.0) < 0.02
+  }
 }
 
 test "a recording that would be too long is refused" {
