@@ -28,6 +28,9 @@ pub data Concessions { notes: Int, new_key: Int, half_speed: Int, waiting: Int }
 
 pub fn Concessions.of(part: Part) -> Concessions {
   claim result.notes == 2 * part.played().count(note => note.altered_from is not none)
+  claim result.new_key == if part.placement.shift.floor_mod(12) == 0 { 0 } else { 1 }
+  claim result.half_speed == if part.placement.is_slow { 2 } else { 0 }
+  claim 16 * result.waiting <= part.placement.start < 16 * (result.waiting + 1)
 
   Concessions {
     notes: part.tally() * points_per_altered_note,
@@ -80,6 +83,10 @@ pub fn Pairing.costs(self) -> Costs {
 }
 
 pub fn Pairing.total(self) -> Int {
+  // So the ranking is by the figures that are shown, and by nothing else.
+  spec shown = @costs()
+  claim result == shown.clashes + shown.strays + shown.first + shown.second
+
   costs = @costs()
   costs.clashes + costs.strays + costs.first + costs.second
 }

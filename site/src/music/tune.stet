@@ -47,7 +47,12 @@ pub fn Tune.length(self) -> Int { @notes.sum(note => note.length) }
 
 pub fn Tune.pitches(self) -> List<Int> { @notes.filter_map(note => note.pitch.map(it => Int(it))) }
 
-pub fn Tune.is_silent(self) -> Bool { @notes.all(note => note.pitch is none) }
+// The search's claims let it off for a silent tune, so this mustn't say that of any other.
+pub fn Tune.is_silent(self) -> Bool {
+  claim result == (@notes.count(note => note.pitch is not none) == 0)
+
+  @notes.all(note => note.pitch is none)
+}
 
 // Says a time in beats, as in "1½ beats".
 pub fn beats_text(ticks: Int) -> Text {
