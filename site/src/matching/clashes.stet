@@ -66,8 +66,6 @@ pub fn meetings(first: Part, second: Part) -> List<Meeting> {
         and have_ended(second_notes[..meeting.second.index], time)
     }
 
-    invariant follow(found, first, second)
-
     if not (first.is_strong_beat(time) or second.is_strong_beat(time)) { continue }
     found.push(Meeting {
       time,

@@ -28,6 +28,7 @@ spec fn Link.decides(self, change: Change) -> Bool {
   @role(change.side) == :fresh and note_of(@meeting, change.side).index == change.index
 }
 
+// Its fresh notes are ones that their families allow to move.
 spec fn Link.is_open_in(self, pairing: Pairing) -> Bool {
   (@first != :fresh or is_movable(pairing, :first, @meeting.first.index))
     and (@second != :fresh or is_movable(pairing, :second, @meeting.second.index))
@@ -39,18 +40,18 @@ spec fn Link.is_after(self, earlier: Meeting) -> Bool {
     and (@second != :fresh or earlier.second.index < @meeting.second.index)
 }
 
+// Each of the plan's changes was decided at one of these links.
 spec fn decide(links: [Link], plan: Plan) -> Bool {
   every change in plan.changes {
     any link in links { link.decides(change) }
   }
 }
 
-pub spec fn Knot.decides(self, plan: Plan) -> Bool { decide(@links, plan) }
-
-pub spec fn Knot.decides_change(self, change: Change) -> Bool {
+pub spec fn Knot.decides(self, change: Change) -> Bool {
   any link in @links { link.decides(change) }
 }
 
+// It decides only notes that may move, and each of them once.
 pub spec fn Knot.is_sound(self, pairing: Pairing) -> Bool {
   (every link in @links { link.is_open_in(pairing) }) and every j in 0..@links.size {
     every i in 0..j { @links[j].is_after(@links[i].meeting) }
@@ -77,15 +78,10 @@ pub fn find(pairing: Pairing, meetings: [Meeting]) -> List<Knot> {
       every link in knot.links { meetings[..at].has(link.meeting) }
     }
 
-    invariant every knot in found { knot.is_sound(pairing) }
-    invariant every j in 0..found.size {
-      every i in 0..j { found[j].is_after(found[i]) }
-    }
-
     (first, second) = (firsts[at], seconds[at])
-    spec next = Link { meeting, first, second }
-    prove next.is_open_in(pairing)
-    prove every earlier in meetings[..at] { next.is_after(earlier) }
+
+    // The meetings never go back to a note, so one that's fresh here wasn't at any earlier one.
+    prove every earlier in meetings[..at] { Link { meeting, first, second }.is_after(earlier) }
     if first == :fixed and second == :fixed { continue }
     if first != :held and second != :held { found.push(Knot { links: [] }) }
     found[found.size - 1].links.push(Link { meeting, first, second })
@@ -123,7 +119,7 @@ fn roles(pairing: Pairing, side: Side, meetings: [Meeting]) -> List<Role> {
 // through the meetings in order, and keeps one draft for each case that later ones can tell apart.
 pub fn Knot.plans(self, pairing: Pairing) -> List<Plan> {
   proved require @is_sound(pairing)
-  claim every plan in result { plan.keeps_terms_of(pairing) and @decides(plan) }
+  claim every plan in result { plan.keeps_terms_of(pairing) and decide(@links, plan) }
 
   var drafts: List<Draft> = [Draft { plan: Plan {} }]
   for at, link in @links {

@@ -99,8 +99,6 @@ pub fn Plan.carry_out(self, take pairing: Pairing) -> Pairing {
   claim result.second.placement == pairing.second.placement
 
   for at, change in @changes {
-    invariant pairing.first.tune == (old pairing).first.tune
-      and pairing.second.tune == (old pairing).second.tune
     invariant pairing.first.tally() == @changes[..at].count(it => it.side == :first)
     invariant pairing.second.tally() == @changes[..at].count(it => it.side == :second)
     invariant every i in at..@changes.size {

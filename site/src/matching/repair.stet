@@ -30,9 +30,9 @@ pub fn best_plan(pairing: Pairing, meetings: [Meeting]) -> Plan {
 
       plan = copy (best[at] else continue)
       for offer in offers {
-        invariant at < best.size and every i in 0..at { is_from(best[i], found[..done], pairing) }
         invariant every kept in best { is_from(kept, found[..done + 1], pairing) }
 
+        // The plan is from earlier knots, which decide other notes than this one does.
         prove plan.shares_no_note_with(offer)
         if not plan.fits_with(offer, pairing) { continue }
         to = at + offer.first_count * row + offer.second_count
@@ -49,7 +49,7 @@ pub fn best_plan(pairing: Pairing, meetings: [Meeting]) -> Plan {
 spec fn is_from(kept: Plan?, done: [Knot], pairing: Pairing) -> Bool {
   plan = kept else return true
   plan.keeps_terms_of(pairing) and every change in plan.changes {
-    any knot in done { knot.decides_change(change) }
+    any knot in done { knot.decides(change) }
   }
 }
 

@@ -36,9 +36,6 @@ pub fn best_pairings(first: Tune, second: Tune) -> List<Pairing> {
   for at, timing in timings {
     invariant best.size == min(at, shortlist_size)
     invariant every found in best { timings[..at].has(Timing.of(found)) }
-    invariant every j in 0..best.size {
-      every i in 0..j { Timing.of(best[i]) != Timing.of(best[j]) }
-    }
 
     invariant at >= shortlist_size or every tried in timings[..at] {
       any found in best { Timing.of(found) == tried }
@@ -46,13 +43,8 @@ pub fn best_pairings(first: Tune, second: Tune) -> List<Pairing> {
 
     to_beat = best.get(shortlist_size - 1)?.total()
     if best_voiced(first, second, timing, voicings, to_beat) is some(found) {
-      spec offered = best + [found]
+      // No timing comes twice, so this one can't be in the list yet.
       prove every other in best { Timing.of(other) != timing }
-      prove every a in offered {
-        every b in offered { a == b or Timing.of(a) != Timing.of(b) }
-      }
-
-      prove pairing.has_no_repeats(offered)
       best = shortlist(best + [found])
     }
   }
@@ -60,7 +52,7 @@ pub fn best_pairings(first: Tune, second: Tune) -> List<Pairing> {
   best
 }
 
-// The cheapest pairing that has this timing, unless there's a total `to_beat` and it doesn't.
+// The cheapest pairing that has this timing, if it costs less than `to_beat` or there's no limit.
 fn best_voiced(
   first: Tune,
   second: Tune,

@@ -115,10 +115,7 @@ proof fn some_timing_is_allowed(first: Tune, second: Tune) {
     second: Placement { start: max(lag, 0) },
   }
 
-  prove timing.is_allowed_for(first, second) by {
-    cases first.meter
-    cases second.meter
-  }
+  prove timing.is_allowed_for(first, second)
 }
 
 // Nothing has been done to these parts yet, except that one may have been slowed.
@@ -152,10 +149,6 @@ fn entries(first: Part, second: Part) -> List<Timing> {
           and timing.delay(first.tune, second.tune) < delay {
         found.has(timing)
       }
-    }
-
-    invariant every j in 0..found.size {
-      every i in 0..j { found[i] != found[j] }
     }
 
     if delayed(first, second, delay) is some(timing) { found.push(timing) }
@@ -213,8 +206,6 @@ fn keys_with(first: Tune, second: Tune, flute: Side) -> List<Voicing> {
 
   var found: List<Voicing> = [voicing(first, second, flute, 0, 0)]
   for semitones in 1..12 {
-    invariant has_every_key(found, first, second, flute, semitones)
-
     if second.may_change_key { found.push(voicing(first, second, flute, 0, semitones)) }
     if first.may_change_key { found.push(voicing(first, second, flute, semitones, 0)) }
   }

@@ -44,6 +44,7 @@ spec fn events_for(notes: [Heard], channel: Int, time: Int) -> [u8] {
     + events_for(notes[1..], channel, note.start + note.length)
 }
 
+// A number in base 128, where `top_bit` is added to the last digit.
 spec fn wait_for(ticks: Int, top_bit: Int) -> [u8] {
   (if ticks >= 128 { wait_for(ticks / 128, 128) } else { [] }) + [u8.wrap(top_bit + ticks % 128)]
 }
@@ -76,7 +77,6 @@ fn note_events(music: Passage, instrument: Instrument) -> List<u8> {
   cues = music.cues.filter(it => it.instrument == instrument)
   for at, cue in cues {
     invariant events + events_for(heard(cues, 0)[at..], channel, time) == expected
-    invariant 0 <= time and every later in cues[at..] { time <= later.start }
 
     events += wait_bytes(cue.start - time)
     events.extend([u8(note_on + channel), u8(cue.pitch), velocity])

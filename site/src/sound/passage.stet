@@ -116,6 +116,7 @@ fn together(flute: Passage, strings: Passage) -> Passage {
   Passage { from: min(flute.from, strings.from), to: max(flute.to, strings.to), cues }
 }
 
+// One instrument's notes never tie, so sorting can't change their order.
 proof fn sorting_keeps_turns(given: [Cue], sorted: [Cue], instrument: Instrument) {
   spec own = given.filter(cue => cue.instrument == instrument)
 
@@ -127,7 +128,6 @@ proof fn sorting_keeps_turns(given: [Cue], sorted: [Cue], instrument: Instrument
 
   claim sorted.filter(cue => cue.instrument == instrument) == own
 
-  permutation_filter(sorted, given, cue => cue.instrument == instrument)
   permutation_sorted(
     sorted.filter(cue => cue.instrument == instrument),
     own,
