@@ -33,32 +33,49 @@ Each tune keeps its own meter, and the strong beats of both count. A clash costs
 The brief left these to decide:
 
 - A locked note keeps its place *in its own melody*. It still changes key, slows down and waits when the whole tune does, and only altered notes count against an allowance.
+- A lock also guards its note against the editor's tools and keys. It doesn't stop the whole tune from being replaced, by Clear, the songbook, typed notes, a link or Undo.
 - A repair moves a note that clashes by one step of the scale. Rhythms are never changed. Among repairs that cost the same, the search takes the fewest, then the most evenly shared, then the smallest.
-- The tunes have to overlap for two thirds of the shorter, or taking turns would always win. One's first downbeat comes within sixteen beats of the other's.
-- Only the best pairing for each timing is shown, so short tunes may have fewer than five.
+- The tunes have to overlap for two thirds of the shorter, or taking turns would always win. One's first downbeat comes on a strong beat of the other, within sixteen beats of that one's first downbeat.
+- At most one tune changes key, and at most one slows down. Each is moved by octaves to suit its instrument, which isn't a change of key.
+- The shared key is the one with the fewest notes outside it. A tie goes to the key whose major, or else minor, keynote ends the second tune, and then to the simplest signature.
+- Only the best pairing for each timing is shown, so short tunes may have fewer than five. Two that are both under five beats, with different pickups, may have none.
 - A tune has up to 96 notes from C3 to C6, and an allowance of up to 8. Lengths are in sixteenths, so there are no triplets, except by writing in 6/8. A "beat" is always a quarter note.
 
 ## The rules that it keeps
 
-These are **proved**, for every search that returns:
+These are **proved**, for every call that returns. No proof covers what a view draws, or what a button passes to the proved code.
 
 - **Locked notes keep their place.** In any pairing, every note has its written order and rhythm, and a locked note has its written pitch, apart from what's done to the whole tune. No other note moves by more than a whole tone.
-- **Every altered note is marked, and the tallies match.** In the list of notes that the score is drawn from, a note has a mark exactly when its pitch was altered, and the mark names the old pitch. A family's tally is the number of its marks, and it's charged 2 for each.
-- **Neither tune exceeds its allowance.** The locks and allowances in each pairing are those that the search was given.
-- **Pairings are in order of their total cost,** lowest first.
+- **An edit by hand leaves each locked note as it was.** Adding, deleting, raising, lowering or resizing a note touches no other, and the locked notes keep their pitches, lengths and order. A padlock or a tally's Lock button changes just that lock, and a new meter changes no note.
+- **A refusal is honored.** A tune that may not slow down keeps its written lengths. One that may not change key moves only by octaves, apart from its marked repairs.
+- **Every altered note is marked, and the tallies match.** In the list of notes that the score is drawn from, a note has a mark exactly when its pitch was altered, and the mark names the old pitch. A family's tally is the number of its marks, and it's charged for those, its key, its speed and its wait as the table says.
+- **Neither tune exceeds its allowance.** The locks, allowances and refusals in each pairing are those that the search was given. Every plan of repairs that it makes keeps to them, so carrying one out never panics.
+- **Pairings are in order of their total cost,** lowest first. A total is the sum of the clashes, the notes outside the key and both families' concessions.
+- **The search comes back with a full list.** It always ends. If each tune has a note that isn't a rest, there are five pairings with different timings, or else one for every timing that's allowed. There's then at least one, if either tune lasts five beats or their pickups are equal.
+- **No delay, speed or key is left out.** The search's lists of trials have exactly the timings that are allowed above, and every allowed change of key with either family on the flute.
+- **What's played has exactly the score's notes.** In each section of the loop, an instrument that plays is given the pitches, starts and lengths of its staff, repairs included, and nothing else. The processional that's saved has each staff twice, alone and then together.
+  - The MIDI file's bytes spell out just those notes, and the pace.
+  - A recording hands the synthesizer each note once, in order, with its pitch and instrument.
+  - While the pace is unchanged, the loop sends the speaker those pitches and instruments in order, with none skipped, repeated or added.
 
 These are **only tested**:
 
-- That the page draws those marks and shows those figures. Page tests count the rings, add up the displayed costs, and check their order.
-- That clashes and the other costs are counted as the table says, and that a family's refusal to change key or speed is honored.
-- That the search finds pairings, and finds the cheapest. On small generated tunes, the repairs are compared with every possible choice, and the search with one that takes no shortcuts.
-- The engraving, editing, saving, links and files.
-- The sound. Tests read back the notes that are played, and measure the pitches in a real recording. Nobody has judged it by ear.
+- That the page draws those marks and shows those figures, that its controls make the right edits, and that it plays and saves the chosen pairing. Page tests count the rings, add up the displayed costs, check their order, and read back the loop and the MIDI file note by note.
+- That clashes and notes outside the key are counted as the table says, and that the octaves and the shared key are chosen as above. They're compared with models that don't call that code.
+- That the search finds the cheapest. Its repairs are compared with every possible choice on small tunes, and with a model on tunes of up to 96 notes, with any allowance. The search is compared with one that takes no shortcuts and lists its own timings and keys, on generated tunes of up to 40 notes, six pairs from the songbook, and one pair of 96 notes each.
+- That the loop gets to the end of each section, and the notes' times in seconds, there and in a recording.
+- That the MIDI bytes are in the right format. A reader of our own reads them back, and no other program has.
+- The synthesizer and the WAV file. Tests measure the pitches in real recordings, including a repaired note's. Nobody has judged the sound by ear.
+- The engraving, typed notes, undo, saving and links.
+
+The rest of the search's sums and indexes are **checked at run time**, so it isn't proved that the search as a whole never panics.
 
 The search runs after every edit. It took about 30 ms for the sample, 150 ms for two tunes of 96 notes, and just over a second for the worst case tried, which was 96 long, random notes on each side.
 
 ## The code
 
-In site/src, `music/` has tunes and keys, `matching/` has the search, and `engraving/` lays out the staves. None of those has vars or views, and the main claims are in `matching/part.stet`. `sound/` has the instruments and the files, `state/` has what the page remembers, and `views/` draws it.
+In site/src, `music/` has tunes and keys, `matching/` has the search, and `engraving/` lays out the staves. None of those has vars or views. `sound/` has the instruments and the files, `state/` has what the page remembers, and `views/` draws it.
+
+The main claims are in `matching/part.stet`, `matching/search.stet`, `music/editing.stet` and `sound/passage.stet`. The tests' models are `matching/model.tests`, `matching/pricing.tests` and `sound/reading_back.tests`, which have to stay apart from the code that they check.
 
 It uses Stet's look, icons, tabs, menus, dialog, toasts, tooltips, shortcuts and undo. It leaves out extra/data_table, since the pairings are five tabs whose order mustn't be changed by sorting, and a tally is a short list of labels and points. It leaves out combobox, since twelve songs fit in a menu, and extra/zoomable, since the score is broken into lines to fit the window.

@@ -187,8 +187,8 @@ fn delayed(first: Part, second: Part, delay: Int) -> Timing? {
   }
 }
 
-// Either tune may move to any key while the other stays, since moving both would gain nothing. The
-// most promising come first.
+// Either tune may move to any key while the other stays, since moving both gives no new intervals.
+// The most promising come first.
 pub fn voicings(first: Tune, second: Tune) -> List<Voicing> {
   proved require not first.is_silent() and not second.is_silent()
   claim every voiced in result { voiced.is_allowed_for(first, second) }
