@@ -24,3 +24,16 @@ test "short notes are beamed within a beat, and flagged when alone" {
   expect placed.map(it => it.beams.size) == [1, 0, 1, 1, 0, 0]
   expect placed.map(it => it.stem?.flags else 0) == [0, 0, 0, 0, 0, 1]
 }
+
+// The other staff is two beats behind, so its bar lines fall between each F sharp and its F.
+test "a sharp is canceled later in its bar, even if that's on the next line" {
+  staves = [("G4 F# F E ".repeat(4), 0), ("C4 ".repeat(20), 8)].map(((text, start)) => Staff {
+    part: Part(tune_of(text), Placement { start }),
+    clef: :treble,
+    key: Key { sharps: 0 },
+  })
+
+  opening = place(staves[0], systems.lay_out(staves, 560.0)[1])[0]
+  expect opening.piece.note.pitch == 65
+  expect opening.accidental == 0
+}
