@@ -1,6 +1,9 @@
+import ../matching/pairing { Pairing }
 import ../matching/part { Part, Placement }
-import ../matching/samples { tune_of }
+import ../matching/samples { repaired, tune_of, wild_pairing }
 import ../music/key { Key }
+import ../music/tune { Note, Pitch, Tune }
+import ./sight_reading { Memory }
 
 fn symbols_of(text: Str) -> List<Symbol> {
   staff = Staff { part: Part(tune_of(text), Placement {}), clef: :treble, key: Key { sharps: 1 } }
@@ -36,4 +39,38 @@ test "a sharp is canceled later in its bar, even if that's on the next line" {
   opening = place(staves[0], systems.lay_out(staves, 560.0)[1])[0]
   expect opening.piece.note.pitch == 65
   expect opening.accidental == 0
+}
+
+// Folds a part into a few semitones, so that notes in one bar often share a line or a space.
+fn crowded(part: Part, semitones: Int) -> Part {
+  lowest = part.tune.pitches().min() else return part
+  notes = part.tune.notes.map(note => {
+    Note { ..note, pitch: note.pitch.map(it => Pitch(lowest + (it - lowest) % semitones)) }
+  })
+
+  Part(Tune { ..part.tune, notes }, part.placement)
+}
+
+fn wild_staves(seed: Int, semitones: Int) -> List<Staff> {
+  wild = wild_pairing(seed, 48)
+  (first, second) = (crowded(wild.first, semitones), crowded(wild.second, semitones))
+  mended = repaired(Pairing { ..wild, first, second })
+  [
+    Staff { part: mended.first, clef: :treble, key: mended.key },
+    Staff { part: mended.second, clef: :bass, key: mended.key },
+  ]
+}
+
+test "a musician reads the pitches that are played, wherever the lines break" (seed: u32) {
+  set_time_limit(120s)
+  for semitones in [3, 37] {
+    staves = wild_staves(seed, semitones)
+    layout = systems.lay_out(staves, 320.0 + F64(seed % 400))
+    for staff in staves {
+      lines = layout.map(system => place(staff, system))
+      for memory in Memory.all {
+        expect sight_reading.pitches_on(staff, lines, memory) == staff.part.pitches()
+      }
+    }
+  }
 }
