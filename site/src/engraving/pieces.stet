@@ -31,8 +31,7 @@ pub fn Staff.pieces(self, from: Int, to: Int) -> List<Piece> {
     var start = max(note.start, from)
     end = min(note.start + note.length, to)
     while start < end {
-      left_in_bar = @part.bar() - (start - @part.first_downbeat()).floor_mod(@part.bar())
-      room = min(end - start, left_in_bar)
+      room = min(end, @bar_start(start) + @part.bar()) - start
       length = writable_lengths.first_where(it => it <= room) else panic("one tick always fits")
       found.push(Piece { note, start, length })
       start += length
@@ -40,6 +39,11 @@ pub fn Staff.pieces(self, from: Int, to: Int) -> List<Piece> {
   }
 
   found
+}
+
+// When the bar that a time is in began.
+pub fn Staff.bar_start(self, time: Int) -> Int {
+  time - (time - @part.first_downbeat()).floor_mod(@part.bar())
 }
 
 // Each staff has its own bar lines, since the tunes may differ in meter and speed.

@@ -1,5 +1,6 @@
 // Places each piece on its staff, with its accidental, stem and beams. Heights are measured down
 // from the middle line.
+import ../music/key { Key }
 import ./pieces { Piece, Staff }
 import ./systems { System }
 
@@ -48,25 +49,45 @@ pub fn place(staff: Staff, system: System) -> List<Symbol> {
 }
 
 fn place_heads(staff: Staff, system: System) -> List<Symbol> {
-  // An accidental lasts to the end of its bar. This has those in force, by step.
-  var in_force = Map<Int, Int>(), placed = List<Symbol>()
+  var signs = Signs.carried_into(staff, system), placed = List<Symbol>()
   for piece in staff.pieces(system.from, system.to) {
-    if staff.has_bar_line(piece.start) { in_force.clear() }
+    if staff.has_bar_line(piece.start) { signs = Signs {} }
     var symbol = Symbol { piece, x: system.x_at(F64(piece.start)), y: 0.0 }
     if piece.note.pitch is some(pitch) {
-      spelling = staff.key.spell(pitch)
       symbol.y = height_of(staff, pitch)
-      expected = in_force.get(spelling.step) else staff.key.accidental_at(spelling.step)
-      if piece.is_first() and spelling.accidental != expected {
-        symbol.accidental = spelling.accidental
-        in_force[spelling.step] = spelling.accidental
-      }
+      if piece.is_first() { symbol.accidental = signs.write(staff.key, pitch) }
     }
 
     placed.push(symbol)
   }
 
   placed
+}
+
+// An accidental lasts to the end of its bar. This has those in force, by step. One is none if
+// players could disagree about it, so that the next note there gets a sign whatever it is.
+type Signs { in_force: Map<Int, Int?> = Map() }
+
+// A line may begin in the middle of a bar, and only some players carry accidentals over the break.
+fn Signs.carried_into(staff: Staff, system: System) -> Signs {
+  var signs = Signs {}
+  for piece in staff.pieces(staff.bar_start(system.from), system.from) {
+    pitch = piece.note.pitch else continue
+    if not staff.key.has(pitch) { signs.put_in_doubt(staff.key, pitch) }
+  }
+
+  signs
+}
+
+fn Signs.put_in_doubt(edit self, key: Key, pitch: Int) { @in_force[key.spell(pitch).step] = none }
+
+// Returns the accidental that the next note needs, if any.
+fn Signs.write(edit self, key: Key, pitch: Int) -> Int? {
+  spelling = key.spell(pitch)
+  edit expected = @in_force.get_or_insert(spelling.step, key.accidental_at(spelling.step))
+  if expected == spelling.accidental { return none }
+  expected = spelling.accidental
+  spelling.accidental
 }
 
 // An eighth note has one flag or beam, and a sixteenth has two.
