@@ -98,3 +98,14 @@ test "the lowest note that a repair can reach is marked and tallied" {
   expect tab.texts(css(".tally li > span")) == ["Note 41: C♯0 → B-1"]
   expect_honest_figures(tab)
 }
+
+test "the gray notes that were given up keep their accidentals and ledger lines" {
+  tab = open_tab("/")
+  for side in ["first", "second"] { tab.click(field(side, "key")) }
+  enter_notes(tab, "first", "C5:2 F#:2 G:2 C#5:2 C6:2 Bb5:2 A:2 G:2 C5:4")
+  enter_notes(tab, "second", "C4:2! C:2! E:2! C:2! F:2! A:2! F:2! B:2! C:4!")
+  expect tab.texts(css(".tally li > span"))
+    == ["Note 2: F♯5 → G5", "Note 4: C♯5 → C5", "Note 6: B♭5 → A5"]
+  expect tab.count(css(".mark .accidental")) == 3
+  expect [2, 4, 6].map(note => tab.count(css(".mark[data-note='{note}'] .ledger"))) == [0, 0, 1]
+}
