@@ -3,17 +3,26 @@
 import ./pieces { Staff }
 import ./symbols { Symbol }
 
-// Players differ on whether an accidental outlasts a line that ends in the middle of its bar.
-pub type Memory = whole_bar | same_line
+// Players differ on whether an accidental outlasts a line that ends in the middle of its bar, and
+// on whether a gray note's counts for the notes after it.
+pub data Habits { forgets_at_line_end: Bool, heeds_gray_signs: Bool }
 
-// The pitch of each note that's struck, leaving out the rests and the ends of ties.
-pub fn pitches_on(staff: Staff, lines: [List<Symbol>], memory: Memory) -> List<Int> {
+// The pitch of each note that's struck, after that of its gray note if it has one.
+pub fn pitches_on(staff: Staff, lines: [List<Symbol>], habits: Habits) -> List<Int> {
   var pitches = List<Int>(), signs = Map<Int, Int>()
   for line in lines {
-    if memory == :same_line { signs.clear() }
+    if habits.forgets_at_line_end { signs.clear() }
     for symbol in line {
       if staff.has_bar_line(symbol.piece.start) { signs.clear() }
       if symbol.piece.note.pitch is none or not symbol.piece.is_first() { continue }
+      if symbol.ghost is some(ghost) {
+        white = white_key_at(staff, ghost.y)
+        pitches.push(
+          white + (ghost.accidental else signs.get(white) else in_signature(staff, white))
+        )
+        if habits.heeds_gray_signs and ghost.accidental is some(sign) { signs[white] = sign }
+      }
+
       natural = white_key_at(staff, symbol.y)
       if symbol.accidental is some(sign) { signs[natural] = sign }
       pitches.push(natural + (signs.get(natural) else in_signature(staff, natural)))

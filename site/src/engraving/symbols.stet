@@ -16,16 +16,20 @@ pub data Line { x1: F64, y1: F64, x2: F64, y2: F64 }
 // `direction` is -1 for a stem that points up, and 1 for one that points down.
 pub data Stem { x: F64, tip: F64, direction: F64, flags: Int }
 
+// The note that a repair gave up, which is drawn in gray before the new one.
+pub data Ghost { pitch: Int, x: F64, y: F64, accidental: Int? = none }
+
 pub data Symbol {
   piece: Piece,
   x: F64,
   y: F64,
   accidental: Int? = none,
+  ghost: Ghost? = none,
   stem: Stem? = none,
   beams: List<Line> = [],
 }
 
-pub fn height_of(staff: Staff, pitch: Int) -> F64 {
+fn height_of(staff: Staff, pitch: Int) -> F64 {
   F64(staff.clef.middle - staff.key.spell(pitch).step) * step_height
 }
 
@@ -56,6 +60,10 @@ fn place_heads(staff: Staff, system: System) -> List<Symbol> {
     if piece.note.pitch is some(pitch) {
       symbol.y = height_of(staff, pitch)
       if piece.is_first() { symbol.accidental = signs.write(staff.key, pitch) }
+    }
+
+    if piece.mark() is some(was) {
+      symbol.ghost = Ghost { pitch: was, x: symbol.x - 16.0, y: height_of(staff, was) }
     }
 
     placed.push(symbol)

@@ -3,7 +3,7 @@ import ../matching/part { Part, Placement }
 import ../matching/samples { repaired, tune_of, wild_pairing }
 import ../music/key { Key }
 import ../music/tune { Note, Pitch, Tune }
-import ./sight_reading { Memory }
+import ./sight_reading { Habits }
 
 fn symbols_of(text: Str) -> List<Symbol> {
   staff = Staff { part: Part(tune_of(text), Placement {}), clef: :treble, key: Key { sharps: 1 } }
@@ -61,15 +61,20 @@ fn wild_staves(seed: Int, semitones: Int) -> List<Staff> {
   ]
 }
 
-test "a musician reads the pitches that are played, wherever the lines break" (seed: u32) {
+test "a musician reads the pitches played and given up, wherever the lines break" (seed: u32) {
   set_time_limit(120s)
   for semitones in [3, 37] {
     staves = wild_staves(seed, semitones)
     layout = systems.lay_out(staves, 320.0 + F64(seed % 400))
     for staff in staves {
       lines = layout.map(system => place(staff, system))
-      for memory in Memory.all {
-        expect sight_reading.pitches_on(staff, lines, memory) == staff.part.pitches()
+      meant =
+        staff.part.played().flat_map(it => [it.altered_from, it.pitch].filter_map(pitch => pitch))
+      for forgets_at_line_end in [false, true] {
+        for heeds_gray_signs in [false, true] {
+          habits = Habits { forgets_at_line_end, heeds_gray_signs }
+          expect sight_reading.pitches_on(staff, lines, habits) == meant
+        }
       }
     }
   }

@@ -1,7 +1,7 @@
 // A pairing's score, with the flute above the strings, and its altered notes and clashes marked.
 import ../engraving/glyphs
 import ../engraving/pieces { Staff }
-import ../engraving/symbols { Symbol }
+import ../engraving/symbols { Ghost, Symbol }
 import ../engraving/systems { System }
 import ../matching/clashes { Meeting }
 import ../matching/pairing { Pairing, Side }
@@ -85,7 +85,7 @@ view Voice(staff: Staff, side: Side, system: System, y: F64) {
       <text class="instrument" y={baseline}>{instruction(staff)}</text>
     }
     for symbol in symbols.place(staff, system) key symbol.piece.start {
-      if symbol.piece.mark() is some(was) { <Mark staff={staff} symbol={symbol} was={was}/> }
+      if symbol.ghost is some(ghost) { <Mark staff={staff} symbol={symbol} ghost={ghost}/> }
       <NoteSymbol symbol={symbol} system={system} is_heard={player.heard.has(side)}/>
     }
   </g>
@@ -99,14 +99,11 @@ fn instruction(staff: Staff) -> Text {
 }
 
 // A gold ring round an altered note, after a ghost of the note that it replaces.
-view Mark(staff: Staff, symbol: Symbol, was: Int) {
+view Mark(staff: Staff, symbol: Symbol, ghost: Ghost) {
   <g class="mark" data-note={symbol.piece.note.index + 1}>
-    <title>"Note {symbol.piece.note.index + 1} was {staff.key.name_of(was)}"</title>
+    <title>"Note {symbol.piece.note.index + 1} was {staff.key.name_of(ghost.pitch)}"</title>
     <circle cx={symbol.x} cy={symbol.y} r="9"/>
-    <path
-      transform="translate({symbol.x - 16.0} {symbols.height_of(staff, was)}) scale(0.8)"
-      d={glyphs.filled_head}
-    />
+    <path transform="translate({ghost.x} {ghost.y}) scale(0.8)" d={glyphs.filled_head}/>
   </g>
 }
 
