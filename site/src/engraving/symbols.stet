@@ -10,6 +10,7 @@ pub const step_height = 4.0
 const stem_length = 26.0
 const head_radius = 4.5
 const beam_gap = 6.0
+const accidental_room = 4.0
 
 pub data Line { x1: F64, y1: F64, x2: F64, y2: F64 }
 
@@ -17,7 +18,7 @@ pub data Line { x1: F64, y1: F64, x2: F64, y2: F64 }
 pub data Stem { x: F64, tip: F64, direction: F64, flags: Int }
 
 // The note that a repair gave up, which is drawn in gray before the new one.
-pub data Ghost { pitch: Int, x: F64, y: F64, accidental: Int? = none }
+pub data Ghost { pitch: Int, x: F64, y: F64, accidental: Int? }
 
 pub data Symbol {
   piece: Piece,
@@ -59,17 +60,24 @@ fn place_heads(staff: Staff, system: System) -> List<Symbol> {
     var symbol = Symbol { piece, x: system.x_at(F64(piece.start)), y: 0.0 }
     if piece.note.pitch is some(pitch) {
       symbol.y = height_of(staff, pitch)
+      if piece.mark() is some(was) { symbol.ghost = place_ghost(staff, was, symbol.x, edit signs) }
       if piece.is_first() { symbol.accidental = signs.write(staff.key, pitch) }
-    }
-
-    if piece.mark() is some(was) {
-      symbol.ghost = Ghost { pitch: was, x: symbol.x - 16.0, y: height_of(staff, was) }
+      if symbol.accidental is not none and edit symbol.ghost is some(ghost) {
+        ghost.x -= accidental_room
+      }
     }
 
     placed.push(symbol)
   }
 
   placed
+}
+
+// Only some players would let a gray accidental count for the rest of the bar.
+fn place_ghost(staff: Staff, pitch: Int, note_x: F64, edit signs: Signs) -> Ghost {
+  accidental = signs.write(staff.key, pitch)
+  if accidental is not none { signs.put_in_doubt(staff.key, pitch) }
+  Ghost { pitch, x: note_x - 16.0, y: height_of(staff, pitch), accidental }
 }
 
 // An accidental lasts to the end of its bar. This has those in force, by step. One is none if
@@ -80,8 +88,9 @@ type Signs { in_force: Map<Int, Int?> = Map() }
 fn Signs.carried_into(staff: Staff, system: System) -> Signs {
   var signs = Signs {}
   for piece in staff.pieces(staff.bar_start(system.from), system.from) {
-    pitch = piece.note.pitch else continue
-    if not staff.key.has(pitch) { signs.put_in_doubt(staff.key, pitch) }
+    for drawn in [piece.mark(), piece.note.pitch] {
+      if drawn is some(pitch) and not staff.key.has(pitch) { signs.put_in_doubt(staff.key, pitch) }
+    }
   }
 
   signs

@@ -80,9 +80,12 @@ fn slots(staves: [Staff], from: Int, to: Int) -> List<Slot> {
   found
 }
 
-// An altered note has its old self drawn before it, and a stray has an accidental.
+// An altered note has its old self drawn before it, and a stray has an accidental, even an old one.
 fn room_before(piece: Piece, key: Key) -> F64 {
-  if piece.mark() is not none { return 22.0 }
+  if piece.mark() is some(was) {
+    return if key.has(was) { 22.0 } else { 32.0 }
+  }
+
   if piece.note.pitch is some(pitch) and not key.has(pitch) { 16.0 } else { 8.0 }
 }
 

@@ -29,7 +29,7 @@ test "the sample's best pairing mends its two clashes, one from each family" {
   expect tab.attribute(css(".side-first .mark circle"), "cy") == "-12"
 
   // The ghost of the F sharp is on the line below.
-  ghost = tab.attribute(css(".side-first .mark path"), "transform") else ""
+  ghost = tab.attribute(css(".side-first .mark .head"), "transform") else ""
   expect ghost.contains(" -8) ")
 }
 

@@ -6,7 +6,7 @@ svg { display: block; width: 100%; overflow: visible; break-inside: avoid; }
 .instrument { fill: var(--family); font: italic 11px var(--font-heading); }
 
 .mark circle { fill: var(--gold-wash); stroke: var(--gold); stroke-width: 2; }
-.mark path { fill: var(--muted-foreground); opacity: 0.55; }
+.given-up { color: var(--muted-foreground); fill: currentColor; opacity: 0.55; }
 
 .clash { fill: var(--clash); font-size: 11px; font-weight: 700; }
 .playhead { stroke: var(--gold-wash); stroke-width: 5; stroke-linecap: round; }

@@ -8,7 +8,7 @@ import ../matching/pairing { Pairing, Side }
 import ../music/tune { beats_text }
 import ../state/couple
 import ../state/player
-import ./staff { NoteSymbol, StaffLines }
+import ./staff { Ledgers, NoteSymbol, StaffLines }
 
 // The room between the staves, where clashes are shown.
 const clash_band = 14.0
@@ -103,7 +103,21 @@ view Mark(staff: Staff, symbol: Symbol, ghost: Ghost) {
   <g class="mark" data-note={symbol.piece.note.index + 1}>
     <title>"Note {symbol.piece.note.index + 1} was {staff.key.name_of(ghost.pitch)}"</title>
     <circle cx={symbol.x} cy={symbol.y} r="9"/>
-    <path transform="translate({ghost.x} {ghost.y}) scale(0.8)" d={glyphs.filled_head}/>
+    <g class="given-up">
+      <path
+        class="head"
+        transform="translate({ghost.x} {ghost.y}) scale(0.8)"
+        d={glyphs.filled_head}
+      />
+      <Ledgers x={ghost.x} y={ghost.y} reach={6.0}/>
+      if ghost.accidental is some(semitones) {
+        <path
+          class="accidental"
+          transform="translate({ghost.x - 8.0} {ghost.y}) scale(0.8)"
+          d={glyphs.accidental(semitones)}
+        />
+      }
+    </g>
   </g>
 }
 

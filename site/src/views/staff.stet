@@ -52,7 +52,7 @@ pub view NoteSymbol(symbol: Symbol, system: System, is_heard: Bool) {
   is_rest = piece.note.pitch is none
 
   <g class="ink" class.sounding={is_heard and 0 <= player.tick - piece.start < piece.length}>
-    for i, line in symbols.ledger_lines(y) key i { <path class="stem" d="M{x - 8.0} {line}h16"/> }
+    <Ledgers x={x} y={y} reach={8.0}/>
     <path
       class="head"
       transform="translate({x} {y})"
@@ -72,6 +72,13 @@ pub view NoteSymbol(symbol: Symbol, system: System, is_heard: Bool) {
       <path class="stem" d="M{x + 3.0} {y + side * 6.0}q{span / 2.0} {side * 8.0} {span} 0"/>
     }
   </g>
+}
+
+// The short lines that carry the staff out to a note.
+pub view Ledgers(x: F64, y: F64, reach: F64) {
+  for i, line in symbols.ledger_lines(y) key i {
+    <path class="ledger" d="M{x - reach} {line}H{x + reach}"/>
+  }
 }
 
 view StemAndBeams(symbol: Symbol) {
