@@ -83,3 +83,20 @@ test "a recording that would be too long is refused" {
   tab.click("Save a recording")
   expect tab.is_visible("A recording can last up to 6 minutes. Try a faster pace, or MIDI.")
 }
+
+// A page test gives up on a call to the browser that takes over five seconds. Each note lasts 400
+// ms, so with the pauses, the strings begin at 39 seconds and both play from 78.
+test "the longest tunes are recorded without a long wait, and with every note on time" {
+  set_time_limit(300s)
+  tab = open_tab("/")
+  for side in ["first", "second"] { enter_notes(tab, side, "A4 C#5 E5 ".repeat(32)) }
+  tab.type("Pace", "150")
+  tab.click("Save a recording")
+  expect becomes_true(60s, () => tab.downloads().size == 1)
+  wav = tab.downloads()[0].body
+  for note in 0..96 {
+    (ms, hertz) = (250 + 400 * note, [440.0, 554.4, 659.3][note % 3])
+    for section in [0, 78_000] { expect loudness(wav, section + ms, hertz) > 0.08 }
+    for section in [39_000, 78_000] { expect loudness(wav, section + ms, hertz / 4.0) > 0.05 }
+  }
+}
