@@ -6,6 +6,10 @@ import ./synth { Hall }
 const sample_rate = 32_000
 const bytes_per_frame = 4
 
+// The browser works through all of a hall's notes for each moment that it records, even those that
+// haven't begun. So with one hall, the time would grow as the square of the music's length.
+const tones_per_hall = 16
+
 pub fn seconds_of(music: Passage, tempo: Tempo) -> F64 {
   F64(music.to - music.from) * seconds_per_tick(tempo) + synth.reverberation
 }
@@ -19,6 +23,7 @@ pub fn record(music: Passage, tempo: Tempo) -> List<u8> {
   }
 
   claim if succeeds and music.has_exact_times() { Hall.play.calls.size == music.cues.size }
+  claim before Hall.play(_, _, _) { Hall.play.calls.size < tones_per_hall * Hall.new.calls.size }
 
   studio = OfflineAudioContext(2, (seconds_of(music, tempo) * F64(sample_rate)).ceil(), sample_rate)
   hall = Hall(studio)
