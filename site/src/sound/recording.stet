@@ -1,6 +1,6 @@
 // Plays a passage into a WAV file.
 import browser
-import ./passage { Passage, Tempo, seconds_per_tick }
+import ./passage { Passage, Tempo, Tone, seconds_per_tick }
 import ./synth { Hall }
 
 const sample_rate = 32_000
@@ -25,11 +25,35 @@ pub fn record(music: Passage, tempo: Tempo) -> List<u8> {
   claim if succeeds and music.has_exact_times() { Hall.play.calls.size == music.cues.size }
   claim before Hall.play(_, _, _) { Hall.play.calls.size < tones_per_hall * Hall.new.calls.size }
 
-  studio = OfflineAudioContext(2, (seconds_of(music, tempo) * F64(sample_rate)).ceil(), sample_rate)
+  tones = music.tones(F64(music.from), tempo, 0.1)
+  var left = List.filled(frames_in(seconds_of(music, tempo)), F32(0.0)), right = copy left
+  for from in 0..tones.size by tones_per_hall {
+    await overdub(edit left, edit right, tones[from..min(from + tones_per_hall, tones.size)])
+  }
+
+  wav(left, right)
+}
+
+// Plays some tones in a hall of their own, and adds them and their echoes to the recording.
+fn overdub(edit left: [F32], edit right: [F32], tones: [Tone]) {
+  begin = tones[0].at.floor()
+  end = tones.map(tone => tone.at + tone.seconds).max() else panic("there's a first tone")
+  seconds = end - begin + synth.release + synth.reverberation
+  studio = OfflineAudioContext(2, frames_in(seconds), sample_rate)
   hall = Hall(studio)
-  for tone in music.tones(F64(music.from), tempo, 0.1) { hall.play(tone, hall.input) }
+  for tone in tones { hall.play(Tone { ..tone, at: tone.at - begin }, hall.input) }
   sound = await studio.start_rendering()
-  wav(sound.get_channel_data(0).list(), sound.get_channel_data(1).list())
+  mix(edit left[frames_in(begin)..], sound.get_channel_data(0).list())
+  mix(edit right[frames_in(begin)..], sound.get_channel_data(1).list())
+}
+
+// The faint end of the last echo may not fit.
+fn mix(edit track: [F32], samples: [F32]) {
+  for at in 0..min(track.size, samples.size) { track[at] += samples[at] }
+}
+
+fn frames_in(seconds: F64) -> Int {
+  (seconds * F64(sample_rate)).ceil().to_int() else panic("a time is finite")
 }
 
 fn wav(left: [F32], right: [F32]) -> List<u8> {

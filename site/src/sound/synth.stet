@@ -4,7 +4,7 @@ import random
 import ./passage { Tone }
 
 // The seconds that a note takes to die away, and that the hall rings on after it.
-const release = 0.5
+pub const release = 0.5
 pub const reverberation = 2.0
 
 // The flute's overtones, from the fundamental up, after a zero for the constant term.
