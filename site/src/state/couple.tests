@@ -52,3 +52,12 @@ test "saved text that can't be read leaves the sample" {
   tab.visit("/")
   expect tab.value("Title of the first tune") == "Jasmine Flower"
 }
+
+test "a name that's typed over after another tab's change can be got back" {
+  (hers, his) = (open_tab("/"), open_tab("/"))
+  hers.type("Name of the first family", "The Okafors")
+  enter_notes(his, "second", "E4")
+  hers.type("Name of the first family", "x")
+  hers.click("Undo")
+  expect hers.value("Name of the first family") == "The Okafors"
+}
