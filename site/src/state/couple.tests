@@ -1,5 +1,5 @@
-import test_tabs { css, open_blank_tab, open_tab }
-import ../entering { button, enter_notes, notes_of }
+import test_tabs { BrowserTab, css, open_blank_tab, open_tab }
+import ../entering { button, enter_notes, field, notes_of }
 import ../listening { FakeSpeaker }
 import ../sound/speaker { Speaker }
 
@@ -60,4 +60,38 @@ test "a name that's typed over after another tab's change can be got back" {
   hers.type("Name of the first family", "x")
   hers.click("Undo")
   expect hers.value("Name of the first family") == "The Okafors"
+}
+
+type Change = name | title | notes | padlock | allowance
+
+// What can happen between two changes.
+type Interruption = other_tab | other_change | undo_and_redo | reload
+
+// Each `number` gives a different result from the one before it.
+fn make(tab: BrowserTab, kind: Change, number: Int) {
+  match kind {
+    :name => tab.type("Name of the first family", "Family {number}")
+    :title => tab.type("Title of the first tune", "Song {number}")
+    :notes => enter_notes(tab, "first", "C4:{number}")
+    :padlock => tab.click(css(".side-first [data-note='{number}'] .padlock"))
+    :allowance => tab.type(field("first", "allowance"), "{number}")
+  }
+}
+
+test "whatever came before a change, one Undo takes back just that change" {
+  (kind, interruption) = (each(Change.all), each(Interruption.all))
+  tab = open_tab("/")
+  make(tab, kind, 1)
+  match interruption {
+    :other_tab => open_tab("/").type("Name of the second family", "The Okafors")
+    :other_change => tab.type("Name of the second family", "The Okafors")
+    :undo_and_redo => for label in ["Undo", "Redo"] { tab.click(label) }
+    :reload => tab.reload()
+  }
+
+  before = tab.stored(:local, "wedding")
+  make(tab, kind, 2)
+  expect tab.stored(:local, "wedding") != before
+  tab.click("Undo")
+  expect tab.stored(:local, "wedding") == before
 }
