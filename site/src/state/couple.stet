@@ -9,8 +9,7 @@ import ../music/wedding { Family, Wedding, sample_wedding }
 
 var history = undo.History<Wedding>.new()
 
-// Undo would erase another tab's work, so that clears the history.
-live saved = storage.slot("wedding", sample_wedding, on.outside_change: @history.clear())
+live saved = storage.slot("wedding", sample_wedding, on.outside_change: forget_steps())
 
 pub live entered = @saved.value
 pub live can_undo = @history.can_undo()
@@ -50,6 +49,12 @@ pub fn rename(side: Side, name: Str) {
 
 pub fn retitle(side: Side, title: Str) {
   change(side, it => it.title = title, typed_in: "{side.name} title")
+}
+
+// Undo would erase another tab's work. A run of typing ends too, since its step has gone.
+fn forget_steps() {
+  @history.clear()
+  @last_typed = none
 }
 
 pub fn step_back() {
