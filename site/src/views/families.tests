@@ -109,3 +109,17 @@ test "the gray notes that were given up keep their accidentals and ledger lines"
   expect tab.count(css(".mark .accidental")) == 3
   expect [2, 4, 6].map(note => tab.count(css(".mark[data-note='{note}'] .ledger"))) == [0, 0, 1]
 }
+
+test "the keyboard can find out what each clash is" {
+  tab = open_tab("/")
+  for (side, notes) in [("first", "D:2! F:2!"), ("second", "C:4!")] {
+    enter_notes(tab, side, notes)
+    for term in ["key", "speed"] { tab.click(field(side, term)) }
+  }
+
+  tab.press_in("List the clashes", "enter")
+  expect tab.texts(css(".clash-list li")) == [
+    "A major second costs 6: note 1 of The Lins against note 1 of The Bakers",
+    "A fourth costs 1: note 2 of The Lins against note 1 of The Bakers",
+  ]
+}
