@@ -1,4 +1,6 @@
 import test_tabs { css, open_tab }
+import ../entering { button }
+import ../music/songbook
 import ../reading { expect_honest_figures, numbers }
 
 with test_tabs
@@ -40,4 +42,21 @@ test "the chosen pairing stays chosen when an edit changes its rank" {
   expect tab.has_text(chosen, "No. 3")
   tab.click(css(".side-first [name=speed]"))
   expect tab.has_text(chosen, "No. 2") and tab.has_text(chosen, "Flute leads by 10 beats")
+}
+
+test "every ring and bolt in the score has a line beside it, which needs no mouse" {
+  set_time_limit(120s)
+  at = each(0..songbook.songs.size / 2)
+  tab = open_tab("/")
+  for offset, side in ["first", "second"] {
+    tab.click(button(side, "Songbook"))
+    tab.click(songbook.songs[2 * at + offset].title)
+  }
+
+  tab.click(css("[role=tab]", showing: "No. 5"))
+  for label in tab.texts(css("aside summary")) { tab.press_in(label, "enter") }
+  listed =
+    tab.texts(css("aside li")).filter_map(it => (try it.cut(':').0.cut_text(" costs ").1).to_int())
+  expect listed == numbers(tab, ".score .clash text")
+  expect tab.count(css("aside li")) == tab.count(css(".score .mark, .score .clash"))
 }
