@@ -112,7 +112,7 @@ test "the gray notes that were given up keep their accidentals and ledger lines"
 
 test "the keyboard can find out what each clash is" {
   tab = open_tab("/")
-  for (side, notes) in [("first", "D:2! F:2!"), ("second", "C:4!")] {
+  for (side, notes) in [("first", "D:2! F#:2!"), ("second", "C:4!")] {
     enter_notes(tab, side, notes)
     for term in ["key", "speed"] { tab.click(field(side, term)) }
   }
@@ -120,6 +120,6 @@ test "the keyboard can find out what each clash is" {
   tab.press_in("List the clashes", "enter")
   expect tab.texts(css(".clash-list li")) == [
     "A major second costs 6: note 1 of The Lins against note 1 of The Bakers",
-    "A fourth costs 1: note 2 of The Lins against note 1 of The Bakers",
+    "A tritone costs 4: note 2 of The Lins against note 1 of The Bakers",
   ]
 }

@@ -6,6 +6,7 @@ import ../music/editing
 import ../music/key { Key }
 import ../music/tune { beats_text }
 import ../state/couple
+import ./clash_list { ClashList }
 
 pub view Tallies(pairing: Pairing) {
   <aside aria-label="Concessions" tabindex="-1">
@@ -69,6 +70,7 @@ view Friction(pairing: Pairing) {
       />
       <Entry label="Notes outside the key: {pairing.strays()}" points={costs.strays}/>
     </dl>
+    <ClashList clashes={pairing.clashes()}/>
   </div>
 }
 

@@ -1,0 +1,2 @@
+.clash-list { border: 0; font-size: 0.875rem; }
+li { overflow-wrap: anywhere; }
