@@ -74,6 +74,12 @@ pub fn Pairing.strays(self) -> Int { @key.count_strays(@first.pitches() + @secon
 
 // Costs are always worked out from the notes, and never stored, so they can't be out of date.
 pub fn Pairing.costs(self) -> Costs {
+  // Each family is charged for all that it gives up, and for nothing of the other's.
+  spec first = Concessions.of(@first)
+  spec second = Concessions.of(@second)
+  claim result.first == first.notes + first.new_key + first.half_speed + first.waiting
+  claim result.second == second.notes + second.new_key + second.half_speed + second.waiting
+
   Costs {
     clashes: @clashes().sum(meeting => meeting.points()),
     strays: @strays() * points_per_stray,

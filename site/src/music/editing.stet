@@ -29,6 +29,9 @@ pub fn apply(edit tune: Tune, cursor: Int, change: Edit) -> Int {
   claim (fails Refusal.locked)
     == (cursor > 0 and was[cursor - 1].is_locked and change is :delete | :move(_) | :set_length(_))
 
+  // A note can be added until the tune is full.
+  claim if change is :add(_) | :add_rest { fails == (was.size == 96) }
+
   match change {
     :add(pitch) => return insert(edit tune, cursor, pitch)
     :add_rest => return insert(edit tune, cursor, none)
