@@ -6,11 +6,23 @@ Enter a tune from each of two families, and the page finds how they can be playe
     stet test           # some of the tests need Chromium
     stet prove
 
+## Questions for the owner
+
+The brief doesn't settle these. Each says what the page does today.
+
+1. **Should replacing a tune ask first?** Clear, the songbook and typed notes replace it at once, locks included. Only Undo brings it back, and a reload or a change in another tab forgets the steps. Escape in "Type the notes" drops what was typed, as Cancel does.
+2. **Should the chosen pairing and the pace be kept?** Only the tunes, names and terms are saved or linked. A couple who settle on No. 3 at 80 get No. 1 at 104 after a reload, and so does whoever opens their link.
+3. **Should rests count as overlap?** They do, so for `C4 D E F r:4` and `r:4 D4 E F G`, the best pairing costs nothing and the tunes never sound together. Leaving rests out would give more tunes no pairing at all.
+4. **Should a tie go to the pairing with fewer altered notes?** It goes to the one with the shorter wait. In 10 of the songbook's 66 pairs, another costs the same as No. 1 and alters fewer notes, though it pays as much in other ways.
+5. **Should a part stay within a real instrument's range?** A tune is placed by its average pitch, so a wide one can take the flute below middle C, as `G3 C4 E G C5 C C C D D E E G E C:4` does with Twinkle, Twinkle. No pair from the songbook does.
+6. **Is the MIDI file meant for notation software?** It has no meter or key, and its sections are a beat and a half apart, so they needn't begin on a bar.
+7. **Should two tiny tunes always get a pairing?** If both are under five beats, with different pickups, they may have none, and the page just asks for a few notes.
+
 ## Using it
 
 1. **Enter each tune** on the piano, from the keyboard, by typing its notes, or from the songbook.
 2. **Set the terms.** Close the padlock under any note that nobody may touch. Say how many notes may be altered, and whether the tune may change key or slow down.
-3. **Listen to the five best pairings.** Each loops on flute alone, on strings alone, and then together. A gold ring marks each altered note, and the tally beside the score has a button to lock it instead.
+3. **Listen to the five best pairings.** Each loops on flute alone, on strings alone, and then together. A gold ring marks each altered note, and the tally beside the score has a button to lock it instead. A bolt marks each clash that's left, and the tally can list them.
 4. **Keep one** as a recording, a MIDI file or a printed score.
 
 The tunes are saved in the browser, and "Copy a link" sends them to someone else.
@@ -38,7 +50,7 @@ The brief left these to decide:
 - The tunes have to overlap for two thirds of the shorter, or taking turns would always win. One's first downbeat comes on a strong beat of the other, within sixteen beats of that one's first downbeat.
 - At most one tune changes key, and at most one slows down. Each is moved by octaves to suit its instrument, which isn't a change of key.
 - The shared key is the one with the fewest notes outside it. A tie goes to the key whose major, or else minor, keynote ends the second tune, and then to the simplest signature.
-- Only the best pairing for each timing is shown, so short tunes may have fewer than five. Two that are both under five beats, with different pickups, may have none.
+- Only the best pairing for each timing is shown, so short tunes may have fewer than five.
 - A tune has up to 96 notes from C3 to C6, and an allowance of up to 8. Lengths are in sixteenths, so there are no triplets, except by writing in 6/8. A "beat" is always a quarter note.
 
 ## The rules that it keeps
@@ -52,30 +64,31 @@ These are **proved**, for every call that returns. No proof covers what a view d
 - **Neither tune exceeds its allowance.** The locks, allowances and refusals in each pairing are those that the search was given. Every plan of repairs that it makes keeps to them, so carrying one out never panics.
 - **Pairings are in order of their total cost,** lowest first. A total is the sum of the clashes, the notes outside the key and both families' concessions.
 - **The search comes back with a full list.** It always ends. If each tune has a note that isn't a rest, there are five pairings with different timings, or else one for every timing that's allowed. There's then at least one, if either tune lasts five beats or their pickups are equal.
-- **No delay, speed or key is left out.** The search's lists of trials have exactly the timings that are allowed above, and every allowed change of key with either family on the flute.
+- **Every allowed delay, speed and key is listed for the search.** Its lists have exactly the timings that are allowed above, and every allowed change of key with either family on the flute.
 - **What's played has exactly the score's notes.** In each section of the loop, an instrument that plays is given the pitches, starts and lengths of its staff, repairs included, and nothing else. The processional that's saved has each staff twice, alone and then together.
   - The MIDI file's bytes spell out just those notes, and the pace.
-  - A recording hands the synthesizer each note once, in order, with its pitch and instrument.
-  - While the pace is unchanged, the loop sends the speaker those pitches and instruments in order, with none skipped, repeated or added.
+  - A recording hands the synthesizer each note once, in order, with its pitch and instrument. It does so in small batches, which keeps a long one quick.
+  - From wherever it starts, and while the pace is unchanged, the loop sends the speaker those pitches and instruments in order, with none skipped, repeated or added.
 
 These are **only tested**:
 
 - That the page draws those marks and shows those figures, that its controls make the right edits, and that it plays and saves the chosen pairing. Page tests count the rings, add up the displayed costs, check their order, and read back the loop and the MIDI file note by note.
 - That clashes and notes outside the key are counted as the table says, and that the octaves and the shared key are chosen as above. They're compared with models that don't call that code.
-- That the search finds the cheapest. Its repairs are compared with every possible choice on small tunes, and with a model on tunes of up to 96 notes, with any allowance. The search is compared with one that takes no shortcuts and lists its own timings and keys, on generated tunes of up to 40 notes, six pairs from the songbook, and one pair of 96 notes each.
-- That the loop gets to the end of each section, and the notes' times in seconds, there and in a recording.
+- That the search goes through all of its lists, and finds the cheapest. Its repairs are compared with every possible choice on small tunes, and with a model on tunes of up to 96 notes, with any allowance. The search is compared with one that takes no shortcuts and lists its own timings and keys, on generated tunes of up to 40 notes, six pairs from the songbook, and one pair of 96 notes each.
+- That the loop starts each section at the top and gets to its end, and the notes' times in seconds, there and in a recording.
 - That the MIDI bytes are in the right format. A reader of our own reads them back, and no other program has.
-- The synthesizer and the WAV file. Tests measure the pitches in real recordings, including a repaired note's. Nobody has judged the sound by ear.
-- The engraving, typed notes, undo, saving and links.
+- The synthesizer, the mixing of the batches and the WAV file. Tests measure the pitches in real recordings, including a repaired note's, and every note of two tunes of 96. Nobody has judged the sound by ear.
+- The engraving. A model musician reads the played and given-up pitches back from generated scores, wherever the lines break.
+- Typed notes, undo, saving and links.
 
 The rest of the search's sums and indexes are **checked at run time**, so it isn't proved that the search as a whole never panics.
 
-The search runs after every edit. It took about 30 ms for the sample, 150 ms for two tunes of 96 notes, and just over a second for the worst case tried, which was 96 long, random notes on each side.
+The search runs after every edit. It took about 30 ms for the sample, 150 ms for two tunes of 96 notes, and just over a second for the worst case tried, which was 96 long, random notes on each side. A recording took 3 seconds for the sample, and 12 for five minutes of two 96-note tunes.
 
 ## The code
 
 In site/src, `music/` has tunes and keys, `matching/` has the search, and `engraving/` lays out the staves. None of those has vars or views. `sound/` has the instruments and the files, `state/` has what the page remembers, and `views/` draws it.
 
-The main claims are in `matching/part.stet`, `matching/search.stet`, `music/editing.stet` and `sound/passage.stet`. The tests' models are `matching/model.tests`, `matching/pricing.tests` and `sound/reading_back.tests`, which have to stay apart from the code that they check.
+The main claims are in `matching/part.stet`, `matching/search.stet`, `music/editing.stet` and `sound/passage.stet`. The tests' models are `matching/model.tests`, `matching/pricing.tests`, `engraving/sight_reading.tests` and `sound/reading_back.tests`, which have to stay apart from the code that they check.
 
 It uses Stet's look, icons, tabs, menus, dialog, toasts, tooltips, shortcuts and undo. It leaves out extra/data_table, since the pairings are five tabs whose order mustn't be changed by sorting, and a tally is a short list of labels and points. It leaves out combobox, since twelve songs fit in a menu, and extra/zoomable, since the score is broken into lines to fit the window.
