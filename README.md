@@ -6,26 +6,29 @@ Enter a tune from each of two families, and the page finds how they can be playe
     stet test           # some of the tests need Chromium
     stet prove
 
-## Questions for the owner
-
-The brief doesn't settle these. Each says what the page does today.
-
-1. **Should replacing a tune ask first?** Clear, the songbook and typed notes replace it at once, locks included. Only Undo brings it back, and a reload or a change in another tab forgets the steps. Escape in "Type the notes" drops what was typed, as Cancel does.
-2. **Should the chosen pairing and the pace be kept?** Only the tunes, names and terms are saved or linked. A couple who settle on No. 3 at 80 get No. 1 at 104 after a reload, and so does whoever opens their link.
-3. **Should rests count as overlap?** They do, so for `C4 D E F r:4` and `r:4 D4 E F G`, the best pairing costs nothing and the tunes never sound together. Leaving rests out would give more tunes no pairing at all.
-4. **Should a tie go to the pairing with fewer altered notes?** It goes to the one with the shorter wait. In 10 of the songbook's 66 pairs, another costs the same as No. 1 and alters fewer notes, though it pays as much in other ways.
-5. **Should a part stay within a real instrument's range?** A tune is placed by its average pitch, so a wide one can take the flute below middle C, as `G3 C4 E G C5 C C C D D E E G E C:4` does with Twinkle, Twinkle. No pair from the songbook does.
-6. **Is the MIDI file meant for notation software?** It has no meter or key, and its sections are a beat and a half apart, so they needn't begin on a bar.
-7. **Should two tiny tunes always get a pairing?** If both are under five beats, with different pickups, they may have none, and the page just asks for a few notes.
-
 ## Using it
 
 1. **Enter each tune** on the piano, from the keyboard, by typing its notes, or from the songbook.
 2. **Set the terms.** Close the padlock under any note that nobody may touch. Say how many notes may be altered, and whether the tune may change key or slow down.
 3. **Listen to the five best pairings.** Each loops on flute alone, on strings alone, and then together. A gold ring marks each altered note, and the tally beside the score has a button to lock it instead. A bolt marks each clash that's left, and the tally can list them.
-4. **Keep one** as a recording, a MIDI file or a printed score.
+4. **Keep one** as a recording, a MIDI file or a printed score. The MIDI file has no meter or key for now.
 
 The tunes are saved in the browser, and "Copy a link" sends them to someone else.
+
+## Before work is lost
+
+- A whole tune can be replaced, locks included.
+- Clear and the songbook ask first, naming the family, unless its tune is empty or has exactly the notes and locks of a songbook song.
+- Typed notes ask only if a lock would be lost: that is, unless the old locked notes, with their pitches and lengths, are all among the new locked notes, in order.
+- Declining changes nothing, and keeps what was typed. Agreeing is one step for Undo.
+- Escape in "Type the notes" asks before dropping text that was changed. Cancel drops it at once.
+
+## The couple's choice
+
+- The chosen pairing and the pace survive a reload and travel in a link, even one whose tunes are the same as the reader's own.
+- Declining a link keeps your own choice and pace. Older saves and links open at No. 1 and 104.
+- Choosing and changing the pace aren't steps for Undo.
+- Each card names the family that leads, and any that's at half speed.
 
 ## What a pairing costs
 
@@ -49,7 +52,8 @@ The brief left these to decide:
 - A repair moves a note that clashes by one step of the scale. Rhythms are never changed. Among repairs that cost the same, the search takes the fewest, then the most evenly shared, then the smallest.
 - The tunes have to overlap for two thirds of the shorter, or taking turns would always win. One's first downbeat comes on a strong beat of the other, within sixteen beats of that one's first downbeat.
 - At most one tune changes key, and at most one slows down. Each is moved by octaves to suit its instrument, which isn't a change of key.
-- The shared key is the one with the fewest notes outside it. A tie goes to the key whose major, or else minor, keynote ends the second tune, and then to the simplest signature.
+- A tie in cost goes to the shorter wait, since the price list already weighs altered notes.
+- The shared key is chosen before the repairs, and is the one with the fewest notes outside it. A tie goes to the key whose major, or else minor, keynote ends the second tune, and then to the simplest signature.
 - Only the best pairing for each timing is shown, so short tunes may have fewer than five.
 - A tune has up to 96 notes from C3 to C6, and an allowance of up to 8. Lengths are in sixteenths, so there are no triplets, except by writing in 6/8. A "beat" is always a quarter note.
 
