@@ -14,6 +14,22 @@ test "tiny tunes have a pairing only if their pickups let them overlap" {
   expect best_pairings(tune_of("C"), upbeat).is_empty()
 }
 
+test "tunes that would only take turns are moved until they sound together" {
+  found = best_pairings(tune_of("C4 D E F r:4"), tune_of("r:4 D4 E F G"))
+  expect found.map(it => it.total()) == [2, 3, 3, 4, 5]
+  parts = [found[0].first, found[0].second]
+  expect parts.map(it => Int(it.placement.start)) == [16, 0]
+  expect parts.count(it => it.placement.shift % 12 != 0) == 1
+  for part in parts {
+    expect part.tally() == 0
+    expect part.played().filter(it => it.pitch is not none).map(it => it.start) == [16, 20, 24, 28]
+  }
+}
+
+test "tunes whose notes always fall in each other's rests have no pairing" {
+  expect best_pairings(tune_of("C4 r:3 C r:3"), tune_of("r E4 r:3 E r:2")).size == 0
+}
+
 test "a round is found to fit with itself, with no note altered" {
   round = songbook.named("Frère Jacques").tune
   found = best_pairings(round, round)
