@@ -34,13 +34,15 @@ pub fn every_timing(first: Tune, second: Tune) -> List<Timing> {
   found
 }
 
-data Span { start: Int, end: Int, downbeat: Int, stride: Int }
+// `sounds` says whether a note is heard at each tick of the score.
+data Span { sounds: List<Bool>, downbeat: Int, stride: Int }
 
 fn span_of(tune: Tune, placement: Placement) -> Span {
   (start, pace) = (Int(placement.start), if placement.is_slow { 2 } else { 1 })
+  var sounds = List.filled(start, false)
+  for note in tune.notes { sounds.grow_by(pace * note.length, note.pitch is not none) }
   Span {
-    start,
-    end: start + pace * tune.notes.sum(it => it.length),
+    sounds,
     downbeat: start + pace * tune.pickup,
     stride: pace * stride_of(tune),
   }
@@ -52,10 +54,9 @@ fn is_fair(first: Tune, second: Tune, timing: Timing) -> Bool {
   (a, b) = (span_of(first, timing.first), span_of(second, timing.second))
   apart = (a.downbeat - b.downbeat).abs()
   stride = if a.downbeat < b.downbeat { a.stride } else { b.stride }
-  overlap = min(a.end, b.end) - max(a.start, b.start)
-  apart <= 16 * 4
-    and apart % stride == 0
-    and 3 * overlap >= 2 * min(a.end - a.start, b.end - b.start)
+  if apart > 16 * 4 or apart % stride != 0 { return false }
+  both = List.filled_by(min(a.sounds.size, b.sounds.size), at => a.sounds[at] and b.sounds[at])
+  3 * both.count(it => it) >= 2 * min(a.sounds.count(it => it), b.sounds.count(it => it))
 }
 
 pub fn every_voicing(first: Tune, second: Tune) -> List<Voicing> {

@@ -1,6 +1,7 @@
 // Finds the best few ways to play two tunes together.
 import ../music/tune { Tune }
 import ./clashes
+import ./overlap { Rhythm }
 import ./pairing { Concessions, Pairing, points_per_stray, shortlist, shortlist_size }
 import ./repair
 import ./trials { Timing, Voicing }
@@ -13,6 +14,13 @@ pub fn best_pairings(first: Tune, second: Tune) -> List<Pairing> {
   // So the terms that each Part keeps are the ones that the families set.
   claim every found in result { found.first.tune == first and found.second.tune == second }
   claim every found in result { Timing.of(found).is_allowed_for(first, second) }
+
+  // The tunes sound together for long enough, and never just take turns.
+  claim every found in result {
+    overlap.is_duet(Rhythm.of(first, found.first.placement), Rhythm.of(second, found.second.placement))
+  }
+
+  claim every found in result { overlap.are_heard_together(found.first, found.second) }
 
   // Each pairing has a timing of its own, so the couple doesn't hear one idea in five keys.
   claim every j in 0..result.size {
