@@ -45,12 +45,13 @@ The tunes are saved in the browser, and "Copy a link" sends them to someone else
 
 Each tune keeps its own meter, and the strong beats of both count. A clash costs double on the first beat of either's bar.
 
-The brief left these to decide:
+The search keeps to these rules:
 
 - A locked note keeps its place *in its own melody*. It still changes key, slows down and waits when the whole tune does, and only altered notes count against an allowance.
 - A lock also guards its note against the editor's tools and keys. It doesn't stop the whole tune from being replaced, by Clear, the songbook, typed notes, a link or Undo.
 - A repair moves a note that clashes by one step of the scale. Rhythms are never changed. Among repairs that cost the same, the search takes the fewest, then the most evenly shared, then the smallest.
-- The tunes have to overlap for two thirds of the shorter, or taking turns would always win. One's first downbeat comes on a strong beat of the other, within sixteen beats of that one's first downbeat.
+- Both tunes sound at once for at least two thirds of the smaller sounding time, or taking turns would always win. A tune's sounding time is the total length of its notes as played, so it doubles at half speed, and leaves out rests.
+- One tune's first downbeat comes on a strong beat of the other, within sixteen beats of that one's first downbeat.
 - At most one tune changes key, and at most one slows down. Each is moved by octaves to suit its instrument, which isn't a change of key.
 - A tie in cost goes to the shorter wait, since the price list already weighs altered notes.
 - The shared key is chosen before the repairs, and is the one with the fewest notes outside it. A tie goes to the key whose major, or else minor, keynote ends the second tune, and then to the simplest signature.
@@ -66,8 +67,9 @@ These are **proved**, for every call that returns. No proof covers what a view d
 - **A refusal is honored.** A tune that may not slow down keeps its written lengths. One that may not change key moves only by octaves, apart from its marked repairs.
 - **Every altered note is marked, and the tallies match.** In the list of notes that the score is drawn from, a note has a mark exactly when its pitch was altered, and the mark names the old pitch. A family's tally is the number of its marks, and it's charged for those, its key, its speed and its wait as the table says.
 - **Neither tune exceeds its allowance.** The locks, allowances and refusals in each pairing are those that the search was given. Every plan of repairs that it makes keeps to them, so carrying one out never panics.
+- **The tunes sound together.** In every pairing, both sound at once for at least two thirds of the smaller sounding time, and some note of one staff is heard during a note of the other.
 - **Pairings are in order of their total cost,** lowest first. A total is the sum of the clashes, the notes outside the key and both families' concessions.
-- **The search comes back with a full list.** It always ends. If each tune has a note that isn't a rest, there are five pairings with different timings, or else one for every timing that's allowed. There's then at least one, if either tune lasts five beats or their pickups are equal.
+- **The search comes back with a full list.** It always ends. If each tune has a note that isn't a rest, there are five pairings with different timings, or else one for every timing that's allowed. Tunes without rests get at least one, if either lasts five beats or their pickups are equal.
 - **Every allowed delay, speed and key is listed for the search.** Its lists have exactly the timings that are allowed above, and every allowed change of key with either family on the flute.
 - **What's played has exactly the score's notes.** In each section of the loop, an instrument that plays is given the pitches, starts and lengths of its staff, repairs included, and nothing else. The processional that's saved has each staff twice, alone and then together.
   - The MIDI file's bytes spell out just those notes, and the pace.

@@ -41,11 +41,7 @@ fn span_of(tune: Tune, placement: Placement) -> Span {
   (start, pace) = (Int(placement.start), if placement.is_slow { 2 } else { 1 })
   var sounds = List.filled(start, false)
   for note in tune.notes { sounds.grow_by(pace * note.length, note.pitch is not none) }
-  Span {
-    sounds,
-    downbeat: start + pace * tune.pickup,
-    stride: pace * stride_of(tune),
-  }
+  Span { sounds, downbeat: start + pace * tune.pickup, stride: pace * stride_of(tune) }
 }
 
 fn is_fair(first: Tune, second: Tune, timing: Timing) -> Bool {

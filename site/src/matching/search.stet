@@ -17,10 +17,15 @@ pub fn best_pairings(first: Tune, second: Tune) -> List<Pairing> {
 
   // The tunes sound together for long enough, and never just take turns.
   claim every found in result {
-    overlap.is_duet(Rhythm.of(first, found.first.placement), Rhythm.of(second, found.second.placement))
+    overlap.is_duet(
+      Rhythm.of(first, found.first.placement),
+      Rhythm.of(second, found.second.placement),
+    )
   }
 
-  claim every found in result { overlap.are_heard_together(found.first, found.second) }
+  claim every found in result { overlap.are_heard_together(found.first, found.second) } by {
+    overlap.duets_are_heard_together(found.first, found.second)
+  }
 
   // Each pairing has a timing of its own, so the couple doesn't hear one idea in five keys.
   claim every j in 0..result.size {
@@ -35,7 +40,7 @@ pub fn best_pairings(first: Tune, second: Tune) -> List<Pairing> {
     }
   }
 
-  // A couple with real tunes never goes away with nothing, however strict their terms are.
+  // Real tunes without rests always get a pairing, however strict their terms are.
   claim if both_sound and trials.can_overlap(first, second) { not result.is_empty() }
 
   if first.is_silent() or second.is_silent() { return [] }

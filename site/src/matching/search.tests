@@ -1,6 +1,7 @@
 import ../music/songbook
 import ./model
 import ./pairing { Side }
+import ./part { Part }
 import ./samples { random_tune, repaired, tune_of, wild_tune }
 
 test "a tune with no notes has no pairings" {
@@ -81,11 +82,16 @@ test "the shortcuts lose nothing on the songbook" {
   expect_nothing_lost(songbook.songs[2 * at].tune, songbook.songs[2 * at + 1].tune)
 }
 
+fn ticks_heard(part: Part) -> List<Int> {
+  notes = part.played().filter(note => note.pitch is not none)
+  notes.flat_map(note => List.filled_by(note.length, tick => note.start + tick))
+}
+
 test "every pairing keeps to both families' terms, and has the tunes overlap" (seed: u32) {
   for found in best_pairings(random_tune(seed, 8), random_tune(Int(seed) + 1, 6)) {
     (first, second) = (found.first, found.second)
-    overlap = min(first.end(), second.end()) - max(first.placement.start, second.placement.start)
-    expect overlap * 3 >= min(first.length(), second.length()) * 2
+    (firsts, seconds) = (ticks_heard(first), ticks_heard(second))
+    expect firsts.count(it => seconds.has(it)) * 3 >= min(firsts.size, seconds.size) * 2
     expect min(first.placement.start, second.placement.start) == 0
     for side in Side.all {
       part = found.part(side)

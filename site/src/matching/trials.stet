@@ -1,6 +1,7 @@
 // The ways of placing two tunes that the search tries: every timing, in every voicing.
 import ../music/key { Key }
 import ../music/tune { Tune, ticks_per_beat }
+import ./overlap { Rhythm, has_no_rests }
 import ./pairing { Pairing, Side }
 import ./part { Part, Placement, Shift }
 
@@ -26,16 +27,12 @@ pub spec fn Timing.is_allowed_for(self, first: Tune, second: Tune) -> Bool {
   opaque
 
   (first_pace, second_pace) = (pace_of(@first), pace_of(@second))
-  (first_length, second_length) = (ticks_of(first) * first_pace, ticks_of(second) * second_pace)
   delay = @delay(first, second)
   stride = if delay >= 0 {
     first.meter.stride * first_pace
   } else {
     second.meter.stride * second_pace
   }
-
-  overlap = min(@first.start + first_length, @second.start + second_length)
-    - max(@first.start, @second.start)
 
   (first.may_slow_down or not @first.is_slow)
     and (second.may_slow_down or not @second.is_slow)
@@ -45,7 +42,7 @@ pub spec fn Timing.is_allowed_for(self, first: Tune, second: Tune) -> Bool {
     and min(@first.start, @second.start) == 0
     and -64 <= delay <= 64
     and max(delay, -delay) % stride == 0
-    and 3 * overlap >= 2 * min(first_length, second_length)
+    and overlap.is_duet(Rhythm.of(first, @first), Rhythm.of(second, @second))
 }
 
 // The ticks from the first tune's first downbeat to the second's.
@@ -95,9 +92,13 @@ pub fn timings(first: Tune, second: Tune) -> List<Timing> {
   found.sorted_by(timing => timing.first.start + timing.second.start)
 }
 
-// Two very short tunes with different pickups may have no timing that overlaps them enough.
+// Tunes with rests, or two very short ones with different pickups, may have no timing at which they
+// sound together for long enough.
 pub spec fn can_overlap(first: Tune, second: Tune) -> Bool {
-  first.pickup == second.pickup or max(ticks_of(first), ticks_of(second)) >= 5 * ticks_per_beat
+  has_no_rests(first)
+    and has_no_rests(second)
+    and (first.pickup == second.pickup
+      or max(ticks_of(first), ticks_of(second)) >= 5 * ticks_per_beat)
 }
 
 proof fn some_timing_is_allowed(first: Tune, second: Tune) {
@@ -115,6 +116,7 @@ proof fn some_timing_is_allowed(first: Tune, second: Tune) {
     second: Placement { start: max(lag, 0) },
   }
 
+  overlap.without_rests(Rhythm.of(first, timing.first), Rhythm.of(second, timing.second))
   prove timing.is_allowed_for(first, second)
 }
 
@@ -158,8 +160,7 @@ fn entries(first: Part, second: Part) -> List<Timing> {
 }
 
 // Puts the second part's first downbeat `delay` ticks after the first's. It's none unless the later
-// one lands on a strong beat of the earlier, and they overlap for two thirds of the shorter.
-// Without that rule, the way to avoid every clash would be to play one tune after the other.
+// one lands on a strong beat of the earlier, and they sound together for long enough.
 fn delayed(first: Part, second: Part, delay: Int) -> Timing? {
   proved require are_unplaced(first, second) and -longest_delay <= delay <= longest_delay
   claim if result is some(timing) {
@@ -177,14 +178,13 @@ fn delayed(first: Part, second: Part, delay: Int) -> Timing? {
   if not leader.is_strong_beat(leader.first_downbeat() + delay.abs()) { return none }
 
   lag = delay + first.first_downbeat() - second.first_downbeat()
-  (first_start, second_start) = (max(-lag, 0), max(lag, 0))
-  overlap = min(first_start + first.length(), second_start + second.length()) - lag.abs()
-  if overlap * 3 < min(first.length(), second.length()) * 2 { return none }
-
-  Timing {
-    first: Placement { ..first.placement, start: first_start },
-    second: Placement { ..second.placement, start: second_start },
+  timing = Timing {
+    first: Placement { ..first.placement, start: max(-lag, 0) },
+    second: Placement { ..second.placement, start: max(lag, 0) },
   }
+
+  is_duet = overlap.is_enough(Part(first.tune, timing.first), Part(second.tune, timing.second))
+  if is_duet { timing } else { none }
 }
 
 // Either tune may move to any key while the other stays, since moving both gives no new intervals.

@@ -19,3 +19,14 @@ test "a tune enters on each strong beat of the other, for sixteen beats" {
   expect timings(march, waltz).map(it => Int(it.second.start) - it.first.start).sorted()
     == [-60, -48, -36, -24, -12, 0, 8, 16, 24, 32, 40, 48, 56, 64]
 }
+
+test "two thirds of the smaller sounding time is enough, and that doubles at half speed" {
+  (other, is_slow, is_allowed) = each(
+    ("E4:2 r E:6", false, true),
+    ("E4:1.75 r:1.25 E:6", false, false),
+    ("E4:4 r:2 E:6", true, true),
+    ("E4:3.75 r:2.25 E:6", true, false),
+  )
+  timing = Timing { first: Placement { is_slow }, second: Placement {} }
+  expect timings(tune_of("C4:3 r:6"), tune_of(other)).has(timing) == is_allowed
+}

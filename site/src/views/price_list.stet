@@ -26,8 +26,9 @@ pub view PriceList() {
       <p>
         <b>"What’s tried. "</b>
         "Either tune in all twelve keys, on either instrument, at full or half speed, "
-        "and entering on each strong beat for sixteen beats. The tunes have to overlap for "
-        "two thirds of the shorter one. Only the best pairing for each timing is shown."
+        "and entering on each strong beat for sixteen beats. The tunes have to sound together for "
+        "two thirds of the shorter one, not counting rests. "
+        "Only the best pairing for each timing is shown."
       </p>
     </div>
   </details>
