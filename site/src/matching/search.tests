@@ -31,6 +31,14 @@ test "tunes whose notes always fall in each other's rests have no pairing" {
   expect best_pairings(tune_of("C4 r:3 C r:3"), tune_of("r E4 r:3 E r:2")).size == 0
 }
 
+test "a wide tune goes up an octave, so that the flute can play its low note" {
+  wide = tune_of("G3 C4 E G C5 C C C D D E E G E C:4")
+  found = best_pairings(wide, songbook.named("Twinkle, Twinkle").tune)
+  pitches = found[0].first.pitches()
+  expect found[0].flute == :first and pitches.min() == 67 and pitches.max() == 91
+  expect found.map(it => it.total()) == [1, 2, 3, 3, 3]
+}
+
 test "a round is found to fit with itself, with no note altered" {
   round = songbook.named("Frère Jacques").tune
   found = best_pairings(round, round)

@@ -25,6 +25,19 @@ test "the MIDI file has the notes of whichever pairing is chosen" {
   }
 }
 
+test "the widest tunes are within each instrument's range, in the score and the MIDI file" {
+  tab = open_tab("/")
+  for side in ["first", "second"] { enter_notes(tab, side, "C3 C6 C6 C6 C6 C6") }
+  expect tab.texts(css(".total"))[0] == "Cost 0"
+  tab.click("Save as MIDI")
+  cues = midi_notes(tab.downloads()[0].body)
+  expect Set.of(cues.map(it => "{it.instrument.name} {it.pitch}"))
+    == Set.of(["flute 60", "flute 96", "strings 36", "strings 72"].map(it => "{it}"))
+
+  // C4 and C7 have one and five ledger lines in the treble, and C2 and C5 two and four in the bass.
+  expect tab.count(css(".score .ledger")) == (1 + 5 * 5) + (2 + 5 * 4)
+}
+
 // How loud a frequency is in the left channel, over a tenth of a second.
 fn loudness(wav: [u8], from_ms: Int, hertz: F64) -> F64 {
   var across = 0.0, along = 0.0
