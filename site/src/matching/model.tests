@@ -74,10 +74,19 @@ pub fn every_voicing(first: Tune, second: Tune) -> List<Voicing> {
 }
 
 // A tune's average pitch is from B flat 4 to A5 on the flute, and from C3 to B3 on the strings.
+// Then it moves by the fewest octaves that bring it into range, if any do.
 fn shifts(tune: Tune, is_flute: Bool) -> List<Int> {
   average = tune.pitches().sum() / tune.pitches().size
   lowest = if is_flute { 70 } else { 48 }
-  List.filled_by(12, i => lowest + i - average).filter(it => tune.may_change_key or it % 12 == 0)
+  centered = List.filled_by(12, i => lowest + i - average)
+  centered.filter(it => tune.may_change_key or it % 12 == 0).filter_map(shift => {
+    choices = [0, 1, -1, 2, -2, 3, -3].map(octaves => shift + 12 * octaves)
+    choices.first_where(moved => tune.pitches().all(it => is_in_range(it + moved, is_flute)))
+  })
+}
+
+pub fn is_in_range(pitch: Int, is_flute: Bool) -> Bool {
+  if is_flute { 60 <= pitch <= 96 } else { 36 <= pitch <= 84 }
 }
 
 fn above_keynote(key: Key, pitch: Int) -> Int { (pitch - 7 * key.sharps).floor_mod(12) }

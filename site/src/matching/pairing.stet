@@ -53,6 +53,11 @@ pub fn Pairing.instrument(self, side: Side) -> Instrument {
   if side == @flute { :flute } else { :strings }
 }
 
+// The flute's notes are from C4 to C7, and the strings' from C2 to C6.
+pub spec fn Pairing.is_playable(self) -> Bool {
+  @part(@flute).is_within(60, 96) and @part(@flute.other()).is_within(36, 84)
+}
+
 pub fn Pairing.end(self) -> Int { max(@first.end(), @second.end()) }
 
 pub spec fn Pairing.is_unrepaired(self) -> Bool { @first.tally() == 0 and @second.tally() == 0 }

@@ -155,6 +155,12 @@ spec fn Part.is_faithful(self, index: Int, heard: Played) -> Bool {
   }
 }
 
+pub spec fn Part.is_within(self, lowest: Int, highest: Int) -> Bool {
+  every note in @played() {
+    if note.pitch is some(pitch) { lowest <= pitch <= highest }
+  }
+}
+
 pub fn Part.pitches(self) -> List<Int> { @played().filter_map(note => note.pitch) }
 
 pub fn Part.length(self) -> Int { @tune.length() * @placement.stretch() }

@@ -1,6 +1,6 @@
 // What a pairing costs, and the least that repairs can make it cost, written from README.md. It
 // goes tick by tick, and mustn't call the code that finds clashes, costs or repairs.
-import ./model { is_in_scale, stride_of }
+import ./model { is_in_range, is_in_scale, stride_of }
 import ./pairing { Costs, Pairing }
 import ./part { Part }
 
@@ -110,6 +110,7 @@ fn after_new_note(
   (tune, pitch) = (if side == 0 { plain.first.tune } else { plain.second.tune }, beat.pitches[side])
   may_move = clashes and not tune.notes[beat.indexes[side]].is_locked
   steps = [-1, 1].map(way => if is_in_scale(plain.key, pitch + way) { way } else { 2 * way })
+  is_flute = Int(plain.flute) == side
   price = if is_in_scale(plain.key, pitch) { 2 } else { 2 - 1 }
   var next = Map<Choices, Int>()
   for choices, total in totals {
@@ -119,6 +120,7 @@ fn after_new_note(
     if not may_move or choices.counts[side] == tune.allowance { continue }
     chosen.counts[side] += 1
     for step in steps {
+      if not is_in_range(pitch + step, is_flute) { continue }
       chosen.moves[side] = step
       keep_lower(edit next, chosen, total + price)
     }

@@ -27,6 +27,9 @@ pub fn best_pairings(first: Tune, second: Tune) -> List<Pairing> {
     overlap.duets_are_heard_together(found.first, found.second)
   }
 
+  // Every note, repaired or not, is within its instrument's range.
+  claim every found in result { found.is_playable() }
+
   // Each pairing has a timing of its own, so the couple doesn't hear one idea in five keys.
   claim every j in 0..result.size {
     every i in 0..j { Timing.of(result[i]) != Timing.of(result[j]) }
