@@ -52,7 +52,8 @@ The search keeps to these rules:
 - A repair moves a note that clashes by one step of the scale. Rhythms are never changed. Among repairs that cost the same, the search takes the fewest, then the most evenly shared, then the smallest.
 - Both tunes sound at once for at least two thirds of the smaller sounding time, or taking turns would always win. A tune's sounding time is the total length of its notes as played, so it doubles at half speed, and leaves out rests.
 - One tune's first downbeat comes on a strong beat of the other, within sixteen beats of that one's first downbeat.
-- At most one tune changes key, and at most one slows down. Each is moved by octaves to suit its instrument, which isn't a change of key.
+- At most one tune changes key, and at most one slows down.
+- The flute's range is C4 to C7, and the strings' is C2 to C6, ends included. A tune is placed by its average pitch, and then moved by the fewest octaves that bring it into range, which costs nothing and isn't a change of key. If it can't fit an instrument in some key, it isn't offered there in that key. No repair may leave the range.
 - A tie in cost goes to the shorter wait, since the price list already weighs altered notes.
 - The shared key is chosen before the repairs, and is the one with the fewest notes outside it. A tie goes to the key whose major, or else minor, keynote ends the second tune, and then to the simplest signature.
 - Only the best pairing for each timing is shown, so short tunes may have fewer than five.
@@ -68,9 +69,10 @@ These are **proved**, for every call that returns. No proof covers what a view d
 - **Every altered note is marked, and the tallies match.** In the list of notes that the score is drawn from, a note has a mark exactly when its pitch was altered, and the mark names the old pitch. A family's tally is the number of its marks, and it's charged for those, its key, its speed and its wait as the table says.
 - **Neither tune exceeds its allowance.** The locks, allowances and refusals in each pairing are those that the search was given. Every plan of repairs that it makes keeps to them, so carrying one out never panics.
 - **The tunes sound together.** In every pairing, both sound at once for at least two thirds of the smaller sounding time, and some note of one staff is heard during a note of the other.
+- **Every note can be played.** Each note of a pairing, repaired or not, is within its instrument's range.
 - **Pairings are in order of their total cost,** lowest first. A total is the sum of the clashes, the notes outside the key and both families' concessions.
 - **The search comes back with a full list.** It always ends. If each tune has a note that isn't a rest, there are five pairings with different timings, or else one for every timing that's allowed. Tunes without rests get at least one, if either lasts five beats or their pickups are equal.
-- **Every allowed delay, speed and key is listed for the search.** Its lists have exactly the timings that are allowed above, and every allowed change of key with either family on the flute.
+- **Every allowed delay, speed and key is listed for the search.** Its lists have exactly the timings that are allowed above, and every allowed change of key that fits the instrument, with either family on the flute. Any tune fits either instrument in its own key.
 - **What's played has exactly the score's notes.** In each section of the loop, an instrument that plays is given the pitches, starts and lengths of its staff, repairs included, and nothing else. The processional that's saved has each staff twice, alone and then together.
   - The MIDI file's bytes spell out just those notes, and the pace.
   - A recording hands the synthesizer each note once, in order, with its pitch and instrument. It does so in small batches, which keeps a long one quick.

@@ -166,10 +166,15 @@ fn options(pairing: Pairing, link: Link, side: Side) -> List<Plan> {
 
   if (if side == :first { link.first } else { link.second }) == :fixed { return [] }
   note = note_of(link.meeting, side)
-  [-1, 1].map(way => {
-    move = pairing.key.step_from(note.pitch, way)
-    Plan.of(Change { side, index: note.index, move }, price_of_altering(pairing, note))
+  steps = [-1, 1].map(way => Change {
+    side,
+    index: note.index,
+    move: pairing.key.step_from(note.pitch, way),
   })
+
+  steps
+    .filter(change => change.is_playable_in(pairing))
+    .map(change => Plan.of(change, price_of_altering(pairing, note)))
 }
 
 // Continues each draft with a new note, both as it's written and with each of its options.

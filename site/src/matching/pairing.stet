@@ -18,7 +18,16 @@ pub fn Side.other(self) -> Side {
   if self == :first { :second } else { :first }
 }
 
-pub type Instrument = flute | strings
+// The flute goes from C4 to C7, and the strings from C2 to C6. `center` is the pitch that a tune is
+// centered on if it can be: E flat 5 for the flute, and F3 for the strings.
+pub table Instrument | lowest: Int | highest: Int | center: Int {
+  flute              | 60          | 96           | 75
+  strings            | 36          | 84           | 53
+}
+
+pub fn Instrument.of(side: Side, flute: Side) -> Instrument {
+  if side == flute { :flute } else { :strings }
+}
 
 // `key` is the signature that both parts are written in.
 pub data Pairing { first: Part, second: Part, flute: Side, key: Key }
@@ -49,9 +58,7 @@ pub fn Pairing.part(self, side: Side) -> read Part {
   if side == :first { @first } else { @second }
 }
 
-pub fn Pairing.instrument(self, side: Side) -> Instrument {
-  if side == @flute { :flute } else { :strings }
-}
+pub fn Pairing.instrument(self, side: Side) -> Instrument { Instrument.of(side, @flute) }
 
 // The flute's notes are from C4 to C7, and the strings' from C2 to C6.
 pub spec fn Pairing.is_playable(self) -> Bool {

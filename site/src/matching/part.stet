@@ -109,6 +109,13 @@ pub fn Part.played(self) -> List<Played> {
 
   claim result.count(note => note.altered_from is not none) == @tally()
 
+  // A note is heard where its tune's shift and its own move put it.
+  claim every i in 0..notes.size {
+    if notes[i].pitch is some(written) {
+      result[i].pitch is some(heard) and heard == written + @placement.shift + @moves[i]
+    }
+  }
+
   // A mark names the pitch that was given up.
   claim every i in 0..notes.size {
     if result[i].altered_from is some(was) {
@@ -159,6 +166,20 @@ pub spec fn Part.is_within(self, lowest: Int, highest: Int) -> Bool {
   every note in @played() {
     if note.pitch is some(pitch) { lowest <= pitch <= highest }
   }
+}
+
+// The same, said of the moves that the played notes are made from.
+pub spec fn Part.moves_are_within(self, lowest: Int, highest: Int) -> Bool {
+  every i in 0..@moves.size {
+    if @tune.notes[i].pitch is some(written) {
+      lowest <= written + @placement.shift + @moves[i] <= highest
+    }
+  }
+}
+
+pub proof fn range_follows_moves(part: Part, lowest: Int, highest: Int) {
+  about part.is_within(lowest, highest)
+  claim part.is_within(lowest, highest) == part.moves_are_within(lowest, highest)
 }
 
 pub fn Part.pitches(self) -> List<Int> { @played().filter_map(note => note.pitch) }

@@ -10,6 +10,14 @@ pub spec fn is_movable(pairing: Pairing, side: Side, index: Int) -> Bool {
   0 <= index < notes.size and not notes[index].is_locked and notes[index].pitch is not none
 }
 
+// Whether its note's instrument can play the pitch that it moves to.
+pub fn Change.is_playable_in(self, pairing: Pairing) -> Bool {
+  (part, instrument) = (pairing.part(@side), pairing.instrument(@side))
+  written = part.tune.notes.get(@index)?.pitch else return false
+  from = written + part.placement.shift
+  instrument.lowest - from <= @move <= instrument.highest - from
+}
+
 // `saving` is what it takes off a pairing's total, and the counts are of each family's changes.
 // `distance` is the semitones that its notes move in all.
 pub data Plan {
@@ -26,12 +34,16 @@ pub spec fn Plan.keeps_terms_of(self, pairing: Pairing) -> Bool {
     and @second_count <= pairing.second.tune.allowance
 }
 
-// Its counts are right, and it moves only notes that may move, each just once and by a step.
+// Its counts are right, and it moves only notes that may move, each just once, by a step and
+// within its instrument's range.
 pub spec fn Plan.is_sound_for(self, pairing: Pairing) -> Bool {
   @first_count == @changes.count(change => change.side == :first)
     and @second_count == @changes.count(change => change.side == :second)
     and every change in @changes {
-      is_movable(pairing, change.side, change.index) and change.move != 0 and -2 <= change.move <= 2
+      is_movable(pairing, change.side, change.index)
+        and change.move != 0
+        and -2 <= change.move <= 2
+        and change.is_playable_in(pairing)
     }
     and every j in 0..@changes.size {
       every i in 0..j { are_apart(@changes[i], @changes[j]) }
@@ -97,10 +109,19 @@ pub fn Plan.carry_out(self, take pairing: Pairing) -> Pairing {
   claim result.first.tune == pairing.first.tune and result.second.tune == pairing.second.tune
   claim result.first.placement == pairing.first.placement
   claim result.second.placement == pairing.second.placement
+  claim if pairing.is_playable() { result.is_playable() }
 
+  spec plain = pairing
   for at, change in @changes {
     invariant pairing.first.tally() == @changes[..at].count(it => it.side == :first)
     invariant pairing.second.tally() == @changes[..at].count(it => it.side == :second)
+    invariant if plain.is_playable() {
+      every side: Side {
+        instrument = plain.instrument(side)
+        pairing.part(side).moves_are_within(instrument.lowest, instrument.highest)
+      }
+    }
+
     invariant every i in at..@changes.size {
       pairing.part(@changes[i].side).moves.get(@changes[i].index) == 0
     }

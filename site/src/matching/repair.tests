@@ -1,5 +1,6 @@
 import ./clashes { Sounding }
-import ./part { Part }
+import ./model { is_in_range }
+import ./part { Part, Placement }
 import ./pricing
 import ./samples { plain_pairing, random_tune, repaired, tune_of, wild_pairing }
 
@@ -34,14 +35,30 @@ test "a semitone is preferred to a whole tone" {
   expect mended.first.moves == [1]
 }
 
-// Every version of a part in which some of these notes have moved by a step.
+test "a repair can reach the end of its instrument's range, but can't pass it" {
+  // C to B is the smaller move, but the flute has no B3, and the strings have no B1.
+  flute_moves = ["C5:2", "C4:2"].map(notes => {
+    repaired(plain_pairing(tune_of(notes), tune_of("B3:2!"))).first.moves[0]
+  })
+
+  strings_moves = [0, -12].map(shift => {
+    repaired(plain_pairing(tune_of("B4:2!"), tune_of("C3:2"), Placement { shift })).second.moves[0]
+  })
+
+  expect flute_moves == [-1, 2] and strings_moves == [-1, 2]
+  expect repaired(plain_pairing(tune_of("C#4:2"), tune_of("C3:2!"))).first.pitches() == [60]
+}
+
+// Every version of a part in which some of these notes have moved by a step, within its range.
 fn versions(pairing: Pairing, side: Side, clashing: [Sounding]) -> List<Part> {
   var all: List<Part> = [pairing.part(side)]
   for note in Set.of(clashing) {
     for earlier in copy all {
       for way in [-1, 1] {
         var part = earlier
-        if part.alter(note.index, pairing.key.step_from(note.pitch, way)) { all.push(part) }
+        step = pairing.key.step_from(note.pitch, way)
+        if not is_in_range(note.pitch + step, side == pairing.flute) { continue }
+        if part.alter(note.index, step) { all.push(part) }
       }
     }
   }

@@ -3,6 +3,7 @@ import ../music/key { Key }
 import ../music/notation
 import ../music/tune { Allowance, Meter, Note, Pitch, Tune }
 import ./clashes
+import ./model { is_in_range }
 import ./pairing { Pairing, Side }
 import ./part { Part, Placement }
 import ./repair
@@ -63,21 +64,26 @@ pub fn wild_tune(seed: Int, most: Int) -> Tune {
   }
 }
 
-// Two wild tunes in any key, each placed in some way that its family allows.
+// Two wild tunes in any key, each placed in some way that its family allows. Most are in range,
+// since a note that's far outside it can't be repaired.
 pub fn wild_pairing(seed: Int, most: Int) -> Pairing {
   var dice = random.new(u64.wrap(seed))
-  parts = [wild_tune(seed + 1, most), wild_tune(seed + 2, most)].map(tune => Part(tune, Placement {
-    shift: 12 * (dice.below(6) - 3) + (if tune.may_change_key { dice.below(12) } else { 0 }),
-    is_slow: tune.may_slow_down and dice.below(3) == 0,
-    start: dice.below(2) * dice.below(95),
-  }))
+  flute = Side.all[dice.below(2)]
+  parts = Side.all.map(side => {
+    tune = wild_tune(seed + 1 + Int(side), most)
+    rise = if tune.may_change_key { dice.below(12) } else { 0 }
+    anywhere = List.filled_by(6, octave => 12 * (octave - 3) + rise)
+    in_range =
+      anywhere.filter(shift => tune.pitches().all(it => is_in_range(it + shift, side == flute)))
+    shifts = if in_range.is_empty() or dice.below(4) == 0 { anywhere } else { in_range }
+    Part(tune, Placement {
+      shift: shifts[dice.below(shifts.size)],
+      is_slow: tune.may_slow_down and dice.below(3) == 0,
+      start: dice.below(2) * dice.below(95),
+    })
+  })
 
-  Pairing {
-    first: parts[0],
-    second: parts[1],
-    flute: Side.all[dice.below(2)],
-    key: Key { sharps: dice.below(12) - 5 },
-  }
+  Pairing { first: parts[0], second: parts[1], flute, key: Key { sharps: dice.below(12) - 5 } }
 }
 
 pub fn repaired(plain: Pairing) -> Pairing {

@@ -79,7 +79,7 @@ fn best_voiced(
   proved require timing.is_allowed_for(first, second)
   proved require every voicing in voicings { voicing.is_allowed_for(first, second) }
   claim if result is some(found) { found.first.tune == first and found.second.tune == second }
-  claim if result is some(found) { Timing.of(found) == timing }
+  claim if result is some(found) { Timing.of(found) == timing and found.is_playable() }
   claim if to_beat is none and not voicings.is_empty() { result is not none }
 
   var best: Pairing? = none, ceiling = to_beat

@@ -1,16 +1,13 @@
 // The ways of placing two tunes that the search tries: every timing, in every voicing.
 import ../music/key { Key }
 import ../music/tune { Tune, ticks_per_beat }
+import ./octaves { can_fit, fits, into_range }
 import ./overlap { Rhythm, has_no_rests }
-import ./pairing { Pairing, Side }
+import ./pairing { Instrument, Pairing, Side }
 import ./part { Part, Placement, Shift }
 
 // One tune's first downbeat comes at most sixteen beats after the other's.
 const longest_delay = 64
-
-// The pitches that a tune is centered on: E flat 5 for the flute, and F3 for the strings.
-const flute_center = 75
-const strings_center = 53
 
 // When each tune enters, and how fast it goes. The shifts are left to a Voicing.
 pub data Timing { first: Placement, second: Placement }
@@ -68,6 +65,8 @@ pub data Voicing { flute: Side, first_shift: Shift, second_shift: Shift, key: Ke
 pub spec fn Voicing.is_allowed_for(self, first: Tune, second: Tune) -> Bool {
   (first.may_change_key or @first_shift % 12 == 0)
     and (second.may_change_key or @second_shift % 12 == 0)
+    and fits(first, @first_shift, Instrument.of(:first, @flute))
+    and fits(second, @second_shift, Instrument.of(:second, @flute))
 }
 
 pub fn timings(first: Tune, second: Tune) -> List<Timing> {
@@ -204,22 +203,36 @@ fn keys_with(first: Tune, second: Tune, flute: Side) -> List<Voicing> {
   claim every voiced in result { voiced.is_allowed_for(first, second) }
   claim has_every_key(result, first, second, flute, 12)
 
-  var found: List<Voicing> = [voicing(first, second, flute, 0, 0)]
-  for semitones in 1..12 {
-    if second.may_change_key { found.push(voicing(first, second, flute, 0, semitones)) }
-    if first.may_change_key { found.push(voicing(first, second, flute, semitones, 0)) }
+  var found: List<Voicing> = [
+    voicing(first, second, flute, 0, 0) else panic("any tune fits in its own key"),
+  ]
+  for rise in 1..12 {
+    invariant has_every_key(found, first, second, flute, rise)
+
+    if second.may_change_key and voicing(first, second, flute, 0, rise) is some(voiced) {
+      found.push(voiced)
+    }
+
+    if first.may_change_key and voicing(first, second, flute, rise, 0) is some(voiced) {
+      found.push(voiced)
+    }
   }
 
   found
 }
 
-// Both tunes are tried in their own keys, and each that may move is tried at every rise below
-// `end`.
+// Both tunes are tried in their own keys, and each that may move is tried at every rise below `end`
+// at which it can fit its instrument.
 spec fn has_every_key(all: [Voicing], first: Tune, second: Tune, flute: Side, end: Int) -> Bool {
   has_voicing(all, flute, 0, 0) and every rise in 1..end {
-    (not first.may_change_key or has_voicing(all, flute, rise, 0))
-      and (not second.may_change_key or has_voicing(all, flute, 0, rise))
+    (not may_rise(first, rise, Instrument.of(:first, flute)) or has_voicing(all, flute, rise, 0))
+      and (not may_rise(second, rise, Instrument.of(:second, flute))
+        or has_voicing(all, flute, 0, rise))
   }
+}
+
+spec fn may_rise(tune: Tune, rise: Int, instrument: Instrument) -> Bool {
+  tune.may_change_key and can_fit(tune, rise, instrument)
 }
 
 spec fn has_voicing(all: [Voicing], flute: Side, first_rise: Int, second_rise: Int) -> Bool {
@@ -230,35 +243,32 @@ spec fn has_voicing(all: [Voicing], flute: Side, first_rise: Int, second_rise: I
   }
 }
 
-fn voicing(first: Tune, second: Tune, flute: Side, first_rise: Int, second_rise: Int) -> Voicing {
+fn voicing(first: Tune, second: Tune, flute: Side, first_rise: Int, second_rise: Int) -> Voicing? {
   proved require not first.is_silent() and not second.is_silent()
   proved require 0 <= first_rise < 12 and 0 <= second_rise < 12
-  claim result.flute == flute
-  claim result.first_shift.floor_mod(12) == first_rise
-  claim result.second_shift.floor_mod(12) == second_rise
+  claim if result is some(voiced) {
+    voiced.flute == flute
+      and voiced.first_shift.floor_mod(12) == first_rise
+      and voiced.second_shift.floor_mod(12) == second_rise
+  }
 
-  first_shift = into_range(first, first_rise, flute == :first)
-  second_shift = into_range(second, second_rise, flute == :second)
+  claim if result is none {
+    (first_rise != 0 and not can_fit(first, first_rise, Instrument.of(:first, flute)))
+      or (second_rise != 0 and not can_fit(second, second_rise, Instrument.of(:second, flute)))
+  }
+
+  first_shift = try into_range(first, first_rise, Instrument.of(:first, flute))
+  second_shift = try into_range(second, second_rise, Instrument.of(:second, flute))
   pitches =
     first.pitches().map(it => it + first_shift) + second.pitches().map(it => it + second_shift)
   key = Key.fitting(pitches)
   Voicing { flute, first_shift, second_shift, key, strays: key.count_strays(pitches) }
 }
 
-// Adds to a rise the octaves that put a tune where its instrument sounds best.
-fn into_range(tune: Tune, rise: Int, is_flute: Bool) -> Shift {
-  proved require not tune.is_silent() and 0 <= rise < 12
-  claim never panics
-
-  pitches = tune.pitches()
-  center = if is_flute { flute_center } else { strings_center }
-  gap = center - (pitches.sum() / pitches.size + rise)
-  rise + 12 * (gap + 6).floor_div(12)
-}
-
 // The pairing before any repairs.
 pub fn arrange(first: Tune, second: Tune, timing: Timing, voiced: Voicing) -> Pairing {
   proved require timing.is_allowed_for(first, second) and voiced.is_allowed_for(first, second)
+  claim result.is_playable()
 
   Pairing {
     first: Part(first, Placement { ..timing.first, shift: voiced.first_shift }),

@@ -82,8 +82,9 @@ test "notes outside the shared key are counted, even on weak beats" {
   expect_honest_figures(tab)
 }
 
-// The second tune is so high that it goes down three octaves, and takes its one low note with it.
-test "the lowest note that a repair can reach is marked and tallied" {
+// The second tune is so high that it would go down three octaves, but its one low note lets it go
+// down only one. A step down from there would be to B1.
+test "a repair at the bottom of the strings' range goes up, and is marked and tallied" {
   set_time_limit(120s)
   tab = open_tab("/")
   tab.click(field("first", "key"))
@@ -95,7 +96,7 @@ test "the lowest note that a repair can reach is marked and tallied" {
   high = ("Bb5:.25 " + "C6:.25 ".repeat(7)).repeat(5)
   plunge = "C3:.25 A5:.25 A:.25 Eb5:.25 Eb:.25 C6:.25 C:.25 C:.25 "
   enter_notes(tab, "second", high + plunge + high)
-  expect tab.texts(css(".tally li > span")) == ["Note 41: C♯0 → B-1"]
+  expect tab.texts(css(".tally li > span")) == ["Note 41: C♯2 → D♯2"]
   expect_honest_figures(tab)
 }
 

@@ -28,7 +28,7 @@ pub view PriceList() {
         "Either tune in all twelve keys, on either instrument, at full or half speed, "
         "and entering on each strong beat for sixteen beats. The tunes have to sound together for "
         "two thirds of the shorter one, not counting rests. "
-        "Only the best pairing for each timing is shown."
+        "Every note stays within its instrument’s range. Only the best pairing for each timing is shown."
       </p>
     </div>
   </details>
