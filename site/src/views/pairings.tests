@@ -1,5 +1,5 @@
 import test_tabs { css, open_tab }
-import ../entering { button }
+import ../entering { button, enter_notes, field }
 import ../music/songbook
 import ../reading { expect_honest_figures, numbers }
 
@@ -59,4 +59,23 @@ test "every ring and bolt in the score has a line beside it, which needs no mous
     tab.texts(css("aside li")).filter_map(it => (try it.cut(':').0.cut_text(" costs ").1).to_int())
   expect listed == numbers(tab, ".score .clash text")
   expect tab.count(css("aside li")) == tab.count(css(".score .mark, .score .clash"))
+}
+
+const needs_overlap = "These two tunes can’t sound together for long enough. "
+  + "Try longer tunes, fewer rests, the same pickup (“Before the first bar”), "
+  + "or letting one slow down."
+
+test "two tunes that have no pairing are told what to try" {
+  tab = open_tab("/")
+  enter_notes(tab, "first", "C4 r:3 C r:3")
+  enter_notes(tab, "second", "r E4 r:3 E r:2")
+  expect tab.texts(css(".empty")) == [needs_overlap]
+
+  for (side, notes) in [("first", "C4"), ("second", "E4")] {
+    enter_notes(tab, side, notes)
+    tab.click(field(side, "speed"))
+  }
+
+  tab.type(field("first", "pickup"), "1 beat")
+  expect tab.texts(css(".empty")) == [needs_overlap]
 }
