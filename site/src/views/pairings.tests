@@ -1,6 +1,10 @@
-import test_tabs { css, open_tab }
+import json
+import test_tabs { css, open_blank_tab, open_tab }
 import ../entering { button, enter_notes, field }
+import ../matching/model
+import ../matching/samples { tune_of }
 import ../music/songbook
+import ../music/wedding { sample_wedding }
 import ../reading { expect_honest_figures, numbers }
 
 with test_tabs
@@ -78,4 +82,26 @@ test "two tunes that have no pairing are told what to try" {
 
   tab.type(field("first", "pickup"), "1 beat")
   expect tab.texts(css(".empty")) == [needs_overlap]
+}
+
+test "the page asks for notes only if a family gave none, and otherwise proposes or explains" {
+  set_time_limit(120s)
+  kinds = ["", "r:2", "C4", "r:0.5 E4:0.25 r:2 G:0.25"]
+  (first, second) = (tune_of(each(kinds)), tune_of(each(kinds)))
+  var entered = sample_wedding
+  entered.first.tune = first
+  entered.second.tune = second
+  tab = open_blank_tab()
+  tab.store(:local, "wedding", json.encode(entered))
+  tab.visit("/")
+
+  advice = tab.texts(css(".empty"))
+  if first.pitches().is_empty() or second.pitches().is_empty() {
+    expect advice
+      == ["It takes two. Give each family a few notes, and the proposals will appear here."]
+  } else if model.every_timing(first, second).is_empty() {
+    expect advice == [needs_overlap]
+  } else {
+    expect advice.is_empty() and tab.count(css(".score")) == 1
+  }
 }
