@@ -56,7 +56,7 @@ The search keeps to these rules:
 - The flute's range is C4 to C7, and the strings' is C2 to C6, ends included. A tune is placed by its average pitch, and then moved by the fewest octaves that bring it into range, which costs nothing and isn't a change of key. If it can't fit an instrument in some key, it isn't offered there in that key. No repair may leave the range.
 - A tie in cost goes to the shorter wait, since the price list already weighs altered notes.
 - The shared key is chosen before the repairs, and is the one with the fewest notes outside it. A tie goes to the key whose major, or else minor, keynote ends the second tune, and then to the simplest signature.
-- Only the best pairing for each timing is shown, so short tunes may have fewer than five.
+- Only the best pairing for each timing is shown, so short tunes may have fewer than five. If both tunes have a note and there's no pairing, the page says that they can't sound together for long enough, and what to try.
 - A tune has up to 96 notes from C3 to C6, and an allowance of up to 8. Lengths are in sixteenths, so there are no triplets, except by writing in 6/8. A "beat" is always a quarter note.
 
 ## The rules that it keeps

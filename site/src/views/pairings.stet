@@ -31,9 +31,15 @@ pub view Pairings() {
         </div>
       </tabs.Panel>
       <PriceList/>
-    } else {
+    } else if couple.first_tune.is_silent() or couple.second_tune.is_silent() {
       <p class="empty">
         "It takes two. Give each family a few notes, and the proposals will appear here."
+      </p>
+    } else {
+      <p class="empty">
+        "These two tunes can’t sound together for long enough. "
+        "Try longer tunes, fewer rests, the same pickup (“Before the first bar”), "
+        "or letting one slow down."
       </p>
     }
   </section>
