@@ -34,6 +34,9 @@ view Page() {
     <toasts.ToastList/>
     <tooltips.Tooltips/>
   </main>
+
+  // This is outside the keys for Undo, so that they can't change a tune while it's in question.
+  <dialog.ConfirmDialog/>
 }
 
 // This isn't a `dialog.confirm`, since that takes the change of address from a pasted link for a

@@ -4,6 +4,7 @@ import widgets/dialog
 import widgets/menus
 import widgets/shortcuts
 import ../matching/pairing { Side }
+import ../music/losses
 import ../music/notation
 import ../music/songbook { Song }
 import ../music/tune { Note, Tune }
@@ -13,14 +14,28 @@ import ./note_keys { strokes }
 pub view Sources(side: Side, tune: Tune) {
   var is_typing = false
 
+  action choose_song(song: Song) {
+    skip if running
+
+    question = "Replace the tune of {couple.name_of(side)} with {song.title}?"
+    if await may_replace(side, question, "Replace the tune") {
+      couple.replace_song(side, song.title, song.tune)
+    }
+  }
+
+  action clear() {
+    skip if running
+
+    if await may_replace(side, "Clear the tune of {couple.name_of(side)}?", "Clear the tune") {
+      couple.replace_song(side, "", Tune {})
+    }
+  }
+
   <div class="sources">
     <menus.Menu class="ghost" popup_label="Songs">
       view label() { <Icon name={icons.book_open}/> "Songbook" }
       for song in songbook.songs {
-        <menus.MenuItem
-          aria-label={song.title}
-          on.click={couple.replace_song(side, song.title, song.tune)}
-        >
+        <menus.MenuItem aria-label={song.title} on.click={choose_song(song)}>
           {song.title}
           <small class="muted origin">{song.origin}</small>
         </menus.MenuItem>
@@ -29,11 +44,7 @@ pub view Sources(side: Side, tune: Tune) {
     <button class="ghost" on.click={@is_typing = true}>
       <Icon name={icons.pencil}/>"Type the notes"
     </button>
-    <button
-      class="ghost"
-      disabled={tune.notes.is_empty()}
-      on.click={couple.replace_song(side, "", Tune {})}
-    >
+    <button class="ghost" disabled={tune.notes.is_empty()} on.click={clear()}>
       <Icon name={icons.eraser}/>
       "Clear"
     </button>
@@ -46,6 +57,18 @@ pub view Sources(side: Side, tune: Tune) {
   if @is_typing {
     <Typing side={side} tune={tune} on.close={@is_typing = false}/>
   }
+}
+
+// This asks only if the family has work to lose.
+fn may_replace(side: Side, question: Str, accept: Str) -> Bool {
+  if not losses.is_own_work(couple.family(side).tune.notes) { return true }
+  await dialog.confirm(
+    question,
+    detail: "Its notes and locks will be lost.",
+    accept: accept,
+    decline: "Keep the tune",
+    is_destructive: true,
+  )
 }
 
 view Typing(side: Side, tune: Tune, on.close) {
