@@ -5,11 +5,17 @@ pub fn button(side: Str, text: Str) -> Text { css(".family.side-{side} button", 
 
 pub fn field(side: Str, name: Str) -> Text { css(".family.side-{side} [name={name}]") }
 
-pub fn enter_notes(tab: BrowserTab, side: Str, notes: Str) {
+pub fn submit_notes(tab: BrowserTab, side: Str, notes: Str) {
   tab.click(button(side, "Type the notes"))
   tab.type("Notes", "")
   tab.paste("Notes", notes)
   tab.click("Use these notes")
+}
+
+// This agrees to lose the old tune's locks, if the page asks.
+pub fn enter_notes(tab: BrowserTab, side: Str, notes: Str) {
+  submit_notes(tab, side, notes)
+  if tab.is_visible("Replace the tune") { tab.click("Replace the tune") }
 }
 
 pub fn notes_of(tab: BrowserTab, side: Str) -> Text {

@@ -19,3 +19,17 @@ test "any change to a song's notes or locks makes it the family's own" {
     expect is_own_work(song[..at] + song[at + 1..]) and is_own_work(song + [note])
   }
 }
+
+fn keeps(was: Str, now: Str) -> Bool { keeps_locks(parse(was), parse(now)) }
+
+test keeps {
+  "C4 D", ""                      => true
+  "C4! D E:2!", "C4! F G E:2! A!" => true
+  "C4! E4!", "E4! C4! E4!"        => true
+  "C4! D E:2!", "C4! D E:2"       => false
+  "C4! D E:2!", "C4! D E!"        => false
+  "C4!", "C5!"                    => false
+  "C4! E4!", "E4! C4!"            => false
+  "C4! C4!", "C4! C4"             => false
+  "C4!", ""                       => false
+}

@@ -14,28 +14,11 @@ import ./note_keys { strokes }
 pub view Sources(side: Side, tune: Tune) {
   var is_typing = false
 
-  action choose_song(song: Song) {
-    skip if running
-
-    question = "Replace the tune of {couple.name_of(side)} with {song.title}?"
-    if await may_replace(side, question, "Replace the tune") {
-      couple.replace_song(side, song.title, song.tune)
-    }
-  }
-
-  action clear() {
-    skip if running
-
-    if await may_replace(side, "Clear the tune of {couple.name_of(side)}?", "Clear the tune") {
-      couple.replace_song(side, "", Tune {})
-    }
-  }
-
   <div class="sources">
     <menus.Menu class="ghost" popup_label="Songs">
       view label() { <Icon name={icons.book_open}/> "Songbook" }
       for song in songbook.songs {
-        <menus.MenuItem aria-label={song.title} on.click={choose_song(song)}>
+        <menus.MenuItem aria-label={song.title} on.click={choose_song(side, song)}>
           {song.title}
           <small class="muted origin">{song.origin}</small>
         </menus.MenuItem>
@@ -44,7 +27,7 @@ pub view Sources(side: Side, tune: Tune) {
     <button class="ghost" on.click={@is_typing = true}>
       <Icon name={icons.pencil}/>"Type the notes"
     </button>
-    <button class="ghost" disabled={tune.notes.is_empty()} on.click={clear()}>
+    <button class="ghost" disabled={tune.notes.is_empty()} on.click={clear(side)}>
       <Icon name={icons.eraser}/>
       "Clear"
     </button>
@@ -59,30 +42,63 @@ pub view Sources(side: Side, tune: Tune) {
   }
 }
 
-// This asks only if the family has work to lose.
-fn may_replace(side: Side, question: Str, accept: Str) -> Bool {
-  if not losses.is_own_work(couple.family(side).tune.notes) { return true }
-  await dialog.confirm(
-    question,
-    detail: "Its notes and locks will be lost.",
-    accept: accept,
-    decline: "Keep the tune",
-    is_destructive: true,
-  )
+action choose_song(side: Side, song: Song) {
+  skip if running
+
+  question = "Replace the tune of {couple.name_of(side)} with {song.title}?"
+  await start_over(side, song.title, song.tune, question, "Replace the tune")
+}
+
+action clear(side: Side) {
+  skip if running
+
+  await start_over(side, "", Tune {}, "Clear the tune of {couple.name_of(side)}?", "Clear the tune")
+}
+
+fn start_over(side: Side, title: Str, song: Tune, question: Str, accept: Str) {
+  may_replace = not losses.is_own_work(couple.family(side).tune.notes)
+    or await dialog.confirm(
+      question,
+      detail: "Its notes and locks will be lost.",
+      accept: accept,
+      decline: "Keep the tune",
+      is_destructive: true,
+    )
+  if may_replace { couple.replace_song(side, title, song) }
+}
+
+// Returns false if a lock would be lost, and the couple would rather keep it.
+fn retype(side: Side, notes: [Note]) -> Bool {
+  may_replace = losses.keeps_locks(couple.family(side).tune.notes, notes)
+    or await dialog.confirm(
+      "Replace the tune of {couple.name_of(side)}?",
+      detail: "These notes don’t keep all of its locked notes.",
+      accept: "Replace the tune",
+      decline: "Keep typing",
+      is_destructive: true,
+    )
+  family = couple.family(side)
+  if may_replace {
+    couple.replace_song(side, family.title, Tune { ..family.tune, notes })
+  }
+
+  may_replace
 }
 
 view Typing(side: Side, tune: Tune, on.close) {
   var text = notation.write(tune)
   var advice = ""
 
-  fn submit() {
+  action submit() {
+    skip if running
+
     notes = notation.parse(@text) catch mistake {
       @advice = mistake.advice()
       return
     }
 
-    couple.replace_song(side, couple.family(side).title, Tune { ..tune, notes })
-    on.close()
+    @advice = ""
+    if await retype(side, notes) { await on.close() }
   }
 
   // A stray click outside doesn't close this kind of dialog, and so doesn't lose what was typed.

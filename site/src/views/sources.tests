@@ -1,5 +1,5 @@
 import test_tabs { BrowserTab, css, open_tab }
-import ../entering { button, enter_notes, notes_of }
+import ../entering { button, enter_notes, notes_of, submit_notes }
 
 with test_tabs
 
@@ -53,4 +53,39 @@ test "a songbook song is cleared, and an empty tune is filled, without a questio
   expect notes_of(tab, "first") == ""
   pick_song(tab, "first", "Sakura")
   expect tab.count(questions) == 0 and tab.value("Title of the first tune") == "Sakura"
+}
+
+test "typed notes that keep every lock replace the tune without a question" {
+  tab = open_tab("/")
+  enter_notes(tab, "first", "C4! D E:2!")
+  submit_notes(tab, "first", "C4! F G E:2! A!")
+  expect tab.count(questions) == 0 and notes_of(tab, "first") == "C4! F4 G4 E4:2! A4!"
+}
+
+test "typed notes that lose a lock ask, and declining keeps both the tune and the text" {
+  tab = open_tab("/")
+  enter_notes(tab, "second", "C4! D E:2!")
+  before = tab.stored(:local, "wedding")
+  submit_notes(tab, "second", "C4! D E:2")
+  expect tab.texts(questions) == ["Type the notes", "Replace the tune of The Bakers?"]
+  tab.click("Keep typing")
+  expect tab.value("Notes") == "C4! D E:2" and tab.stored(:local, "wedding") == before
+
+  tab.click("Use these notes")
+  tab.click("Replace the tune")
+  expect tab.count(questions) == 0 and notes_of(tab, "second") == "C4! D4 E4:2"
+  tab.click("Undo")
+  expect tab.stored(:local, "wedding") == before
+}
+
+test "a lock that another tab adds during the typing is asked about, and its title is kept" {
+  (hers, his) = (open_tab("/"), open_tab("/"))
+  enter_notes(hers, "first", "C4 D")
+  hers.click(button("first", "Type the notes"))
+  hers.type("Notes", "E4")
+  his.click(css(".side-first [data-note='2'] .padlock"))
+  hers.click("Use these notes")
+  his.type("Title of the first tune", "Ours")
+  hers.click("Replace the tune")
+  expect notes_of(his, "first") == "E4" and his.value("Title of the first tune") == "Ours"
 }
