@@ -31,12 +31,10 @@ view Page() {
     <Families/>
     <Pairings/>
     if sharing.offered is not none { <LinkQuestion/> }
+    <dialog.ConfirmDialog/>
     <toasts.ToastList/>
     <tooltips.Tooltips/>
   </main>
-
-  // This is outside the keys for Undo, so that they can't change a tune while it's in question.
-  <dialog.ConfirmDialog/>
 }
 
 // This isn't a `dialog.confirm`, since that takes the change of address from a pasted link for a

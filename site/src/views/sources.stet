@@ -86,6 +86,8 @@ fn retype(side: Side, notes: [Note]) -> Bool {
 }
 
 view Typing(side: Side, tune: Tune, on.close) {
+  // The text as it was at first, even if another tab has changed the tune since.
+  var untouched = notation.write(tune)
   var text = notation.write(tune)
   var advice = ""
 
@@ -101,8 +103,25 @@ view Typing(side: Side, tune: Tune, on.close) {
     if await retype(side, notes) { await on.close() }
   }
 
+  action escape() {
+    skip if running
+
+    may_close = @text == @untouched
+      or await dialog.confirm(
+        "Drop the notes that you typed?",
+        accept: "Drop them",
+        decline: "Keep typing",
+        is_destructive: true,
+      )
+    if may_close { await on.close() }
+
+    // The browser may send the Escape that declines the question on to this dialog too, and that
+    // mustn't ask again.
+    await sleep(0ms)
+  }
+
   // A stray click outside doesn't close this kind of dialog, and so doesn't lose what was typed.
-  <dialog.AlertDialog aria-label="Type the notes" on.close={on.close()}>
+  <dialog.AlertDialog aria-label="Type the notes" on.close={escape()}>
     <form on.submit={submit()}>
       <h2>"Type the notes"</h2>
       <textarea

@@ -89,3 +89,33 @@ test "a lock that another tab adds during the typing is asked about, and its tit
   hers.click("Replace the tune")
   expect notes_of(his, "first") == "E4" and his.value("Title of the first tune") == "Ours"
 }
+
+test "Escape asks before it drops changed text, however often it's pressed" {
+  tab = open_tab("/")
+  enter_notes(tab, "first", "C4! D E:2!")
+  submit_notes(tab, "first", "C4! D E:2")
+  tab.click("Keep typing")
+  for _ in 0..3 {
+    tab.press("escape")
+    expect tab.texts(questions) == ["Type the notes", "Drop the notes that you typed?"]
+    tab.press("escape")
+    expect tab.texts(questions) == ["Type the notes"] and tab.value("Notes") == "C4! D E:2"
+  }
+
+  tab.press("escape")
+  tab.click("Drop them")
+  expect tab.count(questions) == 0 and notes_of(tab, "first") == "C4! D4 E4:2!"
+}
+
+test "Escape closes unchanged text at once, and Cancel closes any" {
+  tab = open_tab("/")
+  before = notes_of(tab, "first")
+  tab.click(button("first", "Type the notes"))
+  tab.press("escape")
+  expect tab.count(questions) == 0
+
+  tab.click(button("first", "Type the notes"))
+  tab.type("Notes", "C4")
+  tab.click("Cancel")
+  expect tab.count(questions) == 0 and notes_of(tab, "first") == before
+}
