@@ -65,7 +65,7 @@ test "the tally says how a tune was moved, slowed and delayed" {
   enter_notes(tab, "first", "C4:4 D:4 E:4 F:4 B:4 A:4 G:4 C:4")
   enter_notes(tab, "second", "D4:2 E:2 F#:2 G:2 C#:2 B:2 A:2 D:2")
   tab.click(field("first", "key"))
-  tab.click(css("[role=tab]", showing: "Side by side, one at half speed"))
+  tab.click(css("[role=tab]", showing: "Side by side, with The Bakers at half speed"))
   expect tab.texts(css(".tally.side-second dt"))[1..]
     == ["Moves down 2 semitones", "Goes at half speed", "Starts at once"]
   expect numbers(tab, ".tally.side-second dd") == [0, 1, 2, 0]

@@ -38,7 +38,14 @@ section { scroll-margin-top: 1rem; }
 
 .heading, .cost { display: flex; justify-content: space-between; gap: 0.5rem; }
 .heading { font: 1.2rem var(--font-heading); }
-.idea { flex: 1; margin-bottom: 0.25rem; font: italic 0.95rem var(--font-heading); }
+
+.idea {
+  flex: 1;
+  margin-bottom: 0.25rem;
+  font: italic 0.95rem var(--font-heading);
+  overflow-wrap: anywhere;
+}
+
 .cost { color: var(--family, var(--muted-foreground)); font-size: 0.8125rem; }
 .cost span { overflow: hidden; text-overflow: ellipsis; white-space: nowrap; }
 

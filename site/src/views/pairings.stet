@@ -79,13 +79,8 @@ view Summary(pairing: Pairing, rank: Int) {
 
 fn idea_of(pairing: Pairing) -> Text {
   wait = max(pairing.first.placement.start, pairing.second.placement.start)
-  lead = if pairing.part(pairing.flute).placement.start == 0 {
-    "Flute leads"
-  } else {
-    "Strings lead"
-  }
-
-  entry = if wait == 0 { "Side by side" } else { "{lead} by {beats_text(wait)}" }
-  is_slow = Side.all.any(side => pairing.part(side).placement.is_slow)
-  if is_slow { "{entry}, one at half speed" } else { entry }
+  leader = couple.name_of(if pairing.first.placement.start == 0 { :first } else { :second })
+  entry = if wait == 0 { "Side by side" } else { "{leader} lead by {beats_text(wait)}" }
+  slow = Side.all.first_where(side => pairing.part(side).placement.is_slow) else return entry
+  "{entry}, with {couple.name_of(slow)} at half speed"
 }

@@ -39,13 +39,23 @@ test "the sample's best pairing mends its two clashes, one from each family" {
   expect ghost.contains(" -8) ")
 }
 
+test "each card names the family that leads, and any that's at half speed" {
+  tab = open_tab("/")
+  expect tab.texts(css(".idea"))[..2]
+    == ["The Bakers lead by 2 beats", "The Bakers lead by 4 beats, with The Lins at half speed"]
+  enter_notes(tab, "first", "r:4 D4 E F G")
+  enter_notes(tab, "second", "C4 D E F r:4")
+  tab.type("Name of the first family", "The Okafors")
+  expect tab.texts(css(".idea"))[0] == "The Okafors lead by 4 beats"
+}
+
 test "the chosen pairing stays chosen when an edit changes its rank" {
   tab = open_tab("/")
-  tab.click(css("[role=tab]", showing: "Flute leads by 10 beats"))
+  tab.click(css("[role=tab]", showing: "The Bakers lead by 10 beats"))
   chosen = css("[role=tab][aria-selected=true]")
   expect tab.has_text(chosen, "No. 3")
   tab.click(css(".side-first [name=speed]"))
-  expect tab.has_text(chosen, "No. 2") and tab.has_text(chosen, "Flute leads by 10 beats")
+  expect tab.has_text(chosen, "No. 2") and tab.has_text(chosen, "The Bakers lead by 10 beats")
 }
 
 test "every ring and bolt in the score has a line beside it, which needs no mouse" {
