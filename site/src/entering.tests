@@ -1,4 +1,4 @@
-// Helpers that work a family's card. A side is "first" or "second".
+// Helpers that work the page's controls. A side is "first" or "second".
 import test_tabs { BrowserTab, css }
 
 pub fn button(side: Str, text: Str) -> Text { css(".family.side-{side} button", text: text) }
@@ -23,4 +23,9 @@ pub fn notes_of(tab: BrowserTab, side: Str) -> Text {
   notes = tab.value("Notes")
   tab.click("Cancel")
   notes
+}
+
+pub fn settle_on(tab: BrowserTab, rank: Int, pace: Int) {
+  tab.click(css("[role=tab]", showing: "No. {rank}"))
+  tab.type("Pace", "{pace}")
 }

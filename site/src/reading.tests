@@ -9,6 +9,11 @@ pub fn numbers(tab: BrowserTab, selector: Str) -> List<Int> {
   tab.texts(css(selector)).flat_map(text => numbers_in(text))
 }
 
+// As in "No. 3 at 80".
+pub fn choice_of(tab: BrowserTab) -> Text {
+  "{tab.texts(css("[aria-selected=true] .heading span"))[0]} at {tab.value("Pace")}"
+}
+
 // Checks the brief's rules against nothing but what the page shows.
 pub fn expect_honest_figures(tab: BrowserTab) {
   totals = numbers(tab, "[role=tab] .total")

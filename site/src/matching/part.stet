@@ -1,4 +1,5 @@
 // A tune as it's played in a pairing. The promises to each family are kept here.
+import json { Json }
 import ../music/tune { Tune }
 
 // Three octaves can take any tune to either instrument, and leave every note within MIDI's range.
@@ -7,6 +8,7 @@ pub type Shift = Int where -36 <= it <= 36
 // What's done to a whole tune: it's moved by `shift` semitones, may go at half speed, and begins
 // at the tick `start`.
 pub data Placement { shift: Shift = 0, is_slow: Bool = false, start: Size = 0 }
+pub Placement is Json
 
 pub fn Placement.stretch(self) -> Int {
   if @is_slow { 2 } else { 1 }

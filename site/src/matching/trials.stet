@@ -1,4 +1,5 @@
 // The ways of placing two tunes that the search tries: every timing, in every voicing.
+import json { Json }
 import ../music/key { Key }
 import ../music/tune { Tune, ticks_per_beat }
 import ./octaves { can_fit, fits, into_range }
@@ -11,6 +12,7 @@ const longest_delay = 64
 
 // When each tune enters, and how fast it goes. The shifts are left to a Voicing.
 pub data Timing { first: Placement, second: Placement }
+pub Timing is Json
 
 pub fn Timing.of(pairing: Pairing) -> Timing {
   Timing {

@@ -22,7 +22,7 @@ pub live section: Section? = if @program is :pairing(part) { part } else { none 
 // The family whose tune is being played as they wrote it.
 pub live soloist: Side? = if @program is :solo(side) { side } else { none }
 
-pub var tempo: Tempo = 104
+pub live tempo: Tempo = proposals.wanted.tempo
 
 // Whether the next pairing follows this one.
 pub var is_touring = false
@@ -60,8 +60,6 @@ pub fn touch(pitch: Int) {
   now = Speaker.now() else return
   Speaker.play(Tone { instrument: :flute, pitch, at: now + 0.02, seconds: 0.35 })
 }
-
-pub fn set_tempo(chosen: Tempo) { @tempo = chosen }
 
 pub fn set_touring(is_on: Bool) { @is_touring = is_on }
 

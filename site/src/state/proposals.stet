@@ -1,15 +1,25 @@
-// The best pairings of the couple's tunes, and the one that they're looking at.
+// The best pairings of the couple's tunes, and their choice of one, which is kept in the browser.
+import storage
 import ../matching/pairing { Pairing }
 import ../matching/search
 import ../matching/trials { Timing }
+import ../music/choice { Choice }
+import ../sound/passage { Tempo }
 import ./couple
 
 pub live pairings = search.best_pairings(couple.first_tune, couple.second_tune)
 
-// A choice is remembered by its timing, so that it outlasts an edit that changes the ranks.
-var wanted: Timing? = none
+// It's saved apart from the tunes, so that it's no step for Undo, and clears no other tab's steps.
+live saved = storage.slot("choice", Choice {})
 
-pub live chosen_index = @pairings.find_where(it => Timing.of(it) == @wanted) else 0
+pub live wanted = @saved.value
+
+pub live chosen_index = @pairings.find_where(it => Timing.of(it) == @wanted.timing) else 0
 pub live chosen: Pairing? = @pairings.get(@chosen_index)
 
-pub fn choose(index: Int) { @wanted = @pairings.get(index).map(it => Timing.of(it)) }
+pub fn choose(index: Int) {
+  timing = @pairings.get(index).map(it => Timing.of(it))
+  @saved.change(it => it.timing = timing)
+}
+
+pub fn set_tempo(tempo: Tempo) { @saved.change(it => it.tempo = tempo) }

@@ -2,6 +2,7 @@
 import icons { Icon }
 import ../sound/passage { Section }
 import ../state/player
+import ../state/proposals
 
 pub view Transport() {
   <div class="transport">
@@ -42,7 +43,7 @@ pub view Transport() {
         max="160"
         step="2"
         value={player.tempo}
-        on.input={player.set_tempo(value)}
+        on.input={proposals.set_tempo(value)}
       />
       <span class="muted">"{player.tempo} a minute"</span>
     </div>

@@ -1,0 +1,56 @@
+import json
+import test_tabs { css, open_blank_tab, open_tab }
+import ../entering { settle_on }
+import ../listening { FakeSpeaker, listen, tones }
+import ../music/wedding { sample_wedding }
+import ../reading { choice_of }
+import ../sound/reading_back { midi_notes, processional }
+import ../sound/speaker { Speaker }
+
+with test_tabs, Speaker = FakeSpeaker {}
+
+test "after a reload, the same pairing is shown and played at the same pace" {
+  set_time_limit(120s)
+  tab = open_tab("/")
+  settle_on(tab, 3, 80)
+  tab.reload()
+  expect choice_of(tab) == "No. 3 at 80"
+  expect tab.texts(css("[aria-selected=true] .idea")) == ["The Bakers lead by 10 beats"]
+  tab.click("Save as MIDI")
+  third = search.best_pairings(sample_wedding.first.tune, sample_wedding.second.tune)[2]
+  expect midi_notes(tab.downloads()[0].body) == processional(third)
+
+  // Ten beats take seven and a half seconds.
+  tab.click("Together")
+  listen(7s)
+  entry = tones().first_where(it => it.instrument == :strings) else panic("they never came in")
+  expect (entry.at - tones()[0].at).to_fixed(3) == "7.500"
+}
+
+test "an older save, which has only the tunes, opens at No. 1 and 104" {
+  var entered = sample_wedding
+  entered.first.name = "The Okafors"
+  tab = open_blank_tab()
+  tab.store(:local, "wedding", json.encode(entered))
+  tab.visit("/")
+  expect tab.value("Name of the first family") == "The Okafors" and choice_of(tab) == "No. 1 at 104"
+}
+
+test "choosing and changing the pace aren't steps for Undo, in this tab or another" {
+  set_time_limit(120s)
+  (hers, his) = (open_tab("/"), open_tab("/"))
+  settle_on(hers, 2, 120)
+  expect hers.is_disabled("Undo")
+  hers.type("Name of the first family", "The Okafors")
+  settle_on(his, 4, 60)
+  hers.click("Undo")
+  expect hers.value("Name of the first family") == "The Lins" and hers.is_disabled("Undo")
+  expect choice_of(hers) == "No. 4 at 60" and choice_of(his) == "No. 4 at 60"
+}
+
+test "a pairing and a pace can be chosen even when they can't be saved" {
+  tab = open_tab("/")
+  tab.set_storage_full(true)
+  settle_on(tab, 3, 80)
+  expect choice_of(tab) == "No. 3 at 80"
+}
