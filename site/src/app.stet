@@ -43,7 +43,9 @@ view LinkQuestion() {
   <dialog.AlertDialog aria-label="Open a link" on.close={sharing.decline_offer()}>
     <form on.submit={sharing.accept_offer()}>
       <h2>"Open the tunes in this link?"</h2>
-      <p>"They’ll take the place of the ones that you have here."</p>
+      <p>
+        "They’ll take the place of the ones that you have here, and bring their own pairing and pace."
+      </p>
       <footer>
         <button type="button" on.click={sharing.decline_offer()}>"Cancel"</button>
         <button class="primary">"Open"</button>

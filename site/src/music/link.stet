@@ -1,14 +1,20 @@
-// A wedding as text that fits in a link. The notes are in their typed form, which is far shorter
-// than their JSON.
+// A wedding and the couple's choice, as text that fits in a link. The notes are in their typed
+// form, which is far shorter than their JSON.
 import codec
 import json { Json }
+import ./choice { Choice }
 import ./notation
 import ./tune { Tune }
 import ./wedding { Family, Wedding }
 
+pub data Contents { entered: Wedding, choice: Choice }
+
 // The family's own tune has no notes.
 data Packed { family: Family, notes: Text }
 Packed is Json
+
+data Parcel { families: List<Packed>, choice: Choice }
+Parcel is Json
 
 fn pack(family: Family) -> Packed {
   Packed {
@@ -22,19 +28,28 @@ fn unpack(packed: Packed) -> Family? {
   Family { ..packed.family, tune: Tune { ..packed.family.tune, notes } }
 }
 
-pub fn encode(entered: Wedding) -> Text {
-  packed: List<Packed> = [pack(entered.first), pack(entered.second)]
-  codec.base64_url(json.encode(packed))
+pub fn encode(sent: Contents) -> Text {
+  families: List<Packed> = [pack(sent.entered.first), pack(sent.entered.second)]
+  codec.base64_url(json.encode(Parcel { families, choice: sent.choice }))
 }
 
 // It's none if the text is damaged, as a link that was cut short would be.
-pub fn decode(text: Str) -> Wedding? {
-  packed = try json.try_decode<List<Packed>>(try (try codec.from_base64(text)).utf8())
-  [first, second] = packed else return none
-  Wedding { first: try unpack(first), second: try unpack(second) }
+pub fn decode(text: Str) -> Contents? {
+  parcel = try read_parcel(try (try codec.from_base64(text)).utf8())
+  [first, second] = parcel.families else return none
+  Contents {
+    entered: Wedding { first: try unpack(first), second: try unpack(second) },
+    choice: parcel.choice,
+  }
 }
 
-test "a link carries all that was entered" (name: Text) {
+// An older link has just the list of families.
+fn read_parcel(text: Str) -> Parcel? {
+  families = json.try_decode<List<Packed>>(text) else return json.try_decode<Parcel>(text)
+  Parcel { families, choice: Choice {} }
+}
+
+test "a link carries all that was entered" (name: Text, chosen: Choice) {
   var entered = wedding.sample_wedding
   entered.first.name = name
   entered.second.tune = Tune {
@@ -45,6 +60,8 @@ test "a link carries all that was entered" (name: Text) {
     may_slow_down: false,
   }
 
-  expect decode(encode(entered)) == entered
+  sent = Contents { entered, choice: chosen }
+  text = encode(sent)
+  expect decode(text) == sent and decode(text[..text.size - 4]) is none
   expect decode(name) is none
 }

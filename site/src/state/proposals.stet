@@ -23,3 +23,5 @@ pub fn choose(index: Int) {
 }
 
 pub fn set_tempo(tempo: Tempo) { @saved.change(it => it.tempo = tempo) }
+
+pub fn adopt(theirs: Choice) { @saved.set(theirs) }

@@ -1,21 +1,23 @@
-// Sends the couple's tunes to someone in a link, and opens such a link.
+// Sends the couple's tunes and their choice to someone in a link, and opens such a link.
 import browser
 import router
 import widgets/toasts
 import ../music/link
-import ../music/wedding { Wedding, sample_wedding }
+import ../music/wedding { sample_wedding }
 import ./couple
+import ./proposals
 
 // The tunes are in the fragment, which a browser never sends to a server.
 const prefix = "tunes="
 
-// A link's tunes, while the couple decides whether to give up their own for them.
-pub var offered: Wedding? = none
+// What a link holds, while the couple decides whether to give up their own tunes for it.
+pub var offered: link.Contents? = none
 
 pub action copy_link() {
   skip if running
 
-  address = "{window.location.href.cut('#').0}#{prefix}{link.encode(couple.entered)}"
+  sent = link.Contents { entered: couple.entered, choice: proposals.wanted }
+  address = "{window.location.href.cut('#').0}#{prefix}{link.encode(sent)}"
   if await Clipboard.write(address) {
     toasts.show("Copied a link to these two tunes.", kind: :success)
   } else {
@@ -39,10 +41,15 @@ fn offer(text: Str) {
     return
   }
 
-  has_own_work = couple.entered != sample_wedding and couple.entered != shared
-  if has_own_work { @offered = shared } else { couple.replace_all(shared) }
+  has_own_work = couple.entered != sample_wedding and couple.entered != shared.entered
+  if has_own_work { @offered = shared } else { adopt(shared) }
 }
 
-pub fn accept_offer() { couple.replace_all(@offered.take() else return) }
+fn adopt(shared: link.Contents) {
+  couple.replace_all(shared.entered)
+  proposals.adopt(shared.choice)
+}
+
+pub fn accept_offer() { adopt(@offered.take() else return) }
 
 pub fn decline_offer() { @offered = none }

@@ -1,11 +1,16 @@
-import test_tabs { open_tab }
-import ../entering { enter_notes, notes_of }
+import test_tabs { BrowserTab, css, open_tab }
+import ../entering { enter_notes, notes_of, settle_on }
+import ../reading { choice_of }
 
 with test_tabs
 
 fn link_to(notes: Str) -> Text {
   tab = open_tab("/")
   enter_notes(tab, "first", notes)
+  link_from(tab)
+}
+
+fn link_from(tab: BrowserTab) -> Text {
   tab.click("Copy a link")
   "/#{(tab.copied() else "").cut('#').1 else ""}"
 }
@@ -30,4 +35,53 @@ test "a link asks before it replaces someone's own work" {
 test "a damaged link says so" {
   tab = open_tab("/#tunes=W3si")
   expect tab.is_visible("That link is damaged, so its tunes couldn’t be opened.")
+}
+
+test "whoever accepts a link sees and hears the sender's pairing, at the sender's pace" {
+  set_time_limit(120s)
+  sender = open_tab("/")
+  settle_on(sender, 3, 80)
+  reader = open_tab(link_from(sender), browser: "phone")
+  expect choice_of(reader) == "No. 3 at 80"
+  expect reader.texts(css("[aria-selected=true] .idea")) == ["The Bakers lead by 10 beats"]
+  reader.reload()
+  for tab in [sender, reader] { tab.click("Save as MIDI") }
+  expect reader.downloads()[0].body == sender.downloads()[0].body
+}
+
+test "a link's choice replaces the reader's, even with the same tunes, unless it's declined" {
+  set_time_limit(120s)
+  (own_notes, answer, kept) = each(
+    ("C4 E G:2", "", "No. 3 at 80"),
+    ("D4 F A:2", "Open", "No. 3 at 80"),
+    ("D4 F A:2", "Cancel", "No. 2 at 140"),
+  )
+  (sender, reader) = (open_tab("/"), open_tab("/", browser: "phone"))
+  enter_notes(sender, "first", "C4 E G:2")
+  settle_on(sender, 3, 80)
+  enter_notes(reader, "first", own_notes)
+  settle_on(reader, 2, 140)
+
+  reader.visit(link_from(sender))
+  if not answer.is_empty() { reader.click(answer) }
+  expect choice_of(reader) == kept
+  reader.reload()
+  expect choice_of(reader) == kept
+}
+
+// The page made this before links had a choice in them.
+const older_link = "/#tunes="
+  + "W3siZmFtaWx5Ijp7Im5hbWUiOiJUaGUgT2thZm9ycyIsInRpdGxlIjoiT3VycyIsInR1bmUiOnsibm90ZXMiOltdLCJt"
+  + "ZXRlciI6ImZvdXJfZm91ciIsInBpY2t1cCI6MCwiYWxsb3dhbmNlIjozLCJtYXlfY2hhbmdlX2tleSI6dHJ1ZSwibWF5"
+  + "X3Nsb3dfZG93biI6dHJ1ZX19LCJub3RlcyI6IkM0ISBENCBFNCBGNCB8IEc0OjIgRTQ6MiB8IEM0OjQifSx7ImZhbWls"
+  + "eSI6eyJuYW1lIjoiVGhlIEJha2VycyIsInRpdGxlIjoiVGhlaXJzIiwidHVuZSI6eyJub3RlcyI6W10sIm1ldGVyIjoi"
+  + "Zm91cl9mb3VyIiwicGlja3VwIjowLCJhbGxvd2FuY2UiOjMsIm1heV9jaGFuZ2Vfa2V5Ijp0cnVlLCJtYXlfc2xvd19k"
+  + "b3duIjp0cnVlfX0sIm5vdGVzIjoiRTQgRjQgRzQgQTQgfCBHNDoyIEM1OjIgfCBFNTo0In1d"
+
+test "an older link opens its tunes at No. 1 and 104" {
+  tab = open_tab("/")
+  settle_on(tab, 3, 80)
+  tab.visit(older_link)
+  expect notes_of(tab, "first") == "C4! D4 E4 F4 | G4:2 E4:2 | C4:4"
+  expect choice_of(tab) == "No. 1 at 104"
 }
