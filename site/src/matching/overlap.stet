@@ -52,10 +52,11 @@ pub fn is_enough(first: Part, second: Part) -> Bool {
   (first_notes, second_notes) = (first.played(), second.played())
   var together = 0
   for time in first.placement.start..first.end() {
+    // It has counted the ticks so far at which both sound.
     invariant together == range_list(a.start, time).count(it => a.sounds_at(it) and b.sounds_at(it))
 
-    prove is_heard_at(first_notes, time) == a.sounds_at(time) by { played_in_rhythm(first, time) }
-    prove is_heard_at(second_notes, time) == b.sounds_at(time) by { played_in_rhythm(second, time) }
+    prove is_heard_at(first_notes, time) == a.sounds_at(time)
+    prove is_heard_at(second_notes, time) == b.sounds_at(time)
     if is_sounding(first_notes, time) and is_sounding(second_notes, time) { together += 1 }
   }
 
@@ -128,6 +129,8 @@ proof fn sounds_throughout_until(a: Rhythm, b: Rhythm, end: Int) {
 
   if end > a.start {
     sounds_throughout_until(a, b, end - 1)
+
+    // The last tick counts just when it's within both tunes.
     sounds_throughout(a, end - 1)
     sounds_throughout(b, end - 1)
   }
@@ -150,8 +153,5 @@ proof fn sounds_within(rhythm: Rhythm, time: Int, count: Int) {
 
   if time - rhythm.start < notes[..count - 1].sum(note => note.length) * rhythm.pace {
     sounds_within(rhythm, time, count - 1)
-  } else {
-    prove notes[..count].sum(note => note.length)
-      == notes[..count - 1].sum(note => note.length) + notes[count - 1].length
   }
 }
