@@ -27,8 +27,10 @@ The tunes are saved in the browser, and "Copy a link" sends them to someone else
 
 - The chosen pairing and the pace survive a reload and travel in a link, even one whose tunes are the same as the reader's own.
 - Declining a link keeps your own choice and pace. Older saves and links open at No. 1 and 104.
-- Choosing and changing the pace aren't steps for Undo.
-- Each card names the family that leads, and any that's at half speed.
+- Choosing and changing the pace aren't steps for Undo. So undoing a link brings back your tunes, but not your choice or pace.
+- A link asks first only if your tunes, names or terms are neither the sample's nor the link's.
+- All of a browser's tabs share one choice and pace, as they do the tunes.
+- Each card names the family that leads, and any that's at half speed. The leader is the one whose tune starts first, even with a rest.
 
 ## What a pairing costs
 
@@ -65,6 +67,7 @@ These are **proved**, for every call that returns. No proof covers what a view d
 
 - **Locked notes keep their place.** In any pairing, every note has its written order and rhythm, and a locked note has its written pitch, apart from what's done to the whole tune. No other note moves by more than a whole tone.
 - **An edit by hand leaves each locked note as it was.** Adding, deleting, raising, lowering or resizing a note touches no other, and the locked notes keep their pitches, lengths and order. A padlock or a tally's Lock button changes just that lock, and a new meter changes no note.
+- **A lost lock is noticed.** The check on typed notes passes exactly when the old locked notes are all among the new ones, still locked and in order. That the page then asks is only tested.
 - **A refusal is honored.** A tune that may not slow down keeps its written lengths. One that may not change key moves only by octaves, apart from its marked repairs.
 - **Every altered note is marked, and the tallies match.** In the list of notes that the score is drawn from, a note has a mark exactly when its pitch was altered, and the mark names the old pitch. A family's tally is the number of its marks, and it's charged for those, its key, its speed and its wait as the table says.
 - **Neither tune exceeds its allowance.** The locks, allowances and refusals in each pairing are those that the search was given. Every plan of repairs that it makes keeps to them, so carrying one out never panics.
@@ -87,16 +90,17 @@ These are **only tested**:
 - That the MIDI bytes are in the right format. A reader of our own reads them back, and no other program has.
 - The synthesizer, the mixing of the batches and the WAV file. Tests measure the pitches in real recordings, including a repaired note's, and every note of two tunes of 96. Nobody has judged the sound by ear.
 - The engraving. A model musician reads the played and given-up pitches back from generated scores, wherever the lines break.
-- Typed notes, undo, saving and links.
+- The questions before work is lost, and the advice when there's no pairing.
+- Typed notes, undo, saving and links, including that a reload or an accepted link shows and plays the same pairing at the same pace.
 
 The rest of the search's sums and indexes are **checked at run time**, so it isn't proved that the search as a whole never panics.
 
-The search runs after every edit. It took about 30 ms for the sample, 150 ms for two tunes of 96 notes, and just over a second for the worst case tried, which was 96 long, random notes on each side. A recording took 3 seconds for the sample, and 12 for five minutes of two 96-note tunes.
+The search runs after every edit. It took about 30 ms for the sample, 150 ms for two tunes of 96 notes, and nearly four seconds for the worst case tried, which was 96 random notes of five or six beats on each side, in 6/8 with allowances of 8. A recording took 3 seconds for the sample, and 12 for five minutes of two 96-note tunes.
 
 ## The code
 
 In site/src, `music/` has tunes and keys, `matching/` has the search, and `engraving/` lays out the staves. None of those has vars or views. `sound/` has the instruments and the files, `state/` has what the page remembers, and `views/` draws it.
 
-The main claims are in `matching/part.stet`, `matching/search.stet`, `music/editing.stet` and `sound/passage.stet`. The tests' models are `matching/model.tests`, `matching/pricing.tests`, `engraving/sight_reading.tests` and `sound/reading_back.tests`, which have to stay apart from the code that they check.
+The main claims are in `matching/part.stet`, `matching/search.stet`, `music/editing.stet`, `music/losses.stet` and `sound/passage.stet`. The tests' models are `matching/model.tests`, `matching/pricing.tests`, `engraving/sight_reading.tests` and `sound/reading_back.tests`, which have to stay apart from the code that they check.
 
 It uses Stet's look, icons, tabs, menus, dialog, toasts, tooltips, shortcuts and undo. It leaves out extra/data_table, since the pairings are five tabs whose order mustn't be changed by sorting, and a tally is a short list of labels and points. It leaves out combobox, since twelve songs fit in a menu, and extra/zoomable, since the score is broken into lines to fit the window.
