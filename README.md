@@ -11,7 +11,8 @@ Enter a tune from each of two families, and the page finds how they can be playe
 1. **Enter each tune** on the piano, from the keyboard, by typing its notes, or from the songbook.
 2. **Set the terms.** Close the padlock under any note that nobody may touch. Say how many notes may be altered, and whether the tune may change key or slow down.
 3. **Listen to the five best pairings.** Each loops on flute alone, on strings alone, and then together. A gold ring marks each altered note, and the tally beside the score has a button to lock it instead. A bolt marks each clash that's left, and the tally can list them.
-4. **Keep one** as a recording, a MIDI file or a printed score. The MIDI file has no meter or key for now.
+4. **Fit the processional to the walk.** It's the whole piece, made from the chosen pairing.
+5. **Keep it** as a recording, a MIDI file, a printed score or a part for each player.
 
 The tunes are saved in the browser, and "Copy a link" sends them to someone else.
 
@@ -25,12 +26,29 @@ The tunes are saved in the browser, and "Copy a link" sends them to someone else
 
 ## The couple's choice
 
-- The chosen pairing and the pace survive a reload and travel in a link, even one whose tunes are the same as the reader's own.
-- Declining a link keeps your own choice and pace. Older saves and links open at No. 1 and 104.
-- Choosing and changing the pace aren't steps for Undo. So undoing a link brings back your tunes, but not your choice or pace.
+- The chosen pairing, the pace and the walk survive a reload and travel in a link, even one whose tunes are the same as the reader's own.
+- Declining a link keeps your own choice, pace and walk. Older saves and links have no walk, and the oldest open at No. 1 and 104.
+- Choosing, and changing the pace or the walk, aren't steps for Undo. So undoing a link brings back your tunes, but not your choice, pace or walk.
 - A link asks first only if your tunes, names or terms are neither the sample's nor the link's.
-- All of a browser's tabs share one choice and pace, as they do the tunes.
+- All of a browser's tabs share one choice, pace and walk, as they do the tunes.
 - Each card names the family that leads, and any that's at half speed. The leader is the one whose tune starts first, even with a rest.
+
+## The processional
+
+It's Flute alone, Strings alone, Together and a closing bar, end to end. The tunes are played as in the pairing, repairs included.
+
+- Each section has a host, whose meter and bar lines both staves take, so 4/4 at half speed is 4/2. A solo's host is its tune. Together's is the tune that ends last, counting its rests, or the flute's on a tie.
+- A section is the fewest whole bars that hold its tunes, with rests filling both ends.
+- The closing bar is in Together's meter. Both players hold the last pitch that Together's host played, each in the octave nearest their own last pitch that's in their range, the lower on a tie. It has no ring and no cost.
+- A walk is minutes:seconds, from 0:20 to 5:00, or blank for none. Anything else is explained and changes nothing.
+- Together is played the fewest times, at least once, for the closing bar to begin no earlier than the walk's end. The times that are shown are rounded down to seconds.
+- "Fit the pace" needs a walk. It sets the nearest pace on the slider at which the closing bar begins at most three seconds after the walk's end, the slower on a tie, or says that there's none.
+- Every silence is written as rests, and a note that crosses a bar line is tied. Together is written once, with repeat signs if it repeats. In a part, two or more silent bars in a row within a section are one rest with their number.
+- An altered note is ringed both alone and in Together, and counts once in its tally.
+- "Hear the processional" plays it once, in place of the loop. It stops if the pairing or the count changes.
+- The recording and the MIDI file hold it with its repeats played out, and the MIDI file has the key signature and each change of meter. A recording lasts up to six minutes.
+
+In the pairing's own score, each staff keeps its own bar lines, and a wait is written as rests.
 
 ## What a pairing costs
 
