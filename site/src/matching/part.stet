@@ -1,5 +1,6 @@
 // A tune as it's played in a pairing. The promises to each family are kept here.
 import json { Json }
+import ../music/bars { TimeSignature }
 import ../music/tune { Tune }
 
 // Three octaves can take any tune to either instrument, and leave every note within MIDI's range.
@@ -42,6 +43,13 @@ pub data Played {
   pitch: Int?,
   altered_from: Int?,
   is_locked: Bool,
+}
+
+// The index of a note or a rest that's no part of either tune.
+pub const no_index = -1
+
+pub fn Played.added(pitch: Int?, start: Int, length: Int) -> Played {
+  Played { index: no_index, start, length, pitch, altered_from: none, is_locked: false }
 }
 
 pub fn Part.new(tune: Tune, placement: Placement) -> Part {
@@ -189,6 +197,10 @@ pub fn Part.pitches(self) -> List<Int> { @played().filter_map(note => note.pitch
 pub fn Part.length(self) -> Int { @tune.length() * @placement.stretch() }
 
 pub fn Part.end(self) -> Int { @placement.start + @length() }
+
+pub fn Part.signature(self) -> TimeSignature {
+  TimeSignature { meter: @tune.meter, is_slow: @placement.is_slow }
+}
 
 pub fn Part.bar(self) -> Int { @tune.meter.bar * @placement.stretch() }
 

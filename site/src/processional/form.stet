@@ -1,0 +1,69 @@
+// The whole piece: each tune alone, both together as often as is needed, and a closing bar.
+import ../matching/pairing { Pairing }
+import ../music/key { Key }
+import ../sound/passage { Section }
+import ./movement { Movement }
+
+pub type Times = Int where it >= 1
+
+// `times` is how often Together is played.
+pub data Processional {
+  key: Key,
+  flute_alone: Movement,
+  strings_alone: Movement,
+  together: Movement,
+  closing: Movement,
+  times: Times = 1,
+}
+
+// It's none if a tune has no note.
+pub fn Processional.of(pairing: Pairing) -> Processional? {
+  claim (result is none) == (pairing.first.tune.is_silent() or pairing.second.tune.is_silent())
+  claim if result is some(piece) {
+    piece.key == pairing.key
+      and piece.flute_alone.is_section_of(pairing, :flute)
+      and piece.strings_alone.is_section_of(pairing, :strings)
+      and piece.together.is_section_of(pairing, :together)
+      and piece.closing.closes(pairing)
+      and piece.times == 1
+  }
+
+  closing = try Movement.closing(pairing)
+  Processional {
+    key: pairing.key,
+    flute_alone: Movement.of(pairing, :flute),
+    strings_alone: Movement.of(pairing, :strings),
+    together: Movement.of(pairing, :together),
+    closing,
+  }
+}
+
+pub fn Processional.movement(self, section: Section) -> read Movement {
+  match section {
+    :flute => @flute_alone
+    :strings => @strings_alone
+    :together => @together
+  }
+}
+
+// The tick at which a section is first heard.
+pub fn Processional.start(self, section: Section) -> Int {
+  match section {
+    :flute => 0
+    :strings => @flute_alone.length()
+    :together => @flute_alone.length() + @strings_alone.length()
+  }
+}
+
+pub fn Processional.closing_start(self) -> Int { @start(:together) + @times * @together.length() }
+
+pub fn Processional.length(self) -> Int { @closing_start() + @closing.length() }
+
+// Bars are numbered as they're written, from 1.
+pub fn Processional.first_bar(self, section: Section) -> Int {
+  match section {
+    :flute => 1
+    :strings => 1 + @flute_alone.bars
+    :together => 1 + @flute_alone.bars + @strings_alone.bars
+  }
+}

@@ -1,0 +1,206 @@
+// The sections of a processional and its closing bar, each as whole bars that both staves share.
+import ../matching/pairing { Instrument, Pairing, Side }
+import ../matching/part { Part, Played }
+import ../music/bars { TimeSignature }
+import ../sound/passage { Section }
+
+// Its times count from its own first bar line. The score and the sound are both made from these
+// lists, and only this file can make one.
+pub type Movement {
+  pub readonly signature: TimeSignature,
+  pub readonly bars: Int,
+  pub readonly flute: List<Played>,
+  pub readonly strings: List<Played>,
+}
+  claim @bars >= 1
+  claim is_melody(@flute, @bars * @signature.bar())
+  claim is_melody(@strings, @bars * @signature.bar())
+
+// The notes come one after another, within this many ticks.
+pub spec fn is_melody(notes: [Played], ticks: Int) -> Bool {
+  (every note in notes { 0 <= note.start < note.start + note.length <= ticks })
+    and (every note in notes {
+      if note.pitch is some(pitch) { 0 <= pitch <= 127 }
+    })
+    and every j in 0..notes.size {
+      every i in 0..j { notes[i].start + notes[i].length <= notes[j].start }
+    }
+}
+
+pub fn Movement.length(self) -> Int { @bars * @signature.bar() }
+
+pub fn Movement.notes(self, instrument: Instrument) -> read List<Played> {
+  if instrument == :flute { @flute } else { @strings }
+}
+
+// The tune whose meter and bar lines a section has.
+fn host(pairing: Pairing, section: Section) -> read Part {
+  flute = pairing.part(pairing.flute)
+  strings = pairing.part(pairing.flute.other())
+  match section {
+    :flute => flute
+    :strings => strings
+    :together => if strings.end() > flute.end() { strings } else { flute }
+  }
+}
+
+// Whether a movement has a tune's notes, repairs and marks as the pairing does, `delay` ticks late.
+spec fn is_copied(notes: [Played], part: Part, delay: Int) -> Bool {
+  played = part.played()
+  notes.size == played.size and every i in 0..notes.size {
+    notes[i].start == played[i].start + delay
+      and notes[i] == Played { ..played[i], start: notes[i].start }
+  }
+}
+
+// Whether it has the host's meter and bar lines, and the fewest bars that hold the pairing's music
+// from `entry` to the host's end, if that's put `delay` ticks late.
+spec fn Movement.is_barred_for(self, hosting: Part, entry: Int, delay: Int) -> Bool {
+  bar = hosting.bar()
+  @signature == TimeSignature { meter: hosting.tune.meter, is_slow: hosting.placement.is_slow }
+    and (hosting.first_downbeat() + delay).floor_mod(bar) == 0
+    and 0 <= entry + delay < bar
+    and @length() - bar < hosting.end() + delay <= @length()
+}
+
+// Whether it's that section of the pairing, as README.md describes it.
+pub spec fn Movement.is_section_of(self, pairing: Pairing, section: Section) -> Bool {
+  (flute, strings) = (pairing.part(pairing.flute), pairing.part(pairing.flute.other()))
+  delay = if section == :strings { lag(@strings, strings) } else { lag(@flute, flute) }
+  match section {
+    :flute => is_copied(@flute, flute, delay)
+      and @strings.is_empty()
+      and @is_barred_for(flute, flute.placement.start, delay)
+    :strings => is_copied(@strings, strings, delay)
+      and @flute.is_empty()
+      and @is_barred_for(strings, strings.placement.start, delay)
+    :together => is_copied(@flute, flute, delay)
+      and is_copied(@strings, strings, delay)
+      and @is_barred_for(
+        last_to_end(pairing),
+        min(flute.placement.start, strings.placement.start),
+        delay,
+      )
+  }
+}
+
+spec fn lag(notes: [Played], part: Part) -> Int {
+  (notes.first()?.start else 0) - part.placement.start
+}
+
+spec fn last_to_end(pairing: Pairing) -> Part {
+  flute = pairing.part(pairing.flute)
+  if flute.end() == pairing.end() { flute } else { pairing.part(pairing.flute.other()) }
+}
+
+pub fn Movement.of(pairing: Pairing, section: Section) -> Movement {
+  proved require not pairing.first.tune.notes.is_empty()
+    and not pairing.second.tune.notes.is_empty()
+  claim result.is_section_of(pairing, section)
+
+  flute = pairing.part(pairing.flute)
+  strings = pairing.part(pairing.flute.other())
+  hosting = host(pairing, section)
+  entry = if section == :together {
+    min(flute.placement.start, strings.placement.start)
+  } else {
+    hosting.placement.start
+  }
+
+  (delay, bars) = fill_out(entry, hosting.end(), hosting.first_downbeat(), hosting.bar())
+  Movement {
+    signature: hosting.signature(),
+    bars,
+    flute: if section == :strings { [] } else { delayed(flute, delay) },
+    strings: if section == :flute { [] } else { delayed(strings, delay) },
+  }
+}
+
+// Returns the delay that puts the bar line before `entry` at tick 0, and the bars from there to
+// `end`.
+fn fill_out(entry: Int, end: Int, downbeat: Int, bar: Int) -> (Int, Int) {
+  proved require bar > 0 and entry < end
+  claim 0 <= entry + result.0 < bar and (downbeat + result.0).floor_mod(bar) == 0
+  claim result.1 >= 1 and result.1 * bar - bar < end + result.0 <= result.1 * bar
+
+  delay = -(downbeat + (entry - downbeat).floor_div(bar) * bar)
+  (delay, (end + delay).ceil_div(bar))
+}
+
+fn delayed(part: Part, delay: Int) -> List<Played> {
+  claim is_copied(result, part, delay)
+  claim every ticks: Int {
+    if part.placement.start + delay >= 0 and part.end() + delay <= ticks {
+      is_melody(result, ticks)
+    }
+  }
+
+  part.played().map(note => Played { ..note, start: note.start + delay })
+}
+
+// Whether it's one bar in Together's meter, in which both players hold its host's last pitch.
+pub spec fn Movement.closes(self, pairing: Pairing) -> Bool {
+  hosting = last_to_end(pairing)
+  @bars == 1 and @signature == hosting.signature() and every side: Side {
+    instrument = pairing.instrument(side)
+    @notes(instrument) is [note]
+      and note.start == 0
+      and note.length == hosting.bar()
+      and note.altered_from is none
+      and note.pitch is some(pitch)
+      and last_pitch(hosting) is some(held)
+      and last_pitch(pairing.part(side)) is some(own)
+      and is_nearest_octave(pitch, held, own, instrument)
+  }
+}
+
+spec fn is_nearest_octave(pitch: Int, held: Int, own: Int, instrument: Instrument) -> Bool {
+  instrument.lowest <= pitch <= instrument.highest
+    and (pitch - held).floor_mod(12) == 0
+    and every other in instrument.lowest..=instrument.highest {
+      if (other - held).floor_mod(12) == 0 and other != pitch {
+        (gap, other_gap) = (max(pitch - own, own - pitch), max(other - own, own - other))
+        gap < other_gap or (gap == other_gap and pitch < other)
+      }
+    }
+}
+
+// It's none if a tune has no note, and the search proposes no such pairing.
+pub fn Movement.closing(pairing: Pairing) -> Movement? {
+  claim (result is none) == (pairing.first.tune.is_silent() or pairing.second.tune.is_silent())
+  claim if result is some(bar) { bar.closes(pairing) }
+
+  hosting = host(pairing, :together)
+  held = try last_pitch(hosting)
+  flute = nearest_octave(held, try last_pitch(pairing.part(pairing.flute)), :flute)
+  strings = nearest_octave(held, try last_pitch(pairing.part(pairing.flute.other())), :strings)
+  Movement {
+    signature: hosting.signature(),
+    bars: 1,
+    flute: [Played.added(flute, 0, hosting.bar())],
+    strings: [Played.added(strings, 0, hosting.bar())],
+  }
+}
+
+fn last_pitch(part: Part) -> Int? {
+  spec played = part.played()
+  claim (result is none) == part.tune.is_silent()
+  claim if result is not none {
+    any at in 0..played.size {
+      played[at].pitch == result
+        and every later in at + 1..played.size { played[later].pitch is none }
+    }
+  }
+
+  (try part.played().last_where(note => note.pitch is not none)).pitch
+}
+
+// Moves a pitch to the octave that's nearest a player's last note, and within their range.
+fn nearest_octave(pitch: Int, last: Int, instrument: Instrument) -> Int {
+  claim is_nearest_octave(result, pitch, last, instrument)
+
+  nearest = last - 6 + (pitch - last + 6).floor_mod(12)
+  lowest = instrument.lowest + (pitch - instrument.lowest).floor_mod(12)
+  highest = instrument.highest - (instrument.highest - pitch).floor_mod(12)
+  nearest.clamp(lowest, highest)
+}
