@@ -46,6 +46,15 @@ pub fn Processional.movement(self, section: Section) -> read Movement {
   }
 }
 
+// Whether a section begins with a time signature. The closing bar never does.
+pub fn Processional.has_new_meter(self, section: Section) -> Bool {
+  match section {
+    :flute => true
+    :strings => @strings_alone.signature != @flute_alone.signature
+    :together => @together.signature != @strings_alone.signature
+  }
+}
+
 // The tick at which a section is first heard.
 pub fn Processional.start(self, section: Section) -> Int {
   match section {

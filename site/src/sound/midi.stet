@@ -1,7 +1,10 @@
 // Writes a Standard MIDI File, for the musicians' own software.
 import ../matching/pairing { Instrument }
+import ../music/bars { TimeSignature }
+import ../music/key { Key }
 import ../music/tune { ticks_per_beat }
-import ./passage { Heard, Passage, Tempo, heard }
+import ../processional/form { Processional }
+import ./passage { Heard, Passage, Tempo, heard, played_out }
 
 const note_off = 0x80
 const note_on = 0x90
@@ -14,20 +17,42 @@ table program(instrument: Instrument) -> u8 {
   :strings => 48
 }
 
-// There's a track for the tempo, and then one for each instrument.
-pub fn write(music: Passage, tempo: Tempo) -> List<u8> {
+// There's a track for the tempo, the key and the meters, and then one for each instrument.
+pub fn write(piece: Processional, tempo: Tempo) -> List<u8> {
   claim result
     == chunk("MThd", [0, 1, 0, 3, 0, 4])
-      + track([0, 0xFF, 0x51, 3] + big_endian_bytes(60_000_000 / tempo, 3))
-      + track([0, 0xC0, 73] + events_for(music.heard_on(:flute), 0, 0))
-      + track([0, 0xC1, 48] + events_for(music.heard_on(:strings), 1, 0))
+      + track(
+        [0, 0xFF, 0x51, 3]
+          + big_endian_bytes(60_000_000 / tempo, 3)
+          + [0, 0xFF, 0x59, 2, u8.wrap(piece.key.sharps), 0]
+          + meters_of(piece)
+      )
+      + track([0, 0xC0, 73] + events_for(played_out(piece, :flute), 0, 0))
+      + track([0, 0xC1, 48] + events_for(played_out(piece, :strings), 1, 0))
 
+  music = Passage.whole(piece)
   var file = concat(["MThd"])
   file.put_be32(6)
   for field in [1, 1 + Instrument.all.size, ticks_per_beat] { file.put_be16(u16(field)) }
-  add_track(edit file, tempo_event(tempo))
+  add_track(edit file, tempo_event(tempo) + key_event(piece.key) + meter_events(piece))
   for instrument in Instrument.all { add_track(edit file, note_events(music, instrument)) }
   file
+}
+
+// The first meter, and then each that differs from the one before, after the ticks between them.
+spec fn meters_of(piece: Processional) -> [u8] {
+  (flute, strings, both) = (piece.flute_alone, piece.strings_alone, piece.together)
+  has_changed = strings.signature != flute.signature
+  flute_ticks = flute.bars * flute.signature.bar()
+  wait = strings.bars * strings.signature.bar() + (if has_changed { 0 } else { flute_ticks })
+  meter_after(0, flute.signature)
+    + (if has_changed { meter_after(flute_ticks, strings.signature) } else { [] })
+    + (if both.signature != strings.signature { meter_after(wait, both.signature) } else { [] })
+}
+
+spec fn meter_after(ticks: Int, signature: TimeSignature) -> [u8] {
+  power = if signature.unit() == 2 { 1 } else if signature.unit() == 4 { 2 } else { 3 }
+  wait_for(ticks, 0) + [0xFF, 0x58, 4, u8.wrap(signature.count()), u8.wrap(power), 24, 8]
 }
 
 spec fn chunk(name: Str, body: [u8]) -> [u8] { name.bytes + big_endian_bytes(body.size, 4) + body }
@@ -64,6 +89,40 @@ fn tempo_event(tempo: Tempo) -> List<u8> {
 
   microseconds = 60_000_000 / tempo
   [0, 0xFF, 0x51, 3, u8(microseconds >> 16), u8.wrap(microseconds >> 8), u8.wrap(microseconds)]
+}
+
+// A signature doesn't say whether its key is major or minor, and MIDI has to, so this says major.
+fn key_event(key: Key) -> List<u8> { [0, 0xFF, 0x59, 2, u8.wrap(key.sharps), 0] }
+
+fn meter_events(piece: Processional) -> List<u8> {
+  claim result == meters_of(piece)
+
+  var events = meter_event(0, piece.flute_alone.signature), time = 0
+  if piece.has_new_meter(:strings) {
+    time = piece.start(:strings)
+    events += meter_event(time, piece.strings_alone.signature)
+  }
+
+  if piece.has_new_meter(:together) {
+    events += meter_event(piece.start(:together) - time, piece.together.signature)
+  }
+
+  events
+}
+
+// The unit is given as a power of two. The last two bytes make the metronome click in quarter
+// notes.
+fn meter_event(wait: Int, signature: TimeSignature) -> List<u8> {
+  proved require wait >= 0
+  claim result == meter_after(wait, signature)
+
+  power: u8 = match signature.unit() {
+    2 => 1
+    4 => 2
+    else => 3
+  }
+
+  wait_bytes(wait) + [0xFF, 0x58, 4, u8(signature.count()), power, 24, 8]
 }
 
 fn note_events(music: Passage, instrument: Instrument) -> List<u8> {

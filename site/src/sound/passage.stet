@@ -1,14 +1,16 @@
 // What the instruments play, and when.
 import ../matching/pairing { Instrument, Pairing, Side }
-import ../matching/part { Part }
+import ../matching/part { Part, Played }
 import ../music/tune { ticks_per_beat }
+import ../processional/form { Processional }
+import ../processional/movement { Movement, is_melody }
 
 // In beats a minute.
 pub type Tempo = Int where 60 <= it <= 160
 
 pub fn seconds_per_tick(tempo: Tempo) -> F64 { 60.0 / F64(tempo * ticks_per_beat) }
 
-// The pause after a passage, in ticks.
+// The pause after each section of the loop, in ticks.
 const breath = 6
 
 // A pairing is played in this order.
@@ -53,9 +55,9 @@ pub spec fn Passage.heard_on(self, instrument: Instrument) -> List<Heard> {
   heard(@cues_for(instrument), 0)
 }
 
-// The notes on a part's staff, with their repairs and without the rests, `delay` ticks late.
-spec fn staff_notes(part: Part, delay: Int) -> List<Heard> {
-  part.played()
+// The notes on a staff, with their repairs and without the rests, `delay` ticks late.
+spec fn struck(notes: [Played], delay: Int) -> List<Heard> {
+  notes
     .filter(note => note.pitch is not none)
     .map(note => Heard { pitch: note.pitch else 0, start: note.start + delay, length: note.length })
 }
@@ -73,11 +75,21 @@ pub fn Section.sides(self, pairing: Pairing) -> List<Side> {
 }
 
 pub fn Passage.solo(part: Part, instrument: Instrument) -> Passage {
-  claim result.heard_on(instrument) == staff_notes(part, 0)
+  claim result.heard_on(instrument) == struck(part.played(), 0)
   claim every cue in result.cues { cue.instrument == instrument }
   claim result.from == part.placement.start and result.to == part.end() + breath
 
-  cues = part.played().filter_map(note => {
+  Passage.melody(part.played(), instrument, part.placement.start, part.end() + breath)
+}
+
+fn Passage.melody(notes: [Played], instrument: Instrument, from: Int, to: Int) -> Passage {
+  proved require 0 <= from <= to and is_melody(notes, to)
+  proved require every note in notes { from <= note.start }
+  claim result.heard_on(instrument) == struck(notes, 0)
+  claim every cue in result.cues { cue.instrument == instrument }
+  claim result.from == from and result.to == to
+
+  cues = notes.filter_map(note => {
     note.pitch.map(pitch => Cue { instrument, pitch, start: note.start, length: note.length })
   })
 
@@ -86,15 +98,15 @@ pub fn Passage.solo(part: Part, instrument: Instrument) -> Passage {
     cues.filter(cue => cue.instrument == other) == if other == instrument { cues } else { [] }
   }
 
-  Passage { from: part.placement.start, to: part.end() + breath, cues }
+  Passage { from, to, cues }
 }
 
 pub fn Passage.of(pairing: Pairing, section: Section) -> Passage {
   // Each instrument plays exactly the notes of its staff, or is silent while the other's alone.
   claim result.heard_on(:flute)
-    == if section == :strings { [] } else { staff_notes(part_for(:flute, pairing), 0) }
+    == if section == :strings { [] } else { struck(part_for(:flute, pairing).played(), 0) }
   claim result.heard_on(:strings)
-    == if section == :flute { [] } else { staff_notes(part_for(:strings, pairing), 0) }
+    == if section == :flute { [] } else { struck(part_for(:strings, pairing).played(), 0) }
 
   flute = Passage.solo(pairing.part(pairing.flute), :flute)
   strings = Passage.solo(pairing.part(pairing.flute.other()), :strings)
@@ -170,54 +182,95 @@ pub fn Passage.tones(self, from: F64, tempo: Tempo, begin: F64) -> List<Tone> {
   })
 }
 
-// The whole processional once through, with its sections end to end.
-pub fn Passage.whole(pairing: Pairing) -> Passage {
-  spec flute = part_for(:flute, pairing)
-  spec strings = part_for(:strings, pairing)
-  spec strings_begin = flute.length() + breath
-  spec both_begin = strings_begin + strings.length() + breath
-  spec both_delay = both_begin - min(flute.placement.start, strings.placement.start)
-
-  // Each staff is played exactly twice: once alone, and once against the other as in the score.
-  claim result.heard_on(:flute)
-    == staff_notes(flute, -flute.placement.start) + staff_notes(flute, both_delay)
-  claim result.heard_on(:strings)
-    == staff_notes(strings, strings_begin - strings.placement.start)
-      + staff_notes(strings, both_delay)
-  claim result.from == 0
-
-  flute_alone = Passage.of(pairing, :flute)
-  strings_alone = Passage.of(pairing, :strings)
-  both = Passage.of(pairing, :together)
-  prove flute_alone.cues_for(:strings).is_empty() and strings_alone.cues_for(:flute).is_empty()
-  prove flute_alone.to - flute_alone.from == strings_begin
-  prove strings_alone.from == strings.placement.start
-    and strings_alone.to - strings_alone.from == both_begin - strings_begin
-  prove both.from == both_begin - both_delay
-  proof delays_alike(flute_alone.cues_for(:flute), flute, -flute.placement.start)
-  proof delays_alike(
-    strings_alone.cues_for(:strings),
-    strings,
-    strings_begin - strings.placement.start,
-  )
-  proof delays_alike(both.cues_for(:flute), flute, both_delay)
-  proof delays_alike(both.cues_for(:strings), strings, both_delay)
-  silence = Passage { from: 0, to: 0, cues: [] }
-  silence.followed_by(flute_alone).followed_by(strings_alone).followed_by(both)
+// What's written for an instrument in a movement that begins at the tick `start`.
+spec fn written_notes(written: Movement, instrument: Instrument, start: Int) -> List<Heard> {
+  struck(written.notes(instrument), start)
 }
 
-fn Passage.followed_by(self, next: Passage) -> Passage {
-  claim result.from == @from and result.to == @to + next.to - next.from
+// The same for a movement that's played several times, end to end.
+spec fn repeated_notes(
+  written: Movement,
+  instrument: Instrument,
+  start: Int,
+  times: Int,
+) -> [Heard] {
+  if times <= 0 { return [] }
+  repeated_notes(written, instrument, start, times - 1)
+    + written_notes(written, instrument, start + (times - 1) * written.length())
+}
+
+// An instrument's staff from top to bottom, with the repeats played out.
+pub spec fn played_out(piece: Processional, instrument: Instrument) -> [Heard] {
+  solos = piece.flute_alone.length() + piece.strings_alone.length()
+  written_notes(piece.flute_alone, instrument, 0)
+    + written_notes(piece.strings_alone, instrument, piece.flute_alone.length())
+    + repeated_notes(piece.together, instrument, solos, piece.times)
+    + written_notes(piece.closing, instrument, solos + piece.times * piece.together.length())
+}
+
+// The whole processional once through.
+pub fn Passage.whole(piece: Processional) -> Passage {
   claim every instrument: Instrument {
-    result.heard_on(instrument)
-      == @heard_on(instrument) + heard(next.cues_for(instrument), @to - next.from)
+    result.heard_on(instrument) == played_out(piece, instrument)
+  }
+
+  claim result.from == 0 and result.to == piece.length()
+
+  var music = Passage.written(piece.flute_alone)
+  music.add_movement(piece.strings_alone)
+  spec solos = music
+  for done in 0..piece.times {
+    invariant music.from == 0 and music.to == solos.to + done * piece.together.length()
+    invariant every instrument: Instrument {
+      music.heard_on(instrument)
+        == solos.heard_on(instrument) + repeated_notes(piece.together, instrument, solos.to, done)
+    }
+
+    music.add_movement(piece.together)
+  }
+
+  music.add_movement(piece.closing)
+  music
+}
+
+fn Passage.written(written: Movement) -> Passage {
+  claim result.from == 0 and result.to == written.length()
+  claim every instrument: Instrument {
+    result.heard_on(instrument) == written_notes(written, instrument, 0)
+  }
+
+  together(
+    Passage.melody(written.flute, :flute, 0, written.length()),
+    Passage.melody(written.strings, :strings, 0, written.length()),
+  )
+}
+
+fn Passage.add_movement(edit self, written: Movement) {
+  claim @from == old @from and @to == old @to + written.length()
+  claim every instrument: Instrument {
+    @heard_on(instrument)
+      == (old self).heard_on(instrument) + written_notes(written, instrument, old @to)
+  }
+
+  next = Passage.written(written)
+  proof delays_alike(next.cues_for(:flute), written.flute, @to)
+  proof delays_alike(next.cues_for(:strings), written.strings, @to)
+  @add(next)
+}
+
+fn Passage.add(edit self, next: Passage) {
+  claim @from == old @from and @to == old @to + next.to - next.from
+  claim every instrument: Instrument {
+    @heard_on(instrument)
+      == (old self).heard_on(instrument) + heard(next.cues_for(instrument), old @to - next.from)
   }
 
   offset = @to - next.from
   later = next.cues.map(cue => Cue { ..cue, start: cue.start + offset })
   proof delaying_keeps_notes(next.cues, later, offset, :flute)
   proof delaying_keeps_notes(next.cues, later, offset, :strings)
-  Passage { from: @from, to: next.to + offset, cues: @cues + later }
+  @to = next.to + offset
+  @cues += later
 }
 
 proof fn delaying_keeps_notes(cues: [Cue], later: [Cue], delay: Int, instrument: Instrument) {
@@ -233,7 +286,7 @@ proof fn delaying_keeps_notes(cues: [Cue], later: [Cue], delay: Int, instrument:
   }
 }
 
-proof fn delays_alike(cues: [Cue], part: Part, delay: Int) {
-  require heard(cues, 0) == staff_notes(part, 0)
-  claim heard(cues, delay) == staff_notes(part, delay)
+proof fn delays_alike(cues: [Cue], notes: [Played], delay: Int) {
+  require heard(cues, 0) == struck(notes, 0)
+  claim heard(cues, delay) == struck(notes, delay)
 }

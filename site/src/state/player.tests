@@ -4,7 +4,7 @@ import ../listening { FakeSpeaker, listen, tones }
 import ../matching/samples { tune_of }
 import ../matching/search
 import ../music/tune { Tune }
-import ../sound/reading_back { processional }
+import ../sound/reading_back { loop_notes }
 
 with test_tabs, Speaker = FakeSpeaker {}
 
@@ -53,7 +53,7 @@ test "the loop sounds every note of the chosen pairing, with its repairs, and th
   tab.type("Pace", "120")
   tab.click("Play")
   listen(26s)
-  (score, sounded) = (processional(pairing), tones())
+  (score, sounded) = (loop_notes(pairing), tones())
   for at, cue in score + [score[0]] {
     tone = sounded[at]
     expect (tone.instrument, tone.pitch, tone.seconds)

@@ -4,6 +4,7 @@ import ../matching/pairing { Pairing }
 import ../matching/search
 import ../matching/trials { Timing }
 import ../music/choice { Choice }
+import ../processional/form { Processional }
 import ../sound/passage { Tempo }
 import ./couple
 
@@ -16,6 +17,12 @@ pub live wanted = @saved.value
 
 pub live chosen_index = @pairings.find_where(it => Timing.of(it) == @wanted.timing) else 0
 pub live chosen: Pairing? = @pairings.get(@chosen_index)
+
+pub live processional: Processional? = if @chosen is some(pairing) {
+  Processional.of(pairing)
+} else {
+  none
+}
 
 pub fn choose(index: Int) {
   timing = @pairings.get(index).map(it => Timing.of(it))

@@ -3,8 +3,9 @@ import test_tabs { css, open_blank_tab, open_tab }
 import ../entering { settle_on }
 import ../listening { FakeSpeaker, listen, tones }
 import ../music/wedding { sample_wedding }
+import ../processional/model
 import ../reading { choice_of }
-import ../sound/reading_back { midi_notes, processional }
+import ../sound/reading_back { midi_notes }
 import ../sound/speaker { Speaker }
 
 with test_tabs, Speaker = FakeSpeaker {}
@@ -18,7 +19,7 @@ test "after a reload, the same pairing is shown and played at the same pace" {
   expect tab.texts(css("[aria-selected=true] .idea")) == ["The Bakers lead by 10 beats"]
   tab.click("Save as MIDI")
   third = search.best_pairings(sample_wedding.first.tune, sample_wedding.second.tune)[2]
-  expect midi_notes(tab.downloads()[0].body) == processional(third)
+  expect midi_notes(tab.downloads()[0].body) == model.perform(third, 1).notes
 
   // Ten beats take seven and a half seconds.
   tab.click("Together")

@@ -1,8 +1,8 @@
-// Ways to take the chosen pairing to the wedding.
+// Ways to take the processional to the wedding.
 import browser
 import icons { Icon }
 import widgets/toasts
-import ../matching/pairing { Pairing }
+import ../processional/form { Processional }
 import ../sound/midi
 import ../sound/passage { Passage, Tempo }
 import ../sound/recording
@@ -11,16 +11,16 @@ import ../state/player
 // A recording is made in memory, and a longer one could be too much for a phone.
 const most_minutes = 6
 
-pub view Keepsakes(pairing: Pairing) {
+pub view Keepsakes(piece: Processional) {
   <div class="row keepsakes">
     <button
       aria-busy={save_recording.running}
-      on.click={save_recording(Passage.whole(pairing), player.tempo)}
+      on.click={save_recording(Passage.whole(piece), player.tempo)}
     >
       <Icon name={icons.audio_lines}/>
       if save_recording.running { "Recording…" } else { "Save a recording" }
     </button>
-    <button on.click={save(midi.write(Passage.whole(pairing), player.tempo), "processional.mid")}>
+    <button on.click={save(midi.write(piece, player.tempo), "processional.mid")}>
       <Icon name={icons.file_music}/>
       "Save as MIDI"
     </button>

@@ -3,7 +3,8 @@ import test_tabs { becomes_true, css, open_tab }
 import ../entering { enter_notes, field }
 import ../matching/search
 import ../music/wedding { sample_wedding }
-import ../sound/reading_back { midi_notes, processional }
+import ../processional/model
+import ../sound/reading_back { midi_notes }
 
 with test_tabs
 
@@ -21,7 +22,7 @@ test "the MIDI file has the notes of whichever pairing is chosen" {
   for at, pairing in search.best_pairings(sample_wedding.first.tune, sample_wedding.second.tune) {
     tab.click(css("[role=tab]", showing: "No. {at + 1}"))
     tab.click("Save as MIDI")
-    expect midi_notes(tab.downloads()[at].body) == processional(pairing)
+    expect midi_notes(tab.downloads()[at].body) == model.perform(pairing, 1).notes
   }
 }
 
@@ -52,7 +53,7 @@ fn loudness(wav: [u8], from_ms: Int, hertz: F64) -> F64 {
   (across * across + along * along).sqrt() / 1600.0
 }
 
-// Each section is one second of A, and a pause of three quarters of a second.
+// Each section is one second of A and one of rest, and the closing bar is two seconds of A.
 test "the real instruments are in tune, and are recorded apart and then together" {
   set_time_limit(120s)
   tab = open_tab("/")
@@ -64,8 +65,11 @@ test "the real instruments are in tune, and are recorded apart and then together
   wav = tab.downloads()[0].body
   expect loudness(wav, 200, 880.0) > 0.08 and loudness(wav, 200, 220.0) < 0.01
   expect loudness(wav, 200, 831.0) < 0.02 and loudness(wav, 200, 932.0) < 0.02
-  expect loudness(wav, 1950, 220.0) > 0.05 and loudness(wav, 1950, 880.0) < 0.05
-  expect loudness(wav, 3700, 220.0) > 0.05 and loudness(wav, 3700, 880.0) > 0.08
+  expect loudness(wav, 2200, 220.0) > 0.05 and loudness(wav, 2200, 880.0) < 0.05
+  expect loudness(wav, 4200, 220.0) > 0.05 and loudness(wav, 4200, 880.0) > 0.08
+  expect loudness(wav, 5900, 220.0) < 0.02 and loudness(wav, 5900, 880.0) < 0.02
+  expect loudness(wav, 6200, 220.0) > 0.05 and loudness(wav, 6200, 880.0) > 0.08
+  expect wav.size == 44 + 4 * 32_000 * (8 + 2)
 }
 
 // B4 is 494 Hz, and C5 is 523 Hz.
@@ -82,7 +86,7 @@ test "a recording has the repaired note in place of the written one, alone and t
   tab.click("Save a recording")
   expect becomes_true(60s, () => tab.downloads().size == 1)
   wav = tab.downloads()[0].body
-  for from_ms in [200, 3700] {
+  for from_ms in [200, 4200] {
     expect loudness(wav, from_ms, 523.0) > 0.08 and loudness(wav, from_ms, 494.0) < 0.02
   }
 }
@@ -98,7 +102,7 @@ test "a recording that would be too long is refused" {
 }
 
 // A page test gives up on a call to the browser that takes over five seconds. Each note lasts 400
-// ms, so with the pauses, the strings begin at 39 seconds and both play from 78.
+// ms, so the strings begin at 38.4 seconds and both play from 76.8.
 test "the longest tunes are recorded without a long wait, and with every note on time" {
   set_time_limit(300s)
   tab = open_tab("/")
@@ -109,7 +113,7 @@ test "the longest tunes are recorded without a long wait, and with every note on
   wav = tab.downloads()[0].body
   for note in 0..96 {
     (ms, hertz) = (250 + 400 * note, [440.0, 554.4, 659.3][note % 3])
-    for section in [0, 78_000] { expect loudness(wav, section + ms, hertz) > 0.08 }
-    for section in [39_000, 78_000] { expect loudness(wav, section + ms, hertz / 4.0) > 0.05 }
+    for section in [0, 76_800] { expect loudness(wav, section + ms, hertz) > 0.08 }
+    for section in [38_400, 76_800] { expect loudness(wav, section + ms, hertz / 4.0) > 0.05 }
   }
 }

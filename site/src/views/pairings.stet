@@ -25,7 +25,7 @@ pub view Pairings() {
         <div class="spread">
           <div class="stack">
             <Score pairing={chosen} width={screen.score_width}/>
-            <Keepsakes pairing={chosen}/>
+            if proposals.processional is some(piece) { <Keepsakes piece={piece}/> }
           </div>
           <Tallies pairing={chosen}/>
         </div>
