@@ -45,7 +45,7 @@ h2 { font-size: 1.75rem; }
 @media print {
   html, body { background: none; }
   main { padding: 0; }
-  .invitation, .families, .choices, .transport, .keepsakes,
+  .invitation, .families, .choices, .transport, #processional,
   #pairings > hgroup, details, button { display: none !important; }
   .sheet { padding: 0; border: 0; background: none; box-shadow: none; }
 }

@@ -5,6 +5,7 @@ import widgets/tooltips
 import ./sound/speaker { Speaker, WebAudio }
 import ./state/couple
 import ./state/sharing
+import ./views/ceremony { Ceremony }
 import ./views/families { Families }
 import ./views/invitation { Invitation }
 import ./views/pairings { Pairings }
@@ -30,6 +31,7 @@ view Page() {
     <Invitation/>
     <Families/>
     <Pairings/>
+    <Ceremony/>
     if sharing.offered is not none { <LinkQuestion/> }
     <dialog.ConfirmDialog/>
     <toasts.ToastList/>
@@ -44,7 +46,8 @@ view LinkQuestion() {
     <form on.submit={sharing.accept_offer()}>
       <h2>"Open the tunes in this link?"</h2>
       <p>
-        "They’ll take the place of the ones that you have here, and bring their own pairing and pace."
+        "They’ll take the place of the ones that you have here, "
+        "and bring their own pairing, pace and walk."
       </p>
       <footer>
         <button type="button" on.click={sharing.decline_offer()}>"Cancel"</button>

@@ -29,3 +29,13 @@ pub fn settle_on(tab: BrowserTab, rank: Int, pace: Int) {
   tab.click(css("[role=tab]", showing: "No. {rank}"))
   tab.type("Pace", "{pace}")
 }
+
+pub fn choose_song(tab: BrowserTab, side: Str, title: Str) {
+  tab.click(button(side, "Songbook"))
+  tab.click(title)
+}
+
+pub fn enter_walk(tab: BrowserTab, text: Str) {
+  tab.type("The walk", text)
+  tab.press_in("The walk", "enter")
+}

@@ -14,6 +14,11 @@ pub fn choice_of(tab: BrowserTab) -> Text {
   "{tab.texts(css("[aria-selected=true] .heading span"))[0]} at {tab.value("Pace")}"
 }
 
+// The times that Together is played, and when the closing bar begins, as in "4 times, to 2:00".
+pub fn fit_of(tab: BrowserTab) -> Text {
+  "{tab.texts(css(".timetable b"))[0]}, to {tab.texts(css(".timetable dd"))[3]}"
+}
+
 // Checks the brief's rules against nothing but what the page shows.
 pub fn expect_honest_figures(tab: BrowserTab) {
   totals = numbers(tab, "[role=tab] .total")

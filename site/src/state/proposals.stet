@@ -5,6 +5,7 @@ import ../matching/search
 import ../matching/trials { Timing }
 import ../music/choice { Choice }
 import ../processional/form { Processional }
+import ../processional/walk { Walk }
 import ../sound/passage { Tempo }
 import ./couple
 
@@ -18,10 +19,10 @@ pub live wanted = @saved.value
 pub live chosen_index = @pairings.find_where(it => Timing.of(it) == @wanted.timing) else 0
 pub live chosen: Pairing? = @pairings.get(@chosen_index)
 
-pub live processional: Processional? = if @chosen is some(pairing) {
-  Processional.of(pairing)
-} else {
-  none
+pub live processional: Processional? = fitted(@chosen, @wanted)
+
+fn fitted(pairing: Pairing?, choice: Choice) -> Processional? {
+  walk.repeated_for(try Processional.of(try pairing), choice.walk, choice.tempo)
 }
 
 pub fn choose(index: Int) {
@@ -30,5 +31,7 @@ pub fn choose(index: Int) {
 }
 
 pub fn set_tempo(tempo: Tempo) { @saved.change(it => it.tempo = tempo) }
+
+pub fn set_walk(seconds: Walk?) { @saved.change(it => it.walk = seconds) }
 
 pub fn adopt(theirs: Choice) { @saved.set(theirs) }

@@ -1,10 +1,10 @@
 import json
 import test_tabs { css, open_blank_tab, open_tab }
-import ../entering { settle_on }
+import ../entering { enter_walk, settle_on }
 import ../listening { FakeSpeaker, listen, tones }
 import ../music/wedding { sample_wedding }
 import ../processional/model
-import ../reading { choice_of }
+import ../reading { choice_of, fit_of }
 import ../sound/reading_back { midi_notes }
 import ../sound/speaker { Speaker }
 
@@ -54,4 +54,23 @@ test "a pairing and a pace can be chosen even when they can't be saved" {
   tab.set_storage_full(true)
   settle_on(tab, 3, 80)
   expect choice_of(tab) == "No. 3 at 80"
+}
+
+test "the walk survives a reload, is shared by a browser's tabs, and is no step for Undo" {
+  (hers, his) = (open_tab("/"), open_tab("/"))
+  enter_walk(hers, "1:00")
+  expect hers.is_disabled("Undo") and his.value("The walk") == "1:00"
+  hers.type("Name of the first family", "The Okafors")
+  enter_walk(his, "2:00")
+  hers.click("Undo")
+  expect hers.value("Name of the first family") == "The Lins"
+  hers.reload()
+  expect hers.value("The walk") == "2:00" and fit_of(hers) == "4 times, to 2:00"
+}
+
+test "a choice that was saved before there were walks keeps its pace, and has no walk" {
+  tab = open_blank_tab()
+  tab.store(:local, "choice", `{"timing":null,"tempo":80}`)
+  tab.visit("/")
+  expect choice_of(tab) == "No. 1 at 80" and tab.value("The walk") == ""
 }

@@ -1,6 +1,6 @@
 import test_tabs { BrowserTab, css, open_tab }
-import ../entering { enter_notes, notes_of, settle_on }
-import ../reading { choice_of }
+import ../entering { enter_notes, enter_walk, notes_of, settle_on }
+import ../reading { choice_of, fit_of }
 
 with test_tabs
 
@@ -84,4 +84,37 @@ test "an older link opens its tunes at No. 1 and 104" {
   tab.visit(older_link)
   expect notes_of(tab, "first") == "C4! D4 E4 F4 | G4:2 E4:2 | C4:4"
   expect choice_of(tab) == "No. 1 at 104"
+}
+
+test "a link's walk replaces the reader's, unless it's declined" {
+  (answer, kept) = each(("", "2:00"), ("Open", "2:00"), ("Cancel", "0:45"))
+  (sender, reader) = (open_tab("/"), open_tab("/", browser: "phone"))
+  enter_walk(sender, "2:00")
+  if not answer.is_empty() {
+    enter_walk(reader, "0:45")
+    reader.type("Name of the first family", "The Okafors")
+  }
+
+  reader.visit(link_from(sender))
+  if not answer.is_empty() { reader.click(answer) }
+  expect reader.value("The walk") == kept
+  expect fit_of(reader) == if kept == "2:00" { "4 times, to 2:00" } else { "once, to 0:57" }
+}
+
+// The page made this, at a pace of 80, before links had a walk in them.
+const link_without_walk = "/#tunes="
+  + "eyJmYW1pbGllcyI6W3siZmFtaWx5Ijp7Im5hbWUiOiJUaGUgTGlucyIsInRpdGxlIjoiSmFzbWluZSBGbG93ZXIiLCJ0"
+  + "dW5lIjp7Im5vdGVzIjpbXSwibWV0ZXIiOiJmb3VyX2ZvdXIiLCJwaWNrdXAiOjAsImFsbG93YW5jZSI6MywibWF5X2No"
+  + "YW5nZV9rZXkiOnRydWUsIm1heV9zbG93X2Rvd24iOnRydWV9fSwibm90ZXMiOiJDNCBFNCBHNDoyIn0seyJmYW1pbHki"
+  + "OnsibmFtZSI6IlRoZSBCYWtlcnMiLCJ0aXRsZSI6IkxvbmRvbiBCcmlkZ2UiLCJ0dW5lIjp7Im5vdGVzIjpbXSwibWV0"
+  + "ZXIiOiJmb3VyX2ZvdXIiLCJwaWNrdXAiOjAsImFsbG93YW5jZSI6MywibWF5X2NoYW5nZV9rZXkiOnRydWUsIm1heV9z"
+  + "bG93X2Rvd24iOnRydWV9fSwibm90ZXMiOiJDNCBFNCBHNDoyIn1dLCJjaG9pY2UiOnsidGVtcG8iOjgwfX0"
+
+test "a link from before there were walks leaves none" {
+  (address, pace) = each((older_link, "104"), (link_without_walk, "80"))
+  tab = open_tab("/")
+  enter_walk(tab, "2:00")
+  tab.visit(address)
+  expect tab.value("The walk") == "" and tab.value("Pace") == pace
+  expect tab.texts(css(".timetable b")) == ["once"]
 }

@@ -24,7 +24,6 @@ pub view Keepsakes(piece: Processional) {
       <Icon name={icons.file_music}/>
       "Save as MIDI"
     </button>
-    <button on.click={Window.print()}><Icon name={icons.printer}/>"Print the score"</button>
   </div>
 }
 

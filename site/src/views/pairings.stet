@@ -1,4 +1,5 @@
 // The best pairings as a row of tabs, and the chosen one's score beside its tallies.
+import icons { Icon }
 import widgets/tabs
 import ../matching/pairing { Pairing, Side }
 import ../music/tune { beats_text }
@@ -6,7 +7,6 @@ import ../state/couple
 import ../state/proposals
 import ../state/screen
 import ./contour { Contour }
-import ./keepsakes { Keepsakes }
 import ./price_list { PriceList }
 import ./score { Score }
 import ./tally { Tallies }
@@ -25,7 +25,11 @@ pub view Pairings() {
         <div class="spread">
           <div class="stack">
             <Score pairing={chosen} width={screen.score_width}/>
-            if proposals.processional is some(piece) { <Keepsakes piece={piece}/> }
+            <div class="row">
+              <button on.click={Window.print()}>
+                <Icon name={icons.printer}/>"Print the score"
+              </button>
+            </div>
           </div>
           <Tallies pairing={chosen}/>
         </div>

@@ -1,5 +1,6 @@
 // The controls for listening to a pairing.
 import icons { Icon }
+import ../processional/walk { pace_step }
 import ../sound/passage { Section }
 import ../state/player
 import ../state/proposals
@@ -41,7 +42,7 @@ pub view Transport() {
         aria-label="Pace"
         min="60"
         max="160"
-        step="2"
+        step={pace_step}
         value={player.tempo}
         on.input={proposals.set_tempo(value)}
       />
