@@ -1,5 +1,6 @@
-// Cuts a part's notes into pieces that can each be written as one symbol.
+// Cuts a staff's notes and silences into pieces that can each be written as one symbol.
 import ../matching/part { Part, Played }
+import ../music/bars { TimeSignature }
 import ../music/key { Key }
 
 // `middle` is the step of the staff's middle line, as in a Spelling.
@@ -8,10 +9,32 @@ pub table Clef | middle: Int {
   bass         | 22
 }
 
-pub data Staff { part: Part, clef: Clef, key: Key }
+// It runs from tick 0 to `end`, and has a bar line at `downbeat`. Any time that its notes leave
+// empty is written as rests.
+pub data Staff {
+  notes: List<Played>,
+  end: Int,
+  signature: TimeSignature,
+  downbeat: Int,
+  clef: Clef,
+  key: Key,
+}
 
-// All or some of a note. The pieces of one note are tied together.
-pub data Piece { note: Played, start: Int, length: Int }
+// A tune on its own bar lines, which may not be those of the tune that it's paired with.
+pub fn Staff.of(part: Part, clef: Clef, key: Key) -> Staff {
+  Staff {
+    notes: part.played(),
+    end: part.end(),
+    signature: part.signature(),
+    downbeat: part.first_downbeat(),
+    clef,
+    key,
+  }
+}
+
+// All or some of a note. The pieces of one note are tied together. `silent_bars` is 0, except in a
+// rest that stands for whole bars.
+pub data Piece { note: Played, start: Int, length: Int, silent_bars: Int = 0 }
 
 pub fn Piece.is_first(self) -> Bool { @start == @note.start }
 
@@ -26,27 +49,37 @@ const writable_lengths = [32, 24, 16, 12, 8, 6, 4, 3, 2, 1]
 
 // The pieces from one time up to another.
 pub fn Staff.pieces(self, from: Int, to: Int) -> List<Piece> {
-  var found = List<Piece>()
-  for note in @part.played() {
-    var start = max(note.start, from)
-    end = min(note.start + note.length, to)
-    while start < end {
-      room = min(end, @bar_start(start) + @part.bar()) - start
-      length = writable_lengths.first_where(it => it <= room) else panic("one tick always fits")
-      found.push(Piece { note, start, length })
-      start += length
-    }
+  end = min(to, @end)
+  var found = List<Piece>(), start = from
+  while start < end {
+    piece = @piece_at(start, end)
+    start += piece.length
+    found.push(piece)
   }
 
   found
 }
 
-// When the bar that a time is in began.
-pub fn Staff.bar_start(self, time: Int) -> Int {
-  time - (time - @part.first_downbeat()).floor_mod(@part.bar())
+fn Staff.piece_at(self, start: Int, end: Int) -> Piece {
+  note = @notes.first_where(it => start < it.start + it.length) else return @rest_at(start, end)
+  if start < note.start { return @rest_at(start, min(note.start, end)) }
+  room = min(min(note.start + note.length, end), @bar_start(start) + @signature.bar()) - start
+  length = writable_lengths.first_where(it => it <= room) else panic("one tick always fits")
+  Piece { note, start, length }
 }
 
-// Each staff has its own bar lines, since the tunes may differ in meter and speed.
-pub fn Staff.has_bar_line(self, time: Int) -> Bool {
-  @part.placement.start <= time < @part.end() and @part.is_downbeat(time)
+// A rest is a whole bar or one of its usual parts, so that it doesn't hide where the beats are.
+fn Staff.rest_at(self, start: Int, end: Int) -> Piece {
+  offset = start - @bar_start(start)
+  fits = @signature.divisions().first_where(it => offset % it == 0 and start + it <= end)
+  length = fits else panic("one tick always fits")
+  silent_bars = length / @signature.bar()
+  Piece { note: Played.added(none, start, length), start, length, silent_bars }
 }
+
+// When the bar that a time is in began.
+pub fn Staff.bar_start(self, time: Int) -> Int {
+  time - (time - @downbeat).floor_mod(@signature.bar())
+}
+
+pub fn Staff.has_bar_line(self, time: Int) -> Bool { 0 <= time < @end and @bar_start(time) == time }

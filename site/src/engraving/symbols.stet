@@ -36,8 +36,20 @@ fn height_of(staff: Staff, pitch: Int) -> F64 {
 
 // How far the drawing reaches above and below the middle line.
 pub fn extent(staff: Staff) -> (F64, F64) {
-  heights = staff.part.pitches().map(pitch => height_of(staff, pitch))
+  heights = staff.notes.filter_map(note => note.pitch.map(pitch => height_of(staff, pitch)))
   (max(14.0 - (heights.min() else 0.0), 36.0), max(14.0 + (heights.max() else 0.0), 36.0))
+}
+
+// How far these symbols reach above and below the middle line, or else the staff's own lines do.
+pub fn reach(placed: [Symbol]) -> (F64, F64) {
+  var above = 4.0 * step_height, below = 4.0 * step_height
+  for symbol in placed {
+    tip = symbol.stem?.tip else 0.0
+    above = max(above, max(12.0 - symbol.y, -tip))
+    below = max(below, max(12.0 + symbol.y, tip))
+  }
+
+  (above, below)
 }
 
 pub fn place(staff: Staff, system: System) -> List<Symbol> {
@@ -58,6 +70,10 @@ fn place_heads(staff: Staff, system: System) -> List<Symbol> {
   for piece in staff.pieces(system.from, system.to) {
     if staff.has_bar_line(piece.start) { signs = Signs {} }
     var symbol = Symbol { piece, x: system.x_at(F64(piece.start)), y: 0.0 }
+    if piece.silent_bars > 0 {
+      symbol.x = (system.edge_at(piece.start) + system.edge_at(piece.start + piece.length)) / 2.0
+    }
+
     if piece.note.pitch is some(pitch) {
       symbol.y = height_of(staff, pitch)
       if piece.mark() is some(was) { symbol.ghost = place_ghost(staff, was, symbol.x, edit signs) }
@@ -113,8 +129,7 @@ fn tails(piece: Piece) -> Int {
 }
 
 fn share_a_beam(staff: Staff, a: Piece, b: Piece) -> Bool {
-  span = staff.part.tune.meter.beam * staff.part.placement.stretch()
-  origin = staff.part.first_downbeat()
+  (span, origin) = (staff.signature.beam(), staff.downbeat)
   tails(a) > 0
     and tails(b) > 0
     and (a.start - origin).floor_div(span) == (b.start - origin).floor_div(span)

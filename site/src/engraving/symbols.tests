@@ -6,7 +6,7 @@ import ../music/tune { Note, Pitch, Tune }
 import ./sight_reading { Habits }
 
 fn symbols_of(text: Str) -> List<Symbol> {
-  staff = Staff { part: Part(tune_of(text), Placement {}), clef: :treble, key: Key { sharps: 1 } }
+  staff = Staff.of(Part(tune_of(text), Placement {}), :treble, Key { sharps: 1 })
   place(staff, systems.lay_out([staff], 900.0)[0])
 }
 
@@ -30,10 +30,8 @@ test "short notes are beamed within a beat, and flagged when alone" {
 
 // The other staff is two beats behind, so its bar lines fall between each F sharp and its F.
 test "a sharp is canceled later in its bar, even if that's on the next line" {
-  staves = [("G4 F# F E ".repeat(4), 0), ("C4 ".repeat(20), 8)].map(((text, start)) => Staff {
-    part: Part(tune_of(text), Placement { start }),
-    clef: :treble,
-    key: Key { sharps: 0 },
+  staves = [("G4 F# F E ".repeat(4), 0), ("C4 ".repeat(20), 8)].map(((text, start)) => {
+    Staff.of(Part(tune_of(text), Placement { start }), :treble, Key { sharps: 0 })
   })
 
   opening = place(staves[0], systems.lay_out(staves, 560.0)[1])[0]
@@ -55,10 +53,7 @@ fn wild_staves(seed: Int, semitones: Int) -> List<Staff> {
   wild = wild_pairing(seed, 48)
   (first, second) = (crowded(wild.first, semitones), crowded(wild.second, semitones))
   mended = repaired(Pairing { ..wild, first, second })
-  [
-    Staff { part: mended.first, clef: :treble, key: mended.key },
-    Staff { part: mended.second, clef: :bass, key: mended.key },
-  ]
+  [Staff.of(mended.first, :treble, mended.key), Staff.of(mended.second, :bass, mended.key)]
 }
 
 test "a musician reads the pitches played and given up, wherever the lines break" (seed: u32) {
@@ -68,8 +63,7 @@ test "a musician reads the pitches played and given up, wherever the lines break
     layout = systems.lay_out(staves, 320.0 + F64(seed % 400))
     for staff in staves {
       lines = layout.map(system => place(staff, system))
-      meant =
-        staff.part.played().flat_map(it => [it.altered_from, it.pitch].filter_map(pitch => pitch))
+      meant = staff.notes.flat_map(it => [it.altered_from, it.pitch].filter_map(pitch => pitch))
       for forgets_at_line_end in [false, true] {
         for heeds_gray_signs in [false, true] {
           habits = Habits { forgets_at_line_end, heeds_gray_signs }

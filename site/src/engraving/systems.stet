@@ -26,7 +26,7 @@ fn music_left(staves: [Staff], from: Int) -> F64 {
 }
 
 pub fn lay_out(staves: [Staff], width: F64) -> List<System> {
-  end = staves.map(staff => staff.part.end()).max() else panic("there's always a staff")
+  end = staves.map(staff => staff.end).max() else panic("there's always a staff")
   if end == 0 {
     return [System { from: 0, to: 0, columns: [], right: width }]
   }
@@ -108,4 +108,9 @@ pub fn System.x_at(self, time: F64) -> F64 {
   column = @columns[at]
   next = @columns.get(at + 1) else Column { time: @to, edge: @right, x: @right }
   column.x + (next.x - column.x) * (time - F64(column.time)) / F64(next.time - column.time)
+}
+
+// Where the room for what begins at a time starts, which is where a bar line would go.
+pub fn System.edge_at(self, time: Int) -> F64 {
+  @columns.first_where(column => column.time >= time)?.edge else @right
 }

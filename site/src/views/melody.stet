@@ -11,12 +11,7 @@ import ./staff { NoteSymbol, StaffLines }
 // `on.pick` and `on.lock` send the index of a note. The drawing is only for the eye and the
 // pointer, since the editor round it has keys for both, and says which note is chosen.
 pub view Melody(tune: Tune, selected: Int, is_heard: Bool, on.pick: Int, on.lock: Int) {
-  live written = Staff {
-    part: Part(tune, Placement {}),
-    clef: :treble,
-    key: Key.simplest(tune.pitches()),
-  }
-
+  live written = Staff.of(Part(tune, Placement {}), :treble, Key.simplest(tune.pitches()))
   live lines = systems.lay_out([@written], screen.editor_width)
 
   (above, below) = symbols.extent(@written)

@@ -115,3 +115,23 @@ test "the page asks for notes only if a family gave none, and otherwise proposes
     expect advice.is_empty() and tab.count(css(".score")) == 1
   }
 }
+
+test "a waiting staff has rests for its wait" {
+  tab = open_tab("/")
+  expect tab.count(css(".score .side-first .rest")) == 1
+  expect tab.count(css(".score .side-second .rest")) == 0
+
+  // Ten beats are half a bar and two whole ones.
+  tab.click(css("[role=tab]", showing: "No. 3"))
+  expect tab.count(css(".score .side-first .rest")) == 3
+}
+
+test "a waiting staff's label is just above it, and well below the other" {
+  set_time_limit(120s)
+  tab = open_tab("/")
+  label = tab.bounding_box(css(".score .instrument", text: "Strings, after 2 beats"))
+  flute = tab.bounding_box(css("[aria-label='Score, line 1'] .side-second .lines"))
+  strings = tab.bounding_box(css("[aria-label='Score, line 1'] .side-first .lines"))
+  gap = strings.y - (label.y + label.height)
+  expect 0.0 < gap and 2.0 * gap < label.y - (flute.y + flute.height)
+}

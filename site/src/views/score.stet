@@ -13,12 +13,12 @@ import ./staff { Ledgers, NoteSymbol, StaffLines }
 // The room between the staves, where clashes are shown.
 const clash_band = 14.0
 
+// The most room that a staff's label takes.
+const label_width = 135.0
+const label_height = 10.0
+
 fn staff_for(pairing: Pairing, side: Side) -> Staff {
-  Staff {
-    part: pairing.part(side),
-    clef: if side == pairing.flute { :treble } else { :bass },
-    key: pairing.key,
-  }
+  Staff.of(pairing.part(side), if side == pairing.flute { :treble } else { :bass }, pairing.key)
 }
 
 pub view Score(pairing: Pairing, width: F64) {
@@ -48,7 +48,13 @@ view ScoreLine(pairing: Pairing, system: System, number: Int) {
   (upper, lower) = (pairing.flute, pairing.flute.other())
   (upper_y, below_upper) = symbols.extent(staff_for(pairing, upper))
   (above_lower, below_lower) = symbols.extent(staff_for(pairing, lower))
-  lower_y = upper_y + below_upper + clash_band + above_lower
+  label_rise = if system.from == 0 {
+    label_rise_for(staff_for(pairing, lower), system)
+  } else {
+    0.0
+  }
+
+  lower_y = upper_y + below_upper + clash_band + max(above_lower, label_rise + label_height)
 
   <svg
     viewBox="0 0 {system.right} {lower_y + below_lower}"
@@ -65,6 +71,10 @@ view ScoreLine(pairing: Pairing, system: System, number: Int) {
         y={upper_y + below_upper + clash_band / 2.0}
       />
     }
+    if system.from == 0 {
+      <Label pairing={pairing} side={upper} y={0.0}/>
+      <Label pairing={pairing} side={lower} y={lower_y - label_rise}/>
+    }
     <Voice staff={staff_for(pairing, upper)} side={upper} system={system} y={upper_y}/>
     <Voice staff={staff_for(pairing, lower)} side={lower} system={system} y={lower_y}/>
   </svg>
@@ -79,11 +89,6 @@ view Playhead(system: System, height: F64) {
 view Voice(staff: Staff, side: Side, system: System, y: F64) {
   <g class="voice side-{side.name}" transform="translate(0 {y})">
     <StaffLines staff={staff} system={system}/>
-    if system.from == 0 {
-      (above, below) = symbols.extent(staff)
-      baseline = if staff.clef == :treble { -above } else { below }
-      <text class="instrument" y={baseline}>{instruction(staff)}</text>
-    }
     for symbol in symbols.place(staff, system) key symbol.piece.start {
       if symbol.ghost is some(ghost) { <Mark staff={staff} symbol={symbol} ghost={ghost}/> }
       <NoteSymbol symbol={symbol} system={system} is_heard={player.heard.has(side)}/>
@@ -91,11 +96,18 @@ view Voice(staff: Staff, side: Side, system: System, y: F64) {
   </g>
 }
 
-// A staff is blank until its tune enters, so this tells the player how long to wait.
-fn instruction(staff: Staff) -> Text {
-  name = if staff.clef == :treble { "Flute" } else { "Strings" }
-  start = staff.part.placement.start
-  if start == 0 { name } else { "{name}, after {beats_text(start)}" }
+// A label between two staves has to be as close to its own as the notes under it allow.
+fn label_rise_for(staff: Staff, system: System) -> F64 {
+  symbols.reach(symbols.place(staff, system).filter(symbol => symbol.x < label_width)).0 + 8.0
+}
+
+view Label(pairing: Pairing, side: Side, y: F64) {
+  name = if side == pairing.flute { "Flute" } else { "Strings" }
+  start = pairing.part(side).placement.start
+
+  <text class="instrument side-{side.name}" y={y}>
+    if start == 0 { {name} } else { "{name}, after {beats_text(start)}" }
+  </text>
 }
 
 // A gold ring round an altered note, after a ghost of the note that it replaces.

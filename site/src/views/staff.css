@@ -3,7 +3,7 @@
 .final { stroke-width: 3; }
 
 .ink { fill: currentColor; }
-.head { fill-rule: evenodd; }
+.head, .rest { fill-rule: evenodd; }
 .stem, .beam, .clef, .ledger { fill: none; stroke: currentColor; }
 .beam { stroke-width: 3.6; }
 .clef { stroke-width: 1.3; stroke-linecap: round; }

@@ -13,10 +13,10 @@ pub view StaffLines(staff: Staff, system: System) {
   <g class="lines" aria-hidden="true">
     for line in -2..=2 { <path d="M0 {F64(2 * line) * step_height}H{system.right}"/> }
     for column in system.columns {
-      is_bar = staff.has_bar_line(column.time) or column.time == staff.part.end()
+      is_bar = staff.has_bar_line(column.time) or column.time == staff.end
       if is_bar and column.time > system.from { <path class="bar" d="M{column.edge} -16v32"/> }
     }
-    if system.to == staff.part.end() {
+    if system.to == staff.end {
       <path class="bar final" d="M{system.right - 1.5} -16v32"/>
     } else if staff.has_bar_line(system.to) {
       <path class="bar" d="M{system.right - 0.5} -16v32"/>
@@ -38,10 +38,9 @@ view Signatures(staff: Staff, has_meter: Bool) {
       <path transform="translate({x} {y})" d={glyphs.accidental(sharps.clamp(-1, 1))}/>
     }
     if has_meter {
-      meter = staff.part.tune.meter
       x = systems.signature_right(staff.key) + 5.0
-      <text class="meter" x={x} y="-1.5">"{meter.count}"</text>
-      <text class="meter" x={x} y="14.5">"{meter.unit / staff.part.placement.stretch()}"</text>
+      <text class="meter" x={x} y="-1.5">"{staff.signature.count()}"</text>
+      <text class="meter" x={x} y="14.5">"{staff.signature.unit()}"</text>
     }
   </g>
 }
@@ -51,14 +50,17 @@ pub view NoteSymbol(symbol: Symbol, system: System, is_heard: Bool) {
   (piece, x, y) = (symbol.piece, symbol.x, symbol.y)
   is_rest = piece.note.pitch is none
 
+  // A silent bar has a whole rest in any meter, unless it's as long as two.
+  value = if piece.silent_bars == 0 { piece.length } else if piece.length < 32 { 16 } else { 32 }
+
   <g class="ink" class.sounding={is_heard and 0 <= player.tick - piece.start < piece.length}>
     <Ledgers x={x} y={y} reach={8.0}/>
     <path
-      class="head"
+      class={if is_rest { "rest" } else { "head" }}
       transform="translate({x} {y})"
-      d={if is_rest { glyphs.rest(piece.length) } else { glyphs.head(piece.length) }}
+      d={if is_rest { glyphs.rest(value) } else { glyphs.head(value) }}
     />
-    if piece.length % 3 == 0 {
+    if value % 3 == 0 {
       // A dot always goes in a space.
       <circle cx={x + 9.0} cy={(y / 8.0).ceil() * 8.0 - step_height} r="1.5"/>
     }
