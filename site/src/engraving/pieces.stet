@@ -18,6 +18,15 @@ pub data Staff {
   downbeat: Int,
   clef: Clef,
   key: Key,
+  // Whether it begins with its time signature.
+  has_meter: Bool = true,
+  // Whether an altered note has the one that was given up before it.
+  has_ghosts: Bool = true,
+  joins_silent_bars: Bool = false,
+  // The tick of a repeat sign, which sends the players back to tick 0.
+  repeat_until: Int? = none,
+  // Whether the music ends here, or goes on to another section.
+  is_final: Bool = true,
 }
 
 // A tune on its own bar lines, which may not be those of the tune that it's paired with.
@@ -45,6 +54,11 @@ pub fn Piece.mark(self) -> Int? {
   if @is_first() { @note.altered_from } else { none }
 }
 
+// The pitch that's drawn in gray before a piece.
+pub fn Staff.given_up(self, piece: Piece) -> Int? {
+  if @has_ghosts { piece.mark() } else { none }
+}
+
 const writable_lengths = [32, 24, 16, 12, 8, 6, 4, 3, 2, 1]
 
 // The pieces from one time up to another.
@@ -70,11 +84,23 @@ fn Staff.piece_at(self, start: Int, end: Int) -> Piece {
 
 // A rest is a whole bar or one of its usual parts, so that it doesn't hide where the beats are.
 fn Staff.rest_at(self, start: Int, end: Int) -> Piece {
-  offset = start - @bar_start(start)
+  (offset, bar) = (start - @bar_start(start), @signature.bar())
+  if offset == 0 and end - start >= bar {
+    return silence(start, if @joins_silent_bars { (end - start) / bar } else { 1 }, bar)
+  }
+
   fits = @signature.divisions().first_where(it => offset % it == 0 and start + it <= end)
   length = fits else panic("one tick always fits")
-  silent_bars = length / @signature.bar()
-  Piece { note: Played.added(none, start, length), start, length, silent_bars }
+  Piece { note: Played.added(none, start, length), start, length }
+}
+
+fn silence(start: Int, bars: Int, bar: Int) -> Piece {
+  Piece {
+    note: Played.added(none, start, bars * bar),
+    start,
+    length: bars * bar,
+    silent_bars: bars,
+  }
 }
 
 // When the bar that a time is in began.

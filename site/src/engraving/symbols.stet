@@ -76,7 +76,10 @@ fn place_heads(staff: Staff, system: System) -> List<Symbol> {
 
     if piece.note.pitch is some(pitch) {
       symbol.y = height_of(staff, pitch)
-      if piece.mark() is some(was) { symbol.ghost = place_ghost(staff, was, symbol.x, edit signs) }
+      if staff.given_up(piece) is some(was) {
+        symbol.ghost = place_ghost(staff, was, symbol.x, edit signs)
+      }
+
       if piece.is_first() { symbol.accidental = signs.write(staff.key, pitch) }
       if symbol.accidental is not none and edit symbol.ghost is some(ghost) {
         ghost.x -= accidental_room
@@ -104,7 +107,7 @@ type Signs { in_force: Map<Int, Int?> = Map() }
 fn Signs.carried_into(staff: Staff, system: System) -> Signs {
   var signs = Signs {}
   for piece in staff.pieces(staff.bar_start(system.from), system.from) {
-    for drawn in [piece.mark(), piece.note.pitch] {
+    for drawn in [staff.given_up(piece), piece.note.pitch] {
       if drawn is some(pitch) and not staff.key.has(pitch) { signs.put_in_doubt(staff.key, pitch) }
     }
   }

@@ -20,12 +20,18 @@ pub fn signature_right(key: Key) -> F64 {
   signature_left + signature_spacing * F64(key.sharps.abs())
 }
 
-// The first system has a time signature too.
+// The width of a repeat sign, with a gap beside it.
+pub const repeat_room = 14.0
+
+// The first system may have a time signature and a repeat sign too.
 fn music_left(staves: [Staff], from: Int) -> F64 {
-  signature_right(staves[0].key) + (if from == 0 { 16.0 } else { 0.0 })
+  meter = if from == 0 and staves[0].has_meter { 16.0 } else { 0.0 }
+  repeat = if from == 0 and staves[0].repeat_until is not none { repeat_room } else { 0.0 }
+  signature_right(staves[0].key) + meter + repeat
 }
 
-pub fn lay_out(staves: [Staff], width: F64) -> List<System> {
+// If it `is_ragged`, a line with little on it ends where its music does.
+pub fn lay_out(staves: [Staff], width: F64, is_ragged: Bool = false) -> List<System> {
   end = staves.map(staff => staff.end).max() else panic("there's always a staff")
   if end == 0 {
     return [System { from: 0, to: 0, columns: [], right: width }]
@@ -34,7 +40,7 @@ pub fn lay_out(staves: [Staff], width: F64) -> List<System> {
   var found = List<System>(), from = 0
   while from < end {
     to = next_break(staves, from, end, width - music_left(staves, from))
-    found.push(spread(staves, from, to, width))
+    found.push(spread(staves, from, to, width, is_ragged))
     from = to
   }
 
@@ -61,36 +67,42 @@ fn next_break(staves: [Staff], from: Int, end: Int, room: F64) -> Int {
   choices.min_by(((_, miss)) => miss)?.0 else end
 }
 
+// A rest of many bars gets the room of this many ticks, at most.
+const longest_spaced = 128
+
 fn slots(staves: [Staff], from: Int, to: Int) -> List<Slot> {
   pieces = staves.flat_map(staff => staff.pieces(from, to)).sorted_by(piece => piece.start)
   var leads = Map<Int, F64>()
   for piece in pieces {
     edit lead = leads.get_or_insert(piece.start, 0.0)
-    lead = max(lead, room_before(piece, staves[0].key))
+    lead = max(lead, room_before(piece, staves[0]))
   }
 
   times = leads.keys() + [to]
   var found = List<Slot>()
   for time, lead in leads {
     gap = if staves.any(staff => staff.has_bar_line(time)) { 4.0 } else { 0.0 }
-    length = times[found.size + 1] - time
-    found.push(Slot { time, before: gap + lead, after: 3.0 + 5.0 * F64(length).sqrt() })
+    next = times[found.size + 1]
+    sign = if staves[0].repeat_until == next { repeat_room } else { 0.0 }
+    after = 3.0 + 5.0 * F64(min(next - time, longest_spaced)).sqrt() + sign
+    found.push(Slot { time, before: gap + lead, after })
   }
 
   found
 }
 
 // An altered note has its old self drawn before it, and a stray has an accidental, even an old one.
-fn room_before(piece: Piece, key: Key) -> F64 {
-  if piece.mark() is some(was) {
-    return if key.has(was) { 22.0 } else { 32.0 }
+fn room_before(piece: Piece, staff: Staff) -> F64 {
+  if staff.given_up(piece) is some(was) {
+    return if staff.key.has(was) { 22.0 } else { 32.0 }
   }
 
-  if piece.note.pitch is some(pitch) and not key.has(pitch) { 16.0 } else { 8.0 }
+  is_stray = piece.note.pitch is some(pitch) and not staff.key.has(pitch)
+  if is_stray or piece.mark() is not none { 16.0 } else { 8.0 }
 }
 
 // Stretches the slots to fill the width, though not so far that a few notes look lost.
-fn spread(staves: [Staff], from: Int, to: Int, width: F64) -> System {
+fn spread(staves: [Staff], from: Int, to: Int, width: F64, is_ragged: Bool) -> System {
   within = slots(staves, from, to)
   var edge = music_left(staves, from), columns = List<Column>()
   scale = min((width - edge) / within.sum(slot => slot.width()), 2.4)
@@ -99,7 +111,7 @@ fn spread(staves: [Staff], from: Int, to: Int, width: F64) -> System {
     edge += slot.width() * scale
   }
 
-  System { from, to, columns, right: width }
+  System { from, to, columns, right: if is_ragged { min(edge, width) } else { width } }
 }
 
 // Where a time is along the system. It may be between two notes.

@@ -23,7 +23,7 @@ pub fn TimeSignature.bar(self) -> Int {
 // The span within which short notes are joined.
 pub fn TimeSignature.beam(self) -> Int { @meter.beam * @stretch() }
 
-// The lengths that a bar divides into, from the whole of it down to one tick.
+// The lengths that a bar divides into, from its strong beats down to one tick.
 pub fn TimeSignature.divisions(self) -> List<Int> {
-  [@bar(), @meter.stride * @stretch(), @beam(), 2 * @stretch(), 2, 1]
+  [@meter.stride * @stretch(), @beam(), 2 * @stretch(), 2, 1]
 }
