@@ -1,21 +1,42 @@
 // The whole processional, with the controls that fit it to the walk and take it to the wedding.
+import widgets/tabs
+import ../engraving/edition { Edition }
 import ../state/proposals
+import ../state/screen
 import ./keepsakes { Keepsakes }
+import ./sheet_music { SheetMusic }
 import ./walk { Timetable, WalkField }
 
+var shown = Edition.full
+
 pub view Ceremony() {
-  piece = proposals.processional else return
+  (some(pairing), some(piece)) = (proposals.chosen, proposals.processional) else return
 
   <section class="stack" id="processional">
     <hgroup>
       <h2>"The processional"</h2>
       <p>"The whole piece, made from the chosen pairing and fitted to the walk."</p>
     </hgroup>
-    <div class="sheet">
+    <div class="sheet spread">
       <div class="stack plans">
         <WalkField/>
         <Timetable piece={piece}/>
         <Keepsakes piece={piece}/>
+      </div>
+      <div class="stack">
+        <tabs.Tabs
+          id="editions"
+          class="editions"
+          aria-label="Score or part"
+          items={Edition.all}
+          selected={@shown}
+          on.select={@shown = value}
+        >
+          view label(item) { {item.title} }
+        </tabs.Tabs>
+        <tabs.Panel id="editions">
+          <SheetMusic pairing={pairing} piece={piece} shown={@shown} width={screen.score_width}/>
+        </tabs.Panel>
       </div>
     </div>
   </section>

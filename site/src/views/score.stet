@@ -25,7 +25,7 @@ pub view Score(pairing: Pairing, width: F64) {
   live lines = systems.lay_out(Side.all.map(side => staff_for(pairing, side)), width)
 
   <div class="score">
-    <h3><Title side={pairing.flute}/> " & " <Title side={pairing.flute.other()}/></h3>
+    <Titles pairing={pairing}/>
     for index, system in @lines {
       <ScoreLine pairing={pairing} system={system} number={index + 1}/>
     }
@@ -34,6 +34,10 @@ pub view Score(pairing: Pairing, width: F64) {
       "A bolt marks a clash that’s left, with its cost."
     </p>
   </div>
+}
+
+pub view Titles(pairing: Pairing) {
+  <h3><Title side={pairing.flute}/> " & " <Title side={pairing.flute.other()}/></h3>
 }
 
 view Title(side: Side) {

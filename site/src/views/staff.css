@@ -7,6 +7,6 @@
 .stem, .beam, .clef, .ledger { fill: none; stroke: currentColor; }
 .beam { stroke-width: 3.6; }
 .clef { stroke-width: 1.3; stroke-linecap: round; }
-.meter { font: bold 20px "Times New Roman", "Liberation Serif", serif; text-anchor: middle; }
+.meter, .length { font: bold 20px "Times New Roman", "Liberation Serif", serif; text-anchor: middle; }
 
 .sounding { color: var(--gold); filter: drop-shadow(0 0 3px var(--gold-wash)); }

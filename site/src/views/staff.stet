@@ -16,13 +16,30 @@ pub view StaffLines(staff: Staff, system: System) {
       is_bar = staff.has_bar_line(column.time) or column.time == staff.end
       if is_bar and column.time > system.from { <path class="bar" d="M{column.edge} -16v32"/> }
     }
-    if system.to == staff.end {
+    if system.to == staff.end and not staff.is_final {
+      <path class="bar" d="M{system.right - 3.5} -16v32M{system.right - 0.5} -16v32"/>
+    } else if system.to == staff.end {
       <path class="bar final" d="M{system.right - 1.5} -16v32"/>
     } else if staff.has_bar_line(system.to) {
       <path class="bar" d="M{system.right - 0.5} -16v32"/>
     }
   </g>
-  <Signatures staff={staff} has_meter={system.from == 0}/>
+  <Signatures staff={staff} has_meter={system.from == 0 and staff.has_meter}/>
+  if staff.repeat_until is some(sign) {
+    if system.from == 0 {
+      <RepeatSign x={system.edge_at(0) - systems.repeat_room + 3.0} way={1.0}/>
+    }
+    if system.from < sign <= system.to { <RepeatSign x={system.edge_at(sign)} way={-1.0}/> }
+  }
+}
+
+// `way` is 1 if its dots are on the right, and -1 if they're on the left.
+view RepeatSign(x: F64, way: F64) {
+  <g class="ink repeat" transform="translate({x} 0) scale({way} 1)" aria-hidden="true">
+    <path d="M0-16h3v32h-3ZM5-16h1v32h-1Z"/>
+    <circle cx="9.5" cy="-4" r="1.7"/>
+    <circle cx="9.5" cy="4" r="1.7"/>
+  </g>
 }
 
 view Signatures(staff: Staff, has_meter: Bool) {
@@ -35,7 +52,7 @@ view Signatures(staff: Staff, has_meter: Bool) {
       step = (if sharps > 0 { sharp_steps } else { flat_steps })[i]
       x = systems.signature_left + systems.signature_spacing * F64(i)
       y = F64((if staff.clef == :bass { 2 } else { 0 }) - step) * step_height
-      <path transform="translate({x} {y})" d={glyphs.accidental(sharps.clamp(-1, 1))}/>
+      <path class="sign" transform="translate({x} {y})" d={glyphs.accidental(sharps.clamp(-1, 1))}/>
     }
     if has_meter {
       x = systems.signature_right(staff.key) + 5.0
@@ -73,6 +90,16 @@ pub view NoteSymbol(symbol: Symbol, system: System, is_heard: Bool) {
       side = if y > 0.0 { 1.0 } else { -1.0 }
       <path class="stem" d="M{x + 3.0} {y + side * 6.0}q{span / 2.0} {side * 8.0} {span} 0"/>
     }
+  </g>
+}
+
+// Two or more silent bars, as one rest under their number.
+pub view LongRest(symbol: Symbol, system: System) {
+  reach = symbol.x - system.edge_at(symbol.piece.start) - 10.0
+
+  <g class="ink long-rest" transform="translate({symbol.x} 0)">
+    <path d="M{-reach} -3H{reach}v6H{-reach}ZM{-reach} -8h-1v16h1ZM{reach} -8h1v16h-1Z"/>
+    <text class="length" y="-20">"{symbol.piece.silent_bars}"</text>
   </g>
 }
 

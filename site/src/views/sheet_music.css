@@ -1,0 +1,24 @@
+.sheet-music { display: grid; grid-template-columns: minmax(0, 1fr); gap: 1.25rem; }
+p { margin: 0; overflow-wrap: anywhere; }
+
+.edition { margin-top: 0.25rem; color: var(--muted-foreground); text-align: center; text-wrap: balance; }
+
+.credits { display: flex; align-items: end; justify-content: space-between; gap: 1rem; margin-top: 0.5rem; }
+.pace { flex: none; font: 600 1.1rem var(--font-heading); }
+.pace svg { display: inline; width: 0.6em; height: 1.25em; fill: currentColor; vertical-align: -0.1em; }
+.players { display: grid; font: italic 1rem var(--font-heading); text-align: end; }
+.players span { color: var(--family); }
+
+h4 { margin: 0 0 0.25rem; font: 600 1.1rem var(--font-heading); }
+h4 em { margin-inline-start: 0.75rem; }
+
+.line { display: block; width: 100%; margin-bottom: 1rem; overflow: visible; }
+.line:last-child { margin-bottom: 0; }
+
+.brace { stroke: var(--muted-foreground); stroke-width: 2; }
+.voice { color: var(--family); }
+.instrument { fill: var(--family); font: italic 11px var(--font-heading); }
+.bar-number { fill: var(--foreground); font: italic 11px var(--font-heading); }
+.mark { fill: var(--gold-wash); stroke: var(--gold); stroke-width: 2; }
+.tie { fill: none; stroke: currentColor; }
+.legend { color: var(--muted-foreground); font-size: 0.8125rem; }

@@ -1,0 +1,160 @@
+// The processional as its players read it.
+import ../engraving/edition { Edition }
+import ../engraving/glyphs
+import ../engraving/pieces { Staff }
+import ../engraving/symbols { Symbol }
+import ../engraving/systems { System }
+import ../matching/pairing { Instrument, Pairing, Side }
+import ../processional/form { Processional }
+import ../sound/passage { Section }
+import ../state/couple
+import ../state/proposals
+import ./score { Titles }
+import ./staff { LongRest, NoteSymbol, StaffLines }
+
+// The least room above and below a staff's middle line, which holds its clef and a bar number.
+const least_above = 38.0
+const least_below = 30.0
+
+const label_height = 12.0
+
+pub view SheetMusic(pairing: Pairing, piece: Processional, shown: Edition, width: F64) {
+  <div class="sheet-music">
+    <header>
+      <Titles pairing={pairing}/>
+      <p class="edition">"A processional for flute and strings · {shown.title}"</p>
+      <div class="credits">
+        <p class="pace">
+          <svg viewBox="-6 -22 13 27" role="img" aria-label="A quarter note">
+            <path d="{glyphs.filled_head}M3.9-1V-21H5V-1Z"/>
+          </svg>
+          " = {proposals.wanted.tempo}"
+        </p>
+        <p class="players">
+          for instrument in Instrument.all {
+            side = side_of(pairing, instrument)
+            <span class="side-{side.name}">"{couple.name_of(side)} on {instrument.name}"</span>
+          }
+        </p>
+      </div>
+    </header>
+    for section in Section.all {
+      <Lines
+        section={section}
+        staves={shown.instruments().map(it => shown.staff(piece, section, it))}
+        sides={shown.instruments().map(it => side_of(pairing, it))}
+        first_bar={piece.first_bar(section)}
+        times={if section == :together { Int(piece.times) } else { 1 }}
+        width={width}
+      />
+    }
+    <p class="legend">"A gold ring marks an altered note, which is played as it’s written here."</p>
+  </div>
+}
+
+fn side_of(pairing: Pairing, instrument: Instrument) -> Side {
+  if instrument == :flute { pairing.flute } else { pairing.flute.other() }
+}
+
+view Lines(
+  section: Section,
+  staves: [Staff],
+  sides: [Side],
+  first_bar: Int,
+  times: Int,
+  width: F64,
+) {
+  live lines = systems.lay_out(staves, width, is_ragged: true)
+
+  <div class="movement" data-section={section.name}>
+    <h4>
+      <span>{section.title}</span>
+      if times > 1 { " " <em>"Play {times} times"</em> }
+    </h4>
+    for system in @lines {
+      <Line
+        section={section}
+        staves={staves}
+        sides={sides}
+        system={system}
+        bar={first_bar + system.from / staves[0].signature.bar()}
+        width={width}
+      />
+    }
+  </div>
+}
+
+// A staff's place on a line. `y` is the height of its middle line.
+data Row { placed: List<Symbol>, y: F64, label_y: F64, bottom: F64 }
+
+fn rows_of(staves: [Staff], system: System, has_labels: Bool) -> List<Row> {
+  var rows = List<Row>(), top = 0.0
+  for staff in staves {
+    placed = symbols.place(staff, system)
+    (above, below) = symbols.reach(placed)
+    y = top + max(above, least_above) + (if has_labels { label_height } else { 0.0 })
+    top = y + max(below, least_below)
+    rows.push(Row { placed, y, label_y: -max(above + 4.0, 27.0), bottom: top })
+  }
+
+  rows
+}
+
+// `bar` is the number of the bar that it begins in.
+view Line(section: Section, staves: [Staff], sides: [Side], system: System, bar: Int, width: F64) {
+  live is_opening = section == :flute and system.from == 0
+  live rows = rows_of(staves, system, @is_opening)
+
+  (first, last) = (@rows[0], @rows[@rows.size - 1])
+
+  <svg
+    class="line"
+    viewBox="0 0 {width} {last.bottom}"
+    role="img"
+    aria-label="{section.title}, from bar {bar}"
+  >
+    if @rows.size > 1 {
+      <path class="brace" d="M1 {first.y - 16.0}V{last.y + 16.0}"/>
+    }
+
+    // A bar that's too wide for one line goes on to the next.
+    <text class="bar-number" y={first.y - 28.0}>
+      if staves[0].has_bar_line(system.from) { "{bar}" } else { "({bar})" }
+    </text>
+    for at, row in @rows key at {
+      staff = staves[at]
+      <g class="voice side-{sides[at].name}" transform="translate(0 {row.y})">
+        <StaffLines staff={staff} system={system}/>
+        if @is_opening {
+          <text class="instrument" x="28" y={row.label_y}>
+            if staff.clef == :treble { "Flute" } else { "Strings" }
+          </text>
+        }
+        for symbol in row.placed key symbol.piece.start {
+          <Written staff={staff} symbol={symbol} system={system}/>
+        }
+      </g>
+    }
+  </svg>
+}
+
+view Written(staff: Staff, symbol: Symbol, system: System) {
+  (piece, x, y) = (symbol.piece, symbol.x, symbol.y)
+
+  if piece.mark() is some(was) {
+    <circle class="mark" data-note={piece.note.index + 1} cx={x} cy={y} r="9">
+      <title>"Note {piece.note.index + 1} was {staff.key.name_of(was)}"</title>
+    </circle>
+  }
+
+  // A tie from the line before is taken up again.
+  if piece.start == system.from and not piece.is_first() {
+    side = if y > 0.0 { 1.0 } else { -1.0 }
+    <path class="tie" d="M{x - 14.0} {y + side * 7.0}q6 {side * 4.0} 11 {-side}"/>
+  }
+  if piece.silent_bars > 1 {
+    <LongRest symbol={symbol} system={system}/>
+  } else {
+    <NoteSymbol symbol={symbol} system={system} is_heard={false}/>
+  }
+}

@@ -1,0 +1,79 @@
+import test_tabs { BrowserTab, css, open_tab }
+import ../entering { choose_song, enter_notes, enter_walk, settle_on }
+import ../reading { numbers }
+
+with test_tabs
+
+fn sheet(selector: Str) -> Text { css(".sheet-music {selector}") }
+
+// For each section, its first bar's number and any time signature on its top staff.
+fn openings(tab: BrowserTab) -> List<Text> {
+  ["flute", "strings", "together"]
+    .map(name => {
+      meter = tab.texts(sheet("[data-section={name}] .meter"))
+      "{tab.texts(sheet("[data-section={name}] .bar-number"))[0]} {meter[..min(meter.size, 2)].join("/")}"
+    })
+    .map(it => Text(it.trim()))
+}
+
+// The flute's and the strings'.
+fn on_each_staff(tab: BrowserTab, flute: Str, selector: Str) -> List<Int> {
+  [flute, if flute == "first" { "second" } else { "first" }].map(
+    side => Int(tab.count(sheet(".voice.side-{side} {selector}")))
+  )
+}
+
+test "the sample's score has its headings, 26 bars and two rings on each staff" {
+  tab = open_tab("/")
+  expect tab.texts(sheet("h3")) == ["London Bridge & Jasmine Flower"]
+  expect tab.texts(sheet(".players span")) == ["The Bakers on flute", "The Lins on strings"]
+  expect numbers(tab, ".sheet-music .pace") == [104]
+  expect tab.texts(sheet("h4")) == ["Flute alone", "Strings alone", "Together"]
+  expect openings(tab) == ["1 4/4", "9", "17"]
+  expect tab.count(sheet(".bar-number")) == tab.count(sheet(".line"))
+  expect on_each_staff(tab, "second", ".bar") == [26, 26] and tab.count(sheet(".repeat")) == 0
+  expect on_each_staff(tab, "second", ".sign") == List.filled(2, 2 * tab.count(sheet(".line")))
+  expect on_each_staff(tab, "second", ".mark") == [2, 2]
+  expect tab.count(css(".tally dt", text: "Notes altered: 1 of 3 allowed")) == 2
+}
+
+test "Together is written once, with repeat signs and its count" {
+  tab = open_tab("/")
+  enter_walk(tab, "2:00")
+  expect tab.texts(sheet("h4"))[2] == "Together Play 4 times"
+  expect on_each_staff(tab, "second", ".bar") == [26, 26]
+  expect on_each_staff(tab, "second", ".repeat") == [2, 2]
+}
+
+test "two tunes of one bar fill five minutes with four bars" {
+  tab = open_tab("/")
+  enter_notes(tab, "first", "C4 E G:2")
+  enter_notes(tab, "second", "E4 G C:2")
+  tab.type("Pace", "160")
+  enter_walk(tab, "5:00")
+  expect on_each_staff(tab, "first", ".bar") == [4, 4] and tab.is_visible("Play 198 times")
+  expect numbers(tab, ".sheet-music .pace") == [160]
+}
+
+test "each change of meter is written" {
+  tab = open_tab("/")
+  settle_on(tab, 2, 104)
+  expect openings(tab) == ["1 4/2", "9 4/4", "17 4/2"]
+  expect on_each_staff(tab, "first", ".bar") == [26, 26]
+}
+
+test "a part has one staff, on which silent bars are joined" {
+  tab = open_tab("/")
+  choose_song(tab, "first", "Amazing Grace")
+  choose_song(tab, "second", "Twinkle, Twinkle")
+  expect openings(tab) == ["1 3/4", "9 4/4", "21"] and tab.count(sheet(".long-rest")) == 0
+  expect on_each_staff(tab, "first", ".bar") == [33, 33] and tab.count(sheet(".sign")) == 0
+
+  tab.click("Flute part")
+  expect openings(tab) == ["1 3/4", "9 4/4", "21"] and tab.texts(sheet(".long-rest")) == ["12", "4"]
+  expect on_each_staff(tab, "first", ".bar") == [33 - 11 - 3, 0]
+
+  tab.click("Strings part")
+  expect tab.texts(sheet("[data-section=flute] .long-rest")) == ["8"]
+  expect on_each_staff(tab, "first", ".bar") == [0, 33 - 7] and tab.count(sheet(".mark")) == 4
+}
