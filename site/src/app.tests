@@ -7,7 +7,7 @@ test "the page opens on a pairing that one press plays" with test_tabs, Speaker 
   expect tab.texts(css(".score h3")) == ["London Bridge & Jasmine Flower"]
   expect tab.count(css(".score .side-first .mark")) == 1
   expect tab.count(css(".score .side-second .mark")) == 1
-  tab.click("Hear the processional")
+  tab.click(css(".invitation button", text: "Hear the processional"))
   expect tones()[0].pitch == 81
 }
 

@@ -76,3 +76,19 @@ pub fn Processional.first_bar(self, section: Section) -> Int {
     :together => 1 + @flute_alone.bars + @strings_alone.bars
   }
 }
+
+// A place in the score. `tick` counts from the top of its section, and goes on past Together's end
+// into the closing bar. `round` says which time through the section it is, from 1.
+pub data Spot { section: Section, tick: Int, round: Int }
+
+// Where the music is written that's heard at a tick.
+pub fn Processional.spot_at(self, tick: Int) -> Spot {
+  if tick < @start(:strings) { return Spot { section: :flute, tick, round: 1 } }
+  if tick < @start(:together) {
+    return Spot { section: :strings, tick: tick - @start(:strings), round: 1 }
+  }
+
+  since = tick - @start(:together)
+  done = min(since / @together.length(), @times - 1)
+  Spot { section: :together, tick: since - done * @together.length(), round: done + 1 }
+}

@@ -85,3 +85,11 @@ test "the bars and the notes are those that the ticket's words give" (seed: u32)
   expect meters == meant.bars.map(it => it.meter)
   expect cues.sorted_by(it => (it.start, Int(it.instrument))) == meant.notes
 }
+
+test "a place in the score goes back for each repeat, and then on to the closing bar" {
+  piece = piece_of(one_bar_each(), times: 2)
+  spots = [0, 15, 16, 32, 47, 48, 63, 64, 79].map(tick => piece.spot_at(tick))
+  expect spots.map(it => Int(it.section)) == [0, 0, 1, 2, 2, 2, 2, 2, 2]
+  expect spots.map(it => it.tick) == [0, 15, 0, 0, 15, 0, 15, 16, 31]
+  expect spots.map(it => it.round) == [1, 1, 1, 1, 1, 2, 2, 2, 2]
+}

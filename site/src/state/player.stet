@@ -1,7 +1,8 @@
-// Plays the chosen pairing round and round, or one family's tune once.
+// Plays the chosen pairing round and round, or the processional or one family's tune once.
 import widgets/toasts
 import ../matching/pairing { Side }
 import ../matching/part { Part, Placement }
+import ../processional/form { Spot }
 import ../sound/passage { Passage, Section, Tempo, Tone, seconds_per_tick }
 import ../sound/speaker { Speaker }
 import ./couple
@@ -13,7 +14,8 @@ const lookahead = 1.5
 // The first note is put off by this many seconds, so that its beginning isn't lost.
 const lead_in = 0.1
 
-type Program = silence | pairing(Section) | solo(Side)
+// The processional's music is kept as it was when it began, so that a change can be noticed.
+type Program = silence | pairing(Section) | solo(Side) | processional(Passage)
 
 var program = Program.silence
 
@@ -27,11 +29,27 @@ pub live tempo: Tempo = proposals.wanted.tempo
 // Whether the next pairing follows this one.
 pub var is_touring = false
 
-// The tick of the score that's being heard.
-pub var position = 0.0
+// The tick of the passage that's being heard.
+var position = 0.0
 
 // The same in whole ticks, for views that needn't be redrawn as often.
-pub live tick = @position.floor().to_int() else 0
+live whole_ticks = @position.floor().to_int() else 0
+
+pub live is_playing_processional = @program is :processional(_)
+
+// Where the processional has got to, while it's being played.
+live spot: Spot? = if @is_playing_processional {
+  proposals.processional?.spot_at(@whole_ticks)
+} else {
+  none
+}
+
+pub live processional_section: Section? = @spot?.section
+pub live round = @spot?.round else 1
+
+// The tick of the staff that's being heard, and the same with its fraction.
+pub live tick = @spot?.tick else @whole_ticks
+pub live place = @position + F64(@tick - @whole_ticks)
 
 live current: Passage? = current_passage()
 
@@ -46,12 +64,21 @@ fn current_passage() -> Passage? {
     :silence => none
     :pairing(part) => Passage.of(try proposals.chosen, part)
     :solo(side) => Passage.solo(Part(couple.family(side).tune, Placement {}), :flute)
+    :processional(music) => if Passage.whole(try proposals.processional) == music {
+      music
+    } else {
+      none
+    }
   }
 }
 
 pub fn play(from: Section) { @program = :pairing(from) }
 
 pub fn play_solo(side: Side) { @program = :solo(side) }
+
+pub fn play_processional() {
+  @program = :processional(Passage.whole(proposals.processional else return))
+}
 
 pub fn stop() { @program = :silence }
 

@@ -1,10 +1,12 @@
 // The whole processional, with the controls that fit it to the walk and take it to the wedding.
 import widgets/tabs
 import ../engraving/edition { Edition }
+import ../state/player
 import ../state/proposals
 import ../state/screen
 import ./keepsakes { Keepsakes }
 import ./sheet_music { SheetMusic }
+import ./transport { HearButton }
 import ./walk { Timetable, WalkField }
 
 var shown = Edition.full
@@ -17,26 +19,37 @@ pub view Ceremony() {
       <h2>"The processional"</h2>
       <p>"The whole piece, made from the chosen pairing and fitted to the walk."</p>
     </hgroup>
-    <div class="sheet spread">
-      <div class="stack plans">
-        <WalkField/>
-        <Timetable piece={piece}/>
-        <Keepsakes piece={piece}/>
+    <div class="sheet">
+      <div class="row listening">
+        <HearButton/>
+        if player.processional_section is some(section) {
+          <span class="muted">
+            {section.title}
+            if section == :together and piece.times > 1 { ", {player.round} of {piece.times}" }
+          </span>
+        }
       </div>
-      <div class="stack">
-        <tabs.Tabs
-          id="editions"
-          class="editions"
-          aria-label="Score or part"
-          items={Edition.all}
-          selected={@shown}
-          on.select={@shown = value}
-        >
-          view label(item) { {item.title} }
-        </tabs.Tabs>
-        <tabs.Panel id="editions">
-          <SheetMusic pairing={pairing} piece={piece} shown={@shown} width={screen.score_width}/>
-        </tabs.Panel>
+      <div class="spread">
+        <div class="stack plans">
+          <WalkField/>
+          <Timetable piece={piece}/>
+          <Keepsakes piece={piece}/>
+        </div>
+        <div class="stack">
+          <tabs.Tabs
+            id="editions"
+            class="editions"
+            aria-label="Score or part"
+            items={Edition.all}
+            selected={@shown}
+            on.select={@shown = value}
+          >
+            view label(item) { {item.title} }
+          </tabs.Tabs>
+          <tabs.Panel id="editions">
+            <SheetMusic pairing={pairing} piece={piece} shown={@shown} width={screen.score_width}/>
+          </tabs.Panel>
+        </div>
       </div>
     </div>
   </section>

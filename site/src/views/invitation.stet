@@ -1,11 +1,9 @@
 // The top of the page, where each family's opening notes flow along a ribbon into its ring.
-import icons { Icon }
 import math { tau }
 import ../engraving/glyphs
 import ../matching/pairing { Side }
 import ../state/couple
-import ../state/player
-import ../state/proposals
+import ./transport { HearButton }
 
 const ribbon_length = 468.0
 const notes_shown = 10
@@ -23,17 +21,7 @@ pub view Invitation() {
       "Bring a song from each family, and find how they can walk down the aisle together "
       "with the fewest changes to either."
     </p>
-    <button
-      class="primary"
-      disabled={proposals.chosen is none}
-      on.click={
-        player.play(:flute)
-        Window.scroll_to("pairings")
-      }
-    >
-      <Icon name={icons.play}/>
-      "Hear the processional"
-    </button>
+    <HearButton on.play={Window.scroll_to("processional")}/>
   </header>
 }
 

@@ -66,7 +66,9 @@ view ScoreLine(pairing: Pairing, system: System, number: Int) {
     aria-label="Score, line {number}"
   >
     <path class="brace" d="M1 {upper_y - 16.0}V{lower_y + 16.0}"/>
-    <Playhead system={system} height={lower_y + below_lower}/>
+    if not player.heard.is_empty() {
+      <Playhead system={system} height={lower_y + below_lower}/>
+    }
     for clash in pairing.clashes() {
       if not (system.from <= clash.time < system.to) { continue }
       <Clash
@@ -84,9 +86,9 @@ view ScoreLine(pairing: Pairing, system: System, number: Int) {
   </svg>
 }
 
-view Playhead(system: System, height: F64) {
-  if not player.heard.is_empty() and system.from <= player.tick < system.to {
-    <path class="playhead" d="M{system.x_at(player.position)} 6V{height - 6.0}"/>
+pub view Playhead(system: System, height: F64) {
+  if system.from <= player.tick < system.to {
+    <path class="playhead" d="M{system.x_at(player.place)} 6V{height - 6.0}"/>
   }
 }
 

@@ -12,7 +12,7 @@ p { margin: 0; overflow-wrap: anywhere; }
 h4 { margin: 0 0 0.25rem; font: 600 1.1rem var(--font-heading); }
 h4 em { margin-inline-start: 0.75rem; }
 
-.line { display: block; width: 100%; margin-bottom: 1rem; overflow: visible; }
+.line { display: block; width: 100%; margin-bottom: 1rem; overflow: visible; scroll-margin-block: 7rem 30vh; }
 .line:last-child { margin-bottom: 0; }
 
 .brace { stroke: var(--muted-foreground); stroke-width: 2; }

@@ -8,8 +8,9 @@ import ../matching/pairing { Instrument, Pairing, Side }
 import ../processional/form { Processional }
 import ../sound/passage { Section }
 import ../state/couple
+import ../state/player
 import ../state/proposals
-import ./score { Titles }
+import ./score { Playhead, Titles }
 import ./staff { LongRest, NoteSymbol, StaffLines }
 
 // The least room above and below a staff's middle line, which holds its clef and a bar number.
@@ -17,6 +18,17 @@ const least_above = 38.0
 const least_below = 30.0
 
 const label_height = 12.0
+
+// The page scrolls to the line that's being played, until the reader has other ideas.
+var is_following = false
+
+task follow_until_disturbed {
+  run while player.is_playing_processional
+
+  @is_following = true
+  await Window.wait_for(["wheel", "touchmove", "pointerdown", "keydown"])
+  @is_following = false
+}
 
 pub view SheetMusic(pairing: Pairing, piece: Processional, shown: Edition, width: F64) {
   <div class="sheet-music">
@@ -104,11 +116,20 @@ fn rows_of(staves: [Staff], system: System, has_labels: Bool) -> List<Row> {
 view Line(section: Section, staves: [Staff], sides: [Side], system: System, bar: Int, width: F64) {
   live is_opening = section == :flute and system.from == 0
   live rows = rows_of(staves, system, @is_opening)
+  live is_heard = player.processional_section == section and system.from <= player.tick < system.to
+
+  task come_into_sight {
+    run while @is_heard and @is_following
+
+    await next_draw()
+    Window.scroll_into_view("line-in-play")
+  }
 
   (first, last) = (@rows[0], @rows[@rows.size - 1])
 
   <svg
     class="line"
+    id={if @is_heard { "line-in-play" } else { none }}
     viewBox="0 0 {width} {last.bottom}"
     role="img"
     aria-label="{section.title}, from bar {bar}"
@@ -116,6 +137,8 @@ view Line(section: Section, staves: [Staff], sides: [Side], system: System, bar:
     if @rows.size > 1 {
       <path class="brace" d="M1 {first.y - 16.0}V{last.y + 16.0}"/>
     }
+
+    if @is_heard { <Playhead system={system} height={last.bottom}/> }
 
     // A bar that's too wide for one line goes on to the next.
     <text class="bar-number" y={first.y - 28.0}>
@@ -131,14 +154,14 @@ view Line(section: Section, staves: [Staff], sides: [Side], system: System, bar:
           </text>
         }
         for symbol in row.placed key symbol.piece.start {
-          <Written staff={staff} symbol={symbol} system={system}/>
+          <Written staff={staff} symbol={symbol} system={system} is_heard={@is_heard}/>
         }
       </g>
     }
   </svg>
 }
 
-view Written(staff: Staff, symbol: Symbol, system: System) {
+view Written(staff: Staff, symbol: Symbol, system: System, is_heard: Bool) {
   (piece, x, y) = (symbol.piece, symbol.x, symbol.y)
 
   if piece.mark() is some(was) {
@@ -155,6 +178,10 @@ view Written(staff: Staff, symbol: Symbol, system: System) {
   if piece.silent_bars > 1 {
     <LongRest symbol={symbol} system={system}/>
   } else {
-    <NoteSymbol symbol={symbol} system={system} is_heard={false}/>
+    <NoteSymbol
+      symbol={symbol}
+      system={system}
+      is_heard={is_heard and piece.note.pitch is not none}
+    />
   }
 }

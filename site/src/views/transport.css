@@ -9,6 +9,7 @@
 }
 
 .primary { min-width: 6rem; }
+.hear { min-width: 11.5rem; }
 .tempo { display: flex; align-items: center; gap: 0.5rem; white-space: nowrap; }
 .tempo input { width: 8rem; }
 .tempo .muted { min-width: 5.5rem; }

@@ -1,9 +1,25 @@
-// The controls for listening to a pairing.
+// The controls for listening to a pairing, and to its processional.
 import icons { Icon }
 import ../processional/walk { pace_step }
 import ../sound/passage { Section }
 import ../state/player
 import ../state/proposals
+
+// `on.play` hears that the processional has begun.
+pub view HearButton(on.play) {
+  <button
+    class="primary hear"
+    disabled={proposals.processional is none}
+    on.click={
+      if player.is_playing_processional { return player.stop() }
+      player.play_processional()
+      on.play()
+    }
+  >
+    <Icon name={if player.is_playing_processional { icons.square } else { icons.play }}/>
+    if player.is_playing_processional { "Stop" } else { "Hear the processional" }
+  </button>
+}
 
 pub view Transport() {
   <div class="transport">

@@ -19,7 +19,7 @@ test "the times follow the tunes, and go when there's no pairing" {
   choose_song(tab, "second", "Twinkle, Twinkle")
   expect fit_of(tab) == "once, to 1:09" and tab.is_visible("The processional")
   tab.click(button("first", "Clear"))
-  expect not tab.is_visible("The processional") and tab.is_disabled("Hear the processional")
+  expect not tab.is_visible("The processional") and tab.is_disabled(css(".hear"))
 }
 
 test "a walk sets the count, on the page and in the MIDI file, and a blank removes it" {

@@ -1,0 +1,144 @@
+import test_tabs { BrowserTab, css, open_tab }
+import ../entering { enter_notes, enter_walk, settle_on }
+import ../listening { FakeSpeaker, listen, tones }
+import ../processional/examples { one_bar_each }
+import ../processional/model
+import ../sound/speaker { Speaker }
+
+with test_tabs, Speaker = FakeSpeaker {}
+
+const at_top = css(".invitation .hear")
+const by_score = css("#processional .hear")
+
+fn is_playing(tab: BrowserTab) -> Bool { tab.texts(css(".hear")) == ["Stop", "Stop"] }
+
+// Each bar lasts four seconds, so Together is played three times, and the closing bar is at 0:20.
+fn open_short_piece() -> BrowserTab {
+  tab = open_tab("/")
+  enter_notes(tab, "first", "C4 E G:2")
+  enter_notes(tab, "second", "E4 G C:2")
+  tab.type("Pace", "60")
+  enter_walk(tab, "0:20")
+  tab
+}
+
+test "either button plays the whole piece once, with every note on time, and stops" {
+  set_time_limit(120s)
+  tab = open_short_piece()
+  tab.click(each(at_top, by_score))
+  listen(23s)
+  expect is_playing(tab)
+  listen(4s)
+  expect not is_playing(tab) and tab.count(css(".playhead, .sounding")) == 0
+
+  heard = tones()
+    .map(it => "{it.instrument.name} {it.pitch} {(it.at - tones()[0].at).round()} {it.seconds}")
+  expect heard == model.perform(one_bar_each(), 3).notes.map(it => {
+    "{it.instrument.name} {it.pitch} {F64(it.start) / 4.0} {F64(it.length) / 4.0}"
+  })
+}
+
+test "the score is followed through each repeat to the closing bar, and the pairing's isn't" {
+  set_time_limit(120s)
+  tab = open_short_piece()
+  tab.click(by_score)
+  var places = List<Text>()
+  for (name, caption, notes) in [
+    ("flute", "Flute alone", 1),
+    ("strings", "Strings alone", 1),
+    ("together", "Together, 1 of 3", 2),
+    ("together", "Together, 2 of 3", 2),
+    ("together", "Together, 3 of 3", 2),
+    ("together", "Together, 3 of 3", 2),
+  ] {
+    listen(1500ms)
+    expect tab.count(css("[data-section={name}] .playhead")) == 1
+      and tab.count(css(".playhead")) == 1
+    expect tab.count(css("[data-section={name}] .sounding")) == notes
+    expect tab.count(css(".sounding")) == notes and tab.texts(css(".listening span")) == [caption]
+    places.push(
+      tab.attribute(
+        css(".side-first .sounding .head, [data-section=strings] .sounding .head"),
+        "transform",
+      ) else ""
+    )
+    listen(2500ms)
+  }
+
+  expect places[2] == places[3] and places[3] == places[4] and places[4] != places[5]
+}
+
+type Interruption = stop | other_pairing | other_tune | undo | longer_walk | faster_pace
+
+test "it stops for Stop, or if the pairing or the count changes, and doesn't start again" {
+  set_time_limit(120s)
+  tab = open_short_piece()
+  tab.click(by_score)
+  listen(1s)
+  silences = Speaker.silence.calls.size
+  match each(Interruption.all) {
+    :stop => tab.click(by_score)
+    :other_pairing => settle_on(tab, 2, 60)
+    :other_tune => enter_notes(tab, "first", "C4 E E:2")
+    :undo => tab.click("Undo")
+    :longer_walk => enter_walk(tab, "0:21")
+    :faster_pace => tab.type("Pace", "62")
+  }
+
+  sent = tones().size
+  expect not is_playing(tab) and Speaker.silence.calls.size > silences
+  tab.type("Pace", "60")
+  enter_walk(tab, "0:20")
+  listen(3s)
+  expect tones().size == sent and tab.count(css(".playhead")) == 0
+}
+
+test "it carries on through a new pace, walk, name or part that leaves the count alone" {
+  tab = open_tab("/")
+  tab.type("Pace", "120")
+  tab.click(by_score)
+  listen(3500ms)
+  enter_walk(tab, "0:30")
+  tab.type("Name of the first family", "The Okafors")
+  tab.click("Flute part")
+  sent = tones().size
+  tab.type("Pace", "60")
+  listen(2s)
+  expect is_playing(tab) and tones()[sent..sent + 2].map(it => it.pitch) == [81, 76]
+  expect tones()[sent + 1].seconds == 1.0 and tab.count(css(".sheet-music .playhead")) == 1
+}
+
+test "the loop and the processional each silence the other" {
+  tab = open_tab("/")
+  tab.click("Strings alone")
+  listen(1s)
+  var sent = tones().size, silences = Speaker.silence.calls.size
+  tab.click(by_score)
+  listen(2s)
+  expect Speaker.silence.calls.size > silences and tab.is_visible("Play")
+  expect tones().size > sent and tones()[sent..].all(it => it.instrument == :flute)
+
+  sent = tones().size
+  silences = Speaker.silence.calls.size
+  tab.click("Strings alone")
+  listen(2s)
+  expect Speaker.silence.calls.size > silences and not is_playing(tab)
+  expect tones().size > sent and tones()[sent..].all(it => it.instrument == :strings)
+}
+
+test "on a phone, the line that's playing and Stop stay in sight until the reader scrolls" {
+  set_time_limit(120s)
+  tab = open_tab("/")
+  tab.resize(360, 640)
+  tab.type("Pace", "160")
+  tab.click(at_top)
+  listen(13s)
+  for target in [css("[data-section=strings] #line-in-play"), by_score] {
+    box = tab.bounding_box(target)
+    expect 0.0 <= box.y and box.y + box.height <= 640.0
+  }
+
+  tab.scroll_by(by_score, 0.0, -5000.0)
+  listen(6s)
+  expect is_playing(tab) and tab.bounding_box(css("#line-in-play")).y > 640.0
+}
