@@ -41,11 +41,12 @@ h2 { font-size: 1.75rem; }
   box-shadow: 0 10px 30px -22px #4a341488;
 }
 
-/* Paper gets only the chosen score and its tallies. */
+/* Paper gets only the pairing's score and its tallies, or else the processional. */
 @media print {
   html, body { background: none; }
-  main { padding: 0; }
-  .invitation, .families, .choices, .transport, #processional,
-  #pairings > hgroup, details, button { display: none !important; }
+  main { display: block; padding: 0; }
+  .prints-pairing #processional, .prints-processional #pairings,
+  .invitation, .families, .choices, .transport, .listening, .plans, .editions, .playhead,
+  section > hgroup, details, button { display: none !important; }
   .sheet { padding: 0; border: 0; background: none; box-shadow: none; }
 }

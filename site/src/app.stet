@@ -4,6 +4,7 @@ import widgets/toasts
 import widgets/tooltips
 import ./sound/speaker { Speaker, WebAudio }
 import ./state/couple
+import ./state/paper
 import ./state/sharing
 import ./views/ceremony { Ceremony }
 import ./views/families { Families }
@@ -23,6 +24,7 @@ view Page() {
   var listener = shortcuts.Listener()
 
   <main
+    class="prints-{paper.wanted.name}"
     on.keydown={match @listener.press(event, steps) else return {
       :back => couple.step_back()
       :forward => couple.step_forward()

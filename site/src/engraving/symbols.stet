@@ -71,7 +71,9 @@ fn place_heads(staff: Staff, system: System) -> List<Symbol> {
     if staff.has_bar_line(piece.start) { signs = Signs {} }
     var symbol = Symbol { piece, x: system.x_at(F64(piece.start)), y: 0.0 }
     if piece.silent_bars > 0 {
-      symbol.x = (system.edge_at(piece.start) + system.edge_at(piece.start + piece.length)) / 2.0
+      end = piece.start + piece.length
+      right = system.edge_at(end) - systems.sign_room(staff, end)
+      symbol.x = (system.edge_at(piece.start) + right) / 2.0
     }
 
     if piece.note.pitch is some(pitch) {

@@ -23,6 +23,11 @@ pub fn signature_right(key: Key) -> F64 {
 // The width of a repeat sign, with a gap beside it.
 pub const repeat_room = 14.0
 
+// The room that a closing repeat sign takes from the bar that ends at a time.
+pub fn sign_room(staff: Staff, time: Int) -> F64 {
+  if staff.repeat_until == time { repeat_room } else { 0.0 }
+}
+
 // The first system may have a time signature and a repeat sign too.
 fn music_left(staves: [Staff], from: Int) -> F64 {
   meter = if from == 0 and staves[0].has_meter { 16.0 } else { 0.0 }
@@ -83,8 +88,7 @@ fn slots(staves: [Staff], from: Int, to: Int) -> List<Slot> {
   for time, lead in leads {
     gap = if staves.any(staff => staff.has_bar_line(time)) { 4.0 } else { 0.0 }
     next = times[found.size + 1]
-    sign = if staves[0].repeat_until == next { repeat_room } else { 0.0 }
-    after = 3.0 + 5.0 * F64(min(next - time, longest_spaced)).sqrt() + sign
+    after = 3.0 + 5.0 * F64(min(next - time, longest_spaced)).sqrt() + sign_room(staves[0], next)
     found.push(Slot { time, before: gap + lead, after })
   }
 

@@ -8,9 +8,29 @@ task follow_window {
   }
 }
 
+var is_printing = false
+
+pub fn lay_out_for_paper() { @is_printing = true }
+
+task notice_printing {
+  loop {
+    await Window.wait_for(["beforeprint"])
+    @is_printing = true
+  }
+}
+
+// A browser that can't print never says that it has finished, so a press counts too.
+task notice_end_of_printing {
+  loop {
+    await Window.wait_for(["afterprint", "pointerdown"])
+    @is_printing = false
+  }
+}
+
+// Paper is as wide from a phone as from a desk.
 pub live score_width = match @window_width {
-  0..=599 => 320.0
-  600..=1099 => 560.0
+  0..=599 if not @is_printing => 320.0
+  600..=1099 if not @is_printing => 560.0
   else => 720.0
 }
 

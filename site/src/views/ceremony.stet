@@ -1,6 +1,7 @@
 // The whole processional, with the controls that fit it to the walk and take it to the wedding.
 import widgets/tabs
 import ../engraving/edition { Edition }
+import ../state/paper
 import ../state/player
 import ../state/proposals
 import ../state/screen
@@ -33,7 +34,7 @@ pub view Ceremony() {
         <div class="stack plans">
           <WalkField/>
           <Timetable piece={piece}/>
-          <Keepsakes piece={piece}/>
+          <Keepsakes piece={piece} shown={@shown}/>
         </div>
         <div class="stack">
           <tabs.Tabs
@@ -42,7 +43,10 @@ pub view Ceremony() {
             aria-label="Score or part"
             items={Edition.all}
             selected={@shown}
-            on.select={@shown = value}
+            on.select={
+              @shown = value
+              paper.choose(:processional)
+            }
           >
             view label(item) { {item.title} }
           </tabs.Tabs>

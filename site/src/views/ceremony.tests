@@ -142,3 +142,34 @@ test "on a phone, the line that's playing and Stop stay in sight until the reade
   listen(6s)
   expect is_playing(tab) and tab.bounding_box(css("#line-in-play")).y > 640.0
 }
+
+test "paper gets the score or the part that was asked for, at full width even from a phone" {
+  set_time_limit(120s)
+  tab = open_tab("/")
+  wide_lines = tab.count(css(".score svg"))
+  tab.resize(360, 640)
+  expect tab.count(css(".score svg")) > wide_lines
+  for (edition, label, staves) in [
+    ("Full score", "Print the full score", 2),
+    ("Flute part", "Print the flute part", 1),
+    ("Strings part", "Print the strings part", 1),
+  ] {
+    tab.click(edition)
+    tab.click("Print the score")
+    tab.set_printing(true)
+    expect tab.count(css(".score svg")) == wide_lines
+    expect tab.is_visible(css(".score")) and tab.is_visible(css(".tally"))
+    expect not tab.is_visible(css(".sheet-music"))
+    tab.set_printing(false)
+
+    tab.click(label)
+    tab.set_printing(true)
+    expect tab.is_visible(css(".sheet-music"))
+    expect tab.has_text(css(".sheet-music header"), edition)
+    expect tab.count(css(".sheet-music .voice"))
+      == staves * tab.count(css(".line[viewBox^='0 0 720']"))
+    expect not tab.is_visible(css(".score, .tally, button, input, h1, h2"))
+    tab.set_printing(false)
+    expect tab.count(css(".score svg")) > wide_lines
+  }
+}

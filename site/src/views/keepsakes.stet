@@ -2,16 +2,18 @@
 import browser
 import icons { Icon }
 import widgets/toasts
+import ../engraving/edition { Edition }
 import ../processional/form { Processional }
 import ../sound/midi
 import ../sound/passage { Passage, Tempo }
 import ../sound/recording
+import ../state/paper
 import ../state/player
 
 // A recording is made in memory, and a longer one could be too much for a phone.
 const most_minutes = 6
 
-pub view Keepsakes(piece: Processional) {
+pub view Keepsakes(piece: Processional, shown: Edition) {
   <div class="row keepsakes">
     <button
       aria-busy={save_recording.running}
@@ -23,6 +25,10 @@ pub view Keepsakes(piece: Processional) {
     <button on.click={save(midi.write(piece, player.tempo), "processional.mid")}>
       <Icon name={icons.file_music}/>
       "Save as MIDI"
+    </button>
+    <button on.click={paper.print(:processional)}>
+      <Icon name={icons.printer}/>
+      "Print the {shown.title.lower_ascii()}"
     </button>
   </div>
 }

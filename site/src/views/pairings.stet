@@ -4,6 +4,7 @@ import widgets/tabs
 import ../matching/pairing { Pairing, Side }
 import ../music/tune { beats_text }
 import ../state/couple
+import ../state/paper
 import ../state/proposals
 import ../state/screen
 import ./contour { Contour }
@@ -26,7 +27,7 @@ pub view Pairings() {
           <div class="stack">
             <Score pairing={chosen} width={screen.score_width}/>
             <div class="row">
-              <button on.click={Window.print()}>
+              <button on.click={paper.print(:pairing)}>
                 <Icon name={icons.printer}/>"Print the score"
               </button>
             </div>

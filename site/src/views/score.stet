@@ -14,7 +14,7 @@ import ./staff { Ledgers, NoteSymbol, StaffLines }
 const clash_band = 14.0
 
 // The most room that a staff's label takes.
-const label_width = 135.0
+const label_width = 140.0
 const label_height = 10.0
 
 fn staff_for(pairing: Pairing, side: Side) -> Staff {
@@ -111,7 +111,7 @@ view Label(pairing: Pairing, side: Side, y: F64) {
   name = if side == pairing.flute { "Flute" } else { "Strings" }
   start = pairing.part(side).placement.start
 
-  <text class="instrument side-{side.name}" y={y}>
+  <text class="instrument side-{side.name}" x="5" y={y}>
     if start == 0 { {name} } else { "{name}, after {beats_text(start)}" }
   </text>
 }

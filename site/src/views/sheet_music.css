@@ -22,3 +22,12 @@ h4 em { margin-inline-start: 0.75rem; }
 .mark { fill: var(--gold-wash); stroke: var(--gold); stroke-width: 2; }
 .tie { fill: none; stroke: currentColor; }
 .legend { color: var(--muted-foreground); font-size: 0.8125rem; }
+
+/* A line stays whole, with its section's name, and dark enough to read from a stand. */
+@media print {
+  .sheet-music { display: block; --staff-line: #555; --muted-foreground: #333; }
+  .movement, .legend { margin-top: 1rem; }
+  h4 { break-after: avoid; }
+  .line { break-inside: avoid; }
+  .legend { break-before: avoid; }
+}

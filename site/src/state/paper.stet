@@ -1,0 +1,21 @@
+// What goes on paper.
+import ./screen
+
+pub type Printout = pairing | processional
+
+// This outlasts the printing, since a phone may say that it's over before it has drawn the pages.
+// So the browser's own Print command gives whichever was last asked for.
+pub var wanted = Printout.pairing
+
+pub fn choose(printout: Printout) { @wanted = printout }
+
+pub action print(printout: Printout) {
+  skip if running
+
+  @wanted = printout
+
+  // Nothing can be redrawn once `print` has been called, so this can't wait for its event.
+  screen.lay_out_for_paper()
+  await next_draw()
+  Window.print()
+}
