@@ -2,8 +2,9 @@
 import ../matching/pairing { Instrument }
 import ../matching/part { Played }
 import ../processional/form { Processional }
-import ../sound/passage { Section }
-import ./pieces { Staff }
+import ../processional/movement { Movement }
+import ../sound/passage { Section, struck }
+import ./pieces { Staff, are_in_order }
 
 pub table Edition | title: Str {
   full            | "Full score"
@@ -22,14 +23,30 @@ pub fn Edition.instruments(self) -> List<Instrument> {
 // Each section begins a line, and the closing bar follows Together on the same staff. A tune's own
 // rests are left out, so that they join the silence round them.
 pub fn Edition.staff(self, piece: Processional, section: Section, instrument: Instrument) -> Staff {
-  written = piece.movement(section)
-  var notes = written.notes(instrument).filter(note => note.pitch is not none)
-  var end = written.length()
-  if section == :together {
-    for note in piece.closing.notes(instrument) {
-      notes.push(Played { ..note, start: end + note.start })
-    }
+  spec played = piece.movement(section)
+  spec bars = played.bars + (if section == :together { piece.closing.bars } else { 0 })
+  spec closing = if section == :together {
+    struck(piece.closing.notes(instrument), played.length())
+  } else {
+    []
+  }
 
+  // The bar lines don't depend on the instrument, so both staves share them all.
+  claim result.signature == played.signature and result.end == bars * played.signature.bar()
+  claim every time: Int {
+    result.has_bar_line(time) == (0 <= time < result.end and time % played.signature.bar() == 0)
+  }
+
+  // It has just the notes that are heard, and a repeat sign only round Together.
+  claim struck(result.notes, 0) == struck(played.notes(instrument), 0) + closing
+  claim are_in_order(result.notes)
+  claim result.repeat_until
+    == if section == :together and piece.times > 1 { some(played.length()) } else { none }
+
+  written = piece.movement(section)
+  var notes = sounding(written, instrument, 0), end = written.length()
+  if section == :together {
+    notes += sounding(piece.closing, instrument, end)
     end += piece.closing.length()
   }
 
@@ -46,4 +63,14 @@ pub fn Edition.staff(self, piece: Processional, section: Section, instrument: In
     repeat_until: if section == :together and piece.times > 1 { written.length() } else { none },
     is_final: section == :together,
   }
+}
+
+fn sounding(written: Movement, instrument: Instrument, delay: Int) -> List<Played> {
+  spec end = delay + written.bars * written.signature.bar()
+  claim struck(result, 0) == struck(written.notes(instrument), delay)
+  claim are_in_order(result) and every note in result { delay <= note.start < end }
+
+  written.notes(instrument)
+    .filter(note => note.pitch is not none)
+    .map(note => Played { ..note, start: note.start + delay })
 }

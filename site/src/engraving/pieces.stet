@@ -61,8 +61,48 @@ pub fn Staff.given_up(self, piece: Piece) -> Int? {
 
 const writable_lengths = [32, 24, 16, 12, 8, 6, 4, 3, 2, 1]
 
+// Whether a piece is whole bars of rest, or else has a length that can be written and is in one
+// bar.
+spec fn Staff.respects_bars(self, piece: Piece) -> Bool {
+  bar = @signature.bar()
+  offset = (piece.start - @downbeat).floor_mod(bar)
+  piece.length > 0
+    and if piece.silent_bars > 0 {
+      offset == 0 and piece.length == piece.silent_bars * bar and piece.note.pitch is none
+    } else {
+      offset + piece.length <= bar and piece.length is 1 | 2 | 3 | 4 | 6 | 8 | 12 | 16 | 24 | 32
+    }
+}
+
+// Whether a piece is some of a note at that note's time, or else a rest during which there's none.
+spec fn Staff.is_true_to(self, piece: Piece) -> Bool {
+  end = piece.start + piece.length
+  (@notes.has(piece.note)
+      and piece.note.start <= piece.start
+      and end <= piece.note.start + piece.note.length)
+    or (piece.note.pitch is none
+      and every note in @notes { note.start + note.length <= piece.start or end <= note.start })
+}
+
+pub spec fn are_in_order(notes: [Played]) -> Bool {
+  every j in 0..notes.size {
+    every i in 0..j { notes[i].start <= notes[j].start }
+  }
+}
+
 // The pieces from one time up to another.
 pub fn Staff.pieces(self, from: Int, to: Int) -> List<Piece> {
+  // They fill the time with no gap or overlap, and none crosses a bar line. So each bar is full.
+  claim result.sum(piece => piece.length) == max(min(to, @end) - from, 0)
+  claim every i in 0..result.size {
+    result[i].start == from + result[..i].sum(piece => piece.length)
+  }
+
+  claim every piece in result { @respects_bars(piece) }
+  claim if are_in_order(@notes) {
+    every piece in result { @is_true_to(piece) }
+  }
+
   end = min(to, @end)
   var found = List<Piece>(), start = from
   while start < end {
@@ -75,6 +115,10 @@ pub fn Staff.pieces(self, from: Int, to: Int) -> List<Piece> {
 }
 
 fn Staff.piece_at(self, start: Int, end: Int) -> Piece {
+  proved require start < end
+  claim result.start == start and start + result.length <= end and @respects_bars(result)
+  claim if are_in_order(@notes) { @is_true_to(result) }
+
   note = @notes.first_where(it => start < it.start + it.length) else return @rest_at(start, end)
   if start < note.start { return @rest_at(start, min(note.start, end)) }
   room = min(min(note.start + note.length, end), @bar_start(start) + @signature.bar()) - start
@@ -84,6 +128,10 @@ fn Staff.piece_at(self, start: Int, end: Int) -> Piece {
 
 // A rest is a whole bar or one of its usual parts, so that it doesn't hide where the beats are.
 fn Staff.rest_at(self, start: Int, end: Int) -> Piece {
+  proved require start < end
+  claim result.start == start and start + result.length <= end and @respects_bars(result)
+  claim result.note.pitch is none
+
   (offset, bar) = (start - @bar_start(start), @signature.bar())
   if offset == 0 and end - start >= bar {
     return silence(start, if @joins_silent_bars { (end - start) / bar } else { 1 }, bar)

@@ -14,7 +14,7 @@ pub data Processional {
   together: Movement,
   closing: Movement,
   times: Times = 1,
-}
+} where closing.signature == together.signature
 
 // It's none if a tune has no note.
 pub fn Processional.of(pairing: Pairing) -> Processional? {

@@ -56,7 +56,7 @@ pub spec fn Passage.heard_on(self, instrument: Instrument) -> List<Heard> {
 }
 
 // The notes on a staff, with their repairs and without the rests, `delay` ticks late.
-spec fn struck(notes: [Played], delay: Int) -> List<Heard> {
+pub spec fn struck(notes: [Played], delay: Int) -> List<Heard> {
   notes
     .filter(note => note.pitch is not none)
     .map(note => Heard { pitch: note.pitch else 0, start: note.start + delay, length: note.length })
