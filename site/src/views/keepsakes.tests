@@ -1,6 +1,6 @@
 import math { tau }
 import test_tabs { becomes_true, css, open_tab }
-import ../entering { enter_notes, field }
+import ../entering { enter_notes, enter_walk, field }
 import ../matching/search
 import ../music/wedding { sample_wedding }
 import ../processional/model
@@ -72,6 +72,27 @@ test "the real instruments are in tune, and are recorded apart and then together
   expect wav.size == 44 + 4 * 32_000 * (8 + 2)
 }
 
+// Each bar lasts two seconds, so Together is played eight times from 0:04.
+test "a recording has every repeat, and the closing bar as the walk ends" {
+  set_time_limit(120s)
+  tab = open_tab("/")
+  for side in ["first", "second"] { enter_notes(tab, side, "A4:2 E5:2") }
+  tab.type("Pace", "120")
+  enter_walk(tab, "0:20")
+  tab.click("Save a recording")
+  expect becomes_true(60s, () => tab.downloads().size == 1)
+  wav = tab.downloads()[0].body
+  for second in 4..=20 {
+    (flute, strings) = if second % 2 == 0 and second < 20 { (440.0, 110.0) } else { (659.3, 164.8) }
+    expect loudness(wav, 1000 * second + 200, flute) > 0.08
+    expect loudness(wav, 1000 * second + 200, strings) > 0.05
+  }
+
+  // The strings swell and fade as they beat against each other, and this is a swell.
+  expect loudness(wav, 21_600, 659.3) > 0.08 and loudness(wav, 21_600, 164.8) > 0.05
+  expect wav.size == 44 + 4 * 32_000 * (22 + 2)
+}
+
 // B4 is 494 Hz, and C5 is 523 Hz.
 test "a recording has the repaired note in place of the written one, alone and together" {
   set_time_limit(120s)
@@ -97,6 +118,18 @@ test "a recording that would be too long is refused" {
   enter_notes(tab, "second", "C")
   enter_notes(tab, "first", "C:6 ".repeat(32))
   tab.type("Pace", "60")
+  tab.click("Save a recording")
+  expect tab.is_visible("A recording can last up to 6 minutes. Try a faster pace, or MIDI.")
+}
+
+// With no walk it would last 4:32, and Together again adds 2:12.
+test "the repeats count toward a recording's six minutes" {
+  set_time_limit(120s)
+  tab = open_tab("/")
+  enter_notes(tab, "second", "C")
+  enter_notes(tab, "first", "C:6 ".repeat(22))
+  tab.type("Pace", "60")
+  enter_walk(tab, "5:00")
   tab.click("Save a recording")
   expect tab.is_visible("A recording can last up to 6 minutes. Try a faster pace, or MIDI.")
 }
