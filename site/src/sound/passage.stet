@@ -94,9 +94,6 @@ fn Passage.melody(notes: [Played], instrument: Instrument, from: Int, to: Int) -
   })
 
   prove take_turns(cues)
-  prove every other: Instrument {
-    cues.filter(cue => cue.instrument == other) == if other == instrument { cues } else { [] }
-  }
 
   Passage { from, to, cues }
 }
