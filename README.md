@@ -48,6 +48,16 @@ It's Flute alone, Strings alone, Together and a closing bar, end to end. The tun
 - "Hear the processional" plays it once, in place of the loop. It stops if the pairing or the count changes.
 - The recording and the MIDI file hold it with its repeats played out, and the MIDI file has the key signature and each change of meter. A recording lasts up to six minutes.
 
+These were left open, and are decided so:
+
+- Each section begins a new line, and the closing bar follows Together's. A bar that's too wide for a line goes on to the next, under its number in parentheses.
+- The players' score has rings but no gray notes or bolts, which they might take for something to play. A tied note has one ring. A tune's own rests join the silence round them.
+- A walk's seconds have two digits, so `1:5` is refused. It's entered with Enter, or by leaving the field.
+- An edit that leaves the sound as it was, such as a new name, doesn't stop the processional. Nor does a new pace that keeps the count.
+- While it plays, the page scrolls to the line that's being heard, until you scroll, click or press a key.
+- Each Print button prints its own score, laid out for paper even from a phone. The browser's Print command gives the pairing's score and tallies, or the processional if that was printed or had its tabs used since.
+- The MIDI file calls every key major, since a signature doesn't say.
+
 In the pairing's own score, each staff keeps its own bar lines, and a wait is written as rests.
 
 ## What a pairing costs
@@ -94,31 +104,38 @@ These are **proved**, for every call that returns. No proof covers what a view d
 - **Pairings are in order of their total cost,** lowest first. A total is the sum of the clashes, the notes outside the key and both families' concessions.
 - **The search comes back with a full list.** It always ends. If each tune has a note that isn't a rest, there are five pairings with different timings, or else one for every timing that's allowed. Tunes without rests get at least one, if either lasts five beats or their pickups are equal.
 - **Every allowed delay, speed and key is listed for the search.** Its lists have exactly the timings that are allowed above, and every allowed change of key that fits the instrument, with either family on the flute. Any tune fits either instrument in its own key.
-- **What's played has exactly the score's notes.** In each section of the loop, an instrument that plays is given the pitches, starts and lengths of its staff, repairs included, and nothing else. The processional that's saved has each staff twice, alone and then together.
-  - The MIDI file's bytes spell out just those notes, and the pace.
+- **The processional has its form.** Each section has its tunes' notes, repairs and marks as the pairing does, in the fewest whole bars of its host, on the host's bar lines. The closing bar has one unmarked note for each player, at the pitch described above. There's a processional whenever both tunes have a note.
+- **The closing bar never begins before the walk ends, and Together is never repeated needlessly.** With any fewer times it would begin too early, and with no walk it's played once.
+- **"Fit the pace" finds the nearest pace that fits,** the slower on a tie, and finds none only if none on the slider fits.
+- **Every bar is exactly full, and both staves share every bar line.** The symbols for any stretch of a staff fill it with no gap or overlap, and none crosses a bar line but a rest of whole bars. Each is part of a note at that note's time, or a rest where there's no note. That the lines on the page cover the whole staff is only tested.
+- **What's played has exactly the score's notes.** In each section of the loop, an instrument that plays is given the pitches, starts and lengths of its staff, repairs included, and nothing else. The processional's staves and its sound have the same notes: each solo, Together as many times as the count says, and the closing bar, end to end.
+  - The MIDI file's bytes spell out just those notes, the pace, the key signature and each change of meter.
   - A recording hands the synthesizer each note once, in order, with its pitch and instrument. It does so in small batches, which keeps a long one quick.
-  - From wherever it starts, and while the pace is unchanged, the loop sends the speaker those pitches and instruments in order, with none skipped, repeated or added.
+  - From wherever it starts, and while the pace is unchanged, the loop or the processional sends the speaker those pitches and instruments in order, with none skipped, repeated or added.
 
 These are **only tested**:
 
 - That the page draws those marks and shows those figures, that its controls make the right edits, and that it plays and saves the chosen pairing. Page tests count the rings, add up the displayed costs, check their order, and read back the loop and the MIDI file note by note.
 - That clashes and notes outside the key are counted as the table says, and that the octaves and the shared key are chosen as above. They're compared with models that don't call that code.
 - That the search goes through all of its lists, and finds the cheapest. Its repairs are compared with every possible choice on small tunes, and with a model on tunes of up to 96 notes, with any allowance. The search is compared with one that takes no shortcuts and lists its own timings and keys, on generated tunes of up to 40 notes, six pairs from the songbook, and one pair of 96 notes each.
-- That the loop starts each section at the top and gets to its end, and the notes' times in seconds, there and in a recording.
+- That the loop starts each section at the top and gets to its end, and the notes' times in seconds, there, in the processional and in a recording.
+- That the processional plays once, is followed on its score, stops when it should and never overlaps the loop.
+- Reading a walk, the times that are shown, and the bar numbers. The form is also compared with a model that works a tick at a time.
 - That the MIDI bytes are in the right format. A reader of our own reads them back, and no other program has.
 - The synthesizer, the mixing of the batches and the WAV file. Tests measure the pitches in real recordings, including a repaired note's, and every note of two tunes of 96. Nobody has judged the sound by ear.
-- The engraving. A model musician reads the played and given-up pitches back from generated scores, wherever the lines break.
+- The engraving. A model musician reads the played and given-up pitches back from generated scores, wherever the lines break. It also counts out the full score and each part, with their ties, long rests and repeats, and has to play the model's processional.
+- What's printed. Tests check what the print styles show, and a few PDFs from Chromium were looked at.
 - The questions before work is lost, and the advice when there's no pairing.
-- Typed notes, undo, saving and links, including that a reload or an accepted link shows and plays the same pairing at the same pace.
+- Typed notes, undo, saving and links, including that a reload or an accepted link shows and plays the same pairing at the same pace, with the same walk.
 
 The rest of the search's sums and indexes are **checked at run time**, so it isn't proved that the search as a whole never panics.
 
-The search runs after every edit. It took about 30 ms for the sample, 150 ms for two tunes of 96 notes, and nearly four seconds for the worst case tried, which was 96 random notes of five or six beats on each side, in 6/8 with allowances of 8. A recording took 3 seconds for the sample, and 12 for five minutes of two 96-note tunes.
+The search runs after every edit. It took about 30 ms for the sample, 150 ms for two tunes of 96 notes, and nearly four seconds for the worst case tried, which was 96 random notes of five or six beats on each side, in 6/8 with allowances of 8. A recording took 3 seconds for the sample, and 12 for five minutes of two 96-note tunes. Five minutes of one bar repeated took 23 seconds with three notes to the bar, and 67 with nothing but sixteenths at 160. Drawing a newly chosen pairing and its processional took about 30 ms for the sample, and half a second for two tunes of 96 long notes at a phone's width.
 
 ## The code
 
-In site/src, `music/` has tunes and keys, `matching/` has the search, and `engraving/` lays out the staves. None of those has vars or views. `sound/` has the instruments and the files, `state/` has what the page remembers, and `views/` draws it.
+In site/src, `music/` has tunes and keys, `matching/` has the search, `processional/` has the whole piece and its fit to the walk, and `engraving/` lays out the staves. None of those has vars or views. `sound/` has the instruments and the files, `state/` has what the page remembers, and `views/` draws it.
 
-The main claims are in `matching/part.stet`, `matching/search.stet`, `music/editing.stet`, `music/losses.stet` and `sound/passage.stet`. The tests' models are `matching/model.tests`, `matching/pricing.tests`, `engraving/sight_reading.tests` and `sound/reading_back.tests`, which have to stay apart from the code that they check.
+The main claims are in `matching/part.stet`, `matching/search.stet`, `music/editing.stet`, `music/losses.stet`, `processional/movement.stet`, `processional/walk.stet`, `engraving/pieces.stet` and `sound/passage.stet`. The tests' models are `matching/model.tests`, `matching/pricing.tests`, `processional/model.tests`, `engraving/sight_reading.tests` and `sound/reading_back.tests`, which have to stay apart from the code that they check.
 
-It uses Stet's look, icons, tabs, menus, dialog, toasts, tooltips, shortcuts and undo. It leaves out extra/data_table, since the pairings are five tabs whose order mustn't be changed by sorting, and a tally is a short list of labels and points. It leaves out combobox, since twelve songs fit in a menu, and extra/zoomable, since the score is broken into lines to fit the window.
+It uses Stet's look, icons, tabs, menus, dialog, toasts, tooltips, shortcuts and undo. It leaves out extra/data_table, since the pairings are five tabs whose order mustn't be changed by sorting, and a tally or the processional's times are a short list of labels and figures. It leaves out combobox, since twelve songs fit in a menu, and extra/zoomable, since the score is broken into lines to fit the window.
