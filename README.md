@@ -6,12 +6,19 @@ Enter a tune from each of two families, and the page finds how they can be playe
     stet test           # some of the tests need Chromium
     stet prove
 
+## Open questions
+
+The ticket for "Move the piece" clashes with two rules that it doesn't name. Both rules are kept, so some steps can't be chosen.
+
+- **May a move take a note out of an instrument's range?** Today it may not. Putting that player's part in another octave would offer more keys, but the tunes would no longer move together, and a tune of three octaves still wouldn't fit the flute.
+- **Does a family that refuses a change of key also refuse a move?** Today it does, since it was promised that its tune moves only by octaves. If "May change key" is only about fitting the other tune, the move could be allowed.
+
 ## Using it
 
 1. **Enter each tune** on the piano, from the keyboard, by typing its notes, or from the songbook.
 2. **Set the terms.** Close the padlock under any note that nobody may touch. Say how many notes may be altered, and whether the tune may change key or slow down.
 3. **Listen to the five best pairings.** Each loops on flute alone, on strings alone, and then together. A gold ring marks each altered note, and the tally beside the score has a button to lock it instead. A bolt marks each clash that's left, and the tally can list them.
-4. **Fit the processional to the walk.** It's the whole piece, made from the chosen pairing.
+4. **Fit the processional to the walk.** It's the whole piece, made from the chosen pairing. Move it up or down to suit the hymn that follows.
 5. **Keep it** as a recording, a MIDI file, a printed score or a part for each player.
 
 The tunes are saved in the browser, and "Copy a link" sends them to someone else.
@@ -26,11 +33,11 @@ The tunes are saved in the browser, and "Copy a link" sends them to someone else
 
 ## The couple's choice
 
-- The chosen pairing, the pace and the walk survive a reload and travel in a link, even one whose tunes are the same as the reader's own.
-- Declining a link keeps your own choice, pace and walk. Older saves and links have no walk, and the oldest open at No. 1 and 104.
-- Choosing, and changing the pace or the walk, aren't steps for Undo. So undoing a link brings back your tunes, but not your choice, pace or walk.
+- The chosen pairing, the pace, the walk and the move survive a reload and travel in a link, even one whose tunes are the same as the reader's own.
+- Declining a link keeps your own choice, pace, walk and move. Older saves and links have no move, still older ones have no walk, and the oldest open at No. 1 and 104.
+- Choosing, and changing the pace, the walk or the move, aren't steps for Undo. So undoing a link brings back your tunes, but not your choice, pace, walk or move.
 - A link asks first only if your tunes, names or terms are neither the sample's nor the link's.
-- All of a browser's tabs share one choice, pace and walk, as they do the tunes.
+- All of a browser's tabs share one choice, pace, walk and move, as they do the tunes.
 - Each card names the family that leads, and any that's at half speed. The leader is the one whose tune starts first, even with a rest.
 
 ## The processional
@@ -45,8 +52,8 @@ It's Flute alone, Strings alone, Together and a closing bar, end to end. The tun
 - "Fit the pace" needs a walk. It sets the nearest pace on the slider at which the closing bar begins at most three seconds after the walk's end, the slower on a tie, or says that there's none.
 - Every silence is written as rests, and a note that crosses a bar line is tied. Together is written once, with repeat signs if it repeats. In a part, two or more silent bars in a row within a section are one rest with their number.
 - An altered note is ringed both alone and in Together, and counts once in its tally.
-- "Hear the processional" plays it once, in place of the loop. It stops if the pairing or the count changes.
-- The recording and the MIDI file hold it with its repeats played out, and the MIDI file has the key signature and each change of meter. A recording lasts up to six minutes.
+- "Hear the processional" plays it once, in place of the loop. It stops if the pairing, the count or the move changes.
+- The recording and the MIDI file hold it with its repeats played out, and the MIDI file has the key signature and each change of meter. A recording lasts up to six minutes, and if there's a walk, the refusal of a longer one also suggests a shorter walk.
 
 These were left open, and are decided so:
 
@@ -58,7 +65,21 @@ These were left open, and are decided so:
 - Each Print button prints its own score, laid out for paper even from a phone. The browser's Print command gives the pairing's score and tallies, or the processional if that was printed or had its tabs used since.
 - The MIDI file calls every key major, since a signature doesn't say.
 
-In the pairing's own score, each staff keeps its own bar lines, and a wait is written as rests.
+In the pairing's own score, each staff keeps its own bar lines, and a wait is written as rests. In every score, a ringed note's dot is outside its ring.
+
+## Moving the piece
+
+- "Move the piece" runs from down 6 semitones to up 6, and starts at no move. Each step shows the key signature that it gives.
+- Both tunes and the closing bar move together. No rhythm, ring, bar, repeat or time changes.
+- The key signature moves too. It has the fewest sharps or flats, and six sharps rather than six flats.
+- The full score, the parts, their printouts, "Hear the processional", the recording and the MIDI file all follow the move. The score and the parts name it in their heading, if there is one.
+- A move costs nothing. The tunes as entered, the proposals, and the pairing's own score, tallies and loop stay as they are.
+
+These were left open, and are decided so:
+
+- A step can't be chosen if it would take any note out of its instrument's range, even in the closing bar, or if either tune may not change key. The page says why.
+- If another pairing, an edit or a link leaves such a step chosen, the piece isn't moved, and the page says so. The step is remembered, and applies again once it can.
+- A ring's "Note 20 was …" names the old pitch in the new key.
 
 ## What a pairing costs
 
