@@ -1,6 +1,8 @@
+import ../matching/pairing { Pairing }
 import ../matching/samples { plain_pairing, tune_of }
-import ../processional/examples { mixed_meters, piece_of, wild_duet }
+import ../processional/examples { mixed_meters, movable_duet, piece_of, wild_duet }
 import ../processional/model
+import ../processional/moving
 import ../sound/passage { Cue }
 import ./pieces { Piece }
 import ./sight_reading { Habits }
@@ -71,7 +73,18 @@ fn count_out(staff: Staff, lines: [List<symbols.Symbol>], habits: Habits) -> Lis
 test "a musician who plays from the score or a part plays the processional" (seed: u32) {
   set_time_limit(120s)
   (pairing, times) = (wild_duet(seed, [3, 24][seed % 2]), 1 + Int(seed / 2 % 3))
-  (piece, meant) = (piece_of(pairing, times: times), model.perform(pairing, times))
+  expect_to_be_played(pairing, times, 0, seed)
+}
+
+test "so does one who plays it in another key" (seed: u32) {
+  set_time_limit(120s)
+  pairing = movable_duet(seed, [3, 24][seed % 2])
+  expect_to_be_played(pairing, 1 + Int(seed / 2 % 3), Int(seed % 13) - 6, seed)
+}
+
+fn expect_to_be_played(pairing: Pairing, times: Int, move: Int, seed: u32) {
+  piece = moving.moved(pairing, piece_of(pairing, times: times), move)
+  meant = model.perform(pairing, times, move: move)
   habits = Habits { forgets_at_line_end: seed % 5 < 2, heeds_gray_signs: false }
   for edition in Edition.all {
     for at, instrument in edition.instruments() {
@@ -80,6 +93,7 @@ test "a musician who plays from the score or a part plays the processional" (see
         staves = edition.instruments().map(it => edition.staff(piece, section, it))
         layout = systems.lay_out(staves, 320.0 + F64(seed % 400), is_ragged: true)
         lines = layout.map(system => symbols.place(staves[at], system))
+        expect staves[at].key.sharps == meant.sharps
         rings += lines.sum(line => line.count(it => it.piece.mark() is not none))
 
         // The player goes back from a repeat sign until the last time.

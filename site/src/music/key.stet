@@ -32,6 +32,12 @@ fn Key.distance_from_home(self, pitch: Int) -> Int {
   }
 }
 
+// The signature of the same music, some semitones higher. Each semitone is seven steps round the
+// circle of fifths.
+pub fn Key.moved(self, semitones: Int) -> Key {
+  Key { sharps: (@sharps + 7 * semitones + 5).floor_mod(12) - 5 }
+}
+
 // A scale is seven neighbors on the circle of fifths, beginning one before its major keynote.
 pub fn Key.has(self, pitch: Int) -> Bool { (pitch * 7 - @sharps + 1).floor_mod(12) < 7 }
 

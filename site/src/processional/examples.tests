@@ -32,6 +32,16 @@ pub fn wild_duet(seed: Int, most: Int) -> Pairing {
   }
 }
 
+// The same, of two tunes that may change key.
+pub fn movable_duet(seed: Int, most: Int) -> Pairing {
+  var next = seed
+  loop {
+    found = wild_duet(next, most)
+    if found.first.tune.may_change_key and found.second.tune.may_change_key { return found }
+    next += 3
+  }
+}
+
 pub fn piece_of(pairing: Pairing, times: Times = 1) -> Processional {
   Processional { ..(Processional.of(pairing) else panic("each tune has a note")), times }
 }

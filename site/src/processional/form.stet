@@ -6,7 +6,7 @@ import ./movement { Movement }
 
 pub type Times = Int where it >= 1
 
-// `times` is how often Together is played.
+// `times` is how often Together is played, and `moved_by` is its semitones above the pairing.
 pub data Processional {
   key: Key,
   flute_alone: Movement,
@@ -14,6 +14,7 @@ pub data Processional {
   together: Movement,
   closing: Movement,
   times: Times = 1,
+  moved_by: Int = 0,
 } where closing.signature == together.signature
 
 // It's none if a tune has no note.

@@ -9,14 +9,19 @@ pub data Bar { start: Int, length: Int, meter: Text }
 
 // The notes are in order of time, with the flute's first in a tie. `starts` has the tick of each
 // section, of each repeat, and of the closing bar.
-pub data Performance { bars: List<Bar> = [], notes: List<Cue> = [], starts: List<Int> = [] }
+pub data Performance {
+  sharps: Int,
+  bars: List<Bar> = [],
+  notes: List<Cue> = [],
+  starts: List<Int> = [],
+}
 
 pub fn Performance.end(self) -> Int { @bars.sum(bar => bar.length) }
 
-pub fn perform(pairing: Pairing, times: Int) -> Performance {
+pub fn perform(pairing: Pairing, times: Int, move: Int = 0) -> Performance {
   (flute, strings) = (pairing.part(pairing.flute), pairing.part(pairing.flute.other()))
   host = if end_of(flute) >= end_of(strings) { flute } else { strings }
-  var all = Performance {}
+  var all = Performance { sharps: pairing.key.sharps }
   all.add_section(flute, [(flute, :flute)])
   all.add_section(strings, [(strings, :strings)])
   for _ in 0..times {
@@ -38,7 +43,22 @@ pub fn perform(pairing: Pairing, times: Int) -> Performance {
   }
 
   all.notes.sort_by(it => (it.start, Int(it.instrument)))
+  if flute.tune.may_change_key and strings.tune.may_change_key { all.move_if_playable(move) }
   all
+}
+
+// The signatures of the major keys, from C up to B.
+const signatures = [0, -5, 2, -3, 4, -1, 6, 1, -4, 3, -2, 5]
+
+fn Performance.move_if_playable(edit self, move: Int) {
+  for note in @notes {
+    (lowest, highest) = if note.instrument == :flute { (60, 96) } else { (36, 84) }
+    if note.pitch + move < lowest or note.pitch + move > highest { return }
+  }
+
+  for edit note in @notes { note.pitch += move }
+  keynote = signatures.find(@sharps) else panic("it's a signature")
+  @sharps = signatures[(keynote + move + 12) % 12]
 }
 
 fn Performance.add_section(edit self, host: Part, players: [(Part, Instrument)]) {

@@ -33,6 +33,25 @@ pub fn Movement.notes(self, instrument: Instrument) -> read List<Played> {
   if instrument == :flute { @flute } else { @strings }
 }
 
+// Whether an instrument's notes would all be in its range, this many semitones higher.
+pub fn Movement.suits(self, instrument: Instrument, semitones: Int) -> Bool {
+  @notes(instrument).all(note => {
+    note.pitch is not some(pitch) or instrument.lowest <= pitch + semitones <= instrument.highest
+  })
+}
+
+pub fn Movement.moved(self, semitones: Int) -> Movement {
+  Movement { ..self, flute: raised(@flute, semitones), strings: raised(@strings, semitones) }
+}
+
+fn raised(notes: [Played], semitones: Int) -> List<Played> {
+  notes.map(note => Played {
+    ..note,
+    pitch: note.pitch.map(it => it + semitones),
+    altered_from: note.altered_from.map(it => it + semitones),
+  })
+}
+
 // The tune whose meter and bar lines a section has.
 fn host(pairing: Pairing, section: Section) -> read Part {
   flute = pairing.part(pairing.flute)
