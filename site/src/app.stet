@@ -49,7 +49,7 @@ view LinkQuestion() {
       <h2>"Open the tunes in this link?"</h2>
       <p>
         "They’ll take the place of the ones that you have here, "
-        "and bring their own pairing, pace and walk."
+        "and bring their own pairing, pace, walk and move."
       </p>
       <footer>
         <button type="button" on.click={sharing.decline_offer()}>"Cancel"</button>

@@ -39,3 +39,5 @@ pub fn enter_walk(tab: BrowserTab, text: Str) {
   tab.type("The walk", text)
   tab.press_in("The walk", "enter")
 }
+
+pub fn choose_move(tab: BrowserTab, semitones: Int) { tab.type("Move the piece", "{semitones}") }

@@ -19,6 +19,11 @@ pub fn fit_of(tab: BrowserTab) -> Text {
   "{tab.texts(css(".timetable b"))[0]}, to {tab.texts(css(".timetable dd"))[3]}"
 }
 
+// As in "Up 1 (3 flats)".
+pub fn move_of(tab: BrowserTab) -> Text {
+  tab.texts(css(".move option[value='{tab.value("Move the piece")}']"))[0]
+}
+
 // Checks the brief's rules against nothing but what the page shows.
 pub fn expect_honest_figures(tab: BrowserTab) {
   totals = numbers(tab, "[role=tab] .total")

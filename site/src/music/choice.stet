@@ -1,10 +1,11 @@
-// The pairing that a couple has settled on, its pace, and the length of their walk.
+// The pairing that a couple has settled on, its pace, the length of their walk, and their move.
 import json { Json }
 import ../matching/trials { Timing }
+import ../processional/moving { Move }
 import ../processional/walk { Walk }
 import ../sound/passage { Tempo }
 
 // A pairing is remembered by its timing, so that it outlasts an edit that changes the ranks. With
 // no timing, or one that isn't proposed, it's No. 1.
-pub data Choice { timing: Timing? = none, tempo: Tempo = 104, walk: Walk? = none }
+pub data Choice { timing: Timing? = none, tempo: Tempo = 104, walk: Walk? = none, move: Move = 0 }
 pub Choice is Json

@@ -67,6 +67,12 @@ pub fn Key.accidental_at(self, step: Int) -> Int {
   (@sharps - place_among_sharps + 6).floor_div(7)
 }
 
+// As in "3 flats".
+pub fn Key.signature_text(self) -> Text {
+  if @sharps == 0 { return "no sharps or flats" }
+  if @sharps > 0 { @sharps.with_noun("sharp", "sharps") } else { (-@sharps).with_noun("flat", "flats") }
+}
+
 // Names a pitch, as in "F♯4". The octave below C0 is -1.
 pub fn Key.name_of(self, pitch: Int) -> Text {
   spelling = @spell(pitch)

@@ -5,6 +5,7 @@ import ../matching/search
 import ../matching/trials { Timing }
 import ../music/choice { Choice }
 import ../processional/form { Processional }
+import ../processional/moving { Move }
 import ../processional/walk { Walk }
 import ../sound/passage { Tempo }
 import ./couple
@@ -19,10 +20,16 @@ pub live wanted = @saved.value
 pub live chosen_index = @pairings.find_where(it => Timing.of(it) == @wanted.timing) else 0
 pub live chosen: Pairing? = @pairings.get(@chosen_index)
 
-pub live processional: Processional? = fitted(@chosen, @wanted)
+// The processional in its pairing's key, and then as it's written and heard.
+pub live unmoved: Processional? = fitted(@chosen, @wanted)
+pub live processional: Processional? = moved(@chosen, @unmoved, @wanted.move)
 
 fn fitted(pairing: Pairing?, choice: Choice) -> Processional? {
   walk.repeated_for(try Processional.of(try pairing), choice.walk, choice.tempo)
+}
+
+fn moved(pairing: Pairing?, piece: Processional?, move: Move) -> Processional? {
+  moving.moved(try pairing, try piece, move)
 }
 
 pub fn choose(index: Int) {
@@ -33,5 +40,7 @@ pub fn choose(index: Int) {
 pub fn set_tempo(tempo: Tempo) { @saved.change(it => it.tempo = tempo) }
 
 pub fn set_walk(seconds: Walk?) { @saved.change(it => it.walk = seconds) }
+
+pub fn set_move(move: Move) { @saved.change(it => it.move = move) }
 
 pub fn adopt(theirs: Choice) { @saved.set(theirs) }

@@ -6,6 +6,7 @@ import ../state/player
 import ../state/proposals
 import ../state/screen
 import ./keepsakes { Keepsakes }
+import ./move { MoveField }
 import ./sheet_music { SheetMusic }
 import ./transport { HearButton }
 import ./walk { Timetable, WalkField }
@@ -33,6 +34,7 @@ pub view Ceremony() {
       <div class="spread">
         <div class="stack plans">
           <WalkField/>
+          if proposals.unmoved is some(unmoved) { <MoveField pairing={pairing} unmoved={unmoved}/> }
           <Timetable piece={piece}/>
           <Keepsakes piece={piece} shown={@shown}/>
         </div>
