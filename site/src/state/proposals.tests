@@ -1,10 +1,10 @@
 import json
 import test_tabs { css, open_blank_tab, open_tab }
-import ../entering { enter_walk, settle_on }
+import ../entering { choose_move, enter_walk, settle_on }
 import ../listening { FakeSpeaker, listen, tones }
 import ../music/wedding { sample_wedding }
 import ../processional/model
-import ../reading { choice_of, fit_of }
+import ../reading { choice_of, fit_of, move_of }
 import ../sound/reading_back { midi_notes }
 import ../sound/speaker { Speaker }
 
@@ -73,4 +73,25 @@ test "a choice that was saved before there were walks keeps its pace, and has no
   tab.store(:local, "choice", `{"timing":null,"tempo":80}`)
   tab.visit("/")
   expect choice_of(tab) == "No. 1 at 80" and tab.value("The walk") == ""
+}
+
+test "the move survives a reload, is shared by a browser's tabs, and is no step for Undo" {
+  set_time_limit(120s)
+  (hers, his) = (open_tab("/"), open_tab("/"))
+  choose_move(hers, 1)
+  expect hers.is_disabled("Undo") and move_of(his) == "Up 1 (3 flats)"
+  hers.type("Name of the first family", "The Okafors")
+  choose_move(his, -1)
+  hers.click("Undo")
+  expect hers.value("Name of the first family") == "The Lins"
+  hers.reload()
+  expect move_of(hers) == "Down 1 (5 flats)"
+}
+
+test "a choice that was saved before there were moves keeps its pace and walk, and has no move" {
+  tab = open_blank_tab()
+  tab.store(:local, "choice", `{"timing":null,"tempo":80,"walk":45}`)
+  tab.visit("/")
+  expect choice_of(tab) == "No. 1 at 80" and tab.value("The walk") == "0:45"
+  expect move_of(tab) == "No move (2 sharps)"
 }

@@ -1,6 +1,6 @@
 import test_tabs { BrowserTab, css, open_tab }
-import ../entering { enter_notes, enter_walk, notes_of, settle_on }
-import ../reading { choice_of, fit_of }
+import ../entering { choose_move, enter_notes, enter_walk, notes_of, settle_on }
+import ../reading { choice_of, fit_of, move_of }
 
 with test_tabs
 
@@ -117,4 +117,38 @@ test "a link from before there were walks leaves none" {
   tab.visit(address)
   expect tab.value("The walk") == "" and tab.value("Pace") == pace
   expect tab.texts(css(".timetable b")) == ["once"]
+}
+
+test "a link's move replaces the reader's, unless it's declined" {
+  set_time_limit(120s)
+  (answer, kept) =
+    each(("", "Up 1 (3 flats)"), ("Open", "Up 1 (3 flats)"), ("Cancel", "Down 1 (5 flats)"))
+  (sender, reader) = (open_tab("/"), open_tab("/", browser: "phone"))
+  choose_move(sender, 1)
+  if not answer.is_empty() {
+    choose_move(reader, -1)
+    reader.type("Name of the first family", "The Okafors")
+  }
+
+  reader.visit(link_from(sender))
+  if not answer.is_empty() { reader.click(answer) }
+  expect move_of(reader) == kept
+}
+
+// The page made this, with a walk of 0:45, before links had a move in them.
+const link_without_move = "/#tunes="
+  + "eyJmYW1pbGllcyI6W3siZmFtaWx5Ijp7Im5hbWUiOiJUaGUgTGlucyIsInRpdGxlIjoiSmFzbWluZSBGbG93ZXIiLCJ0"
+  + "dW5lIjp7Im5vdGVzIjpbXSwibWV0ZXIiOiJmb3VyX2ZvdXIiLCJwaWNrdXAiOjAsImFsbG93YW5jZSI6MywibWF5X2No"
+  + "YW5nZV9rZXkiOnRydWUsIm1heV9zbG93X2Rvd24iOnRydWV9fSwibm90ZXMiOiJDNCBFNCBHNDoyIn0seyJmYW1pbHki"
+  + "OnsibmFtZSI6IlRoZSBCYWtlcnMiLCJ0aXRsZSI6IkxvbmRvbiBCcmlkZ2UiLCJ0dW5lIjp7Im5vdGVzIjpbXSwibWV0"
+  + "ZXIiOiJmb3VyX2ZvdXIiLCJwaWNrdXAiOjAsImFsbG93YW5jZSI6MywibWF5X2NoYW5nZV9rZXkiOnRydWUsIm1heV9z"
+  + "bG93X2Rvd24iOnRydWV9fSwibm90ZXMiOiJDNCBFNCBHNDoyIn1dLCJjaG9pY2UiOnsidGVtcG8iOjEwNCwid2FsayI6"
+  + "NDV9fQ"
+
+test "a link from before there were moves leaves none" {
+  (address, walk) = each((older_link, ""), (link_without_move, "0:45"))
+  tab = open_tab("/")
+  choose_move(tab, 1)
+  tab.visit(address)
+  expect move_of(tab).starts_with("No move") and tab.value("The walk") == walk
 }
