@@ -1,5 +1,5 @@
 import test_tabs { BrowserTab, css, open_tab }
-import ../entering { enter_notes, enter_walk, settle_on }
+import ../entering { choose_move, enter_notes, enter_walk, settle_on }
 import ../listening { FakeSpeaker, listen, tones }
 import ../processional/examples { one_bar_each }
 import ../processional/model
@@ -68,9 +68,9 @@ test "the score is followed through each repeat to the closing bar, and the pair
   expect places[2] == places[3] and places[3] == places[4] and places[4] != places[5]
 }
 
-type Interruption = stop | other_pairing | other_tune | undo | longer_walk | faster_pace
+type Interruption = stop | other_pairing | other_tune | undo | longer_walk | faster_pace | move
 
-test "it stops for Stop, or if the pairing or the count changes, and doesn't start again" {
+test "it stops for Stop, or if the pairing, the count or the move changes, and doesn't start again" {
   set_time_limit(120s)
   tab = open_short_piece()
   tab.click(by_score)
@@ -83,6 +83,7 @@ test "it stops for Stop, or if the pairing or the count changes, and doesn't sta
     :undo => tab.click("Undo")
     :longer_walk => enter_walk(tab, "0:21")
     :faster_pace => tab.type("Pace", "62")
+    :move => choose_move(tab, 1)
   }
 
   sent = tones().size
@@ -106,6 +107,26 @@ test "it carries on through a new pace, walk, name or part that leaves the count
   listen(2s)
   expect is_playing(tab) and tones()[sent..sent + 2].map(it => it.pitch) == [81, 76]
   expect tones()[sent + 1].seconds == 1.0 and tab.count(css(".sheet-music .playhead")) == 1
+}
+
+test "it's heard in its new key, while the loop carries on in the old one" {
+  set_time_limit(120s)
+  tab = open_tab("/")
+  tab.click(by_score)
+  choose_move(tab, 1)
+  expect not is_playing(tab) and tones()[0].pitch == 81
+
+  var sent = tones().size
+  tab.click(by_score)
+  expect is_playing(tab) and tones()[sent].pitch == 82
+
+  sent = tones().size
+  tab.click(css(".transport button", text: "Flute alone"))
+  silences = Speaker.silence.calls.size
+  choose_move(tab, 2)
+  listen(1s)
+  expect tones()[sent..sent + 4].map(it => it.pitch) == [81, 83, 81, 79]
+  expect Speaker.silence.calls.size == silences
 }
 
 test "the loop and the processional each silence the other" {

@@ -1,6 +1,6 @@
 import math { tau }
 import test_tabs { becomes_true, css, open_tab }
-import ../entering { enter_notes, enter_walk, field }
+import ../entering { choose_move, enter_notes, enter_walk, field }
 import ../matching/search
 import ../music/wedding { sample_wedding }
 import ../processional/model
@@ -110,6 +110,27 @@ test "a recording has the repaired note in place of the written one, alone and t
   for from_ms in [200, 4200] {
     expect loudness(wav, from_ms, 523.0) > 0.08 and loudness(wav, from_ms, 494.0) < 0.02
   }
+}
+
+// B♭5 is 932 Hz, and B♭3 is 233 Hz.
+test "a recording follows the move, through to the closing bar" {
+  set_time_limit(120s)
+  tab = open_tab("/")
+  for side in ["first", "second"] { enter_notes(tab, side, "A4:2") }
+  tab.type("Pace", "120")
+  choose_move(tab, 1)
+  tab.click("Save a recording")
+  expect becomes_true(60s, () => tab.downloads().size == 1)
+  wav = tab.downloads()[0].body
+  for ms in [200, 4200, 6200] {
+    expect loudness(wav, ms, 932.3) > 0.08 and loudness(wav, ms, 880.0) < 0.02
+  }
+
+  for ms in [2200, 4200, 6200] {
+    expect loudness(wav, ms, 233.1) > 0.05 and loudness(wav, ms, 220.0) < 0.03
+  }
+
+  expect wav.size == 44 + 4 * 32_000 * (8 + 2)
 }
 
 test "a recording that would be too long is refused" {

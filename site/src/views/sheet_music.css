@@ -2,6 +2,7 @@
 p { margin: 0; overflow-wrap: anywhere; }
 
 .edition { margin-top: 0.25rem; color: var(--muted-foreground); text-align: center; text-wrap: balance; }
+.moved { font: italic 1rem var(--font-heading); text-align: center; }
 
 .credits { display: flex; align-items: end; justify-content: space-between; gap: 1rem; margin-top: 0.5rem; }
 .pace { flex: none; font: 600 1.1rem var(--font-heading); }

@@ -35,6 +35,10 @@ pub view SheetMusic(pairing: Pairing, piece: Processional, shown: Edition, width
     <header>
       <Titles pairing={pairing}/>
       <p class="edition">"A processional for flute and strings · {shown.title}"</p>
+      if piece.moved_by != 0 {
+        way = if piece.moved_by > 0 { "up" } else { "down" }
+        <p class="moved">"Moved {way} {piece.moved_by.abs().with_noun("semitone", "semitones")}"</p>
+      }
       <div class="credits">
         <p class="pace">
           <svg viewBox="-6 -22 13 27" role="img" aria-label="A quarter note">

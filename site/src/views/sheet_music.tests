@@ -1,5 +1,6 @@
 import test_tabs { BrowserTab, css, open_tab }
-import ../entering { choose_song, enter_notes, enter_walk, settle_on }
+import ../engraving/glyphs
+import ../entering { choose_move, choose_song, enter_notes, enter_walk, settle_on }
 import ../reading { numbers }
 
 with test_tabs
@@ -76,4 +77,58 @@ test "a part has one staff, on which silent bars are joined" {
   tab.click("Strings part")
   expect tab.texts(sheet("[data-section=flute] .long-rest")) == ["8"]
   expect on_each_staff(tab, "first", ".bar") == [0, 33 - 7] and tab.count(sheet(".mark")) == 4
+}
+
+// The sharps on each staff of each line. Flats count as negative.
+fn signature_on(tab: BrowserTab) -> F64 {
+  counts = [1, -1].map(it => tab.count(sheet(".sign[d='{glyphs.accidental(it)}']")))
+  F64(Int(counts[0]) - counts[1]) / F64(tab.count(sheet(".voice")))
+}
+
+// A♭5 is 24 above the treble's middle line, and A♭3 is 16 above the bass's.
+test "a moved score says so, and has its new key signature and the same bars and rings" {
+  tab = open_tab("/")
+  choose_move(tab, 1)
+  expect tab.texts(sheet("header .moved")) == ["Moved up 1 semitone"] and signature_on(tab) == -3.0
+  expect on_each_staff(tab, "second", ".bar") == [26, 26]
+  expect on_each_staff(tab, "second", ".mark") == [2, 2]
+  expect tab.count(sheet(".side-second .mark[cy='-24']")) == 2
+  expect tab.count(sheet(".side-first .mark[cy='-16']")) == 2
+
+  for (move, heading, sharps) in [(-2, "down 2", 0.0), (4, "up 4", 6.0), (-6, "down 6", -4.0)] {
+    choose_move(tab, move)
+    expect tab.texts(sheet(".moved")) == ["Moved {heading} semitones"]
+    expect signature_on(tab) == sharps
+  }
+
+  choose_move(tab, 0)
+  expect tab.count(sheet(".moved")) == 0 and signature_on(tab) == 2.0
+}
+
+test "both parts follow the move, on paper too" {
+  set_time_limit(120s)
+  tab = open_tab("/")
+  enter_walk(tab, "2:00")
+  choose_move(tab, -1)
+  for (edition, label) in [
+    ("Flute part", "Print the flute part"),
+    ("Strings part", "Print the strings part"),
+  ] {
+    tab.click(edition)
+    tab.click(label)
+    tab.set_printing(true)
+    expect tab.is_visible("Moved down 1 semitone") and tab.is_visible("Play 4 times")
+    expect signature_on(tab) == -5.0 and not tab.is_visible("Move the piece")
+    tab.set_printing(false)
+    expect tab.is_visible("Move the piece")
+  }
+}
+
+test "a move that can't be used isn't in the heading" {
+  tab = open_tab("/")
+  choose_move(tab, 3)
+  settle_on(tab, 2, 104)
+  expect tab.texts(sheet(".moved")) == ["Moved up 3 semitones"] and signature_on(tab) == -1.0
+  for side in ["first", "second"] { enter_notes(tab, side, "C3 C6") }
+  expect tab.count(sheet(".moved")) == 0 and signature_on(tab) == 0.0
 }
