@@ -49,6 +49,8 @@ pub fn Piece.is_first(self) -> Bool { @start == @note.start }
 
 pub fn Piece.is_last(self) -> Bool { @start + @length == @note.start + @note.length }
 
+pub fn Piece.is_dotted(self) -> Bool { @silent_bars == 0 and @length % 3 == 0 }
+
 // An altered note has just one mark, however many pieces it's in.
 pub fn Piece.mark(self) -> Int? {
   if @is_first() { @note.altered_from } else { none }

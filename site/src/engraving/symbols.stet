@@ -7,6 +7,10 @@ import ./systems { System }
 // The height from a line to the next space.
 pub const step_height = 4.0
 
+// A ring's line is 2 wide, so it reaches 1 beyond this.
+pub const ring_radius = 9.0
+pub const dot_radius = 1.5
+
 const stem_length = 26.0
 const head_radius = 4.5
 const beam_gap = 6.0
@@ -28,6 +32,13 @@ pub data Symbol {
   ghost: Ghost? = none,
   stem: Stem? = none,
   beams: List<Line> = [],
+}
+
+// A dot always goes in a space, and outside its note's ring.
+pub fn Symbol.dot(self) -> (F64, F64)? {
+  if not @piece.is_dotted() { return none }
+  distance = if @piece.mark() is none { 9.0 } else { ring_radius + 4.5 }
+  (@x + distance, (@y / 8.0).ceil() * 8.0 - step_height)
 }
 
 fn height_of(staff: Staff, pitch: Int) -> F64 {

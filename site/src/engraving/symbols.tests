@@ -1,6 +1,6 @@
 import ../matching/pairing { Pairing }
 import ../matching/part { Part, Placement }
-import ../matching/samples { repaired, tune_of, wild_pairing }
+import ../matching/samples { repaired, tune_of, wild_pairing, wild_tune }
 import ../music/key { Key }
 import ../music/tune { Note, Pitch, Tune }
 import ./sight_reading { Habits }
@@ -69,6 +69,36 @@ test "a musician reads the pitches played and given up, wherever the lines break
           habits = Habits { forgets_at_line_end, heeds_gray_signs }
           expect sight_reading.pitches_on(staff, lines, habits) == meant
         }
+      }
+    }
+  }
+}
+
+// Every note that may be altered is, and half of the notes are dotted.
+fn ringed_staff(seed: Int, has_ghosts: Bool) -> Staff {
+  wild = wild_tune(seed, 16)
+  notes = wild.notes.map(it => Note { ..it, length: [3, 1, 6, 2, 12, 4, 24, 8][it.length % 8] })
+  var part = Part(Tune { ..wild, notes, allowance: 8 }, Placement {})
+  for index in 0..notes.size { _ = part.alter(index, 1) }
+  Staff { ..Staff.of(part, :treble, Key { sharps: seed % 12 - 5 }), has_ghosts }
+}
+
+// A ring reaches 10 from its center, and a dot 1.5. A double bar is 4 wide.
+test "no dot touches a ring, and a ringed note's dot has room before what follows" (
+  seed: u32,
+  has_ghosts: Bool,
+) {
+  staves = List.filled_by(1 + seed % 2, i => ringed_staff(Int(seed) + i, has_ghosts))
+  for system in systems.lay_out(staves, 320.0 + F64(seed % 400)) {
+    placed = place(staves[0], system)
+    for symbol in placed {
+      (x, y) = symbol.dot() else continue
+      for ringed in placed.filter(it => it.piece.mark() is not none) {
+        expect (x - ringed.x).hypot(y - ringed.y) >= 10.0 + 1.5 + 1.0
+      }
+
+      if symbol.piece.mark() is not none {
+        expect x + 1.5 + 4.0 <= system.edge_at(symbol.piece.start + symbol.piece.length)
       }
     }
   }

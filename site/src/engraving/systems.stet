@@ -75,12 +75,18 @@ fn next_break(staves: [Staff], from: Int, end: Int, room: F64) -> Int {
 // A rest of many bars gets the room of this many ticks, at most.
 const longest_spaced = 128
 
+// The least room after a note whose dot is outside its ring.
+const ringed_dot_room = 20.0
+
 fn slots(staves: [Staff], from: Int, to: Int) -> List<Slot> {
   pieces = staves.flat_map(staff => staff.pieces(from, to)).sorted_by(piece => piece.start)
-  var leads = Map<Int, F64>()
+  var leads = Map<Int, F64>(), ringed_dots = Set<(Int, Int)>()
   for piece in pieces {
     edit lead = leads.get_or_insert(piece.start, 0.0)
     lead = max(lead, room_before(piece, staves[0]))
+    if piece.is_dotted() and piece.mark() is not none {
+      ringed_dots.add((piece.start, piece.start + piece.length))
+    }
   }
 
   times = leads.keys() + [to]
@@ -88,7 +94,9 @@ fn slots(staves: [Staff], from: Int, to: Int) -> List<Slot> {
   for time, lead in leads {
     gap = if staves.any(staff => staff.has_bar_line(time)) { 4.0 } else { 0.0 }
     next = times[found.size + 1]
-    after = 3.0 + 5.0 * F64(min(next - time, longest_spaced)).sqrt() + sign_room(staves[0], next)
+    least = if ringed_dots.has((time, next)) { ringed_dot_room } else { 0.0 }
+    usual = 3.0 + 5.0 * F64(min(next - time, longest_spaced)).sqrt()
+    after = max(usual, least) + sign_room(staves[0], next)
     found.push(Slot { time, before: gap + lead, after })
   }
 

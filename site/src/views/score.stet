@@ -120,7 +120,7 @@ view Label(pairing: Pairing, side: Side, y: F64) {
 view Mark(staff: Staff, symbol: Symbol, ghost: Ghost) {
   <g class="mark" data-note={symbol.piece.note.index + 1}>
     <title>"Note {symbol.piece.note.index + 1} was {staff.key.name_of(ghost.pitch)}"</title>
-    <circle cx={symbol.x} cy={symbol.y} r="9"/>
+    <circle cx={symbol.x} cy={symbol.y} r={symbols.ring_radius}/>
     <g class="given-up">
       <path
         class="head"

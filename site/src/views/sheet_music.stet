@@ -169,7 +169,7 @@ view Written(staff: Staff, symbol: Symbol, system: System, is_heard: Bool) {
   (piece, x, y) = (symbol.piece, symbol.x, symbol.y)
 
   if piece.mark() is some(was) {
-    <circle class="mark" data-note={piece.note.index + 1} cx={x} cy={y} r="9">
+    <circle class="mark" data-note={piece.note.index + 1} cx={x} cy={y} r={symbols.ring_radius}>
       <title>"Note {piece.note.index + 1} was {staff.key.name_of(was)}"</title>
     </circle>
   }

@@ -132,3 +132,21 @@ test "a move that can't be used isn't in the heading" {
   for side in ["first", "second"] { enter_notes(tab, side, "C3 C6") }
   expect tab.count(sheet(".moved")) == 0 and signature_on(tab) == 0.0
 }
+
+test "a ringed dotted note's dot is clear of its ring, in every score" {
+  set_time_limit(120s)
+  tab = open_tab("/")
+  choose_song(tab, "first", "Row, Row, Row Your Boat")
+  choose_song(tab, "second", "Auld Lang Syne")
+  for (edition, score) in [
+    ("Full score", ".score"),
+    ("Full score", "[data-section=flute]"),
+    ("Flute part", "[data-section=flute]"),
+  ] {
+    tab.click(edition)
+    mark = "{score} .side-second .mark[data-note='14']"
+    ring = tab.bounding_box(css(if score == ".score" { "{mark} > circle" } else { mark }))
+    dot = tab.bounding_box(css("{mark} + .ink .dot"))
+    expect ring.x + ring.width + dot.width / 2.0 < dot.x < ring.x + 1.5 * ring.width
+  }
+}

@@ -77,9 +77,8 @@ pub view NoteSymbol(symbol: Symbol, system: System, is_heard: Bool) {
       transform="translate({x} {y})"
       d={if is_rest { glyphs.rest(value) } else { glyphs.head(value) }}
     />
-    if value % 3 == 0 {
-      // A dot always goes in a space.
-      <circle cx={x + 9.0} cy={(y / 8.0).ceil() * 8.0 - step_height} r="1.5"/>
+    if symbol.dot() is some((dot_x, dot_y)) {
+      <circle class="dot" cx={dot_x} cy={dot_y} r={symbols.dot_radius}/>
     }
     if symbol.accidental is some(semitones) {
       <path transform="translate({x - 10.5} {y})" d={glyphs.accidental(semitones)}/>
