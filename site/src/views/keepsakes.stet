@@ -9,6 +9,7 @@ import ../sound/passage { Passage, Tempo }
 import ../sound/recording
 import ../state/paper
 import ../state/player
+import ../state/proposals
 
 // A recording is made in memory, and a longer one could be too much for a phone.
 const most_minutes = 6
@@ -37,7 +38,10 @@ action save_recording(music: Passage, tempo: Tempo) {
   skip if running
 
   if recording.seconds_of(music, tempo) > F64(60 * most_minutes) {
-    toasts.show("A recording can last up to {most_minutes} minutes. Try a faster pace, or MIDI.")
+    shorter = if proposals.wanted.walk is none { "" } else { "a shorter walk, " }
+    toasts.show(
+      "A recording can last up to {most_minutes} minutes. Try {shorter}a faster pace, or MIDI."
+    )
     return
   }
 

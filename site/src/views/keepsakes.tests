@@ -144,7 +144,7 @@ test "a recording that would be too long is refused" {
 }
 
 // With no walk it would last 4:32, and Together again adds 2:12.
-test "the repeats count toward a recording's six minutes" {
+test "the repeats count toward a recording's six minutes, so a shorter walk is suggested" {
   set_time_limit(120s)
   tab = open_tab("/")
   enter_notes(tab, "second", "C")
@@ -152,7 +152,9 @@ test "the repeats count toward a recording's six minutes" {
   tab.type("Pace", "60")
   enter_walk(tab, "5:00")
   tab.click("Save a recording")
-  expect tab.is_visible("A recording can last up to 6 minutes. Try a faster pace, or MIDI.")
+  expect tab.is_visible(
+    "A recording can last up to 6 minutes. Try a shorter walk, a faster pace, or MIDI."
+  )
 }
 
 // A page test gives up on a call to the browser that takes over five seconds. Each note lasts 400
