@@ -33,8 +33,11 @@ fn Key.distance_from_home(self, pitch: Int) -> Int {
 }
 
 // The signature of the same music, some semitones higher. Each semitone is seven steps round the
-// circle of fifths.
+// circle of fifths. A Key's range leaves one signature for each scale, which is the simplest.
 pub fn Key.moved(self, semitones: Int) -> Key {
+  // A note is in the new scale exactly when it was in the old one.
+  claim every pitch: u8 { result.has(pitch + semitones) == @has(pitch) }
+
   Key { sharps: (@sharps + 7 * semitones + 5).floor_mod(12) - 5 }
 }
 
@@ -70,7 +73,11 @@ pub fn Key.accidental_at(self, step: Int) -> Int {
 // As in "3 flats".
 pub fn Key.signature_text(self) -> Text {
   if @sharps == 0 { return "no sharps or flats" }
-  if @sharps > 0 { @sharps.with_noun("sharp", "sharps") } else { (-@sharps).with_noun("flat", "flats") }
+  if @sharps > 0 {
+    @sharps.with_noun("sharp", "sharps")
+  } else {
+    (-@sharps).with_noun("flat", "flats")
+  }
 }
 
 // Names a pitch, as in "F♯4". The octave below C0 is -1.

@@ -1,5 +1,5 @@
 // The whole piece: each tune alone, both together as often as is needed, and a closing bar.
-import ../matching/pairing { Pairing }
+import ../matching/pairing { Instrument, Pairing }
 import ../music/key { Key }
 import ../sound/passage { Section }
 import ./movement { Movement }
@@ -17,6 +17,18 @@ pub data Processional {
   moved_by: Int = 0,
 } where closing.signature == together.signature
 
+// Whether an instrument could play all of its notes, this many semitones higher.
+pub spec fn Processional.is_in_range(self, instrument: Instrument, semitones: Int) -> Bool {
+  @flute_alone.is_in_range(instrument, semitones)
+    and @strings_alone.is_in_range(instrument, semitones)
+    and @together.is_in_range(instrument, semitones)
+    and @closing.is_in_range(instrument, semitones)
+}
+
+pub spec fn Processional.is_playable(self, semitones: Int) -> Bool {
+  @is_in_range(:flute, semitones) and @is_in_range(:strings, semitones)
+}
+
 // It's none if a tune has no note.
 pub fn Processional.of(pairing: Pairing) -> Processional? {
   claim (result is none) == (pairing.first.tune.is_silent() or pairing.second.tune.is_silent())
@@ -27,7 +39,10 @@ pub fn Processional.of(pairing: Pairing) -> Processional? {
       and piece.together.is_section_of(pairing, :together)
       and piece.closing.closes(pairing)
       and piece.times == 1
+      and piece.moved_by == 0
   }
+
+  claim if result is some(piece) and pairing.is_playable() { piece.is_playable(0) }
 
   closing = try Movement.closing(pairing)
   Processional {

@@ -33,18 +33,56 @@ pub fn Movement.notes(self, instrument: Instrument) -> read List<Played> {
   if instrument == :flute { @flute } else { @strings }
 }
 
-// Whether an instrument's notes would all be in its range, this many semitones higher.
+// Whether the flute's notes would be from C4 to C7, or the strings' from C2 to C6, this many
+// semitones higher.
+pub spec fn Movement.is_in_range(self, instrument: Instrument, semitones: Int) -> Bool {
+  (lowest, highest) = if instrument == :flute { (60, 96) } else { (36, 84) }
+  every note in @notes(instrument) {
+    if note.pitch is some(pitch) { lowest <= pitch + semitones <= highest }
+  }
+}
+
 pub fn Movement.suits(self, instrument: Instrument, semitones: Int) -> Bool {
+  claim result == @is_in_range(instrument, semitones)
+
   @notes(instrument).all(note => {
     note.pitch is not some(pitch) or instrument.lowest <= pitch + semitones <= instrument.highest
   })
 }
 
+// Whether it has another's meter, bars, rhythms, rests and rings, with every pitch this much
+// higher.
+pub spec fn Movement.is_above(self, other: Movement, semitones: Int) -> Bool {
+  @signature == other.signature
+    and @bars == other.bars
+    and are_above(@flute, other.flute, semitones)
+    and are_above(@strings, other.strings, semitones)
+}
+
+spec fn are_above(notes: [Played], others: [Played], semitones: Int) -> Bool {
+  notes.size == others.size and every i in 0..notes.size {
+    (note, other) = (notes[i], others[i])
+    note == Played { ..other, pitch: note.pitch, altered_from: note.altered_from }
+      and is_above(note.pitch, other.pitch, semitones)
+      and is_above(note.altered_from, other.altered_from, semitones)
+  }
+}
+
+spec fn is_above(pitch: Int?, other: Int?, semitones: Int) -> Bool {
+  if other is some(was) { pitch is some(now) and now == was + semitones } else { pitch is none }
+}
+
 pub fn Movement.moved(self, semitones: Int) -> Movement {
+  proved require @is_in_range(:flute, semitones) and @is_in_range(:strings, semitones)
+  claim result.is_above(self, semitones)
+  claim result.is_in_range(:flute, 0) and result.is_in_range(:strings, 0)
+
   Movement { ..self, flute: raised(@flute, semitones), strings: raised(@strings, semitones) }
 }
 
 fn raised(notes: [Played], semitones: Int) -> List<Played> {
+  claim are_above(result, notes, semitones)
+
   notes.map(note => Played {
     ..note,
     pitch: note.pitch.map(it => it + semitones),
