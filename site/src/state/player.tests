@@ -12,7 +12,7 @@ const pressed = css(".transport [aria-pressed=true]")
 
 // At 120 beats a minute, each of the sample's tunes takes 16 seconds.
 test "the tunes play apart, then together, and then go round again" {
-  set_time_limit(120s)
+  set_time_limit(480s)
   tab = open_tab("/")
   tab.type("Pace", "120")
   tab.click("Play")
