@@ -117,17 +117,19 @@ These are **proved**, for every call that returns. No proof covers what a view d
 - **Locked notes keep their place.** In any pairing, every note has its written order and rhythm, and a locked note has its written pitch, apart from what's done to the whole tune. No other note moves by more than a whole tone.
 - **An edit by hand leaves each locked note as it was.** Adding, deleting, raising, lowering or resizing a note touches no other, and the locked notes keep their pitches, lengths and order. A padlock or a tally's Lock button changes just that lock, and a new meter changes no note.
 - **A lost lock is noticed.** The check on typed notes passes exactly when the old locked notes are all among the new ones, still locked and in order. That the page then asks is only tested.
-- **A refusal is honored.** A tune that may not slow down keeps its written lengths. One that may not change key moves only by octaves, apart from its marked repairs.
+- **A refusal is honored.** A tune that may not slow down keeps its written lengths. One that may not change key moves only by octaves, apart from its marked repairs, and its processional is never moved.
 - **Every altered note is marked, and the tallies match.** In the list of notes that the score is drawn from, a note has a mark exactly when its pitch was altered, and the mark names the old pitch. A family's tally is the number of its marks, and it's charged for those, its key, its speed and its wait as the table says.
 - **Neither tune exceeds its allowance.** The locks, allowances and refusals in each pairing are those that the search was given. Every plan of repairs that it makes keeps to them, so carrying one out never panics.
 - **The tunes sound together.** In every pairing, both sound at once for at least two thirds of the smaller sounding time, and some note of one staff is heard during a note of the other.
-- **Every note can be played.** Each note of a pairing, repaired or not, is within its instrument's range.
+- **Every note can be played.** Each note of a pairing, repaired or not, is within its instrument's range. So is each note of its processional, moved or not.
 - **Pairings are in order of their total cost,** lowest first. A total is the sum of the clashes, the notes outside the key and both families' concessions.
 - **The search comes back with a full list.** It always ends. If each tune has a note that isn't a rest, there are five pairings with different timings, or else one for every timing that's allowed. Tunes without rests get at least one, if either lasts five beats or their pickups are equal.
 - **Every allowed delay, speed and key is listed for the search.** Its lists have exactly the timings that are allowed above, and every allowed change of key that fits the instrument, with either family on the flute. Any tune fits either instrument in its own key.
-- **The processional has its form.** Each section has its tunes' notes, repairs and marks as the pairing does, in the fewest whole bars of its host, on the host's bar lines. The closing bar has one unmarked note for each player, at the pitch described above. There's a processional whenever both tunes have a note.
+- **The processional has its form.** Before any move, each section has its tunes' notes, repairs and marks as the pairing does, in the fewest whole bars of its host, on the host's bar lines. The closing bar has one unmarked note for each player, at the pitch described above. There's a processional whenever both tunes have a note.
 - **The closing bar never begins before the walk ends, and Together is never repeated needlessly.** With any fewer times it would begin too early, and with no walk it's played once.
 - **"Fit the pace" finds the nearest pace that fits,** the slower on a tie, and finds none only if none on the slider fits.
+- **A move gives the same music in another key.** Every pitch of every section and of the closing bar moves by the same semitones, as does the old pitch of each ring. No rhythm, rest, ring, meter, bar, repeat or time changes. The new signature has the moved scale, with at most five flats or six sharps.
+- **A move is refused only if it has to be:** when a note would leave its range, or a tune may not change key. Then, as with no move, the processional is exactly as it was.
 - **Every bar is exactly full, and both staves share every bar line.** The symbols for any stretch of a staff fill it with no gap or overlap, and none crosses a bar line but a rest of whole bars. Each is part of a note at that note's time, or a rest where there's no note. That the lines on the page cover the whole staff is only tested.
 - **What's played has exactly the score's notes.** In each section of the loop, an instrument that plays is given the pitches, starts and lengths of its staff, repairs included, and nothing else. The processional's staves and its sound have the same notes: each solo, Together as many times as the count says, and the closing bar, end to end.
   - The MIDI file's bytes spell out just those notes, the pace, the key signature and each change of meter.
@@ -141,13 +143,14 @@ These are **only tested**:
 - That the search goes through all of its lists, and finds the cheapest. Its repairs are compared with every possible choice on small tunes, and with a model on tunes of up to 96 notes, with any allowance. The search is compared with one that takes no shortcuts and lists its own timings and keys, on generated tunes of up to 40 notes, six pairs from the songbook, and one pair of 96 notes each.
 - That the loop starts each section at the top and gets to its end, and the notes' times in seconds, there, in the processional and in a recording.
 - That the processional plays once, is followed on its score, stops when it should and never overlaps the loop.
+- That the page offers just the steps that are allowed, names their signatures, and gives the moved piece to the score, its heading, the speaker and the files, but not to the pairing's score or loop. The model's notes and keys are compared with the MIDI file for every step.
 - Reading a walk, the times that are shown, and the bar numbers. The form is also compared with a model that works a tick at a time.
 - That the MIDI bytes are in the right format. A reader of our own reads them back, and no other program has.
 - The synthesizer, the mixing of the batches and the WAV file. Tests measure the pitches in real recordings, including a repaired note's, and every note of two tunes of 96. Nobody has judged the sound by ear.
-- The engraving. A model musician reads the played and given-up pitches back from generated scores, wherever the lines break. It also counts out the full score and each part, with their ties, long rests and repeats, and has to play the model's processional.
+- The engraving. A model musician reads the played and given-up pitches back from generated scores, wherever the lines break. It also counts out the full score and each part, with their ties, long rests and repeats, and has to play the model's processional, moved or not. Dots are measured against rings.
 - What's printed. Tests check what the print styles show, and a few PDFs from Chromium were looked at.
 - The questions before work is lost, and the advice when there's no pairing.
-- Typed notes, undo, saving and links, including that a reload or an accepted link shows and plays the same pairing at the same pace, with the same walk.
+- Typed notes, undo, saving and links, including that a reload or an accepted link shows and plays the same pairing at the same pace, with the same walk and move.
 
 The rest of the search's sums and indexes are **checked at run time**, so it isn't proved that the search as a whole never panics.
 
@@ -155,8 +158,8 @@ The search runs after every edit. It took about 30 ms for the sample, 150 ms for
 
 ## The code
 
-In site/src, `music/` has tunes and keys, `matching/` has the search, `processional/` has the whole piece and its fit to the walk, and `engraving/` lays out the staves. None of those has vars or views. `sound/` has the instruments and the files, `state/` has what the page remembers, and `views/` draws it.
+In site/src, `music/` has tunes and keys, `matching/` has the search, `processional/` has the whole piece, its fit to the walk and its move, and `engraving/` lays out the staves. None of those has vars or views. `sound/` has the instruments and the files, `state/` has what the page remembers, and `views/` draws it.
 
-The main claims are in `matching/part.stet`, `matching/search.stet`, `music/editing.stet`, `music/losses.stet`, `processional/movement.stet`, `processional/walk.stet`, `engraving/pieces.stet` and `sound/passage.stet`. The tests' models are `matching/model.tests`, `matching/pricing.tests`, `processional/model.tests`, `engraving/sight_reading.tests` and `sound/reading_back.tests`, which have to stay apart from the code that they check.
+The main claims are in `matching/part.stet`, `matching/search.stet`, `music/editing.stet`, `music/losses.stet`, `processional/movement.stet`, `processional/walk.stet`, `processional/moving.stet`, `engraving/pieces.stet` and `sound/passage.stet`. The tests' models are `matching/model.tests`, `matching/pricing.tests`, `processional/model.tests`, `engraving/sight_reading.tests` and `sound/reading_back.tests`, which have to stay apart from the code that they check.
 
-It uses Stet's look, icons, tabs, menus, dialog, toasts, tooltips, shortcuts and undo. It leaves out extra/data_table, since the pairings are five tabs whose order mustn't be changed by sorting, and a tally or the processional's times are a short list of labels and figures. It leaves out combobox, since twelve songs fit in a menu, and extra/zoomable, since the score is broken into lines to fit the window.
+It uses Stet's look, icons, tabs, menus, dialog, toasts, tooltips, shortcuts and undo. It leaves out extra/data_table, since the pairings are five tabs whose order mustn't be changed by sorting, and a tally or the processional's times are a short list of labels and figures. It leaves out combobox, since twelve songs fit in a menu and thirteen moves in a select, and extra/zoomable, since the score is broken into lines to fit the window.
