@@ -112,36 +112,36 @@ The search keeps to these rules:
 
 ## The rules that it keeps
 
-These are **proved**, for every call that returns. No proof covers what a view draws, or what a button passes to the proved code.
+These are **proved** of the code that works out the music, whenever it gives an answer. No proof covers what the page then draws, such as the rings and the key signature, or what a button passes to that code.
 
 - **Locked notes keep their place.** In any pairing, every note has its written order and rhythm, and a locked note has its written pitch, apart from what's done to the whole tune. No other note moves by more than a whole tone.
-- **An edit by hand leaves each locked note as it was.** Adding, deleting, raising, lowering or resizing a note touches no other, and the locked notes keep their pitches, lengths and order. A padlock or a tally's Lock button changes just that lock, and a new meter changes no note.
-- **A lost lock is noticed.** The check on typed notes passes exactly when the old locked notes are all among the new ones, still locked and in order. That the page then asks is only tested.
+- **The editor's tools leave each locked note as it was.** Adding, deleting, raising, lowering or resizing a note touches no other, and the locked notes keep their pitches, lengths and order. A padlock or a tally's Lock button changes just that lock, and a new meter changes no note.
+- **Typed notes are checked for lost locks.** The check passes exactly when the old locked notes are all among the new ones, still locked and in order. That the page then asks is only tested.
 - **A refusal is honored.** A tune that may not slow down keeps its written lengths. One that may not change key moves only by octaves, apart from its marked repairs, and its processional is never moved.
-- **Every altered note is marked, and the tallies match.** In the list of notes that the score is drawn from, a note has a mark exactly when its pitch was altered, and the mark names the old pitch. A family's tally is the number of its marks, and it's charged for those, its key, its speed and its wait as the table says.
-- **Neither tune exceeds its allowance.** The locks, allowances and refusals in each pairing are those that the search was given. Every plan of repairs that it makes keeps to them, so carrying one out never panics.
+- **Every altered note is marked, and the tallies match.** In a pairing, a note has a mark exactly when its pitch was altered, and the mark names the old pitch. A family's tally is the number of its marks, and it's charged for those, its key, its speed and its wait as the table says.
+- **Neither tune exceeds its allowance.** Each pairing keeps to the locks, allowances and refusals that the search was given.
 - **The tunes sound together.** In every pairing, both sound at once for at least two thirds of the smaller sounding time, and some note of one staff is heard during a note of the other.
 - **Every note can be played.** Each note of a pairing, repaired or not, is within its instrument's range. So is each note of its processional, moved or not.
-- **Pairings are in order of their total cost,** lowest first. A total is the sum of the clashes, the notes outside the key and both families' concessions.
+- **Pairings are in order of their total cost,** lowest first. A total is the sum of the clashes, the notes outside the key and both families' concessions. Counting those clashes and notes is only tested.
 - **The search comes back with a full list.** It always ends. If each tune has a note that isn't a rest, there are five pairings with different timings, or else one for every timing that's allowed. Tunes without rests get at least one, if either lasts five beats or their pickups are equal.
-- **Every allowed delay, speed and key is listed for the search.** Its lists have exactly the timings that are allowed above, and every allowed change of key that fits the instrument, with either family on the flute. Any tune fits either instrument in its own key.
-- **The processional has its form.** Before any move, each section has its tunes' notes, repairs and marks as the pairing does, in the fewest whole bars of its host, on the host's bar lines. The closing bar has one unmarked note for each player, at the pitch described above. There's a processional whenever both tunes have a note.
+- **The search is given every allowed delay, speed and key.** That's exactly the timings that are allowed above, and every allowed change of key that fits the instrument, with either family on the flute. Any tune fits either instrument in its own key. That the search then finds the cheapest is only tested.
+- **The processional has its form.** Before any move, each section has its tunes' notes, repairs and marks as the pairing does, in the fewest whole bars of its host, on the host's bar lines. Working out where those bar lines fall, after a pickup and a wait, is only tested. The closing bar has one unmarked note for each player, at the pitch described above. There's a processional whenever both tunes have a note.
 - **The closing bar never begins before the walk ends, and Together is never repeated needlessly.** With any fewer times it would begin too early, and with no walk it's played once.
 - **"Fit the pace" finds the nearest pace that fits,** the slower on a tie, and finds none only if none on the slider fits.
 - **A move gives the same music in another key.** Every pitch of every section and of the closing bar moves by the same semitones, as does the old pitch of each ring. No rhythm, rest, ring, meter, bar, repeat or time changes. The new signature has the moved scale, with at most five flats or six sharps.
 - **A move is refused only if it has to be:** when a note would leave its range, or a tune may not change key. Then, as with no move, the processional is exactly as it was.
-- **Every bar is exactly full, and both staves share every bar line.** The symbols for any stretch of a staff fill it with no gap or overlap, and none crosses a bar line but a rest of whole bars. Each is part of a note at that note's time, or a rest where there's no note. That the lines on the page cover the whole staff is only tested.
+- **In the processional, every bar is exactly full, and both staves share every bar line.** A staff's notes and rests leave no gap or overlap, and only a rest of whole bars crosses a bar line. Each note is written at its own time, and a rest only where there's no note. That the lines on the page cover the whole staff is only tested.
 - **What's played has exactly the score's notes.** In each section of the loop, an instrument that plays is given the pitches, starts and lengths of its staff, repairs included, and nothing else. The processional's staves and its sound have the same notes: each solo, Together as many times as the count says, and the closing bar, end to end.
   - The MIDI file's bytes spell out just those notes, the pace, the key signature and each change of meter.
-  - A recording hands the synthesizer each note once, in order, with its pitch and instrument. It does so in small batches, which keeps a long one quick.
-  - From wherever it starts, and while the pace is unchanged, the loop or the processional sends the speaker those pitches and instruments in order, with none skipped, repeated or added.
+  - A recording hands the synthesizer each note once, in order, with its pitch and instrument.
+  - While the pace is unchanged, the notes that do reach the speaker have those pitches and instruments, in order, with none skipped, repeated or added. That playing starts at the top, keeps time and gets to the end is only tested.
 
 These are **only tested**:
 
 - That the page draws those marks and shows those figures, that its controls make the right edits, and that it plays and saves the chosen pairing. Page tests count the rings, add up the displayed costs, check their order, and read back the loop and the MIDI file note by note.
 - That clashes and notes outside the key are counted as the table says, and that the octaves and the shared key are chosen as above. They're compared with models that don't call that code.
 - That the search goes through all of its lists, and finds the cheapest. Its repairs are compared with every possible choice on small tunes, and with a model on tunes of up to 96 notes, with any allowance. The search is compared with one that takes no shortcuts and lists its own timings and keys, on generated tunes of up to 40 notes, six pairs from the songbook, and one pair of 96 notes each.
-- That the loop starts each section at the top and gets to its end, and the notes' times in seconds, there, in the processional and in a recording.
+- The notes' times in seconds, in the loop, the processional and a recording.
 - That the processional plays once, is followed on its score, stops when it should and never overlaps the loop.
 - That the page offers just the steps that are allowed, names their signatures, and gives the moved piece to the score, its heading, the speaker and the files, but not to the pairing's score or loop. The model's notes and keys are compared with the MIDI file for every step.
 - Reading a walk, the times that are shown, and the bar numbers. The form is also compared with a model that works a tick at a time.
