@@ -150,3 +150,45 @@ test "a ringed dotted note's dot is clear of its ring, in every score" {
     expect ring.x + ring.width + dot.width / 2.0 < dot.x < ring.x + 1.5 * ring.width
   }
 }
+
+// Measures each dot within `scope` against each sharp, flat and natural there, gray ones included.
+fn expect_dots_clear_of_signs(tab: BrowserTab, scope: Str) {
+  shapes = [-1, 0, 1].map(it => "{scope} [d='{glyphs.accidental(it)}']")
+  expect tab.count(css(shapes[1])) > 0
+  signs = tab.bounding_boxes(css(shapes.join(", ")))
+  for dot in tab.bounding_boxes(css("{scope} .dot")) {
+    expect signs.filter(sign => sign.overlaps(dot)) == []
+  }
+}
+
+test "a natural is clear of the dot before it, in every score, on screen and on paper" {
+  set_time_limit(120s)
+  tab = open_tab("/")
+  tab.resize(each(1300, 390), 800)
+  enter_notes(tab, "first", "C4 E4 G4 A4 | G4 F#4:.75 F4:.25 E4 C4 | D4 F4 A4 B4 | C5 G4 C4:2")
+  for scope in [".sheet-music", ".score", ".melody"] { expect_dots_clear_of_signs(tab, scope) }
+  for edition in ["Full score", "Strings part"] {
+    tab.click(edition)
+    tab.click("Print the {edition.lower_ascii()}")
+    for is_printing in [true, false] {
+      tab.set_printing(is_printing)
+      expect_dots_clear_of_signs(tab, ".sheet-music")
+    }
+  }
+}
+
+test "a crowded part's dots are clear of its naturals and its rings" {
+  set_time_limit(120s)
+  tab = open_tab("/")
+  tab.resize(1300, 800)
+  enter_notes(tab, "first", "E4:.75 F4:.25 G4:.75 G4:.25 F#4:.75 F4:.25 E4 ".repeat(4))
+  tab.click("Flute part")
+  expect_dots_clear_of_signs(tab, ".sheet-music")
+
+  (rings, dots) =
+    (tab.bounding_boxes(sheet(".mark")), tab.bounding_boxes(sheet(".mark + .ink .dot")))
+  expect rings.size == 6 and dots.size == 6
+  for at, dot in dots {
+    expect rings[at].x + rings[at].width + dot.width / 2.0 < dot.x
+  }
+}
