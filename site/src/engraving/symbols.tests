@@ -1,8 +1,9 @@
+import random
 import ../matching/pairing { Pairing }
 import ../matching/part { Part, Placement }
 import ../matching/samples { repaired, tune_of, wild_pairing, wild_tune }
 import ../music/key { Key }
-import ../music/tune { Note, Pitch, Tune }
+import ../music/tune { Meter, Note, Pitch, Tune }
 import ./sight_reading { Habits }
 
 fn symbols_of(text: Str) -> List<Symbol> {
@@ -99,6 +100,50 @@ test "no dot touches a ring, and a ringed note's dot has room before what follow
 
       if symbol.piece.mark() is not none {
         expect x + 1.5 + 4.0 <= system.edge_at(symbol.piece.start + symbol.piece.length)
+      }
+    }
+  }
+}
+
+// Short notes on a few neighboring pitches, so that dots and signs of every kind come together.
+fn chromatic_staff(seed: Int, key: Key, has_ghosts: Bool) -> Staff {
+  var dice = random.new(u64.wrap(seed))
+  notes = List.filled_by(24, _ => Note {
+    pitch: if dice.below(10) == 0 { none } else { Pitch.of(64 + dice.below(4)) },
+    length: [3, 3, 3, 1, 1, 2, 6, 12][dice.below(8)],
+  })
+
+  tune = Tune { notes, meter: Meter.all[dice.below(4)], pickup: dice.below(8), allowance: 8 }
+  var part = Part(tune, Placement {})
+  for _ in 0..8 { _ = part.alter(dice.below(24), [-1, 1][dice.below(2)]) }
+  Staff { ..Staff.of(part, :treble, key), has_ghosts }
+}
+
+// Where the ink of a note begins, as views/staff.stet and views/score.stet draw it. A sharp is the
+// widest sign, and reaches 3.2 from its center. A gray note and its sign are four fifths the size.
+fn left_edge(symbol: Symbol) -> F64 {
+  if symbol.ghost is some(ghost) {
+    return ghost.x - (if ghost.accidental is none { 6.0 } else { 8.0 + 0.8 * 3.2 })
+  }
+
+  if symbol.accidental is not none { return symbol.x - 10.5 - 3.2 }
+  symbol.x - (if symbol.piece.mark() is none { 8.0 } else { 10.0 })
+}
+
+test "every dot is clear of all that's drawn for the next note, wherever the lines break" (
+  seed: u32,
+) {
+  set_time_limit(120s)
+  key = Key { sharps: seed % 12 - 5 }
+  for (count, has_ghosts) in [(1, false), (1, true), (2, false), (2, true)] {
+    staves = List.filled_by(count, i => chromatic_staff(Int(seed) + i, key, has_ghosts))
+    for system in systems.lay_out(staves, 320.0 + F64(seed % 400)) {
+      for staff in staves {
+        placed = place(staff, system)
+        for at, symbol in placed {
+          (x, _) = symbol.dot() else continue
+          expect x + 1.5 + 1.0 <= (placed.get(at + 1).map(it => left_edge(it)) else system.right)
+        }
       }
     }
   }
