@@ -79,11 +79,11 @@ const longest_spaced = 128
 const ringed_dot_room = 20.0
 
 fn slots(staves: [Staff], from: Int, to: Int) -> List<Slot> {
-  pieces = staves.flat_map(staff => staff.pieces(from, to)).sorted_by(piece => piece.start)
+  needs = staves.flat_map(staff => staff.pieces(from, to).map(it => (it, room_before(it, staff))))
   var leads = Map<Int, F64>(), ringed_dots = Set<(Int, Int)>()
-  for piece in pieces {
+  for (piece, room) in needs.sorted_by(((piece, _)) => piece.start) {
     edit lead = leads.get_or_insert(piece.start, 0.0)
-    lead = max(lead, room_before(piece, staves[0]))
+    lead = max(lead, room)
     if piece.is_dotted() and piece.mark() is not none {
       ringed_dots.add((piece.start, piece.start + piece.length))
     }
@@ -103,14 +103,25 @@ fn slots(staves: [Staff], from: Int, to: Int) -> List<Slot> {
   found
 }
 
-// An altered note has its old self drawn before it, and a stray has an accidental, even an old one.
+// An altered note has its old self drawn before it, and either of them may have an accidental.
 fn room_before(piece: Piece, staff: Staff) -> F64 {
+  has_sign = piece.note.pitch is some(pitch) and may_need_sign(staff, pitch, piece.start)
   if staff.given_up(piece) is some(was) {
-    return if staff.key.has(was) { 22.0 } else { 32.0 }
+    return if has_sign or may_need_sign(staff, was, piece.start) { 32.0 } else { 22.0 }
   }
 
-  is_stray = piece.note.pitch is some(pitch) and not staff.key.has(pitch)
-  if is_stray or piece.mark() is not none { 16.0 } else { 8.0 }
+  if has_sign or piece.mark() is not none { 16.0 } else { 8.0 }
+}
+
+// Which notes get an accidental depends on where the lines break, so this allows for any that
+// could: a stray, or a note that follows one on the same line or space, in the same bar.
+fn may_need_sign(staff: Staff, pitch: Int, time: Int) -> Bool {
+  if not staff.key.has(pitch) { return true }
+  (step, bar_start) = (staff.key.spell(pitch).step, staff.bar_start(time))
+  staff.notes
+    .filter(note => note.start < time and bar_start < note.start + note.length)
+    .flat_map(note => [note.altered_from, note.pitch].filter_map(drawn => drawn))
+    .any(earlier => not staff.key.has(earlier) and staff.key.spell(earlier).step == step)
 }
 
 // Stretches the slots to fill the width, though not so far that a few notes look lost.
