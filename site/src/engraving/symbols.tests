@@ -134,6 +134,15 @@ test "every dot is clear of all that's drawn for the next note, wherever the lin
   seed: u32,
 ) {
   set_time_limit(120s)
+  expect_dots_to_be_clear(seed)
+}
+
+// In each of these, one staff's bar line ends a line in the middle of the other's note.
+test "a line has room for the pieces that its last note is cut into" {
+  expect_dots_to_be_clear(each(21, 99))
+}
+
+fn expect_dots_to_be_clear(seed: u32) {
   key = Key { sharps: seed % 12 - 5 }
   for (count, has_ghosts) in [(1, false), (1, true), (2, false), (2, true)] {
     staves = List.filled_by(count, i => chromatic_staff(Int(seed) + i, key, has_ghosts))
