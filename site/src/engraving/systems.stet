@@ -67,9 +67,11 @@ fn next_break(staves: [Staff], from: Int, end: Int, room: F64) -> Int {
     used += slot.width()
   }
 
-  at_bars = breaks.filter(((time, _)) => staves.any(staff => staff.has_bar_line(time)))
-  choices = if at_bars.is_empty() { breaks } else { at_bars }
-  choices.min_by(((_, miss)) => miss)?.0 else end
+  // A break may cut a note into pieces, which need more room than it did.
+  breaks.sort_by(((time, miss)) => (not staves.any(staff => staff.has_bar_line(time)), miss))
+  fitting =
+    breaks.first_where(((time, _)) => slots(staves, from, time).sum(slot => slot.width()) <= room)
+  fitting?.0 else breaks.first()?.0 else end
 }
 
 // A rest of many bars gets the room of this many ticks, at most.
