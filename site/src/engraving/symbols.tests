@@ -130,9 +130,7 @@ fn left_edge(symbol: Symbol) -> F64 {
   symbol.x - (if symbol.piece.mark() is none { 8.0 } else { 10.0 })
 }
 
-test "every dot is clear of all that's drawn for the next note, wherever the lines break" (
-  seed: u32,
-) {
+test "every dot is clear of all that's drawn after it, wherever the lines break" (seed: u32) {
   set_time_limit(120s)
   expect_dots_to_be_clear(seed)
 }
@@ -142,6 +140,20 @@ test "a line has room for the pieces that its last note is cut into" {
   expect_dots_to_be_clear(each(21, 99))
 }
 
+test "a ringed dot stays on the line when the other staff ends just after its own" {
+  expect_dots_to_be_clear(1_448_776_682)
+}
+
+test "a last dotted eighth's dot is clear of the double bar, on a line that's just full" {
+  staff = Staff.of(Part(tune_of("C4 D E F:.25 G:.75"), Placement {}), :treble, Key { sharps: 0 })
+  for width in 160..200 {
+    last = systems.lay_out([staff], F64(width)).last() else panic("there's always a line")
+    (x, _) = place(staff, last).last()?.dot() else panic("the last note is dotted")
+    expect x + 1.5 + 1.0 <= last.right - 4.0
+  }
+}
+
+// A dot reaches 1.5 from its center, and a double bar is 4 wide.
 fn expect_dots_to_be_clear(seed: u32) {
   key = Key { sharps: seed % 12 - 5 }
   for (count, has_ghosts) in [(1, false), (1, true), (2, false), (2, true)] {
@@ -149,9 +161,10 @@ fn expect_dots_to_be_clear(seed: u32) {
     for system in systems.lay_out(staves, 320.0 + F64(seed % 400)) {
       for staff in staves {
         placed = place(staff, system)
+        line_end = system.right - (if system.to == staff.end { 4.0 } else { 0.0 })
         for at, symbol in placed {
           (x, _) = symbol.dot() else continue
-          expect x + 1.5 + 1.0 <= (placed.get(at + 1).map(it => left_edge(it)) else system.right)
+          expect x + 1.5 + 1.0 <= (placed.get(at + 1).map(it => left_edge(it)) else line_end)
         }
       }
     }
