@@ -65,7 +65,7 @@ These were left open, and are decided so:
 - Each Print button prints its own score, laid out for paper even from a phone. The browser's Print command gives the pairing's score and tallies, or the processional if that was printed or had its tabs used since.
 - The MIDI file calls every key major, since a signature doesn't say.
 
-In the pairing's own score, each staff keeps its own bar lines, and a wait is written as rests. In every score, a ringed note's dot is outside its ring.
+In the pairing's own score, each staff keeps its own bar lines, and a wait is written as rests. In every score, every dot can be seen: it's outside its note's ring, and clear of the next note, its sharp, flat or natural, and a double bar.
 
 ## Moving the piece
 
@@ -147,7 +147,7 @@ These are **only tested**:
 - Reading a walk, the times that are shown, and the bar numbers. The form is also compared with a model that works a tick at a time.
 - That the MIDI bytes are in the right format. A reader of our own reads them back, and no other program has.
 - The synthesizer, the mixing of the batches and the WAV file. Tests measure the pitches in real recordings, including a repaired note's, and every note of two tunes of 96. Nobody has judged the sound by ear.
-- The engraving. A model musician reads the played and given-up pitches back from generated scores, wherever the lines break. It also counts out the full score and each part, with their ties, long rests and repeats, and has to play the model's processional, moved or not. Dots are measured against rings.
+- The engraving. A model musician reads the played and given-up pitches back from generated scores, wherever the lines break. It also counts out the full score and each part, with their ties, long rests and repeats, and has to play the model's processional, moved or not. Dots are measured against rings, and against all that's drawn after them.
 - What's printed. Tests check what the print styles show, and a few PDFs from Chromium were looked at.
 - The questions before work is lost, and the advice when there's no pairing.
 - Typed notes, undo, saving and links, including that a reload or an accepted link shows and plays the same pairing at the same pace, with the same walk and move.

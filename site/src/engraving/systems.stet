@@ -77,18 +77,13 @@ fn next_break(staves: [Staff], from: Int, end: Int, room: F64) -> Int {
 // A rest of many bars gets the room of this many ticks, at most.
 const longest_spaced = 128
 
-// The least room after a note whose dot is outside its ring.
-const ringed_dot_room = 20.0
-
 fn slots(staves: [Staff], from: Int, to: Int) -> List<Slot> {
   needs = staves.flat_map(staff => staff.pieces(from, to).map(it => (it, room_before(it, staff))))
-  var leads = Map<Int, F64>(), ringed_dots = Set<(Int, Int)>()
+  var leads = Map<Int, F64>(), dotted = List<Piece>()
   for (piece, room) in needs.sorted_by(((piece, _)) => piece.start) {
     edit lead = leads.get_or_insert(piece.start, 0.0)
     lead = max(lead, room)
-    if piece.is_dotted() and piece.mark() is not none {
-      ringed_dots.add((piece.start, piece.start + piece.length))
-    }
+    if piece.is_dotted() { dotted.push(piece) }
   }
 
   times = leads.keys() + [to]
@@ -96,13 +91,21 @@ fn slots(staves: [Staff], from: Int, to: Int) -> List<Slot> {
   for time, lead in leads {
     gap = if staves.any(staff => staff.has_bar_line(time)) { 4.0 } else { 0.0 }
     next = times[found.size + 1]
-    least = if ringed_dots.has((time, next)) { ringed_dot_room } else { 0.0 }
+    within = dotted.filter(piece => piece.start == time and piece.start + piece.length <= next)
+    least = within.map(piece => dot_room(piece, staves)).max() else 0.0
     usual = 3.0 + 5.0 * F64(min(next - time, longest_spaced)).sqrt()
     after = max(usual, least) + sign_room(staves[0], next)
     found.push(Slot { time, before: gap + lead, after })
   }
 
   found
+}
+
+// The least room after a dotted piece. The usual room holds a dot, but not one that's outside a
+// ring, or that a double bar follows.
+fn dot_room(piece: Piece, staves: [Staff]) -> F64 {
+  if piece.mark() is not none { return 20.0 }
+  if staves.any(staff => staff.end == piece.start + piece.length) { 16.0 } else { 0.0 }
 }
 
 // An altered note has its old self drawn before it, and either of them may have an accidental.
