@@ -6,13 +6,6 @@ Enter a tune from each of two families, and the page finds how they can be playe
     stet test           # some of the tests need Chromium
     stet prove
 
-## Open questions
-
-The ticket for "Move the piece" clashes with two rules that it doesn't name. Both rules are kept, so some steps can't be chosen.
-
-- **May a move take a note out of an instrument's range?** Today it may not. Putting that player's part in another octave would offer more keys, but the tunes would no longer move together, and a tune of three octaves still wouldn't fit the flute.
-- **Does a family that refuses a change of key also refuse a move?** Today it does, since it was promised that its tune moves only by octaves. If "May change key" is only about fitting the other tune, the move could be allowed.
-
 ## Using it
 
 1. **Enter each tune** on the piano, from the keyboard, by typing its notes, or from the songbook.
@@ -74,10 +67,10 @@ In the pairing's own score, each staff keeps its own bar lines, and a wait is wr
 - The key signature moves too. It has the fewest sharps or flats, and six sharps rather than six flats.
 - The full score, the parts, their printouts, "Hear the processional", the recording and the MIDI file all follow the move. The score and the parts name it in their heading, if there is one.
 - A move costs nothing. The tunes as entered, the proposals, and the pairing's own score, tallies and loop stay as they are.
+- A step can't be chosen if it would take any note out of its instrument's range, even in the closing bar, or if either tune may not change key. The page says why.
 
 These were left open, and are decided so:
 
-- A step can't be chosen if it would take any note out of its instrument's range, even in the closing bar, or if either tune may not change key. The page says why.
 - If another pairing, an edit or a link leaves such a step chosen, the piece isn't moved, and the page says so. The step is remembered, and applies again once it can.
 - A ring's "Note 20 was …" names the old pitch in the new key.
 
