@@ -152,3 +152,43 @@ test "a link from before there were moves leaves none" {
   tab.visit(address)
   expect move_of(tab).starts_with("No move") and tab.value("The walk") == walk
 }
+
+const question = "Open the tunes in this link?"
+
+// As in "No. 3 at 120, walk 2:00, move 2".
+fn plans_of(tab: BrowserTab) -> Text {
+  "{choice_of(tab)}, walk {tab.value("The walk")}, move {tab.value("Move the piece")}"
+}
+
+test "reopening an older link asks before it erases the plans for the day" {
+  set_time_limit(120s)
+  tab = open_tab("/")
+  address = link_from(tab)
+  settle_on(tab, 3, 120)
+  enter_walk(tab, "2:00")
+  choose_move(tab, 2)
+
+  tab.visit(address)
+  expect tab.is_visible(question)
+  tab.click("Cancel")
+  expect plans_of(tab) == "No. 3 at 120, walk 2:00, move 2"
+  tab.reload()
+  expect plans_of(tab) == "No. 3 at 120, walk 2:00, move 2" and not tab.is_visible(question)
+
+  tab.visit(address)
+  tab.click("Open")
+  expect plans_of(tab) == "No. 1 at 104, walk , move 0"
+}
+
+test "having clicked No. 1 is no reason to ask" {
+  set_time_limit(120s)
+  (sender, reader) = (open_tab("/"), open_tab("/", browser: "phone"))
+  enter_walk(sender, "2:00")
+  address = link_from(sender)
+  settle_on(sender, 1, 104)
+  for rank in [3, 1] { settle_on(reader, rank, 104) }
+  for tab in [sender, reader] {
+    tab.visit(address)
+    expect not tab.is_visible(question) and plans_of(tab) == "No. 1 at 104, walk 2:00, move 0"
+  }
+}
