@@ -11,6 +11,7 @@ import ../sound/passage { Tempo }
 import ./couple
 
 pub live pairings = search.best_pairings(couple.first_tune, couple.second_tune)
+pub live timings = @pairings.map(it => Timing.of(it))
 
 // It's saved apart from the tunes, so that it's no step for Undo, and clears no other tab's steps.
 live saved = storage.slot("choice", Choice {})

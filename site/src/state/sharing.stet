@@ -3,21 +3,22 @@ import browser
 import router
 import widgets/toasts
 import ../music/link
-import ../music/wedding { sample_wedding }
+import ../music/opening { Opening }
 import ./couple
 import ./proposals
 
 // The tunes are in the fragment, which a browser never sends to a server.
 const prefix = "tunes="
 
-// What a link holds, while the couple decides whether to give up their own tunes for it.
+live own = link.Contents { entered: couple.entered, choice: proposals.wanted }
+
+// What a link holds, while the couple decides whether to give up their own work for it.
 pub var offered: link.Contents? = none
 
 pub action copy_link() {
   skip if running
 
-  sent = link.Contents { entered: couple.entered, choice: proposals.wanted }
-  address = "{window.location.href.cut('#').0}#{prefix}{link.encode(sent)}"
+  address = "{window.location.href.cut('#').0}#{prefix}{link.encode(@own)}"
   if await Clipboard.write(address) {
     toasts.show("Copied a link to these two tunes.", kind: :success)
   } else {
@@ -41,8 +42,11 @@ fn offer(text: Str) {
     return
   }
 
-  has_own_work = couple.entered != sample_wedding and couple.entered != shared.entered
-  if has_own_work { @offered = shared } else { adopt(shared) }
+  match Opening.of(shared, @own, proposals.timings) {
+    :needless => {}
+    :at_once => adopt(shared)
+    :after_asking => @offered = shared
+  }
 }
 
 fn adopt(shared: link.Contents) {

@@ -192,3 +192,31 @@ test "having clicked No. 1 is no reason to ask" {
     expect not tab.is_visible(question) and plans_of(tab) == "No. 1 at 104, walk 2:00, move 0"
   }
 }
+
+type Change = name | pairing | pace | walk | move
+
+fn make(change: Change, tab: BrowserTab) {
+  match change {
+    :name => tab.type("Name of the first family", "The Okafors")
+    :pairing => settle_on(tab, 3, 104)
+    :pace => tab.type("Pace", "120")
+    :walk => enter_walk(tab, "2:00")
+    :move => choose_move(tab, 2)
+  }
+}
+
+test "any one change makes a link ask, even in a new tab, unless the link would change nothing" {
+  set_time_limit(120s)
+  tab = open_tab("/")
+  before = link_from(tab)
+  make(each(Change.all), tab)
+  (after, plans) = (link_from(tab), plans_of(tab))
+  tab.close()
+  for (address, asks) in [(after, false), (before, true), (older_link, true)] {
+    reopened = open_tab(address)
+    expect reopened.is_visible(question) == asks
+    if asks { reopened.click("Cancel") }
+    expect plans_of(reopened) == plans and link_from(reopened) == after
+    reopened.close()
+  }
+}

@@ -1,0 +1,36 @@
+// Whether a link may be opened without asking.
+import ../matching/trials { Timing }
+import ./choice { Choice }
+import ./link { Contents }
+import ./wedding { sample_wedding }
+
+pub type Opening = needless | at_once | after_asking
+
+// Whether two choices give the same pairing, pace, walk and move on the page.
+spec fn look_alike(a: Choice, b: Choice, proposed: [Timing]) -> Bool {
+  shown_for(a, proposed) == shown_for(b, proposed)
+    and a.tempo == b.tempo
+    and a.walk == b.walk
+    and a.move == b.move
+}
+
+spec fn shown_for(chosen: Choice, proposed: [Timing]) -> Timing? {
+  if chosen.timing is some(timing) and proposed.has(timing) { timing } else { proposed.first() }
+}
+
+// `proposed` has the timings of the pairings for the reader's own tunes, from No. 1 on.
+pub fn Opening.of(shared: Contents, own: Contents, proposed: [Timing]) -> Opening {
+  spec keeps_tunes = own.entered == shared.entered
+  spec loses_no_work =
+    (keeps_tunes or own.entered == sample_wedding) and look_alike(own.choice, Choice {}, proposed)
+
+  // Nothing that the couple changed is replaced without asking.
+  claim if result == :at_once { loses_no_work }
+
+  // No link is ignored that would change something, and no question is asked for nothing.
+  claim (result == :needless) == (keeps_tunes and look_alike(own.choice, shared.choice, proposed))
+  claim if result == :after_asking { not loses_no_work }
+
+  has_own_work = own.entered != sample_wedding and own.entered != shared.entered
+  if has_own_work { :after_asking } else { :at_once }
+}
