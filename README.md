@@ -29,7 +29,8 @@ The tunes are saved in the browser, and "Copy a link" sends them to someone else
 - The chosen pairing, the pace, the walk and the move survive a reload and travel in a link, even one whose tunes are the same as the reader's own.
 - Declining a link keeps your own choice, pace, walk and move. Older saves and links have no move, still older ones have no walk, and the oldest open at No. 1 and 104.
 - Choosing, and changing the pace, the walk or the move, aren't steps for Undo. So undoing a link brings back your tunes, but not your choice, pace, walk or move.
-- A link asks first only if your tunes, names or terms are neither the sample's nor the link's.
+- A link asks first if your tunes, names or terms are neither the sample's nor the link's, or if your pairing, pace, walk or move differs from a fresh page's. A link that would change nothing at all doesn't ask.
+- For that, your pairing is the one that's shown. So No. 1 is no difference, whether you clicked it or it stands in for one that's no longer proposed.
 - All of a browser's tabs share one choice, pace, walk and move, as they do the tunes.
 - Each card names the family that leads, and any that's at half speed. The leader is the one whose tune starts first, even with a rest.
 
@@ -110,6 +111,7 @@ These are **proved** of the code that works out the music, whenever it gives an 
 - **Locked notes keep their place.** In any pairing, every note has its written order and rhythm, and a locked note has its written pitch, apart from what's done to the whole tune. No other note moves by more than a whole tone.
 - **The editor's tools leave each locked note as it was.** Adding, deleting, raising, lowering or resizing a note touches no other, and the locked notes keep their pitches, lengths and order. A padlock or a tally's Lock button changes just that lock, and a new meter changes no note.
 - **Typed notes are checked for lost locks.** The check passes exactly when the old locked notes are all among the new ones, still locked and in order. That the page then asks is only tested.
+- **A link is checked for lost work.** The check lets it open unasked only if your tunes, names and terms are the sample's or the link's, and your pairing, pace, walk and move are a fresh page's. It passes over a link exactly when that would change none of them, and calls for a question in every other case. That the page then asks is only tested.
 - **A refusal is honored.** A tune that may not slow down keeps its written lengths. One that may not change key moves only by octaves, apart from its marked repairs, and its processional is never moved.
 - **Every altered note is marked, and the tallies match.** In a pairing, a note has a mark exactly when its pitch was altered, and the mark names the old pitch. A family's tally is the number of its marks, and it's charged for those, its key, its speed and its wait as the table says.
 - **Neither tune exceeds its allowance.** Each pairing keeps to the locks, allowances and refusals that the search was given.
@@ -153,6 +155,6 @@ The search runs after every edit. It took about 30 ms for the sample, 150 ms for
 
 In site/src, `music/` has tunes and keys, `matching/` has the search, `processional/` has the whole piece, its fit to the walk and its move, and `engraving/` lays out the staves. None of those has vars or views. `sound/` has the instruments and the files, `state/` has what the page remembers, and `views/` draws it.
 
-The main claims are in `matching/part.stet`, `matching/search.stet`, `music/editing.stet`, `music/losses.stet`, `processional/movement.stet`, `processional/walk.stet`, `processional/moving.stet`, `engraving/pieces.stet` and `sound/passage.stet`. The tests' models are `matching/model.tests`, `matching/pricing.tests`, `processional/model.tests`, `engraving/sight_reading.tests` and `sound/reading_back.tests`, which have to stay apart from the code that they check.
+The main claims are in `matching/part.stet`, `matching/search.stet`, `music/editing.stet`, `music/losses.stet`, `music/opening.stet`, `processional/movement.stet`, `processional/walk.stet`, `processional/moving.stet`, `engraving/pieces.stet` and `sound/passage.stet`. The tests' models are `matching/model.tests`, `matching/pricing.tests`, `processional/model.tests`, `engraving/sight_reading.tests` and `sound/reading_back.tests`, which have to stay apart from the code that they check.
 
 It uses Stet's look, icons, tabs, menus, dialog, toasts, tooltips, shortcuts and undo. It leaves out extra/data_table, since the pairings are five tabs whose order mustn't be changed by sorting, and a tally or the processional's times are a short list of labels and figures. It leaves out combobox, since twelve songs fit in a menu and thirteen moves in a select, and extra/zoomable, since the score is broken into lines to fit the window.

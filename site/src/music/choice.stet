@@ -9,3 +9,7 @@ import ../sound/passage { Tempo }
 // no timing, or one that isn't proposed, it's No. 1.
 pub data Choice { timing: Timing? = none, tempo: Tempo = 104, walk: Walk? = none, move: Move = 0 }
 pub Choice is Json
+
+pub fn Choice.index_among(self, proposed: [Timing]) -> Int {
+  proposed.find_where(it => it == @timing) else 0
+}

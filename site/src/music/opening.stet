@@ -31,6 +31,13 @@ pub fn Opening.of(shared: Contents, own: Contents, proposed: [Timing]) -> Openin
   claim (result == :needless) == (keeps_tunes and look_alike(own.choice, shared.choice, proposed))
   claim if result == :after_asking { not loses_no_work }
 
-  has_own_work = own.entered != sample_wedding and own.entered != shared.entered
-  if has_own_work { :after_asking } else { :at_once }
+  plans = plans_of(own.choice, proposed)
+  if own.entered == shared.entered and plans == plans_of(shared.choice, proposed) { return :needless }
+  has_own_tunes = own.entered != sample_wedding and own.entered != shared.entered
+  if has_own_tunes or plans != plans_of(Choice {}, proposed) { :after_asking } else { :at_once }
+}
+
+// There's more than one way to have chosen No. 1, so this names whichever pairing is shown.
+fn plans_of(chosen: Choice, proposed: [Timing]) -> Choice {
+  Choice { ..chosen, timing: proposed.get(chosen.index_among(proposed)) }
 }

@@ -18,7 +18,7 @@ live saved = storage.slot("choice", Choice {})
 
 pub live wanted = @saved.value
 
-pub live chosen_index = @pairings.find_where(it => Timing.of(it) == @wanted.timing) else 0
+pub live chosen_index = @wanted.index_among(@timings)
 pub live chosen: Pairing? = @pairings.get(@chosen_index)
 
 // The processional in its pairing's key, and then as it's written and heard.
@@ -34,7 +34,7 @@ fn moved(pairing: Pairing?, piece: Processional?, move: Move) -> Processional? {
 }
 
 pub fn choose(index: Int) {
-  timing = @pairings.get(index).map(it => Timing.of(it))
+  timing = @timings.get(index)
   @saved.change(it => it.timing = timing)
 }
 

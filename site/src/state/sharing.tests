@@ -52,7 +52,8 @@ test "whoever accepts a link sees and hears the sender's pairing, at the sender'
 test "a link's choice replaces the reader's, even with the same tunes, unless it's declined" {
   set_time_limit(120s)
   (own_notes, answer, kept) = each(
-    ("C4 E G:2", "", "No. 3 at 80"),
+    ("C4 E G:2", "Open", "No. 3 at 80"),
+    ("C4 E G:2", "Cancel", "No. 2 at 140"),
     ("D4 F A:2", "Open", "No. 3 at 80"),
     ("D4 F A:2", "Cancel", "No. 2 at 140"),
   )
@@ -63,7 +64,7 @@ test "a link's choice replaces the reader's, even with the same tunes, unless it
   settle_on(reader, 2, 140)
 
   reader.visit(link_from(sender))
-  if not answer.is_empty() { reader.click(answer) }
+  reader.click(answer)
   expect choice_of(reader) == kept
   reader.reload()
   expect choice_of(reader) == kept
@@ -82,6 +83,7 @@ test "an older link opens its tunes at No. 1 and 104" {
   tab = open_tab("/")
   settle_on(tab, 3, 80)
   tab.visit(older_link)
+  tab.click("Open")
   expect notes_of(tab, "first") == "C4! D4 E4 F4 | G4:2 E4:2 | C4:4"
   expect choice_of(tab) == "No. 1 at 104"
 }
@@ -115,6 +117,7 @@ test "a link from before there were walks leaves none" {
   tab = open_tab("/")
   enter_walk(tab, "2:00")
   tab.visit(address)
+  tab.click("Open")
   expect tab.value("The walk") == "" and tab.value("Pace") == pace
   expect tab.texts(css(".timetable b")) == ["once"]
 }
@@ -150,6 +153,7 @@ test "a link from before there were moves leaves none" {
   tab = open_tab("/")
   choose_move(tab, 1)
   tab.visit(address)
+  tab.click("Open")
   expect move_of(tab).starts_with("No move") and tab.value("The walk") == walk
 }
 

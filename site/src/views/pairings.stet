@@ -56,7 +56,7 @@ view Choices() {
     class="choices"
     aria-label="Pairings"
     items={List.filled_by(proposals.pairings.size, index => Int(index))}
-    selected={Int(proposals.chosen_index)}
+    selected={proposals.chosen_index}
     on.select={proposals.choose(value)}
   >
     view label(index) {
