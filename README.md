@@ -3,7 +3,7 @@
 Enter a tune from each of two families, and the page finds how they can be played together with the fewest changes to either. It's written in Stet, whose pages are experimental, and it has been tried only in Chromium.
 
     stet run --watch    # serves it at http://127.0.0.1:8080, with Node 22.15 or later
-    stet test           # some of the tests need Chromium
+    stet test --scripts # some of the tests need Chromium, and one needs Python
     stet prove
 
 ## Using it
@@ -60,6 +60,10 @@ These were left open, and are decided so:
 - The MIDI file calls every key major, since a signature doesn't say.
 
 In the pairing's own score, each staff keeps its own bar lines, and a wait is written as rests. In every score, every dot can be seen: it's outside its note's ring, and clear of the next note, its sharp, flat or natural, and a double bar.
+
+## Playing and stopping
+
+- After the browser has suspended sound, as a phone does for a call, the processional, the loop and Listen all play when they're asked to, whatever rest they open with. Music that was cut off doesn't come back by itself.
 
 ## Moving the piece
 
@@ -138,6 +142,7 @@ These are **only tested**:
 - That the search goes through all of its lists, and finds the cheapest. Its repairs are compared with every possible choice on small tunes, and with a model on tunes of up to 96 notes, with any allowance. The search is compared with one that takes no shortcuts and lists its own timings and keys, on generated tunes of up to 40 notes, six pairs from the songbook, and one pair of 96 notes each.
 - The notes' times in seconds, in the loop, the processional and a recording.
 - That the processional plays once, is followed on its score, stops when it should and never overlaps the loop.
+- Playing after an interruption, on a fake speaker and, in test/interruption.py, on Chromium's own. No real phone has been tried.
 - That the page offers just the steps that are allowed, names their signatures, and gives the moved piece to the score, its heading, the speaker and the files, but not to the pairing's score or loop. The model's notes and keys are compared with the MIDI file for every step.
 - Reading a walk, the times that are shown, and the bar numbers. The form is also compared with a model that works a tick at a time.
 - That the MIDI bytes are in the right format. A reader of our own reads them back, and no other program has.

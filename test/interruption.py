@@ -111,6 +111,7 @@ def check(tab):
     tab.run("document.activeElement.select()")
     tab.send("Input.insertText", text="r:4 C4 E4 G4:2")
     tab.click("dialog", "Use these notes")
+    tab.click("dialog", "Replace the tune")
     tab.wait_until("!document.querySelector('dialog[open]')")
     expect_after_interruption(tab, ".family.side-first", "Listen", 4, [60, 64, 67])
 

@@ -7,6 +7,7 @@ pub data FakeSpeaker {}
 
 pub FakeSpeaker is Speaker {
   fn now(self) -> F64? { F64(Clock.now().ms() % 10_000_000) / 1000.0 }
+  fn wake(self) {}
   fn play(self, _tone: Tone) {}
   fn silence(self) {}
 }
@@ -34,6 +35,7 @@ fn InterruptedSpeaker.rouse(edit self) {
 
 pub InterruptedSpeaker is Speaker {
   fn now(self) -> F64? { @earlier + @seconds_awake() }
+  fn wake(edit self) { @rouse() }
   fn play(edit self, _tone: Tone) { @rouse() }
   fn silence(self) {}
 }

@@ -6,6 +6,9 @@ import ./synth { Hall }
 pub port Speaker {
   // The audio clock, in seconds. It's none if this browser has no sound.
   now() -> F64?
+
+  // A phone suspends sound for a call, and the clock then stands still until this or `play`.
+  wake()
   play(tone: Tone)
 
   // Stops what's sounding, and what's waiting to.
@@ -29,15 +32,14 @@ fn play_tone(tone: Tone) {
   output.connect(room.input)
   room.play(tone, output)
   @fader = output
-  if room.context.state != :running { wake() }
+  resume()
 }
 
-// A phone suspends sound for a call, and doesn't bring it back by itself.
-action wake() {
+action resume() {
   overlap if running
 
-  context = @hall?.context.as<AudioContext>() else return
-  await context.resume()
+  context = open_hall()?.context.as<AudioContext>() else return
+  if context.state != :running { await context.resume() }
 }
 
 fn fade_out() {
@@ -49,6 +51,7 @@ pub data WebAudio {}
 
 pub WebAudio is Speaker {
   fn now(self) -> F64? { open_hall()?.context.current_time }
+  fn wake(self) { resume() }
   fn play(self, tone: Tone) { play_tone(tone) }
   fn silence(self) { fade_out() }
 }

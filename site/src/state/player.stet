@@ -72,7 +72,11 @@ fn current_passage() -> Passage? {
   }
 }
 
-pub fn play(from: Section) { @program = :pairing(from) }
+// If a call cut this very section off, it goes on from there.
+pub fn play(from: Section) {
+  Speaker.wake()
+  @program = :pairing(from)
+}
 
 pub fn play_solo(side: Side) { @program = :solo(side) }
 
@@ -119,6 +123,8 @@ fn play_at_one_tempo(music: Passage) -> Bool {
     }
   }
 
+  // The first note may be a long way off, and would never come due on a clock that has stopped.
+  Speaker.wake()
   (pace, from) = (@tempo, @position)
   begin = (Speaker.now() else return false) + lead_in
   tones = music.tones(from, pace, begin)
