@@ -1,5 +1,5 @@
 // Helpers that work the page's controls. A side is "first" or "second".
-import test_tabs { BrowserTab, css }
+import test_tabs { BrowserTab, css, wait }
 
 pub fn button(side: Str, text: Str) -> Text { css(".family.side-{side} button", text: text) }
 
@@ -41,3 +41,14 @@ pub fn enter_walk(tab: BrowserTab, text: Str) {
 }
 
 pub fn choose_move(tab: BrowserTab, semitones: Int) { tab.type("Move the piece", "{semitones}") }
+
+pub type Pointer = mouse | finger
+
+// The mouse's button is down for long enough that the page is redrawn, as it is for a person.
+pub fn Pointer.press(self, tab: BrowserTab, target: Str) {
+  if self == :finger { return tab.tap(target) }
+  tab.hover(target)
+  tab.pointer_down()
+  wait(100ms)
+  tab.pointer_up()
+}

@@ -1,8 +1,9 @@
 import test_tabs { BrowserTab, css, open_tab }
-import ../entering { choose_move, enter_notes, enter_walk, settle_on }
+import ../entering { Pointer, choose_move, enter_notes, enter_walk, settle_on }
 import ../listening { FakeSpeaker, listen, tones }
 import ../processional/examples { one_bar_each }
 import ../processional/model
+import ../reading { fit_of }
 import ../sound/speaker { Speaker }
 
 with test_tabs, Speaker = FakeSpeaker {}
@@ -92,6 +93,30 @@ test "it stops for Stop, or if the pairing, the count or the move changes, and d
   enter_walk(tab, "0:20")
   listen(3s)
   expect tones().size == sent and tab.count(css(".playhead")) == 0
+}
+
+test "Stop, straight after typing a walk, enters the walk and leaves silence" {
+  set_time_limit(300s)
+  (pointer, width) = each((Pointer.mouse, 1300), (Pointer.finger, 390))
+  tab = open_tab("/")
+  tab.resize(width, 800)
+  tab.click(by_score)
+  listen(20s)
+  tab.type("The walk", "2:00")
+  pointer.press(tab, by_score)
+  sent = tones().size
+  listen(2s)
+  expect tab.texts(css(".hear")) == ["Hear the processional", "Hear the processional"]
+  expect tones().size == sent and fit_of(tab) == "4 times, to 2:00"
+}
+
+test "Hear the processional, straight after typing a walk, plays it with that walk" {
+  set_time_limit(120s)
+  tab = open_tab("/")
+  tab.type("The walk", "2:00")
+  each(Pointer.all).press(tab, by_score)
+  listen(1s)
+  expect is_playing(tab) and tones()[0].pitch == 81 and fit_of(tab) == "4 times, to 2:00"
 }
 
 test "it carries on through a new pace, walk, name or part that leaves the count alone" {
