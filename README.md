@@ -64,6 +64,7 @@ In the pairing's own score, each staff keeps its own bar lines, and a wait is wr
 ## Playing and stopping
 
 - After the browser has suspended sound, as a phone does for a call, the processional, the loop and Listen all play when they're asked to, whatever rest they open with. Music that was cut off doesn't come back by itself.
+- A button that plays or stops does what it said when it was pressed, even if the music ends before it's let go. After Stop, nothing plays until someone asks for it.
 
 ## Moving the piece
 
@@ -142,6 +143,7 @@ These are **only tested**:
 - That the search goes through all of its lists, and finds the cheapest. Its repairs are compared with every possible choice on small tunes, and with a model on tunes of up to 96 notes, with any allowance. The search is compared with one that takes no shortcuts and lists its own timings and keys, on generated tunes of up to 40 notes, six pairs from the songbook, and one pair of 96 notes each.
 - The notes' times in seconds, in the loop, the processional and a recording.
 - That the processional plays once, is followed on its score, stops when it should and never overlaps the loop.
+- That each Stop leaves silence, whether it's pressed with a mouse, a finger or a key.
 - Playing after an interruption, on a fake speaker and, in test/interruption.py, on Chromium's own. No real phone has been tried.
 - That the page offers just the steps that are allowed, names their signatures, and gives the moved piece to the score, its heading, the speaker and the files, but not to the pairing's score or loop. The model's notes and keys are compared with the MIDI file for every step.
 - Reading a walk, the times that are shown, and the bar numbers. The form is also compared with a model that works a tick at a time.

@@ -8,6 +8,7 @@ import ../state/sharing
 import ./editor { Editor }
 import ./sources { Sources }
 import ./terms { Terms }
+import ./transport { PlayButton }
 
 pub view Families() {
   <section class="stack families">
@@ -55,23 +56,16 @@ view Card(side: Side, family: Family) {
           on.input={couple.retitle(side, value)}
         />
       </div>
-      <Listen side={side} is_silent={family.tune.is_silent()}/>
+      <PlayButton
+        class="listen"
+        label="Listen"
+        disabled={family.tune.is_silent()}
+        is_playing={player.soloist == side}
+        on.play={player.play_solo(side)}
+      />
     </header>
     <Sources side={side} tune={family.tune}/>
     <Editor side={side} tune={family.tune}/>
     <Terms side={side} tune={family.tune}/>
   </article>
-}
-
-view Listen(side: Side, is_silent: Bool) {
-  is_playing = player.soloist == side
-
-  <button
-    class="listen"
-    disabled={is_silent}
-    on.click={if is_playing { player.stop() } else { player.play_solo(side) }}
-  >
-    <Icon name={if is_playing { icons.square } else { icons.play }}/>
-    if is_playing { "Stop" } else { "Listen" }
-  </button>
 }
