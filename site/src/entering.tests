@@ -44,10 +44,11 @@ pub fn choose_move(tab: BrowserTab, semitones: Int) { tab.type("Move the piece",
 
 pub type Pointer = mouse | finger
 
-// The mouse's button is down for long enough that the page is redrawn, as it is for a person.
+// Presses the target's middle, in Chromium. The mouse's button is down for long enough that the page is redrawn, as it is for a person.
 pub fn Pointer.press(self, tab: BrowserTab, target: Str) {
   if self == :finger { return tab.tap(target) }
-  tab.hover(target)
+  box = tab.bounding_box(target)
+  tab.point_at(target, box.width / 2.0, box.height / 2.0)
   tab.pointer_down()
   wait(100ms)
   tab.pointer_up()

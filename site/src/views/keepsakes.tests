@@ -1,10 +1,11 @@
 import math { tau }
 import test_tabs { becomes_true, css, open_tab }
-import ../entering { choose_move, enter_notes, enter_walk, field }
+import ../entering { Pointer, choose_move, enter_notes, enter_walk, field }
 import ../matching/search
 import ../music/wedding { sample_wedding }
 import ../processional/model
-import ../sound/reading_back { midi_notes }
+import ../reading { fit_of }
+import ../sound/reading_back { midi_counts, midi_notes }
 
 with test_tabs
 
@@ -24,6 +25,38 @@ test "the MIDI file has the notes of whichever pairing is chosen" {
     tab.click("Save as MIDI")
     expect midi_notes(tab.downloads()[at].body) == model.perform(pairing, 1).notes
   }
+}
+
+test "one click after typing a walk enters it, and saves the MIDI file that follows from it" {
+  set_time_limit(120s)
+  (typed, counts) = each(("2:00", [121, 201]), ("9:99", [49, 81]))
+  tab = open_tab("/")
+  tab.resize(each(1300, 1920), 800)
+  tab.type("The walk", typed)
+  Pointer.mouse.press(tab, "Save as MIDI")
+  expect tab.downloads().size == 1 and midi_counts(tab.downloads()[0].body) == counts
+  expect tab.has_text(css("#walk-advice"), "“9:99” wasn’t used.") == (typed == "9:99")
+}
+
+test "one click after typing a walk prints the score with that walk" {
+  set_time_limit(120s)
+  tab = open_tab("/")
+  tab.resize(1300, 800)
+  tab.type("The walk", "2:00")
+  Pointer.mouse.press(tab, "Print the full score")
+  tab.set_printing(true)
+  expect tab.is_visible("Play 4 times") and not tab.is_visible(css(".score"))
+}
+
+// The closing bar begins at 2:00, and lasts a little over two seconds. The hall rings for two more.
+test "one click after typing a walk saves a recording with that walk" {
+  set_time_limit(300s)
+  tab = open_tab("/")
+  tab.resize(1300, 800)
+  tab.type("The walk", "2:00")
+  Pointer.mouse.press(tab, "Save a recording")
+  expect becomes_true(60s, () => tab.downloads().size == 1)
+  expect fit_of(tab) == "4 times, to 2:00" and tab.downloads()[0].body.size / (4 * 32_000) == 124
 }
 
 test "the widest tunes are within each instrument's range, in the score and the MIDI file" {
