@@ -1,5 +1,5 @@
 import test_tabs { css, open_tab }
-import ../entering { button, choose_song, enter_walk, settle_on }
+import ../entering { Pointer, button, choose_song, enter_notes, enter_walk, settle_on }
 import ../reading { fit_of }
 import ../sound/reading_back { midi_counts }
 
@@ -73,4 +73,32 @@ test "Fit the pace needs a walk, and says if no pace fits" {
   tab.click("Fit the pace")
   expect tab.is_visible("No pace brings the closing bar within three seconds after a walk of 0:30.")
   expect tab.value("Pace") == "104" and fit_of(tab) == "once, to 0:57"
+}
+
+// With these tunes a repeat takes one more line, so losing it scrolls a page that's at its end.
+test "the press that ends an entry does its own job too, whatever the entry moves" {
+  set_time_limit(300s)
+  (pointer, width) = (each(Pointer.all), each(390, 1300))
+  rambling = "about two minutes, or maybe a little more if Grandmother walks with us ".repeat(2)
+  tab = open_tab("/")
+  tab.resize(width, 1400)
+  for side in ["first", "second"] { enter_notes(tab, side, "C4 E G E ".repeat(7)) }
+  for target in ["Save as MIDI", "Flute part"] {
+    for (typed, walk) in [("2:00", "2:00"), ("", ""), (rambling[..], ""), ("0:20", "0:20")] {
+      tab.click("Full score")
+      tab.type("The walk", typed)
+      tab.scroll_by("The walk", 0.0, 5000.0)
+      saved = tab.downloads().size
+      pointer.press(tab, target)
+      expect tab.value("The walk") == walk and tab.is_focused(target)
+      expect tab.is_visible(css(".sheet-music h4 em")) == (walk == "2:00")
+      if target == "Flute part" {
+        expect tab.has_text(css(".edition"), target)
+      } else {
+        tab.click(target)
+        [first, second] = tab.downloads()[saved..] else panic("each press should save a file")
+        expect first.body == second.body
+      }
+    }
+  }
 }
