@@ -53,7 +53,7 @@ These were left open, and are decided so:
 
 - Each section begins a new line, and the closing bar follows Together's. A bar that's too wide for a line goes on to the next, under its number in parentheses.
 - The players' score has rings but no gray notes or bolts, which they might take for something to play. A tied note has one ring. A tune's own rests join the silence round them.
-- A walk's seconds have two digits, so `1:5` is refused. It's entered with Enter, or by leaving the field.
+- A walk's seconds have two digits, so `1:5` is refused. It's entered with Enter, or by leaving the field. One press of a button both enters it and does the button's job, with the new walk.
 - An edit that leaves the sound as it was, such as a new name, doesn't stop the processional. Nor does a new pace that keeps the count.
 - While it plays, the page scrolls to the line that's being heard, until you scroll, click or press a key.
 - Each Print button prints its own score, laid out for paper even from a phone. The browser's Print command gives the pairing's score and tallies, or the processional if that was printed or had its tabs used since.
@@ -146,6 +146,7 @@ These are **only tested**:
 - That each Stop leaves silence, whether it's pressed with a mouse, a finger or a key.
 - Playing after an interruption, on a fake speaker and, in test/interruption.py, on Chromium's own. No real phone has been tried.
 - That the page offers just the steps that are allowed, names their signatures, and gives the moved piece to the score, its heading, the speaker and the files, but not to the pairing's score or loop. The model's notes and keys are compared with the MIDI file for every step.
+- That one press enters a typed walk and then saves, prints or plays, with a mouse or a finger.
 - Reading a walk, the times that are shown, and the bar numbers. The form is also compared with a model that works a tick at a time.
 - That the MIDI bytes are in the right format. A reader of our own reads them back, and no other program has.
 - The synthesizer, the mixing of the batches and the WAV file. Tests measure the pitches in real recordings, including a repaired note's, and every note of two tunes of 96. Nobody has judged the sound by ear.

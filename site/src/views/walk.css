@@ -1,6 +1,6 @@
 .walk { display: grid; grid-template-columns: minmax(0, 1fr) auto; align-items: end; gap: 0.4rem 0.5rem; }
 
-/* There's room for a refusal, so that no button moves from under the click that ended the entry. */
+/* There's room for a refusal, so that what follows it stays put. */
 .walk p { grid-column: 1 / -1; min-height: 3lh; margin: 0; font-size: 0.8125rem; overflow-wrap: anywhere; }
 
 .count { margin: 0 0 0.4rem; }
