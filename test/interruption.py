@@ -21,27 +21,37 @@ window.AudioContext = class extends AudioContext {
 
 class Tab:
     def __init__(self, chromium):
-        self.chromium, self.unread, self.session = chromium, b"", None
+        self.chromium, self.unread, self.session, self.address = chromium, b"", None, None
         target = self.send("Target.createTarget", url="about:blank")["targetId"]
         self.session = self.send("Target.attachToTarget", targetId=target, flatten=True)["sessionId"]
         self.send("Page.enable")
         self.send("Page.addScriptToEvaluateOnNewDocument", source=EAVESDROPPER)
+
+    def receive(self):
+        while b"\0" not in self.unread:
+            more = self.chromium.stdout.read(65536)
+            assert more, "Chromium has gone"
+            self.unread += more
+        text, self.unread = self.unread.split(b"\0", 1)
+        message = json.loads(text)
+        if message.get("method") == "Page.frameNavigated":
+            self.address = message["params"]["frame"]["url"]
+        return message
 
     def send(self, method, **params):
         call = {"id": 1, "method": method, "params": params}
         if self.session:
             call["sessionId"] = self.session
         self.chromium.stdin.write(json.dumps(call).encode() + b"\0")
-        while True:
-            while b"\0" not in self.unread:
-                more = self.chromium.stdout.read(65536)
-                assert more, "Chromium has gone"
-                self.unread += more
-            message, self.unread = self.unread.split(b"\0", 1)
-            reply = json.loads(message)
-            if "id" in reply:
-                assert "result" in reply, reply
-                return reply["result"]
+        while "id" not in (reply := self.receive()):
+            pass
+        assert "result" in reply, reply
+        return reply["result"]
+
+    def visit(self, address):
+        assert "errorText" not in self.send("Page.navigate", url=address)
+        while self.address != address:
+            self.receive()
 
     def run(self, code):
         reply = self.send("Runtime.evaluate", expression=code, userGesture=True, awaitPromise=True,
@@ -78,7 +88,7 @@ def open_tab(program, site):
         with subprocess.Popen(command, stdin=subprocess.PIPE, stdout=subprocess.PIPE, bufsize=0) as chromium:
             try:
                 tab = Tab(chromium)
-                tab.send("Page.navigate", url=f"http://127.0.0.1:{server.server_port}/")
+                tab.visit(f"http://127.0.0.1:{server.server_port}/")
                 yield tab
             finally:
                 chromium.terminate()
