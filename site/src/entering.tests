@@ -44,7 +44,8 @@ pub fn choose_move(tab: BrowserTab, semitones: Int) { tab.type("Move the piece",
 
 pub type Pointer = mouse | finger
 
-// Presses the target's middle, in Chromium. The mouse's button is down for long enough that the page is redrawn, as it is for a person.
+// Presses the target's middle, in Chromium. The mouse's button is down for long enough that the
+// page is redrawn, as it is for a person.
 pub fn Pointer.press(self, tab: BrowserTab, target: Str) {
   if self == :finger { return tab.tap(target) }
   box = tab.bounding_box(target)

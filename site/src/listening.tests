@@ -19,8 +19,8 @@ pub fn listen(time: Duration) {
   for _ in 0..time.ms() / 250 { wait(250ms) }
 }
 
-// A phone's loudspeaker. A call comes ten seconds after each time that it's woken, and its clock then
-// stands still until it's woken again.
+// A phone's loudspeaker. A call comes ten seconds after each time that it's woken, and its clock
+// then stands still until it's woken again.
 pub data InterruptedSpeaker { woken_at: Moment? = none, earlier: F64 = 0.0 }
 
 fn InterruptedSpeaker.seconds_awake(self) -> F64 {

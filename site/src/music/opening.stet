@@ -32,8 +32,9 @@ pub fn Opening.of(shared: Contents, own: Contents, proposed: [Timing]) -> Openin
   claim if result == :after_asking { not loses_no_work }
 
   plans = plans_of(own.choice, proposed)
-  if own.entered == shared.entered and plans == plans_of(shared.choice, proposed) { return :needless }
-  has_own_tunes = own.entered != sample_wedding and own.entered != shared.entered
+  has_same_tunes = own.entered == shared.entered
+  if has_same_tunes and plans == plans_of(shared.choice, proposed) { return :needless }
+  has_own_tunes = not has_same_tunes and own.entered != sample_wedding
   if has_own_tunes or plans != plans_of(Choice {}, proposed) { :after_asking } else { :at_once }
 }
 

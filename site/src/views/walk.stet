@@ -48,7 +48,8 @@ fn keep_focus_until_release(field: HTMLElement) {
   })
 
   document.on_mouseup(_ => {
-    if @pressed.take() is some(button) and field.matches(":focus") { button.focus(prevent_scroll: true, focus_visible: false) }
+    button = @pressed.take() else return
+    if field.matches(":focus") { button.focus(prevent_scroll: true, focus_visible: false) }
   })
 }
 
