@@ -32,6 +32,8 @@ The tunes are saved in the browser, and "Copy a link" sends them to someone else
 - A link asks first if your tunes, names or terms are neither the sample's nor the link's, or if your pairing, pace, walk or move differs from a fresh page's. A link that would change nothing at all doesn't ask.
 - For that, your pairing is the one that's shown. So No. 1 is no difference, whether you clicked it or it stands in for one that's no longer proposed.
 - All of a browser's tabs share one choice, pace, walk and move, as they do the tunes.
+- A choice is remembered by its timing, which is when each tune enters and at what speed. No. 1 stands in while no proposed pairing has that timing.
+- "Play each pairing in turn" moves the saved choice on to the next pairing each time that Together ends. The switch itself isn't saved.
 - Each card names the family that leads, and any that's at half speed. The leader is the one whose tune starts first, even with a rest.
 
 ## The processional
