@@ -1,9 +1,10 @@
 import test_tabs { css, open_tab }
-import ../entering { enter_notes, field }
+import ../entering { enter_notes, field, settle_on }
 import ../listening { FakeSpeaker, listen, tones }
 import ../matching/samples { tune_of }
 import ../matching/search
 import ../music/tune { Tune }
+import ../reading { choice_of }
 import ../sound/reading_back { loop_notes }
 
 with test_tabs, Speaker = FakeSpeaker {}
@@ -102,6 +103,20 @@ test "the next pairing follows only if that's asked for" {
     if is_asked { "No. 2" } else { "No. 1" },
   )
   expect tab.texts(pressed) == ["Flute alone"]
+}
+
+test "playing each pairing in turn moves the saved choice, and the switch itself isn't saved" {
+  set_time_limit(120s)
+  (rank, time, reached) = each((5, 30s, "No. 1 at 160"), (3, 20s, "No. 4 at 160"))
+  tab = open_tab("/")
+  settle_on(tab, rank, 160)
+  tab.click("Play each pairing in turn")
+  tab.click("Together")
+  listen(time)
+  expect choice_of(tab) == reached and tab.is_checked("Play each pairing in turn")
+  tab.click("Stop")
+  tab.reload()
+  expect choice_of(tab) == reached and not tab.is_checked("Play each pairing in turn")
 }
 
 test "a browser with no sound says so" {

@@ -95,3 +95,18 @@ test "a choice that was saved before there were moves keeps its pace and walk, a
   expect choice_of(tab) == "No. 1 at 80" and tab.value("The walk") == "0:45"
   expect move_of(tab) == "No move (2 sharps)"
 }
+
+test "No. 1 stands in while a lock rules out the chosen timing, and the choice then comes back" {
+  set_time_limit(120s)
+  tab = open_tab("/")
+  tab.click(css("[role=tab]", showing: "No. 3"))
+  expect tab.texts(css("[aria-selected=true] .idea")) == ["The Bakers lead by 10 beats"]
+  tab.click("Lock note 10 for The Bakers")
+  expect choice_of(tab) == "No. 1 at 104"
+  tab.reload()
+  expect choice_of(tab) == "No. 1 at 104"
+
+  tab.click(css(".family.side-second [data-note='10'] .padlock"))
+  expect choice_of(tab) == "No. 3 at 104"
+  expect tab.texts(css("[aria-selected=true] .idea")) == ["The Bakers lead by 10 beats"]
+}

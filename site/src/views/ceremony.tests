@@ -219,3 +219,18 @@ test "paper gets the score or the part that was asked for, at full width even fr
     expect tab.count(css(".score svg")) > wide_lines
   }
 }
+
+test "the browser's own Print gives the pairing's score, until a part's tab is clicked" {
+  set_time_limit(120s)
+  tab = open_tab("/")
+  tab.set_printing(true)
+  expect tab.is_visible(css(".score")) and tab.is_visible(css(".tally"))
+  expect not tab.is_visible(css(".sheet-music"))
+  tab.set_printing(false)
+
+  tab.click("Strings part")
+  tab.set_printing(true)
+  expect tab.texts(css(".edition")) == ["A processional for flute and strings · Strings part"]
+  expect tab.texts(css(".sheet-music .instrument")) == ["Strings"]
+  expect not tab.is_visible(css(".score, .tally"))
+}

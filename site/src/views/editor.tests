@@ -33,6 +33,15 @@ test "a tune can be entered from the keyboard" {
   expect tab.has_text(lins(".selection"), "Note 41 of 42: E4 for 2 beats.")
 }
 
+test "a full tune refuses another note, says so, and keeps its selection" {
+  set_time_limit(120s)
+  tab = open_tab("/")
+  enter_notes(tab, "first", "C4 ".repeat(96))
+  tab.click(lins_button("Add E4"))
+  expect tab.is_visible("That’s as many notes as a tune can have.")
+  expect tab.texts(lins(".selection")) == ["Note 96 of 96: C4 for 1 beat. New notes go after it."]
+}
+
 test "a locked note can't be deleted until its padlock is opened" {
   tab = open_tab("/")
   tab.click(lins_button("Delete the note"))

@@ -135,3 +135,17 @@ test "a waiting staff's label is just above it, and well below the other" {
   gap = strings.y - (label.y + label.height)
   expect 0.0 < gap and 2.0 * gap < label.y - (flute.y + flute.height)
 }
+
+test "the price list gives every cost, with the harshest clashes first" {
+  tab = open_tab("/")
+  tab.click("How the costs are counted")
+  expect tab.texts(css("details .columns p"))[..2] == [
+    "Concessions. An altered note costs 2, a new key 1 and half speed 2. "
+      + "Waiting costs 1 for every full 4 beats. "
+      + "Only a note that clashes is ever altered, and only by one step of the scale.",
+    "Between them. On each strong beat of either tune, a minor second costs 4, a tritone costs 4, "
+      + "a major seventh costs 4, a major second costs 3, a minor seventh costs 3, "
+      + "a fourth costs 1. That’s doubled on the first beat of a bar. "
+      + "Each note outside the shared key costs 1.",
+  ]
+}

@@ -105,6 +105,51 @@ test "a moved score says so, and has its new key signature and the same bars and
   expect tab.count(sheet(".moved")) == 0 and signature_on(tab) == 2.0
 }
 
+test "a ring names the old pitch in the new key, except in the pairing's own score" {
+  tab = open_tab("/")
+  choose_move(tab, 1)
+  for (scope, title) in [
+    ("[data-section=flute] .side-second", "Note 20 was B♭5"),
+    ("[data-section=together] .side-second", "Note 20 was B♭5"),
+    ("[data-section=strings] .side-first", "Note 12 was G3"),
+    (".score .side-second", "Note 20 was A5"),
+    (".score .side-first", "Note 12 was F♯3"),
+  ] {
+    expect tab.name_of(css("{scope} .mark")) == title
+  }
+}
+
+test "a bar that's too wide goes on under its number in parentheses, and takes up its tie" {
+  set_time_limit(120s)
+  tab = open_tab("/")
+  tab.resize(390, 800)
+  enter_notes(
+    tab,
+    "first",
+    "C4:.25 C#:.25 D:.25 Eb:.25 E:.25 F:.25 F#:.25 G:.25 "
+      + "G#:.25 A:.25 Bb:.25 B:.25 C:.25 B:.25 Bb:.25 A:.25",
+  )
+  enter_notes(tab, "second", "C4:4")
+  expect tab.texts(sheet(".bar-number")) == ["1", "(1)", "2", "3", "(3)"]
+  expect tab.count(sheet(".tie")) == 1
+  expect tab.count(sheet("[data-section=together] .line:last-child .side-second .tie")) == 1
+
+  tab.resize(1300, 800)
+  expect tab.texts(sheet(".bar-number")) == ["1", "2", "3"] and tab.count(sheet(".tie")) == 0
+}
+
+test "a blank title gives way to its family's name, and a blank name to its side" {
+  tab = open_tab("/")
+  tab.type("Title of the first tune", " ")
+  tab.type("Title of the second tune", "")
+  tab.type("Name of the second family", "")
+  for score in [".score", ".sheet-music"] {
+    expect tab.texts(css("{score} h3")) == ["The second family & The Lins"]
+  }
+
+  expect tab.texts(sheet(".players span")) == ["The second family on flute", "The Lins on strings"]
+}
+
 test "both parts follow the move, on paper too" {
   set_time_limit(120s)
   tab = open_tab("/")
