@@ -29,6 +29,9 @@ pub table rest(length: Int) -> Text {
 
 pub const flag = "M0 0C1 7 11 8 6 20C8 11 3 9 0 8Z"
 
+// How far the widest accidental, a sharp, goes to either side of its origin.
+pub const accidental_reach = 3.2
+
 pub table accidental(semitones: Int) -> Str {
   1    => "M-1.8-9h.8v19h-.8ZM1-10h.8V9H1ZM-3.2-3.6l6.4-2v2.4l-6.4 2ZM-3.2 3.2l6.4-2v2.4l-6.4 2Z"
   0    => "M-2.4-10h.8V5h-.8ZM1.6-5h.8v15h-.8ZM-2-3.8l4-1.2v2.3l-4 1.2ZM-2 2.7l4-1.2v2.3L-2 5Z"

@@ -2,19 +2,15 @@
 // from the middle line.
 import ../music/key { Key }
 import ./pieces { Piece, Staff }
+import ./room
 import ./systems { System }
 
 // The height from a line to the next space.
 pub const step_height = 4.0
 
-// A ring's line is 2 wide, so it reaches 1 beyond this.
-pub const ring_radius = 9.0
-pub const dot_radius = 1.5
-
 const stem_length = 26.0
 const head_radius = 4.5
 const beam_gap = 6.0
-const accidental_room = 4.0
 
 pub data Line { x1: F64, y1: F64, x2: F64, y2: F64 }
 
@@ -37,8 +33,8 @@ pub data Symbol {
 // A dot always goes in a space, and outside its note's ring.
 pub fn Symbol.dot(self) -> (F64, F64)? {
   if not @piece.is_dotted() { return none }
-  distance = if @piece.mark() is none { 9.0 } else { ring_radius + 4.5 }
-  (@x + distance, (@y / 8.0).ceil() * 8.0 - step_height)
+  offset = if @piece.mark() is none { room.dot_offset } else { room.ringed_dot_offset }
+  (@x + offset, (@y / 8.0).ceil() * 8.0 - step_height)
 }
 
 fn height_of(staff: Staff, pitch: Int) -> F64 {
@@ -95,7 +91,7 @@ fn place_heads(staff: Staff, system: System) -> List<Symbol> {
 
       if piece.is_first() { symbol.accidental = signs.write(staff.key, pitch) }
       if symbol.accidental is not none and edit symbol.ghost is some(ghost) {
-        ghost.x -= accidental_room
+        ghost.x -= room.ghost_setback
       }
     }
 
@@ -109,7 +105,7 @@ fn place_heads(staff: Staff, system: System) -> List<Symbol> {
 fn place_ghost(staff: Staff, pitch: Int, note_x: F64, edit signs: Signs) -> Ghost {
   accidental = signs.write(staff.key, pitch)
   if accidental is not none { signs.put_in_doubt(staff.key, pitch) }
-  Ghost { pitch, x: note_x - 16.0, y: height_of(staff, pitch), accidental }
+  Ghost { pitch, x: note_x - room.ghost_offset, y: height_of(staff, pitch), accidental }
 }
 
 // An accidental lasts to the end of its bar. This has those in force, by step. One is none if

@@ -1,6 +1,7 @@
 // Breaks music into systems, which are its lines, and spaces the notes along each.
 import ../music/key { Key }
 import ./pieces { Piece, Staff }
+import ./room { After, Before }
 
 // The room for what begins at one time. A bar line goes at `edge`, and the note heads at `x`.
 pub data Column { key time: Int, edge: F64, x: F64 }
@@ -78,7 +79,7 @@ fn next_break(staves: [Staff], from: Int, end: Int, room: F64) -> Int {
 const longest_spaced = 128
 
 fn slots(staves: [Staff], from: Int, to: Int) -> List<Slot> {
-  needs = staves.flat_map(staff => staff.pieces(from, to).map(it => (it, room_before(it, staff))))
+  needs = staves.flat_map(staff => staff.pieces(from, to).map(it => (it, before(it, staff).room)))
   var leads = Map<Int, F64>(), dotted = List<Piece>()
   for (piece, room) in needs.sorted_by(((piece, _)) => piece.start) {
     edit lead = leads.get_or_insert(piece.start, 0.0)
@@ -92,30 +93,34 @@ fn slots(staves: [Staff], from: Int, to: Int) -> List<Slot> {
     gap = if staves.any(staff => staff.has_bar_line(time)) { 4.0 } else { 0.0 }
     next = times[found.size + 1]
     within = dotted.filter(piece => piece.start == time and piece.start + piece.length <= next)
-    least = within.map(piece => dot_room(piece, staves)).max() else 0.0
+    least = within.map(piece => after(piece, staves).room).max() else 0.0
     usual = 3.0 + 5.0 * F64(min(next - time, longest_spaced)).sqrt()
-    after = max(usual, least) + sign_room(staves[0], next)
-    found.push(Slot { time, before: gap + lead, after })
+    found.push(Slot {
+      time,
+      before: gap + lead,
+      after: max(usual, least) + sign_room(staves[0], next),
+    })
   }
 
   found
 }
 
-// The least room after a dotted piece. The usual room holds a dot, but not one that's outside a
-// ring, or that a double bar follows.
-fn dot_room(piece: Piece, staves: [Staff]) -> F64 {
-  if piece.mark() is not none { return 20.0 }
-  if staves.any(staff => staff.end == piece.start + piece.length) { 16.0 } else { 0.0 }
+fn after(dotted: Piece, staves: [Staff]) -> After {
+  if dotted.mark() is not none { return :ringed_dot }
+  if staves.any(staff => staff.end == dotted.start + dotted.length) { :last_dot } else { :dot }
 }
 
-// An altered note has its old self drawn before it, and either of them may have an accidental.
-fn room_before(piece: Piece, staff: Staff) -> F64 {
+fn before(piece: Piece, staff: Staff) -> Before {
   has_sign = piece.note.pitch is some(pitch) and may_need_sign(staff, pitch, piece.start)
   if staff.given_up(piece) is some(was) {
-    return if has_sign or may_need_sign(staff, was, piece.start) { 32.0 } else { 22.0 }
+    return if has_sign or may_need_sign(staff, was, piece.start) {
+      :accidental_ghost
+    } else {
+      :ghost
+    }
   }
 
-  if has_sign or piece.mark() is not none { 16.0 } else { 8.0 }
+  if has_sign { :accidental } else if piece.mark() is not none { :ring } else { :ledger_lines }
 }
 
 // Which notes get an accidental depends on where the lines break, so this allows for any that

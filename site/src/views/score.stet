@@ -1,6 +1,7 @@
 // A pairing's score, with the flute above the strings, and its altered notes and clashes marked.
 import ../engraving/glyphs
 import ../engraving/pieces { Staff }
+import ../engraving/room
 import ../engraving/symbols { Ghost, Symbol }
 import ../engraving/systems { System }
 import ../matching/clashes { Meeting }
@@ -120,18 +121,19 @@ view Label(pairing: Pairing, side: Side, y: F64) {
 view Mark(staff: Staff, symbol: Symbol, ghost: Ghost) {
   <g class="mark" data-note={symbol.piece.note.index + 1}>
     <title>"Note {symbol.piece.note.index + 1} was {staff.key.name_of(ghost.pitch)}"</title>
-    <circle cx={symbol.x} cy={symbol.y} r={symbols.ring_radius}/>
+    <circle cx={symbol.x} cy={symbol.y} r={room.ring_radius}/>
     <g class="given-up">
       <path
         class="head"
-        transform="translate({ghost.x} {ghost.y}) scale(0.8)"
+        transform="translate({ghost.x} {ghost.y}) scale({room.ghost_scale})"
         d={glyphs.filled_head}
       />
-      <Ledgers x={ghost.x} y={ghost.y} reach={6.0}/>
+      <Ledgers x={ghost.x} y={ghost.y} reach={room.ghost_ledger_reach}/>
       if ghost.accidental is some(semitones) {
+        x = ghost.x - room.ghost_accidental_offset
         <path
           class="accidental"
-          transform="translate({ghost.x - 8.0} {ghost.y}) scale(0.8)"
+          transform="translate({x} {ghost.y}) scale({room.ghost_scale})"
           d={glyphs.accidental(semitones)}
         />
       }

@@ -2,6 +2,7 @@
 import ../engraving/edition { Edition }
 import ../engraving/glyphs
 import ../engraving/pieces { Staff }
+import ../engraving/room
 import ../engraving/symbols { Symbol }
 import ../engraving/systems { System }
 import ../matching/pairing { Instrument, Pairing, Side }
@@ -169,7 +170,7 @@ view Written(staff: Staff, symbol: Symbol, system: System, is_heard: Bool) {
   (piece, x, y) = (symbol.piece, symbol.x, symbol.y)
 
   if piece.mark() is some(was) {
-    <circle class="mark" data-note={piece.note.index + 1} cx={x} cy={y} r={symbols.ring_radius}>
+    <circle class="mark" data-note={piece.note.index + 1} cx={x} cy={y} r={room.ring_radius}>
       <title>"Note {piece.note.index + 1} was {staff.key.name_of(was)}"</title>
     </circle>
   }

@@ -1,6 +1,7 @@
 // Draws a staff and its notes, for both the score and the editor.
 import ../engraving/glyphs
 import ../engraving/pieces { Staff }
+import ../engraving/room
 import ../engraving/symbols { Symbol, step_height }
 import ../engraving/systems { System }
 import ../state/player
@@ -17,7 +18,8 @@ pub view StaffLines(staff: Staff, system: System) {
       if is_bar and column.time > system.from { <path class="bar" d="M{column.edge} -16v32"/> }
     }
     if system.to == staff.end and not staff.is_final {
-      <path class="bar" d="M{system.right - 3.5} -16v32M{system.right - 0.5} -16v32"/>
+      inset = room.double_bar_width - 0.5
+      <path class="bar" d="M{system.right - inset} -16v32M{system.right - 0.5} -16v32"/>
     } else if system.to == staff.end {
       <path class="bar final" d="M{system.right - 1.5} -16v32"/>
     } else if staff.has_bar_line(system.to) {
@@ -71,17 +73,20 @@ pub view NoteSymbol(symbol: Symbol, system: System, is_heard: Bool) {
   value = if piece.silent_bars == 0 { piece.length } else if piece.length < 32 { 16 } else { 32 }
 
   <g class="ink" class.sounding={is_heard and 0 <= player.tick - piece.start < piece.length}>
-    <Ledgers x={x} y={y} reach={8.0}/>
+    <Ledgers x={x} y={y} reach={room.ledger_reach}/>
     <path
       class={if is_rest { "rest" } else { "head" }}
       transform="translate({x} {y})"
       d={if is_rest { glyphs.rest(value) } else { glyphs.head(value) }}
     />
     if symbol.dot() is some((dot_x, dot_y)) {
-      <circle class="dot" cx={dot_x} cy={dot_y} r={symbols.dot_radius}/>
+      <circle class="dot" cx={dot_x} cy={dot_y} r={room.dot_radius}/>
     }
     if symbol.accidental is some(semitones) {
-      <path transform="translate({x - 10.5} {y})" d={glyphs.accidental(semitones)}/>
+      <path
+        transform="translate({x - room.accidental_offset} {y})"
+        d={glyphs.accidental(semitones)}
+      />
     }
     <StemAndBeams symbol={symbol}/>
     if not is_rest and not piece.is_last() {
