@@ -26,6 +26,10 @@ pub const ghost_accidental_offset = 8.0
 
 pub const double_bar_width = 4.0
 
+// The gap after a bar line, and the width of a repeat sign with a gap beside it.
+pub const bar_line_room = 4.0
+pub const repeat_room = 14.0
+
 // The least gap between a dot and what follows it.
 const dot_gap = 1.0
 

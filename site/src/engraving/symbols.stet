@@ -3,6 +3,7 @@
 import ../music/key { Key }
 import ./pieces { Piece, Staff }
 import ./room
+import ./slots
 import ./systems { System }
 
 // The height from a line to the next space.
@@ -37,26 +38,35 @@ pub fn Symbol.dot(self) -> (F64, F64)? {
   (@x + offset, (@y / 8.0).ceil() * 8.0 - step_height)
 }
 
-fn height_of(staff: Staff, pitch: Int) -> F64 {
+fn y_of(staff: Staff, pitch: Int) -> F64 {
   F64(staff.clef.middle - staff.key.spell(pitch).step) * step_height
 }
 
-// How far the drawing reaches above and below the middle line.
-pub fn extent(staff: Staff) -> (F64, F64) {
-  heights = staff.notes.filter_map(note => note.pitch.map(pitch => height_of(staff, pitch)))
-  (max(14.0 - (heights.min() else 0.0), 36.0), max(14.0 + (heights.max() else 0.0), 36.0))
+// Distances from the middle line.
+pub data Height { above: F64, below: F64 }
+
+// One height for all of a staff's lines, so that they're evenly spaced. It's reckoned from the
+// highest and lowest notes before anything is placed, and always has room for a clef and a stem.
+pub fn uniform_height(staff: Staff) -> Height {
+  (margin, least) = (14.0, 36.0)
+  heads = staff.notes.filter_map(note => note.pitch.map(pitch => y_of(staff, pitch)))
+  Height {
+    above: max(margin - (heads.min() else 0.0), least),
+    below: max(margin + (heads.max() else 0.0), least),
+  }
 }
 
-// How far these symbols reach above and below the middle line, or else the staff's own lines do.
-pub fn reach(placed: [Symbol]) -> (F64, F64) {
-  var above = 4.0 * step_height, below = 4.0 * step_height
+// The height that just holds the staff's five lines and these symbols, with their stems and rings.
+pub fn snug_height(placed: [Symbol]) -> Height {
+  (margin, least) = (12.0, 4.0 * step_height)
+  var above = least, below = least
   for symbol in placed {
     tip = symbol.stem?.tip else 0.0
-    above = max(above, max(12.0 - symbol.y, -tip))
-    below = max(below, max(12.0 + symbol.y, tip))
+    above = max(above, max(margin - symbol.y, -tip))
+    below = max(below, max(margin + symbol.y, tip))
   }
 
-  (above, below)
+  Height { above, below }
 }
 
 pub fn place(staff: Staff, system: System) -> List<Symbol> {
@@ -79,12 +89,12 @@ fn place_heads(staff: Staff, system: System) -> List<Symbol> {
     var symbol = Symbol { piece, x: system.x_at(F64(piece.start)), y: 0.0 }
     if piece.silent_bars > 0 {
       end = piece.start + piece.length
-      right = system.edge_at(end) - systems.sign_room(staff, end)
+      right = system.edge_at(end) - slots.repeat_room_at(staff, end)
       symbol.x = (system.edge_at(piece.start) + right) / 2.0
     }
 
     if piece.note.pitch is some(pitch) {
-      symbol.y = height_of(staff, pitch)
+      symbol.y = y_of(staff, pitch)
       if staff.given_up(piece) is some(was) {
         symbol.ghost = place_ghost(staff, was, symbol.x, edit signs)
       }
@@ -105,7 +115,7 @@ fn place_heads(staff: Staff, system: System) -> List<Symbol> {
 fn place_ghost(staff: Staff, pitch: Int, note_x: F64, edit signs: Signs) -> Ghost {
   accidental = signs.write(staff.key, pitch)
   if accidental is not none { signs.put_in_doubt(staff.key, pitch) }
-  Ghost { pitch, x: note_x - room.ghost_offset, y: height_of(staff, pitch), accidental }
+  Ghost { pitch, x: note_x - room.ghost_offset, y: y_of(staff, pitch), accidental }
 }
 
 // An accidental lasts to the end of its bar. This has those in force, by step. One is none if

@@ -1,7 +1,8 @@
 // Breaks music into systems, which are its lines, and spaces the notes along each.
 import ../music/key { Key }
 import ./pieces { Piece, Staff }
-import ./room { After, Before }
+import ./room { repeat_room }
+import ./slots { Slot }
 
 // The room for what begins at one time. A bar line goes at `edge`, and the note heads at `x`.
 pub data Column { key time: Int, edge: F64, x: F64 }
@@ -9,29 +10,18 @@ pub data Column { key time: Int, edge: F64, x: F64 }
 // It has the music from one time up to another, and its staves end at `right`.
 pub data System { key from: Int, to: Int, columns: List<Column>, right: F64 }
 
-type Slot { time: Int, before: F64, after: F64 }
-
-fn Slot.width(self) -> F64 { @before + @after }
-
 pub const signature_left = 35.0
 pub const signature_spacing = 7.0
+const meter_room = 16.0
 
 // Where the clef and the key signature end.
 pub fn signature_right(key: Key) -> F64 {
   signature_left + signature_spacing * F64(key.sharps.abs())
 }
 
-// The width of a repeat sign, with a gap beside it.
-pub const repeat_room = 14.0
-
-// The room that a closing repeat sign takes from the bar that ends at a time.
-pub fn sign_room(staff: Staff, time: Int) -> F64 {
-  if staff.repeat_until == time { repeat_room } else { 0.0 }
-}
-
 // The first system may have a time signature and a repeat sign too.
 fn music_left(staves: [Staff], from: Int) -> F64 {
-  meter = if from == 0 and staves[0].has_meter { 16.0 } else { 0.0 }
+  meter = if from == 0 and staves[0].has_meter { meter_room } else { 0.0 }
   repeat = if from == 0 and staves[0].repeat_until is not none { repeat_room } else { 0.0 }
   signature_right(staves[0].key) + meter + repeat
 }
@@ -53,94 +43,54 @@ pub fn lay_out(staves: [Staff], width: F64, is_ragged: Bool = false) -> List<Sys
   found
 }
 
+// A system's share of the music is planned to fill only this much of it, since the nearest bar line
+// may come a little later.
+const planned_fullness = 0.92
+
+// A time at which a system could end. `miss` is how far its width would be from its even share.
+type Break { time: Int, is_mid_bar: Bool, miss: F64 }
+
 // Ends a system near its even share of what's left, so that the last isn't nearly empty. It breaks
 // at a bar line, unless a single bar is too wide.
-fn next_break(staves: [Staff], from: Int, end: Int, room: F64) -> Int {
-  remaining = slots(staves, from, end)
-  total = remaining.sum(slot => slot.width())
-  if total <= room { return end }
+fn next_break(staves: [Staff], from: Int, end: Int, width: F64) -> Int {
+  remaining = slots.between(staves, from, end)
+  if slots.width_of(remaining) <= width or remaining.size == 1 { return end }
+  ranked = breaks_in(remaining, staves, width).sorted_by(it => (it.is_mid_bar, it.miss))
 
-  share = total / (total / (room * 0.92)).ceil()
-  var breaks = List<(Int, F64)>(), used = 0.0
-  for slot in remaining {
-    if used > room and not breaks.is_empty() { break }
-    if slot.time > from { breaks.push((slot.time, (used - share).abs())) }
+  // A break may cut a note into pieces, which need more room than it did, so it's measured again.
+  fitting = ranked.first_where(it => slots.width_of(slots.between(staves, from, it.time)) <= width)
+
+  // If not even one slot fits, the system is squeezed.
+  fitting?.time else ranked[0].time
+}
+
+// There's a break before each slot that begins within the width, and always one after the first.
+fn breaks_in(remaining: [Slot], staves: [Staff], width: F64) -> List<Break> {
+  total = slots.width_of(remaining)
+  share = total / (total / (width * planned_fullness)).ceil()
+  var breaks = List<Break>(), used = remaining[0].width()
+  for slot in remaining[1..] {
+    is_mid_bar = not staves.any(staff => staff.has_bar_line(slot.time))
+    breaks.push(Break { time: slot.time, is_mid_bar, miss: (used - share).abs() })
     used += slot.width()
+    if used > width { break }
   }
 
-  // A break may cut a note into pieces, which need more room than it did.
-  breaks.sort_by(((time, miss)) => (not staves.any(staff => staff.has_bar_line(time)), miss))
-  fitting =
-    breaks.first_where(((time, _)) => slots(staves, from, time).sum(slot => slot.width()) <= room)
-  fitting?.0 else breaks.first()?.0 else end
+  breaks
 }
 
-// A rest of many bars gets the room of this many ticks, at most.
-const longest_spaced = 128
+// Slots are scaled up to fill a system, though not so far that a few notes look lost. Most of the
+// extra room goes after each note.
+const most_scale = 2.4
+const most_scale_before = 1.3
 
-fn slots(staves: [Staff], from: Int, to: Int) -> List<Slot> {
-  needs = staves.flat_map(staff => staff.pieces(from, to).map(it => (it, before(it, staff).room)))
-  var leads = Map<Int, F64>(), dotted = List<Piece>()
-  for (piece, room) in needs.sorted_by(((piece, _)) => piece.start) {
-    edit lead = leads.get_or_insert(piece.start, 0.0)
-    lead = max(lead, room)
-    if piece.is_dotted() { dotted.push(piece) }
-  }
-
-  times = leads.keys() + [to]
-  var found = List<Slot>()
-  for time, lead in leads {
-    gap = if staves.any(staff => staff.has_bar_line(time)) { 4.0 } else { 0.0 }
-    next = times[found.size + 1]
-    within = dotted.filter(piece => piece.start == time and piece.start + piece.length <= next)
-    least = within.map(piece => after(piece, staves).room).max() else 0.0
-    usual = 3.0 + 5.0 * F64(min(next - time, longest_spaced)).sqrt()
-    found.push(Slot {
-      time,
-      before: gap + lead,
-      after: max(usual, least) + sign_room(staves[0], next),
-    })
-  }
-
-  found
-}
-
-fn after(dotted: Piece, staves: [Staff]) -> After {
-  if dotted.mark() is not none { return :ringed_dot }
-  if staves.any(staff => staff.end == dotted.start + dotted.length) { :last_dot } else { :dot }
-}
-
-fn before(piece: Piece, staff: Staff) -> Before {
-  has_sign = piece.note.pitch is some(pitch) and may_need_sign(staff, pitch, piece.start)
-  if staff.given_up(piece) is some(was) {
-    return if has_sign or may_need_sign(staff, was, piece.start) {
-      :accidental_ghost
-    } else {
-      :ghost
-    }
-  }
-
-  if has_sign { :accidental } else if piece.mark() is not none { :ring } else { :ledger_lines }
-}
-
-// Which notes get an accidental depends on where the lines break, so this allows for any that
-// could: a stray, or a note that follows one on the same line or space, in the same bar.
-fn may_need_sign(staff: Staff, pitch: Int, time: Int) -> Bool {
-  if not staff.key.has(pitch) { return true }
-  (step, bar_start) = (staff.key.spell(pitch).step, staff.bar_start(time))
-  staff.notes
-    .filter(note => note.start < time and bar_start < note.start + note.length)
-    .flat_map(note => [note.altered_from, note.pitch].filter_map(drawn => drawn))
-    .any(earlier => not staff.key.has(earlier) and staff.key.spell(earlier).step == step)
-}
-
-// Stretches the slots to fill the width, though not so far that a few notes look lost.
 fn spread(staves: [Staff], from: Int, to: Int, width: F64, is_ragged: Bool) -> System {
-  within = slots(staves, from, to)
+  within = slots.between(staves, from, to)
   var edge = music_left(staves, from), columns = List<Column>()
-  scale = min((width - edge) / within.sum(slot => slot.width()), 2.4)
+  scale = min((width - edge) / slots.width_of(within), most_scale)
   for slot in within {
-    columns.push(Column { time: slot.time, edge, x: edge + slot.before * min(scale, 1.3) })
+    x = edge + slot.before * min(scale, most_scale_before)
+    columns.push(Column { time: slot.time, edge, x })
     edge += slot.width() * scale
   }
 

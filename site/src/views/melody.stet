@@ -1,6 +1,6 @@
 // A family's tune on its own staff, with a padlock under each note.
 import ../engraving/pieces { Staff }
-import ../engraving/symbols { Symbol }
+import ../engraving/symbols { Height, Symbol }
 import ../engraving/systems
 import ../matching/part { Part, Placement }
 import ../music/key { Key }
@@ -14,7 +14,7 @@ pub view Melody(tune: Tune, selected: Int, is_heard: Bool, on.pick: Int, on.lock
   live written = Staff.of(Part(tune, Placement {}), :treble, Key.simplest(tune.pitches()))
   live lines = systems.lay_out([@written], screen.editor_width)
 
-  (above, below) = symbols.extent(@written)
+  Height { above, below } = symbols.uniform_height(@written)
 
   for system in @lines {
     <svg viewBox="0 {-above} {system.right} {above + below + 16.0}" aria-hidden="true">

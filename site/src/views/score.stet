@@ -2,7 +2,7 @@
 import ../engraving/glyphs
 import ../engraving/pieces { Staff }
 import ../engraving/room
-import ../engraving/symbols { Ghost, Symbol }
+import ../engraving/symbols { Ghost, Height, Symbol }
 import ../engraving/systems { System }
 import ../matching/clashes { Meeting }
 import ../matching/pairing { Pairing, Side }
@@ -51,8 +51,8 @@ view Title(side: Side) {
 
 view ScoreLine(pairing: Pairing, system: System, number: Int) {
   (upper, lower) = (pairing.flute, pairing.flute.other())
-  (upper_y, below_upper) = symbols.extent(staff_for(pairing, upper))
-  (above_lower, below_lower) = symbols.extent(staff_for(pairing, lower))
+  Height { above: upper_y, below: below_upper } = symbols.uniform_height(staff_for(pairing, upper))
+  Height { above: above_lower, below: below_lower } = symbols.uniform_height(staff_for(pairing, lower))
   label_rise = if system.from == 0 {
     label_rise_for(staff_for(pairing, lower), system)
   } else {
@@ -105,7 +105,8 @@ view Voice(staff: Staff, side: Side, system: System, y: F64) {
 
 // A label between two staves has to be as close to its own as the notes under it allow.
 fn label_rise_for(staff: Staff, system: System) -> F64 {
-  symbols.reach(symbols.place(staff, system).filter(symbol => symbol.x < label_width)).0 + 8.0
+  under_label = symbols.place(staff, system).filter(symbol => symbol.x < label_width)
+  symbols.snug_height(under_label).above + 8.0
 }
 
 view Label(pairing: Pairing, side: Side, y: F64) {

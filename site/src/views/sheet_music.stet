@@ -3,7 +3,7 @@ import ../engraving/edition { Edition }
 import ../engraving/glyphs
 import ../engraving/pieces { Staff }
 import ../engraving/room
-import ../engraving/symbols { Symbol }
+import ../engraving/symbols { Height, Symbol }
 import ../engraving/systems { System }
 import ../matching/pairing { Instrument, Pairing, Side }
 import ../processional/form { Processional }
@@ -108,7 +108,7 @@ fn rows_of(staves: [Staff], system: System, has_labels: Bool) -> List<Row> {
   var rows = List<Row>(), top = 0.0
   for staff in staves {
     placed = symbols.place(staff, system)
-    (above, below) = symbols.reach(placed)
+    Height { above, below } = symbols.snug_height(placed)
     y = top + max(above, least_above) + (if has_labels { label_height } else { 0.0 })
     top = y + max(below, least_below)
     rows.push(Row { placed, y, label_y: -max(above + 4.0, 27.0), bottom: top })

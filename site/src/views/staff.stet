@@ -29,7 +29,7 @@ pub view StaffLines(staff: Staff, system: System) {
   <Signatures staff={staff} has_meter={system.from == 0 and staff.has_meter}/>
   if staff.repeat_until is some(sign) {
     if system.from == 0 {
-      <RepeatSign x={system.edge_at(0) - systems.repeat_room + 3.0} way={1.0}/>
+      <RepeatSign x={system.edge_at(0) - room.repeat_room + 3.0} way={1.0}/>
     }
     if system.from < sign <= system.to { <RepeatSign x={system.edge_at(sign)} way={-1.0}/> }
   }
