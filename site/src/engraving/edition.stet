@@ -4,7 +4,7 @@ import ../matching/part { Played }
 import ../processional/form { Processional }
 import ../processional/movement { Movement }
 import ../sound/passage { Section, struck }
-import ./pieces { Staff, are_in_order }
+import ./pieces { Clef, Staff, are_in_order }
 
 pub table Edition | title: Str {
   full            | "Full score"
@@ -55,7 +55,7 @@ pub fn Edition.staff(self, piece: Processional, section: Section, instrument: In
     end,
     signature: written.signature,
     downbeat: 0,
-    clef: if instrument == :flute { :treble } else { :bass },
+    clef: Clef.of(instrument),
     key: piece.key,
     has_meter: piece.has_new_meter(section),
     has_ghosts: false,

@@ -1,4 +1,5 @@
 // Cuts a staff's notes and silences into pieces that can each be written as one symbol.
+import ../matching/pairing { Instrument }
 import ../matching/part { Part, Played }
 import ../music/bars { TimeSignature }
 import ../music/key { Key }
@@ -7,6 +8,10 @@ import ../music/key { Key }
 pub table Clef | middle: Int {
   treble       | 34
   bass         | 22
+}
+
+pub fn Clef.of(instrument: Instrument) -> Clef {
+  if instrument == :flute { :treble } else { :bass }
 }
 
 // It runs from tick 0 to `end`, and has a bar line at `downbeat`. Any time that its notes leave

@@ -20,9 +20,9 @@ pub fn Side.other(self) -> Side {
 
 // The flute goes from C4 to C7, and the strings from C2 to C6. `center` is the pitch that a tune is
 // centered on if it can be: E flat 5 for the flute, and F3 for the strings.
-pub table Instrument | lowest: Int | highest: Int | center: Int {
-  flute              | 60          | 96           | 75
-  strings            | 36          | 84           | 53
+pub table Instrument | title: Str | lowest: Int | highest: Int | center: Int {
+  flute | "Flute" | 60 | 96 | 75
+  strings | "Strings" | 36 | 84 | 53
 }
 
 pub fn Instrument.of(side: Side, flute: Side) -> Instrument {
@@ -59,6 +59,14 @@ pub fn Pairing.part(self, side: Side) -> read Part {
 }
 
 pub fn Pairing.instrument(self, side: Side) -> Instrument { Instrument.of(side, @flute) }
+
+pub fn Pairing.side_on(self, instrument: Instrument) -> Side {
+  claim @instrument(result) == instrument
+
+  if instrument == :flute { @flute } else { @flute.other() }
+}
+
+pub fn Pairing.part_on(self, instrument: Instrument) -> read Part { @part(@side_on(instrument)) }
 
 // The flute's notes are from C4 to C7, and the strings' from C2 to C6.
 pub spec fn Pairing.is_playable(self) -> Bool {

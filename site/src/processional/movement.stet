@@ -92,8 +92,8 @@ fn raised(notes: [Played], semitones: Int) -> List<Played> {
 
 // The tune whose meter and bar lines a section has.
 fn host(pairing: Pairing, section: Section) -> read Part {
-  flute = pairing.part(pairing.flute)
-  strings = pairing.part(pairing.flute.other())
+  flute = pairing.part_on(:flute)
+  strings = pairing.part_on(:strings)
   match section {
     :flute => flute
     :strings => strings
@@ -155,8 +155,8 @@ pub fn Movement.of(pairing: Pairing, section: Section) -> Movement {
     and not pairing.second.tune.notes.is_empty()
   claim result.is_section_of(pairing, section)
 
-  flute = pairing.part(pairing.flute)
-  strings = pairing.part(pairing.flute.other())
+  flute = pairing.part_on(:flute)
+  strings = pairing.part_on(:strings)
   hosting = host(pairing, section)
   entry = if section == :together {
     min(flute.placement.start, strings.placement.start)
@@ -229,8 +229,8 @@ pub fn Movement.closing(pairing: Pairing) -> Movement? {
 
   hosting = host(pairing, :together)
   held = try last_pitch(hosting)
-  flute = nearest_octave(held, try last_pitch(pairing.part(pairing.flute)), :flute)
-  strings = nearest_octave(held, try last_pitch(pairing.part(pairing.flute.other())), :strings)
+  flute = nearest_octave(held, try last_pitch(pairing.part_on(:flute)), :flute)
+  strings = nearest_octave(held, try last_pitch(pairing.part_on(:strings)), :strings)
   Movement {
     signature: hosting.signature(),
     bars: 1,

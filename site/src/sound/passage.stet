@@ -68,9 +68,9 @@ spec fn part_for(instrument: Instrument, pairing: Pairing) -> Part {
 
 pub fn Section.sides(self, pairing: Pairing) -> List<Side> {
   match self {
-    :flute => [pairing.flute]
-    :strings => [pairing.flute.other()]
-    :together => [pairing.flute, pairing.flute.other()]
+    :flute => [pairing.side_on(:flute)]
+    :strings => [pairing.side_on(:strings)]
+    :together => Instrument.all.map(it => pairing.side_on(it))
   }
 }
 
@@ -105,8 +105,8 @@ pub fn Passage.of(pairing: Pairing, section: Section) -> Passage {
   claim result.heard_on(:strings)
     == if section == :flute { [] } else { struck(part_for(:strings, pairing).played(), 0) }
 
-  flute = Passage.solo(pairing.part(pairing.flute), :flute)
-  strings = Passage.solo(pairing.part(pairing.flute.other()), :strings)
+  flute = Passage.solo(pairing.part_on(:flute), :flute)
+  strings = Passage.solo(pairing.part_on(:strings), :strings)
   match section {
     :flute => flute
     :strings => strings

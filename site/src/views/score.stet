@@ -1,11 +1,11 @@
 // A pairing's score, with the flute above the strings, and its altered notes and clashes marked.
 import ../engraving/glyphs
-import ../engraving/pieces { Staff }
+import ../engraving/pieces { Clef, Staff }
 import ../engraving/room
 import ../engraving/symbols { Ghost, Height, Symbol }
 import ../engraving/systems { System }
 import ../matching/clashes { Meeting }
-import ../matching/pairing { Pairing, Side }
+import ../matching/pairing { Instrument, Pairing, Side }
 import ../music/tune { beats_text }
 import ../state/couple
 import ../state/player
@@ -18,12 +18,12 @@ const clash_band = 14.0
 const label_width = 140.0
 const label_height = 10.0
 
-fn staff_for(pairing: Pairing, side: Side) -> Staff {
-  Staff.of(pairing.part(side), if side == pairing.flute { :treble } else { :bass }, pairing.key)
+fn staff_for(pairing: Pairing, instrument: Instrument) -> Staff {
+  Staff.of(pairing.part_on(instrument), Clef.of(instrument), pairing.key)
 }
 
 pub view Score(pairing: Pairing, width: F64) {
-  live lines = systems.lay_out(Side.all.map(side => staff_for(pairing, side)), width)
+  live lines = systems.lay_out(Instrument.all.map(it => staff_for(pairing, it)), width)
 
   <div class="score">
     <Titles pairing={pairing}/>
@@ -38,7 +38,7 @@ pub view Score(pairing: Pairing, width: F64) {
 }
 
 pub view Titles(pairing: Pairing) {
-  <h3><Title side={pairing.flute}/> " & " <Title side={pairing.flute.other()}/></h3>
+  <h3><Title side={pairing.side_on(:flute)}/> " & " <Title side={pairing.side_on(:strings)}/></h3>
 }
 
 view Title(side: Side) {
@@ -50,11 +50,11 @@ view Title(side: Side) {
 }
 
 view ScoreLine(pairing: Pairing, system: System, number: Int) {
-  (upper, lower) = (pairing.flute, pairing.flute.other())
-  Height { above: upper_y, below: below_upper } = symbols.uniform_height(staff_for(pairing, upper))
-  Height { above: above_lower, below: below_lower } = symbols.uniform_height(staff_for(pairing, lower))
+  (upper, lower) = (pairing.side_on(:flute), pairing.side_on(:strings))
+  Height { above: upper_y, below: below_upper } = symbols.uniform_height(staff_for(pairing, :flute))
+  Height { above: above_lower, below: below_lower } = symbols.uniform_height(staff_for(pairing, :strings))
   label_rise = if system.from == 0 {
-    label_rise_for(staff_for(pairing, lower), system)
+    label_rise_for(staff_for(pairing, :strings), system)
   } else {
     0.0
   }
@@ -82,8 +82,8 @@ view ScoreLine(pairing: Pairing, system: System, number: Int) {
       <Label pairing={pairing} side={upper} y={0.0}/>
       <Label pairing={pairing} side={lower} y={lower_y - label_rise}/>
     }
-    <Voice staff={staff_for(pairing, upper)} side={upper} system={system} y={upper_y}/>
-    <Voice staff={staff_for(pairing, lower)} side={lower} system={system} y={lower_y}/>
+    <Voice staff={staff_for(pairing, :flute)} side={upper} system={system} y={upper_y}/>
+    <Voice staff={staff_for(pairing, :strings)} side={lower} system={system} y={lower_y}/>
   </svg>
 }
 
@@ -110,7 +110,7 @@ fn label_rise_for(staff: Staff, system: System) -> F64 {
 }
 
 view Label(pairing: Pairing, side: Side, y: F64) {
-  name = if side == pairing.flute { "Flute" } else { "Strings" }
+  name = pairing.instrument(side).title
   start = pairing.part(side).placement.start
 
   <text class="instrument side-{side.name}" x="5" y={y}>

@@ -49,7 +49,7 @@ pub view SheetMusic(pairing: Pairing, piece: Processional, shown: Edition, width
         </p>
         <p class="players">
           for instrument in Instrument.all {
-            side = side_of(pairing, instrument)
+            side = pairing.side_on(instrument)
             <span class="side-{side.name}">"{couple.name_of(side)} on {instrument.name}"</span>
           }
         </p>
@@ -59,7 +59,7 @@ pub view SheetMusic(pairing: Pairing, piece: Processional, shown: Edition, width
       <Lines
         section={section}
         staves={shown.instruments().map(it => shown.staff(piece, section, it))}
-        sides={shown.instruments().map(it => side_of(pairing, it))}
+        sides={shown.instruments().map(it => pairing.side_on(it))}
         first_bar={piece.first_bar(section)}
         times={if section == :together { Int(piece.times) } else { 1 }}
         width={width}
@@ -67,10 +67,6 @@ pub view SheetMusic(pairing: Pairing, piece: Processional, shown: Edition, width
     }
     <p class="legend">"A gold ring marks an altered note, which is played as it’s written here."</p>
   </div>
-}
-
-fn side_of(pairing: Pairing, instrument: Instrument) -> Side {
-  if instrument == :flute { pairing.flute } else { pairing.flute.other() }
 }
 
 view Lines(

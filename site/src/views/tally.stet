@@ -1,6 +1,6 @@
 // What each family gives up in a pairing, and the friction that's left.
 import icons { Icon }
-import ../matching/pairing { Concessions, Pairing, Side }
+import ../matching/pairing { Concessions, Instrument, Pairing, Side }
 import ../matching/part { Part, Played }
 import ../music/editing
 import ../music/key { Key }
@@ -10,7 +10,7 @@ import ./clash_list { ClashList }
 
 pub view Tallies(pairing: Pairing) {
   <aside aria-label="Concessions" tabindex="-1">
-    for side in [pairing.flute, pairing.flute.other()] { <Tally pairing={pairing} side={side}/> }
+    for instrument in Instrument.all { <Tally pairing={pairing} side={pairing.side_on(instrument)}/> }
     <Friction pairing={pairing}/>
     <dl class="grand-total"><Entry label="Total cost" points={pairing.total()}/></dl>
   </aside>
