@@ -8,7 +8,7 @@ import ./glyphs { accidental_reach }
 pub const ledger_reach = 8.0
 pub const accidental_offset = 10.5
 
-// A ring's line is 2 wide in its style sheet.
+// A ring's line is 2 wide in views/score_parts.css.
 pub const ring_radius = 9.0
 const ring_reach = ring_radius + 1.0
 

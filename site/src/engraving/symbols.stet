@@ -9,6 +9,9 @@ import ./systems { System }
 // The height from a line to the next space.
 pub const step_height = 4.0
 
+// The height from a staff's middle line to its outer ones.
+pub const staff_reach = 4.0 * step_height
+
 const stem_length = 26.0
 const head_radius = 4.5
 const beam_gap = 6.0
@@ -58,8 +61,8 @@ pub fn uniform_height(staff: Staff) -> Height {
 
 // The height that just holds the staff's five lines and these symbols, with their stems and rings.
 pub fn snug_height(placed: [Symbol]) -> Height {
-  (margin, least) = (12.0, 4.0 * step_height)
-  var above = least, below = least
+  margin = 12.0
+  var above = staff_reach, below = staff_reach
   for symbol in placed {
     tip = symbol.stem?.tip else 0.0
     above = max(above, max(margin - symbol.y, -tip))

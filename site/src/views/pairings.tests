@@ -31,11 +31,11 @@ test "the sample's best pairing mends its two clashes, one from each family" {
   expect numbers(tab, ".grand-total dd") == [4]
 
   // G is just above the treble staff, and in the top space of the bass staff.
-  expect tab.attribute(css(".side-second .mark circle"), "cy") == "-20"
-  expect tab.attribute(css(".side-first .mark circle"), "cy") == "-12"
+  expect tab.attribute(css(".score .side-second .mark circle"), "cy") == "-20"
+  expect tab.attribute(css(".score .side-first .mark circle"), "cy") == "-12"
 
   // The ghost of the F sharp is on the line below.
-  ghost = tab.attribute(css(".side-first .mark .head"), "transform") else ""
+  ghost = tab.attribute(css(".score .side-first .mark .head"), "transform") else ""
   expect ghost.contains(" -8) ")
 }
 

@@ -2,13 +2,13 @@
 import ../engraving/glyphs
 import ../engraving/pieces { Clef, Staff }
 import ../engraving/room
-import ../engraving/symbols { Ghost, Height, Symbol }
+import ../engraving/symbols { Ghost }
 import ../engraving/systems { System }
 import ../matching/clashes { Meeting }
 import ../matching/pairing { Instrument, Pairing, Side }
 import ../music/tune { beats_text }
-import ../state/couple
 import ../state/player
+import ./score_parts { Brace, InstrumentLabel, Legend, Playhead, Ring, Titles, Voice }
 import ./staff { Ledgers, NoteSymbol, StaffLines }
 
 // The room between the staves, where clashes are shown.
@@ -30,77 +30,35 @@ pub view Score(pairing: Pairing, width: F64) {
     for index, system in @lines {
       <ScoreLine pairing={pairing} system={system} number={index + 1}/>
     }
-    <p class="legend">
+    <Legend>
       "A gold ring marks an altered note, and the gray note before it is the one that was given up. "
       "A bolt marks a clash that’s left, with its cost."
-    </p>
+    </Legend>
   </div>
 }
 
-pub view Titles(pairing: Pairing) {
-  <h3><Title side={pairing.side_on(:flute)}/> " & " <Title side={pairing.side_on(:strings)}/></h3>
-}
-
-view Title(side: Side) {
-  title = couple.family(side).title
-
-  <span class="side-{side.name}">
-    if title.is_blank() { {couple.name_of(side)} } else { {title} }
-  </span>
-}
-
 view ScoreLine(pairing: Pairing, system: System, number: Int) {
-  (upper, lower) = (pairing.side_on(:flute), pairing.side_on(:strings))
-  Height { above: upper_y, below: below_upper } = symbols.uniform_height(staff_for(pairing, :flute))
-  Height { above: above_lower, below: below_lower } = symbols.uniform_height(staff_for(pairing, :strings))
-  label_rise = if system.from == 0 {
-    label_rise_for(staff_for(pairing, :strings), system)
-  } else {
-    0.0
-  }
+  (flute, strings) = (staff_for(pairing, :flute), staff_for(pairing, :strings))
+  (upper, lower) = (symbols.uniform_height(flute), symbols.uniform_height(strings))
+  label_rise = if system.from == 0 { label_rise_for(strings, system) } else { 0.0 }
+  band_top = upper.above + upper.below
+  lower_y = band_top + clash_band + max(lower.above, label_rise + label_height)
+  bottom = lower_y + lower.below
 
-  lower_y = upper_y + below_upper + clash_band + max(above_lower, label_rise + label_height)
-
-  <svg
-    viewBox="0 0 {system.right} {lower_y + below_lower}"
-    role="img"
-    aria-label="Score, line {number}"
-  >
-    <path class="brace" d="M1 {upper_y - 16.0}V{lower_y + 16.0}"/>
-    if not player.heard.is_empty() {
-      <Playhead system={system} height={lower_y + below_lower}/>
-    }
+  <svg viewBox="0 0 {system.right} {bottom}" role="img" aria-label="Score, line {number}">
+    <Brace upper_y={upper.above} lower_y={lower_y}/>
+    if not player.heard.is_empty() { <Playhead system={system} height={bottom}/> }
     for clash in pairing.clashes() {
       if not (system.from <= clash.time < system.to) { continue }
-      <Clash
-        clash={clash}
-        x={system.x_at(F64(clash.time))}
-        y={upper_y + below_upper + clash_band / 2.0}
-      />
+      <Clash clash={clash} x={system.x_at(F64(clash.time))} y={band_top + clash_band / 2.0}/>
     }
     if system.from == 0 {
-      <Label pairing={pairing} side={upper} y={0.0}/>
-      <Label pairing={pairing} side={lower} y={lower_y - label_rise}/>
+      <EntryLabel pairing={pairing} instrument={:flute} y={0.0}/>
+      <EntryLabel pairing={pairing} instrument={:strings} y={lower_y - label_rise}/>
     }
-    <Voice staff={staff_for(pairing, :flute)} side={upper} system={system} y={upper_y}/>
-    <Voice staff={staff_for(pairing, :strings)} side={lower} system={system} y={lower_y}/>
+    <Notes staff={flute} side={pairing.side_on(:flute)} system={system} y={upper.above}/>
+    <Notes staff={strings} side={pairing.side_on(:strings)} system={system} y={lower_y}/>
   </svg>
-}
-
-pub view Playhead(system: System, height: F64) {
-  if system.from <= player.tick < system.to {
-    <path class="playhead" d="M{system.x_at(player.place)} 6V{height - 6.0}"/>
-  }
-}
-
-view Voice(staff: Staff, side: Side, system: System, y: F64) {
-  <g class="voice side-{side.name}" transform="translate(0 {y})">
-    <StaffLines staff={staff} system={system}/>
-    for symbol in symbols.place(staff, system) key symbol.piece.start {
-      if symbol.ghost is some(ghost) { <Mark staff={staff} symbol={symbol} ghost={ghost}/> }
-      <NoteSymbol symbol={symbol} system={system} is_heard={player.heard.has(side)}/>
-    }
-  </g>
 }
 
 // A label between two staves has to be as close to its own as the notes under it allow.
@@ -109,36 +67,41 @@ fn label_rise_for(staff: Staff, system: System) -> F64 {
   symbols.snug_height(under_label).above + 8.0
 }
 
-view Label(pairing: Pairing, side: Side, y: F64) {
-  name = pairing.instrument(side).title
-  start = pairing.part(side).placement.start
+view EntryLabel(pairing: Pairing, instrument: Instrument, y: F64) {
+  start = pairing.part_on(instrument).placement.start
+  wait = if start == 0 { "" } else { ", after {beats_text(start)}" }
 
-  <text class="instrument side-{side.name}" x="5" y={y}>
-    if start == 0 { {name} } else { "{name}, after {beats_text(start)}" }
-  </text>
+  <InstrumentLabel side={pairing.side_on(instrument)} text="{instrument.title}{wait}" x={5.0} y={y}/>
 }
 
-// A gold ring round an altered note, after a ghost of the note that it replaces.
-view Mark(staff: Staff, symbol: Symbol, ghost: Ghost) {
-  <g class="mark" data-note={symbol.piece.note.index + 1}>
-    <title>"Note {symbol.piece.note.index + 1} was {staff.key.name_of(ghost.pitch)}"</title>
-    <circle cx={symbol.x} cy={symbol.y} r={room.ring_radius}/>
-    <g class="given-up">
-      <path
-        class="head"
-        transform="translate({ghost.x} {ghost.y}) scale({room.ghost_scale})"
-        d={glyphs.filled_head}
-      />
-      <Ledgers x={ghost.x} y={ghost.y} reach={room.ghost_ledger_reach}/>
-      if ghost.accidental is some(semitones) {
-        x = ghost.x - room.ghost_accidental_offset
-        <path
-          class="accidental"
-          transform="translate({x} {ghost.y}) scale({room.ghost_scale})"
-          d={glyphs.accidental(semitones)}
-        />
+view Notes(staff: Staff, side: Side, system: System, y: F64) {
+  <Voice side={side} y={y}>
+    <StaffLines staff={staff} system={system}/>
+    for symbol in symbols.place(staff, system) key symbol.piece.start {
+      if symbol.ghost is some(ghost) {
+        <Ring staff={staff} symbol={symbol} was={ghost.pitch}><GhostNote ghost={ghost}/></Ring>
       }
-    </g>
+      <NoteSymbol symbol={symbol} system={system} is_heard={player.heard.has(side)}/>
+    }
+  </Voice>
+}
+
+view GhostNote(ghost: Ghost) {
+  <g class="given-up">
+    <path
+      class="head"
+      transform="translate({ghost.x} {ghost.y}) scale({room.ghost_scale})"
+      d={glyphs.filled_head}
+    />
+    <Ledgers x={ghost.x} y={ghost.y} reach={room.ghost_ledger_reach}/>
+    if ghost.accidental is some(semitones) {
+      x = ghost.x - room.ghost_accidental_offset
+      <path
+        class="accidental"
+        transform="translate({x} {ghost.y}) scale({room.ghost_scale})"
+        d={glyphs.accidental(semitones)}
+      />
+    }
   </g>
 }
 

@@ -16,19 +16,14 @@ h4 em { margin-inline-start: 0.75rem; }
 .line { display: block; width: 100%; margin-bottom: 1rem; overflow: visible; scroll-margin-block: 7rem 30vh; }
 .line:last-child { margin-bottom: 0; }
 
-.brace { stroke: var(--muted-foreground); stroke-width: 2; }
-.voice { color: var(--family); }
-.instrument { fill: var(--family); font: italic 11px var(--font-heading); }
 .bar-number { fill: var(--foreground); font: italic 11px var(--font-heading); }
-.mark { fill: var(--gold-wash); stroke: var(--gold); stroke-width: 2; }
 .tie { fill: none; stroke: currentColor; }
-.legend { color: var(--muted-foreground); font-size: 0.8125rem; }
 
 /* A line stays whole, with its section's name, and dark enough to read from a stand. */
 @media print {
   .sheet-music { display: block; --staff-line: #555; --muted-foreground: #333; }
-  .movement, .legend { margin-top: 1rem; }
+  .movement, .footnote { margin-top: 1rem; }
   h4 { break-after: avoid; }
   .line { break-inside: avoid; }
-  .legend { break-before: avoid; }
+  .footnote { break-before: avoid; }
 }

@@ -2,7 +2,6 @@
 import ../engraving/edition { Edition }
 import ../engraving/glyphs
 import ../engraving/pieces { Staff }
-import ../engraving/room
 import ../engraving/symbols { Height, Symbol }
 import ../engraving/systems { System }
 import ../matching/pairing { Instrument, Pairing, Side }
@@ -11,7 +10,7 @@ import ../sound/passage { Section }
 import ../state/couple
 import ../state/player
 import ../state/proposals
-import ./score { Playhead, Titles }
+import ./score_parts { Brace, InstrumentLabel, Legend, Playhead, Ring, Titles, Voice }
 import ./staff { LongRest, NoteSymbol, StaffLines }
 
 // The least room above and below a staff's middle line, which holds its clef and a bar number.
@@ -59,20 +58,26 @@ pub view SheetMusic(pairing: Pairing, piece: Processional, shown: Edition, width
       <Lines
         section={section}
         staves={shown.instruments().map(it => shown.staff(piece, section, it))}
-        sides={shown.instruments().map(it => pairing.side_on(it))}
+        seats={shown.instruments()
+          .map(it => Seat { instrument: it, side: pairing.side_on(it) })}
         first_bar={piece.first_bar(section)}
         times={if section == :together { Int(piece.times) } else { 1 }}
         width={width}
       />
     }
-    <p class="legend">"A gold ring marks an altered note, which is played as it’s written here."</p>
+    <Legend class="footnote">
+      "A gold ring marks an altered note, which is played as it’s written here."
+    </Legend>
   </div>
 }
+
+// The instrument that plays a staff, and the family whose tune it has.
+data Seat { instrument: Instrument, side: Side }
 
 view Lines(
   section: Section,
   staves: [Staff],
-  sides: [Side],
+  seats: [Seat],
   first_bar: Int,
   times: Int,
   width: F64,
@@ -88,7 +93,7 @@ view Lines(
       <Line
         section={section}
         staves={staves}
-        sides={sides}
+        seats={seats}
         system={system}
         bar={first_bar + system.from / staves[0].signature.bar()}
         width={width}
@@ -114,7 +119,14 @@ fn rows_of(staves: [Staff], system: System, has_labels: Bool) -> List<Row> {
 }
 
 // `bar` is the number of the bar that it begins in.
-view Line(section: Section, staves: [Staff], sides: [Side], system: System, bar: Int, width: F64) {
+view Line(
+  section: Section,
+  staves: [Staff],
+  seats: [Seat],
+  system: System,
+  bar: Int,
+  width: F64,
+) {
   live is_opening = section == :flute and system.from == 0
   live rows = rows_of(staves, system, @is_opening)
   live is_heard = player.processional_section == section and system.from <= player.tick < system.to
@@ -135,9 +147,7 @@ view Line(section: Section, staves: [Staff], sides: [Side], system: System, bar:
     role="img"
     aria-label="{section.title}, from bar {bar}"
   >
-    if @rows.size > 1 {
-      <path class="brace" d="M1 {first.y - 16.0}V{last.y + 16.0}"/>
-    }
+    if @rows.size > 1 { <Brace upper_y={first.y} lower_y={last.y}/> }
 
     if @is_heard { <Playhead system={system} height={last.bottom}/> }
 
@@ -146,18 +156,21 @@ view Line(section: Section, staves: [Staff], sides: [Side], system: System, bar:
       if staves[0].has_bar_line(system.from) { "{bar}" } else { "({bar})" }
     </text>
     for at, row in @rows key at {
-      staff = staves[at]
-      <g class="voice side-{sides[at].name}" transform="translate(0 {row.y})">
+      (staff, seat) = (staves[at], seats[at])
+      <Voice side={seat.side} y={row.y}>
         <StaffLines staff={staff} system={system}/>
         if @is_opening {
-          <text class="instrument" x="28" y={row.label_y}>
-            if staff.clef == :treble { "Flute" } else { "Strings" }
-          </text>
+          <InstrumentLabel
+            side={seat.side}
+            text={seat.instrument.title}
+            x={28.0}
+            y={row.label_y}
+          />
         }
         for symbol in row.placed key symbol.piece.start {
           <Written staff={staff} symbol={symbol} system={system} is_heard={@is_heard}/>
         }
-      </g>
+      </Voice>
     }
   </svg>
 }
@@ -165,11 +178,7 @@ view Line(section: Section, staves: [Staff], sides: [Side], system: System, bar:
 view Written(staff: Staff, symbol: Symbol, system: System, is_heard: Bool) {
   (piece, x, y) = (symbol.piece, symbol.x, symbol.y)
 
-  if piece.mark() is some(was) {
-    <circle class="mark" data-note={piece.note.index + 1} cx={x} cy={y} r={room.ring_radius}>
-      <title>"Note {piece.note.index + 1} was {staff.key.name_of(was)}"</title>
-    </circle>
-  }
+  if piece.mark() is some(was) { <Ring staff={staff} symbol={symbol} was={was}/> }
 
   // A tie from the line before is taken up again.
   if piece.start == system.from and not piece.is_first() {

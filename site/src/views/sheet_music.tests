@@ -92,8 +92,8 @@ test "a moved score says so, and has its new key signature and the same bars and
   expect tab.texts(sheet("header .moved")) == ["Moved up 1 semitone"] and signature_on(tab) == -3.0
   expect on_each_staff(tab, "second", ".bar") == [26, 26]
   expect on_each_staff(tab, "second", ".mark") == [2, 2]
-  expect tab.count(sheet(".side-second .mark[cy='-24']")) == 2
-  expect tab.count(sheet(".side-first .mark[cy='-16']")) == 2
+  expect tab.count(sheet(".side-second .mark circle[cy='-24']")) == 2
+  expect tab.count(sheet(".side-first .mark circle[cy='-16']")) == 2
 
   for (move, heading, sharps) in [(-2, "down 2", 0.0), (4, "up 4", 6.0), (-6, "down 6", -4.0)] {
     choose_move(tab, move)
@@ -190,7 +190,7 @@ test "a ringed dotted note's dot is clear of its ring, in every score" {
   ] {
     tab.click(edition)
     mark = "{score} .side-second .mark[data-note='14']"
-    ring = tab.bounding_box(css(if score == ".score" { "{mark} > circle" } else { mark }))
+    ring = tab.bounding_box(css("{mark} > circle"))
     dot = tab.bounding_box(css("{mark} + .ink .dot"))
     expect ring.x + ring.width + dot.width / 2.0 < dot.x < ring.x + 1.5 * ring.width
   }
@@ -231,7 +231,7 @@ test "a crowded part's dots are clear of its naturals and its rings" {
   expect_dots_clear_of_signs(tab, ".sheet-music")
 
   (rings, dots) =
-    (tab.bounding_boxes(sheet(".mark")), tab.bounding_boxes(sheet(".mark + .ink .dot")))
+    (tab.bounding_boxes(sheet(".mark > circle")), tab.bounding_boxes(sheet(".mark + .ink .dot")))
   expect rings.size == 6 and dots.size == 6
   for at, dot in dots {
     expect rings[at].x + rings[at].width + dot.width / 2.0 < dot.x
