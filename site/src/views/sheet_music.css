@@ -17,7 +17,6 @@ h4 em { margin-inline-start: 0.75rem; }
 .line:last-child { margin-bottom: 0; }
 
 .bar-number { fill: var(--foreground); font: italic 11px var(--font-heading); }
-.tie { fill: none; stroke: currentColor; }
 
 /* A line stays whole, with its section's name, and dark enough to read from a stand. */
 @media print {

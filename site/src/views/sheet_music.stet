@@ -11,7 +11,7 @@ import ../state/couple
 import ../state/player
 import ../state/proposals
 import ./score_parts { Brace, InstrumentLabel, Legend, Playhead, Ring, Titles, Voice }
-import ./staff { LongRest, NoteSymbol, StaffLines }
+import ./staff { LongRest, NoteSymbol, StaffLines, TieTakenUp }
 
 // The least room above and below a staff's middle line, which holds its clef and a bar number.
 const least_above = 38.0
@@ -58,8 +58,7 @@ pub view SheetMusic(pairing: Pairing, piece: Processional, shown: Edition, width
       <Lines
         section={section}
         staves={shown.instruments().map(it => shown.staff(piece, section, it))}
-        seats={shown.instruments()
-          .map(it => Seat { instrument: it, side: pairing.side_on(it) })}
+        seats={shown.instruments().map(it => Seat { instrument: it, side: pairing.side_on(it) })}
         first_bar={piece.first_bar(section)}
         times={if section == :together { Int(piece.times) } else { 1 }}
         width={width}
@@ -119,14 +118,7 @@ fn rows_of(staves: [Staff], system: System, has_labels: Bool) -> List<Row> {
 }
 
 // `bar` is the number of the bar that it begins in.
-view Line(
-  section: Section,
-  staves: [Staff],
-  seats: [Seat],
-  system: System,
-  bar: Int,
-  width: F64,
-) {
+view Line(section: Section, staves: [Staff], seats: [Seat], system: System, bar: Int, width: F64) {
   live is_opening = section == :flute and system.from == 0
   live rows = rows_of(staves, system, @is_opening)
   live is_heard = player.processional_section == section and system.from <= player.tick < system.to
@@ -160,12 +152,7 @@ view Line(
       <Voice side={seat.side} y={row.y}>
         <StaffLines staff={staff} system={system}/>
         if @is_opening {
-          <InstrumentLabel
-            side={seat.side}
-            text={seat.instrument.title}
-            x={28.0}
-            y={row.label_y}
-          />
+          <InstrumentLabel side={seat.side} text={seat.instrument.title} x={28.0} y={row.label_y}/>
         }
         for symbol in row.placed key symbol.piece.start {
           <Written staff={staff} symbol={symbol} system={system} is_heard={@is_heard}/>
@@ -176,15 +163,10 @@ view Line(
 }
 
 view Written(staff: Staff, symbol: Symbol, system: System, is_heard: Bool) {
-  (piece, x, y) = (symbol.piece, symbol.x, symbol.y)
+  piece = symbol.piece
 
   if piece.mark() is some(was) { <Ring staff={staff} symbol={symbol} was={was}/> }
-
-  // A tie from the line before is taken up again.
-  if piece.start == system.from and not piece.is_first() {
-    side = if y > 0.0 { 1.0 } else { -1.0 }
-    <path class="tie" d="M{x - 14.0} {y + side * 7.0}q6 {side * 4.0} 11 {-side}"/>
-  }
+  <TieTakenUp symbol={symbol} system={system}/>
   if piece.silent_bars > 1 {
     <LongRest symbol={symbol} system={system}/>
   } else {

@@ -131,11 +131,11 @@ test "a bar that's too wide goes on under its number in parentheses, and takes u
   )
   enter_notes(tab, "second", "C4:4")
   expect tab.texts(sheet(".bar-number")) == ["1", "(1)", "2", "3", "(3)"]
-  expect tab.count(sheet(".tie")) == 1
-  expect tab.count(sheet("[data-section=together] .line:last-child .side-second .tie")) == 1
+  expect tab.count(sheet(".taken-up")) == 1
+  expect tab.count(sheet("[data-section=together] .line:last-child .side-second .taken-up")) == 1
 
   tab.resize(1300, 800)
-  expect tab.texts(sheet(".bar-number")) == ["1", "2", "3"] and tab.count(sheet(".tie")) == 0
+  expect tab.texts(sheet(".bar-number")) == ["1", "2", "3"] and tab.count(sheet(".taken-up")) == 0
 }
 
 test "a blank title gives way to its family's name, and a blank name to its side" {

@@ -4,7 +4,7 @@
 
 .ink { fill: currentColor; }
 .head, .rest { fill-rule: evenodd; }
-.stem, .beam, .clef, .ledger { fill: none; stroke: currentColor; }
+.stem, .tie, .beam, .clef, .ledger { fill: none; stroke: currentColor; }
 .beam { stroke-width: 3.6; }
 .clef { stroke-width: 1.3; stroke-linecap: round; }
 .meter, .length { font: bold 20px "Times New Roman", "Liberation Serif", serif; text-anchor: middle; }

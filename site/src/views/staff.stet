@@ -1,4 +1,5 @@
-// Draws a staff and its notes, for both the score and the editor.
+// Draws a staff and its notes, for the editor, the pairing's score and the processional's sheet
+// music.
 import ../engraving/glyphs
 import ../engraving/pieces { Staff }
 import ../engraving/room
@@ -89,12 +90,30 @@ pub view NoteSymbol(symbol: Symbol, system: System, is_heard: Bool) {
       />
     }
     <StemAndBeams symbol={symbol}/>
-    if not is_rest and not piece.is_last() {
-      span = system.x_at(F64(piece.start + piece.length)) - x - 6.0
-      side = if y > 0.0 { 1.0 } else { -1.0 }
-      <path class="stem" d="M{x + 3.0} {y + side * 6.0}q{span / 2.0} {side * 8.0} {span} 0"/>
-    }
+    if not is_rest and not piece.is_last() { <Tie symbol={symbol} system={system}/> }
   </g>
+}
+
+// Joins a piece to the next one of its note, or runs to the end of the line if that comes first.
+view Tie(symbol: Symbol, system: System) {
+  (x, y, way) = (symbol.x, symbol.y, tie_direction(symbol))
+  span = system.x_at(F64(symbol.piece.start + symbol.piece.length)) - x - 6.0
+
+  <path class="tie" d="M{x + 3.0} {y + way * 6.0}q{span / 2.0} {way * 8.0} {span} 0"/>
+}
+
+// The other half of a tie that ran to the end of the line before, if there was one. Only the
+// players' sheet music has this.
+pub view TieTakenUp(symbol: Symbol, system: System) {
+  if symbol.piece.start != system.from or symbol.piece.is_first() { return }
+  (x, y, way) = (symbol.x, symbol.y, tie_direction(symbol))
+
+  <path class="tie taken-up" d="M{x - 14.0} {y + way * 7.0}q6 {way * 4.0} 11 {-way}"/>
+}
+
+// A tie curves away from the middle line. This is 1 for down, and -1 for up.
+fn tie_direction(symbol: Symbol) -> F64 {
+  if symbol.y > 0.0 { 1.0 } else { -1.0 }
 }
 
 // Two or more silent bars, as one rest under their number.
