@@ -1,5 +1,5 @@
-// Works out the least room that music needs. There's a slot for each time at which a piece begins on
-// any staff, so that what's heard together is drawn together.
+// Works out the least room that music needs. There's a slot for each time at which a piece begins
+// on any staff, so that what's heard together is drawn together.
 import ./pieces { Piece, Staff }
 import ./room { After, Before }
 

@@ -21,8 +21,8 @@ pub fn Side.other(self) -> Side {
 // The flute goes from C4 to C7, and the strings from C2 to C6. `center` is the pitch that a tune is
 // centered on if it can be: E flat 5 for the flute, and F3 for the strings.
 pub table Instrument | title: Str | lowest: Int | highest: Int | center: Int {
-  flute | "Flute" | 60 | 96 | 75
-  strings | "Strings" | 36 | 84 | 53
+  flute              | "Flute"    | 60          | 96           | 75
+  strings            | "Strings"  | 36          | 84           | 53
 }
 
 pub fn Instrument.of(side: Side, flute: Side) -> Instrument {

@@ -71,7 +71,12 @@ view EntryLabel(pairing: Pairing, instrument: Instrument, y: F64) {
   start = pairing.part_on(instrument).placement.start
   wait = if start == 0 { "" } else { ", after {beats_text(start)}" }
 
-  <InstrumentLabel side={pairing.side_on(instrument)} text="{instrument.title}{wait}" x={5.0} y={y}/>
+  <InstrumentLabel
+    side={pairing.side_on(instrument)}
+    text="{instrument.title}{wait}"
+    x={5.0}
+    y={y}
+  />
 }
 
 view Notes(staff: Staff, side: Side, system: System, y: F64) {

@@ -51,6 +51,4 @@ pub view Ring(staff: Staff, symbol: Symbol, was: Int, children: view()) {
   </g>
 }
 
-pub view Legend(children: view(), ...p) {
-  <p class="legend" ...>children()</p>
-}
+pub view Legend(children: view(), ...p) {<p class="legend" ...>children()</p>}

@@ -106,6 +106,7 @@ view Tie(symbol: Symbol, system: System) {
 // players' sheet music has this.
 pub view TieTakenUp(symbol: Symbol, system: System) {
   if symbol.piece.start != system.from or symbol.piece.is_first() { return }
+
   (x, y, way) = (symbol.x, symbol.y, tie_direction(symbol))
 
   <path class="tie taken-up" d="M{x - 14.0} {y + way * 7.0}q6 {way * 4.0} 11 {-way}"/>

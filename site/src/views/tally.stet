@@ -10,7 +10,9 @@ import ./clash_list { ClashList }
 
 pub view Tallies(pairing: Pairing) {
   <aside aria-label="Concessions" tabindex="-1">
-    for instrument in Instrument.all { <Tally pairing={pairing} side={pairing.side_on(instrument)}/> }
+    for instrument in Instrument.all {
+      <Tally pairing={pairing} side={pairing.side_on(instrument)}/>
+    }
     <Friction pairing={pairing}/>
     <dl class="grand-total"><Entry label="Total cost" points={pairing.total()}/></dl>
   </aside>
