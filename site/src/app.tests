@@ -1,13 +1,14 @@
 import test_tabs { css, open_tab }
 import ./listening { FakeSpeaker, tones }
 import ./reading { expect_honest_figures }
+import ./targets { hear_at_top }
 
 test "the page opens on a pairing that one press plays" with test_tabs, Speaker = FakeSpeaker {} {
   tab = open_tab("/")
   expect tab.texts(css(".score h3")) == ["London Bridge & Jasmine Flower"]
   expect tab.count(css(".score .side-first .mark")) == 1
   expect tab.count(css(".score .side-second .mark")) == 1
-  tab.click(css(".invitation button", text: "Hear the processional"))
+  tab.click(hear_at_top)
   expect tones()[0].pitch == 81
 }
 

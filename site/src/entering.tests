@@ -1,9 +1,6 @@
 // Helpers that work the page's controls. A side is "first" or "second".
 import test_tabs { BrowserTab, css, wait }
-
-pub fn button(side: Str, text: Str) -> Text { css(".family.side-{side} button", text: text) }
-
-pub fn field(side: Str, name: Str) -> Text { css(".family.side-{side} [name={name}]") }
+import ./targets { button, card }
 
 pub fn submit_notes(tab: BrowserTab, side: Str, notes: Str) {
   tab.click(button(side, "Type the notes"))
@@ -26,7 +23,7 @@ pub fn notes_of(tab: BrowserTab, side: Str) -> Text {
 }
 
 pub fn settle_on(tab: BrowserTab, rank: Int, pace: Int) {
-  tab.click(css("[role=tab]", showing: "No. {rank}"))
+  tab.click(card("No. {rank}"))
   tab.type("Pace", "{pace}")
 }
 

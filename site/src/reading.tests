@@ -14,6 +14,9 @@ pub fn choice_of(tab: BrowserTab) -> Text {
   "{tab.texts(css("[aria-selected=true] .heading span"))[0]} at {tab.value("Pace")}"
 }
 
+// What the chosen card says of its timing, as in "The Bakers lead by 10 beats".
+pub fn idea_of(tab: BrowserTab) -> Text { tab.texts(css("[aria-selected=true] .idea")).join(" ") }
+
 // The times that Together is played, and when the closing bar begins, as in "4 times, to 2:00".
 pub fn fit_of(tab: BrowserTab) -> Text {
   "{tab.texts(css(".timetable b"))[0]}, to {tab.texts(css(".timetable dd"))[3]}"

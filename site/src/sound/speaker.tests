@@ -1,6 +1,7 @@
 import test_tabs { BrowserTab, css, open_tab }
 import ../entering { enter_notes }
 import ../listening { InterruptedSpeaker, listen, tones }
+import ../targets { card, hear_by_score, listen_button, loop_button, play_button, stop_button }
 
 with test_tabs, Speaker = InterruptedSpeaker {}
 
@@ -24,15 +25,15 @@ test "after a call, whatever is asked for is played, whatever rest it opens with
   set_time_limit(300s)
   tab = open_with_rests(each(0, 2, 6))
   for request in [
-    css("#processional .hear"),
-    css(".transport .primary"),
-    css(".transport button", text: "Strings alone"),
-    css(".transport button", text: "Together"),
-    css(".family.side-first .listen"),
+    hear_by_score,
+    play_button,
+    loop_button("Strings alone"),
+    loop_button("Together"),
+    listen_button("first"),
   ] {
     tab.click(request)
     expect_it_to_play()
-    tab.click(css("#processional .hear, .transport .primary, .listen", text: "Stop"))
+    tab.click(stop_button)
   }
 }
 
@@ -40,10 +41,10 @@ test "a loop that a call cut off plays on for any section's button, or another p
   set_time_limit(300s)
   tab = open_with_rests(each(0, 4))
   for request in [
-    css(".transport button", text: "Play"),
-    css(".transport button", text: "Flute alone"),
-    css(".transport button", text: "Together"),
-    css("[role=tab]", showing: "No. 2"),
+    loop_button("Play"),
+    loop_button("Flute alone"),
+    loop_button("Together"),
+    card("No. 2"),
   ] {
     tab.click(request)
     expect_it_to_play()

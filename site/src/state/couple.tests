@@ -1,7 +1,8 @@
 import test_tabs { BrowserTab, css, open_blank_tab, open_tab }
-import ../entering { button, enter_notes, field, notes_of }
+import ../entering { enter_notes, notes_of }
 import ../listening { FakeSpeaker }
 import ../sound/speaker { Speaker }
+import ../targets { button, field, padlock }
 
 with test_tabs, Speaker = FakeSpeaker {}
 
@@ -73,7 +74,7 @@ fn make(tab: BrowserTab, kind: Change, number: Int) {
     :name => tab.type("Name of the first family", "Family {number}")
     :title => tab.type("Title of the first tune", "Song {number}")
     :notes => enter_notes(tab, "first", "C4:{number}")
-    :padlock => tab.click(css(".side-first [data-note='{number}'] .padlock"))
+    :padlock => tab.click(padlock("first", number))
     :allowance => tab.type(field("first", "allowance"), "{number}")
   }
 }

@@ -1,11 +1,12 @@
 import test_tabs { css, open_tab }
-import ../entering { enter_notes, field, settle_on }
+import ../entering { enter_notes, settle_on }
 import ../listening { FakeSpeaker, listen, tones }
 import ../matching/samples { tune_of }
 import ../matching/search
 import ../music/tune { Tune }
 import ../reading { choice_of }
 import ../sound/reading_back { loop_notes }
+import ../targets { button, card, chosen_card, field }
 
 with test_tabs, Speaker = FakeSpeaker {}
 
@@ -50,7 +51,7 @@ test "the loop sounds every note of the chosen pairing, with its repairs, and th
     tab.click(field(side, "key"))
   }
 
-  tab.click(css("[role=tab]", showing: "No. 4"))
+  tab.click(card("No. 4"))
   tab.type("Pace", "120")
   tab.click("Play")
   listen(26s)
@@ -98,10 +99,7 @@ test "the next pairing follows only if that's asked for" {
   if is_asked { tab.click("Play each pairing in turn") }
   tab.click("Together")
   listen(25s)
-  expect tab.has_text(
-    css("[role=tab][aria-selected=true]"),
-    if is_asked { "No. 2" } else { "No. 1" },
-  )
+  expect tab.has_text(chosen_card, if is_asked { "No. 2" } else { "No. 1" })
   expect tab.texts(pressed) == ["Flute alone"]
 }
 
@@ -130,7 +128,7 @@ test "clearing a tune stops the music, and Undo doesn't start it again" {
   tab = open_tab("/")
   tab.click("Together")
   listen(1s)
-  tab.click(css(".side-first button", text: "Clear"))
+  tab.click(button("first", "Clear"))
   sent = tones().size
   tab.click("Undo")
   listen(2s)

@@ -4,9 +4,10 @@ import ../entering { choose_move, enter_walk, settle_on }
 import ../listening { FakeSpeaker, listen, tones }
 import ../music/wedding { sample_wedding }
 import ../processional/model
-import ../reading { choice_of, fit_of, move_of }
+import ../reading { choice_of, fit_of, idea_of, move_of }
 import ../sound/reading_back { midi_notes }
 import ../sound/speaker { Speaker }
+import ../targets { card, padlock }
 
 with test_tabs, Speaker = FakeSpeaker {}
 
@@ -16,7 +17,7 @@ test "after a reload, the same pairing is shown and played at the same pace" {
   settle_on(tab, 3, 80)
   tab.reload()
   expect choice_of(tab) == "No. 3 at 80"
-  expect tab.texts(css("[aria-selected=true] .idea")) == ["The Bakers lead by 10 beats"]
+  expect idea_of(tab) == "The Bakers lead by 10 beats"
   tab.click("Save as MIDI")
   third = search.best_pairings(sample_wedding.first.tune, sample_wedding.second.tune)[2]
   expect midi_notes(tab.downloads()[0].body) == model.perform(third, 1).notes
@@ -99,14 +100,14 @@ test "a choice that was saved before there were moves keeps its pace and walk, a
 test "No. 1 stands in while a lock rules out the chosen timing, and the choice then comes back" {
   set_time_limit(120s)
   tab = open_tab("/")
-  tab.click(css("[role=tab]", showing: "No. 3"))
-  expect tab.texts(css("[aria-selected=true] .idea")) == ["The Bakers lead by 10 beats"]
+  tab.click(card("No. 3"))
+  expect idea_of(tab) == "The Bakers lead by 10 beats"
   tab.click("Lock note 10 for The Bakers")
   expect choice_of(tab) == "No. 1 at 104"
   tab.reload()
   expect choice_of(tab) == "No. 1 at 104"
 
-  tab.click(css(".family.side-second [data-note='10'] .padlock"))
+  tab.click(padlock("second", 10))
   expect choice_of(tab) == "No. 3 at 104"
-  expect tab.texts(css("[aria-selected=true] .idea")) == ["The Bakers lead by 10 beats"]
+  expect idea_of(tab) == "The Bakers lead by 10 beats"
 }

@@ -1,6 +1,6 @@
 import test_tabs { BrowserTab, css, open_tab }
 import ../entering { choose_move, enter_notes, enter_walk, notes_of, settle_on }
-import ../reading { choice_of, fit_of, move_of }
+import ../reading { choice_of, fit_of, idea_of, move_of }
 
 with test_tabs
 
@@ -43,7 +43,7 @@ test "whoever accepts a link sees and hears the sender's pairing, at the sender'
   settle_on(sender, 3, 80)
   reader = open_tab(link_from(sender), browser: "phone")
   expect choice_of(reader) == "No. 3 at 80"
-  expect reader.texts(css("[aria-selected=true] .idea")) == ["The Bakers lead by 10 beats"]
+  expect idea_of(reader) == "The Bakers lead by 10 beats"
   reader.reload()
   for tab in [sender, reader] { tab.click("Save as MIDI") }
   expect reader.downloads()[0].body == sender.downloads()[0].body

@@ -5,13 +5,11 @@ import ../processional/examples { one_bar_each }
 import ../processional/model
 import ../reading { fit_of }
 import ../sound/speaker { Speaker }
+import ../targets { hear_at_top, hear_buttons, hear_by_score, loop_button }
 
 with test_tabs, Speaker = FakeSpeaker {}
 
-const at_top = css(".invitation .hear")
-const by_score = css("#processional .hear")
-
-fn is_playing(tab: BrowserTab) -> Bool { tab.texts(css(".hear")) == ["Stop", "Stop"] }
+fn is_playing(tab: BrowserTab) -> Bool { tab.texts(hear_buttons) == ["Stop", "Stop"] }
 
 // Each bar lasts four seconds, so Together is played three times, and the closing bar is at 0:20.
 fn open_short_piece() -> BrowserTab {
@@ -26,7 +24,7 @@ fn open_short_piece() -> BrowserTab {
 test "either button plays the whole piece once, with every note on time, and stops" {
   set_time_limit(120s)
   tab = open_short_piece()
-  tab.click(each(at_top, by_score))
+  tab.click(each(hear_at_top, hear_by_score))
   listen(23s)
   expect is_playing(tab)
   listen(4s)
@@ -42,7 +40,7 @@ test "either button plays the whole piece once, with every note on time, and sto
 test "the score is followed through each repeat to the closing bar, and the pairing's isn't" {
   set_time_limit(120s)
   tab = open_short_piece()
-  tab.click(by_score)
+  tab.click(hear_by_score)
   var places = List<Text>()
   for (name, caption, notes) in [
     ("flute", "Flute alone", 1),
@@ -74,11 +72,11 @@ type Interruption = stop | other_pairing | other_tune | undo | longer_walk | fas
 test "it stops for Stop, or if the pairing, the count or the move changes, and doesn't start again" {
   set_time_limit(120s)
   tab = open_short_piece()
-  tab.click(by_score)
+  tab.click(hear_by_score)
   listen(1s)
   silences = Speaker.silence.calls.size
   match each(Interruption.all) {
-    :stop => tab.click(by_score)
+    :stop => tab.click(hear_by_score)
     :other_pairing => settle_on(tab, 2, 60)
     :other_tune => enter_notes(tab, "first", "C4 E E:2")
     :undo => tab.click("Undo")
@@ -100,13 +98,13 @@ test "Stop, straight after typing a walk, enters the walk and leaves silence" {
   (pointer, width) = each((Pointer.mouse, 1300), (Pointer.finger, 390))
   tab = open_tab("/")
   tab.resize(width, 800)
-  tab.click(by_score)
+  tab.click(hear_by_score)
   listen(20s)
   tab.type("The walk", "2:00")
-  pointer.press(tab, by_score)
+  pointer.press(tab, hear_by_score)
   sent = tones().size
   listen(2s)
-  expect tab.texts(css(".hear")) == ["Hear the processional", "Hear the processional"]
+  expect tab.texts(hear_buttons) == ["Hear the processional", "Hear the processional"]
   expect tones().size == sent and fit_of(tab) == "4 times, to 2:00"
 }
 
@@ -114,7 +112,7 @@ test "Hear the processional, straight after typing a walk, plays it with that wa
   set_time_limit(120s)
   tab = open_tab("/")
   tab.type("The walk", "2:00")
-  each(Pointer.all).press(tab, by_score)
+  each(Pointer.all).press(tab, hear_by_score)
   listen(1s)
   expect is_playing(tab) and tones()[0].pitch == 81 and fit_of(tab) == "4 times, to 2:00"
 }
@@ -122,7 +120,7 @@ test "Hear the processional, straight after typing a walk, plays it with that wa
 test "it carries on through a new pace, walk, name or part that leaves the count alone" {
   tab = open_tab("/")
   tab.type("Pace", "120")
-  tab.click(by_score)
+  tab.click(hear_by_score)
   listen(3500ms)
   enter_walk(tab, "0:30")
   tab.type("Name of the first family", "The Okafors")
@@ -137,16 +135,16 @@ test "it carries on through a new pace, walk, name or part that leaves the count
 test "it's heard in its new key, while the loop carries on in the old one" {
   set_time_limit(120s)
   tab = open_tab("/")
-  tab.click(by_score)
+  tab.click(hear_by_score)
   choose_move(tab, 1)
   expect not is_playing(tab) and tones()[0].pitch == 81
 
   var sent = tones().size
-  tab.click(by_score)
+  tab.click(hear_by_score)
   expect is_playing(tab) and tones()[sent].pitch == 82
 
   sent = tones().size
-  tab.click(css(".transport button", text: "Flute alone"))
+  tab.click(loop_button("Flute alone"))
   silences = Speaker.silence.calls.size
   choose_move(tab, 2)
   listen(1s)
@@ -159,7 +157,7 @@ test "the loop and the processional each silence the other" {
   tab.click("Strings alone")
   listen(1s)
   var sent = tones().size, silences = Speaker.silence.calls.size
-  tab.click(by_score)
+  tab.click(hear_by_score)
   listen(2s)
   expect Speaker.silence.calls.size > silences and tab.is_visible("Play")
   expect tones().size > sent and tones()[sent..].all(it => it.instrument == :flute)
@@ -177,14 +175,14 @@ test "on a phone, the line that's playing and Stop stay in sight until the reade
   tab = open_tab("/")
   tab.resize(360, 640)
   tab.type("Pace", "160")
-  tab.click(at_top)
+  tab.click(hear_at_top)
   listen(13s)
-  for target in [css("[data-section=strings] #line-in-play"), by_score] {
+  for target in [css("[data-section=strings] #line-in-play"), hear_by_score] {
     box = tab.bounding_box(target)
     expect 0.0 <= box.y and box.y + box.height <= 640.0
   }
 
-  tab.scroll_by(by_score, 0.0, -5000.0)
+  tab.scroll_by(hear_by_score, 0.0, -5000.0)
   listen(6s)
   expect is_playing(tab) and tab.bounding_box(css("#line-in-play")).y > 640.0
 }

@@ -1,8 +1,9 @@
 import test_tabs { css, open_tab }
-import ../entering { enter_notes, field, notes_of }
+import ../entering { enter_notes, notes_of }
 import ../listening { FakeSpeaker, listen, tones }
 import ../reading { expect_honest_figures }
 import ../sound/speaker { Speaker }
+import ../targets { card, field, listen_button, padlock }
 
 with test_tabs, Speaker = FakeSpeaker {}
 
@@ -46,7 +47,7 @@ test "a locked note can't be deleted until its padlock is opened" {
   tab = open_tab("/")
   tab.click(lins_button("Delete the note"))
   expect tab.is_visible("That note is locked. Unlock it first.") and tab.count(lins(".locked")) == 4
-  tab.click(lins("[data-note='40'] .padlock"))
+  tab.click(padlock("first", 40))
   tab.click(lins_button("Delete the note"))
   expect tab.has_text(lins(".selection"), "Note 39 of 39") and tab.count(lins(".locked")) == 3
 }
@@ -76,7 +77,7 @@ test "a repair can be vetoed from the tally, and then no pairing has it" {
   expect tab.count(lins("[data-note='12'] .locked")) == 1
   expect notes_of(tab, "first").contains("A4:2 | F#4! F#4:0.5")
   for rank in 1..=5 {
-    tab.click(css("[role=tab]", showing: "No. {rank}"))
+    tab.click(card("No. {rank}"))
     expect tab.count(mark) == 0
     expect_honest_figures(tab)
   }
@@ -94,7 +95,7 @@ test "a family's name follows it to the tally, and typing it adds no notes" {
 test "Listen plays a tune once, as it was written" {
   tab = open_tab("/")
   tab.type("Pace", "160")
-  tab.click(css(".side-second .listen"))
+  tab.click(listen_button("second"))
   listen(14s)
   expect tones().size == 24 and tones()[19].pitch == 69
   expect tab.texts(css(".listen")) == ["Listen", "Listen"]

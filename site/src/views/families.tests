@@ -1,14 +1,14 @@
 import test_tabs { css, open_tab }
-import ../entering { button, enter_notes, field, notes_of }
+import ../entering { choose_song, enter_notes, notes_of }
 import ../reading { expect_honest_figures, numbers }
+import ../targets { button, card, field }
 
 with test_tabs
 
 test "a song from the songbook brings its meter, and keeps the family's terms" {
   tab = open_tab("/")
   tab.type(field("second", "allowance"), "1")
-  tab.click(button("second", "Songbook"))
-  tab.click("Amazing Grace")
+  choose_song(tab, "second", "Amazing Grace")
   expect tab.value("Title of the second tune") == "Amazing Grace"
   expect notes_of(tab, "second").starts_with("D4! | G4:2! B4:0.5 G4:0.5 | B4:2")
   expect tab.has_text(css(".tally.side-second"), "of 1 allowed")
@@ -65,7 +65,7 @@ test "the tally says how a tune was moved, slowed and delayed" {
   enter_notes(tab, "first", "C4:4 D:4 E:4 F:4 B:4 A:4 G:4 C:4")
   enter_notes(tab, "second", "D4:2 E:2 F#:2 G:2 C#:2 B:2 A:2 D:2")
   tab.click(field("first", "key"))
-  tab.click(css("[role=tab]", showing: "Side by side, with The Bakers at half speed"))
+  tab.click(card("Side by side, with The Bakers at half speed"))
   expect tab.texts(css(".tally.side-second dt"))[1..]
     == ["Moves down 2 semitones", "Goes at half speed", "Starts at once"]
   expect numbers(tab, ".tally.side-second dd") == [0, 1, 2, 0]

@@ -1,11 +1,12 @@
 import math { tau }
 import test_tabs { becomes_true, css, open_tab }
-import ../entering { Pointer, choose_move, enter_notes, enter_walk, field }
+import ../entering { Pointer, choose_move, enter_notes, enter_walk }
 import ../matching/search
 import ../music/wedding { sample_wedding }
 import ../processional/model
 import ../reading { fit_of }
 import ../sound/reading_back { midi_counts, midi_notes }
+import ../targets { card, field }
 
 with test_tabs
 
@@ -21,7 +22,7 @@ test "the MIDI file has the notes of whichever pairing is chosen" {
   set_time_limit(120s)
   tab = open_tab("/")
   for at, pairing in search.best_pairings(sample_wedding.first.tune, sample_wedding.second.tune) {
-    tab.click(css("[role=tab]", showing: "No. {at + 1}"))
+    tab.click(card("No. {at + 1}"))
     tab.click("Save as MIDI")
     expect midi_notes(tab.downloads()[at].body) == model.perform(pairing, 1).notes
   }

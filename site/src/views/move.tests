@@ -1,12 +1,13 @@
 import codec
 import sha256 { sha256 }
 import test_tabs { BrowserTab, css, open_tab }
-import ../entering { choose_move, enter_notes, enter_walk, field, settle_on }
+import ../entering { choose_move, enter_notes, enter_walk, settle_on }
 import ../processional/examples { sample_pairing }
 import ../processional/model
 import ../reading { fit_of, move_of }
 import ../sound/passage { Cue }
 import ../sound/reading_back { midi_counts, midi_notes, midi_signs }
+import ../targets { field }
 
 with test_tabs
 

@@ -1,11 +1,12 @@
 import json
 import test_tabs { css, open_blank_tab, open_tab }
-import ../entering { button, enter_notes, field }
+import ../entering { choose_song, enter_notes }
 import ../matching/model
 import ../matching/samples { tune_of }
 import ../music/songbook
 import ../music/wedding { sample_wedding }
 import ../reading { expect_honest_figures, numbers }
+import ../targets { card, chosen_card, field }
 
 with test_tabs
 
@@ -13,8 +14,8 @@ test "each pairing's tallies match its marks, and add up to its rank's cost" {
   tab = open_tab("/")
   expect tab.count(css(".choices [role=tab]")) == 5
   for rank in 1..=5 {
-    tab.click(css("[role=tab]", showing: "No. {rank}"))
-    expect tab.has_text(css("[role=tab][aria-selected=true]"), "No. {rank}")
+    tab.click(card("No. {rank}"))
+    expect tab.has_text(chosen_card, "No. {rank}")
     expect_honest_figures(tab)
   }
 }
@@ -51,11 +52,11 @@ test "each card names the family that leads, and any that's at half speed" {
 
 test "the chosen pairing stays chosen when an edit changes its rank" {
   tab = open_tab("/")
-  tab.click(css("[role=tab]", showing: "The Bakers lead by 10 beats"))
-  chosen = css("[role=tab][aria-selected=true]")
-  expect tab.has_text(chosen, "No. 3")
-  tab.click(css(".side-first [name=speed]"))
-  expect tab.has_text(chosen, "No. 2") and tab.has_text(chosen, "The Bakers lead by 10 beats")
+  tab.click(card("The Bakers lead by 10 beats"))
+  expect tab.has_text(chosen_card, "No. 3")
+  tab.click(field("first", "speed"))
+  expect tab.has_text(chosen_card, "No. 2")
+    and tab.has_text(chosen_card, "The Bakers lead by 10 beats")
 }
 
 test "every ring and bolt in the score has a line beside it, which needs no mouse" {
@@ -63,11 +64,10 @@ test "every ring and bolt in the score has a line beside it, which needs no mous
   at = each(0..songbook.songs.size / 2)
   tab = open_tab("/")
   for offset, side in ["first", "second"] {
-    tab.click(button(side, "Songbook"))
-    tab.click(songbook.songs[2 * at + offset].title)
+    choose_song(tab, side, songbook.songs[2 * at + offset].title)
   }
 
-  tab.click(css("[role=tab]", showing: "No. 5"))
+  tab.click(card("No. 5"))
   for label in tab.texts(css("aside summary")) { tab.press_in(label, "enter") }
   listed =
     tab.texts(css("aside li")).filter_map(it => (try it.cut(':').0.cut_text(" costs ").1).to_int())
@@ -122,7 +122,7 @@ test "a waiting staff has rests for its wait" {
   expect tab.count(css(".score .side-second .rest")) == 0
 
   // Ten beats are half a bar and two whole ones.
-  tab.click(css("[role=tab]", showing: "No. 3"))
+  tab.click(card("No. 3"))
   expect tab.count(css(".score .side-first .rest")) == 3
 }
 

@@ -1,20 +1,16 @@
 import test_tabs { BrowserTab, css, open_tab }
-import ../entering { button, enter_notes, notes_of, submit_notes }
+import ../entering { choose_song, enter_notes, notes_of, submit_notes }
+import ../targets { button, padlock }
 
 with test_tabs
 
 const questions = css("dialog h2")
 
-fn pick_song(tab: BrowserTab, side: Str, title: Str) {
-  tab.click(button(side, "Songbook"))
-  tab.click(title)
-}
-
 test "Clear asks once a song has a lock of the family's own, and one Undo brings it all back" {
   tab = open_tab("/")
-  pick_song(tab, "first", "Sakura")
+  choose_song(tab, "first", "Sakura")
   expect tab.count(questions) == 0
-  tab.click(css(".side-first [data-note='4'] .padlock"))
+  tab.click(padlock("first", 4))
   sakura = notes_of(tab, "first")
   expect sakura.starts_with("A4! A4! B4:2! | A4! A4 ")
 
@@ -34,12 +30,12 @@ test "Clear asks once a song has a lock of the family's own, and one Undo brings
 test "the songbook asks before it replaces a family's own tune, and Escape declines" {
   tab = open_tab("/")
   enter_notes(tab, "second", "C4! D4")
-  pick_song(tab, "second", "Sakura")
+  choose_song(tab, "second", "Sakura")
   expect tab.texts(questions) == ["Replace the tune of The Bakers with Sakura?"]
   tab.press("escape")
   expect notes_of(tab, "second") == "C4! D4"
 
-  pick_song(tab, "second", "Sakura")
+  choose_song(tab, "second", "Sakura")
   tab.click("Replace the tune")
   expect notes_of(tab, "second").starts_with("A4! A4! B4:2!")
   tab.click("Undo")
@@ -51,7 +47,7 @@ test "a songbook song is cleared, and an empty tune is filled, without a questio
   enter_notes(tab, "second", "C4! D4")
   tab.click(button("first", "Clear"))
   expect notes_of(tab, "first") == ""
-  pick_song(tab, "first", "Sakura")
+  choose_song(tab, "first", "Sakura")
   expect tab.count(questions) == 0 and tab.value("Title of the first tune") == "Sakura"
 }
 
@@ -83,7 +79,7 @@ test "a lock that another tab adds during the typing is asked about, and its tit
   enter_notes(hers, "first", "C4 D")
   hers.click(button("first", "Type the notes"))
   hers.type("Notes", "E4")
-  his.click(css(".side-first [data-note='2'] .padlock"))
+  his.click(padlock("first", 2))
   hers.click("Use these notes")
   his.type("Title of the first tune", "Ours")
   hers.click("Replace the tune")

@@ -2,29 +2,23 @@ import test_tabs { BrowserTab, css, open_tab }
 import ../entering { enter_notes }
 import ../listening { FakeSpeaker, listen, tones }
 import ../sound/speaker { Speaker }
+import ../targets { hear_at_top, hear_by_score, listen_button, play_button }
 
 with test_tabs, Speaker = FakeSpeaker {}
 
-const other_tune = css(".side-second .listen")
-
-const buttons: List<Text> = [
-  css(".invitation .hear"),
-  css("#processional .hear"),
-  css(".transport .primary"),
-  css(".side-first .listen"),
-]
+const buttons: List<Text> = [hear_at_top, hear_by_score, play_button, listen_button("first")]
 
 type Hold = mouse | finger | space_bar
 
-fn Hold.begin(self, tab: BrowserTab, button: Str) {
+fn Hold.begin(self, tab: BrowserTab, target: Str) {
   match self {
     :mouse => {
-      tab.hover(button)
+      tab.hover(target)
       tab.pointer_down()
     }
-    :finger => tab.finger_down(button, 15.0, 15.0)
+    :finger => tab.finger_down(target, 15.0, 15.0)
     :space_bar => {
-      tab.focus(button)
+      tab.focus(target)
       tab.key_down("space")
     }
   }
@@ -49,7 +43,7 @@ fn open_short_tunes() -> BrowserTab {
 
 // Something else is played instead, and runs out. It takes no step of the pointer or the keyboard.
 fn let_the_music_end(tab: BrowserTab) {
-  tab.fire_event(other_tune, "click")
+  tab.fire_event(listen_button("second"), "click")
   listen(4s)
   expect not tab.is_visible("Stop")
 }
@@ -57,10 +51,10 @@ fn let_the_music_end(tab: BrowserTab) {
 test "after any Stop, nothing plays, even if the music ended while it was held down" {
   set_time_limit(120s)
   (tab, hold) = (open_short_tunes(), each(Hold.all))
-  for button in buttons {
-    tab.click(button)
-    expect tab.texts(button) == ["Stop"]
-    hold.begin(tab, button)
+  for target in buttons {
+    tab.click(target)
+    expect tab.texts(target) == ["Stop"]
+    hold.begin(tab, target)
     let_the_music_end(tab)
     sent = tones().size
     hold.end(tab)
@@ -73,15 +67,15 @@ test "after any Stop, nothing plays, even if the music ended while it was held d
 test "a press of Stop that slides off the button doesn't count toward the next" {
   set_time_limit(120s)
   (tab, is_by_key) = (open_short_tunes(), each(true, false))
-  for button in buttons {
-    tab.click(button)
-    Hold.mouse.begin(tab, button)
-    tab.point_at(button, -10.0, 15.0)
+  for target in buttons {
+    tab.click(target)
+    Hold.mouse.begin(tab, target)
+    tab.point_at(target, -10.0, 15.0)
     tab.pointer_up()
-    expect tab.texts(button) == ["Stop"]
+    expect tab.texts(target) == ["Stop"]
     let_the_music_end(tab)
     for should_play in [true, false] {
-      if is_by_key { tab.press_in(button, "enter") } else { tab.fire_event(button, "click") }
+      if is_by_key { tab.press_in(target, "enter") } else { tab.fire_event(target, "click") }
       expect tab.is_visible("Stop") == should_play
     }
   }

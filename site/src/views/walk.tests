@@ -1,7 +1,8 @@
 import test_tabs { css, open_tab }
-import ../entering { Pointer, button, choose_song, enter_notes, enter_walk, settle_on }
+import ../entering { Pointer, choose_song, enter_notes, enter_walk, settle_on }
 import ../reading { fit_of }
 import ../sound/reading_back { midi_counts }
+import ../targets { button, hear_buttons }
 
 with test_tabs
 
@@ -19,7 +20,7 @@ test "the times follow the tunes, and go when there's no pairing" {
   choose_song(tab, "second", "Twinkle, Twinkle")
   expect fit_of(tab) == "once, to 1:09" and tab.is_visible("The processional")
   tab.click(button("first", "Clear"))
-  expect not tab.is_visible("The processional") and tab.is_disabled(css(".hear"))
+  expect not tab.is_visible("The processional") and tab.is_disabled(hear_buttons)
 }
 
 test "a walk sets the count, on the page and in the MIDI file, and a blank removes it" {
