@@ -5,6 +5,7 @@ import ../listening { FakeSpeaker, listen, tones }
 import ../music/wedding { sample_wedding }
 import ../processional/model
 import ../reading { choice_of, fit_of, idea_of, move_of }
+import ../saving { saved_midi }
 import ../sound/reading_back { midi_notes }
 import ../sound/speaker { Speaker }
 import ../targets { card, padlock }
@@ -18,9 +19,8 @@ test "after a reload, the same pairing is shown and played at the same pace" {
   tab.reload()
   expect choice_of(tab) == "No. 3 at 80"
   expect idea_of(tab) == "The Bakers lead by 10 beats"
-  tab.click("Save as MIDI")
   third = search.best_pairings(sample_wedding.first.tune, sample_wedding.second.tune)[2]
-  expect midi_notes(tab.downloads()[0].body) == model.perform(third, 1).notes
+  expect midi_notes(saved_midi(tab)) == model.perform(third, 1).notes
 
   // Ten beats take seven and a half seconds.
   tab.click("Together")

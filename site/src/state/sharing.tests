@@ -1,6 +1,7 @@
 import test_tabs { BrowserTab, css, open_tab }
 import ../entering { choose_move, enter_notes, enter_walk, notes_of, settle_on }
 import ../reading { choice_of, fit_of, idea_of, move_of }
+import ../saving { saved_midi }
 
 with test_tabs
 
@@ -45,8 +46,7 @@ test "whoever accepts a link sees and hears the sender's pairing, at the sender'
   expect choice_of(reader) == "No. 3 at 80"
   expect idea_of(reader) == "The Bakers lead by 10 beats"
   reader.reload()
-  for tab in [sender, reader] { tab.click("Save as MIDI") }
-  expect reader.downloads()[0].body == sender.downloads()[0].body
+  expect saved_midi(reader) == saved_midi(sender)
 }
 
 test "a link's choice replaces the reader's, even with the same tunes, unless it's declined" {

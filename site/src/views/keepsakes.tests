@@ -1,10 +1,11 @@
 import math { tau }
-import test_tabs { becomes_true, css, open_tab }
+import test_tabs { css, open_tab }
 import ../entering { Pointer, choose_move, enter_notes, enter_walk }
 import ../matching/search
 import ../music/wedding { sample_wedding }
 import ../processional/model
 import ../reading { fit_of }
+import ../saving { awaited_recording, saved_midi, saved_recording }
 import ../sound/reading_back { midi_counts, midi_notes }
 import ../targets { card, field }
 
@@ -13,9 +14,7 @@ with test_tabs
 test "the MIDI file has the pace that was set" {
   tab = open_tab("/")
   tab.type("Pace", "120")
-  tab.click("Save as MIDI")
-  [file] = tab.downloads() else panic("there should be one file")
-  expect file.name == "processional.mid" and file.body.contains([0x51, 3, 0x07, 0xA1, 0x20])
+  expect saved_midi(tab).contains([0x51, 3, 0x07, 0xA1, 0x20])
 }
 
 test "the MIDI file has the notes of whichever pairing is chosen" {
@@ -23,8 +22,7 @@ test "the MIDI file has the notes of whichever pairing is chosen" {
   tab = open_tab("/")
   for at, pairing in search.best_pairings(sample_wedding.first.tune, sample_wedding.second.tune) {
     tab.click(card("No. {at + 1}"))
-    tab.click("Save as MIDI")
-    expect midi_notes(tab.downloads()[at].body) == model.perform(pairing, 1).notes
+    expect midi_notes(saved_midi(tab)) == model.perform(pairing, 1).notes
   }
 }
 
@@ -56,16 +54,15 @@ test "one click after typing a walk saves a recording with that walk" {
   tab.resize(1300, 800)
   tab.type("The walk", "2:00")
   Pointer.mouse.press(tab, "Save a recording")
-  expect becomes_true(60s, () => tab.downloads().size == 1)
-  expect fit_of(tab) == "4 times, to 2:00" and tab.downloads()[0].body.size / (4 * 32_000) == 124
+  wav = awaited_recording(tab)
+  expect fit_of(tab) == "4 times, to 2:00" and wav.size / (4 * 32_000) == 124
 }
 
 test "the widest tunes are within each instrument's range, in the score and the MIDI file" {
   tab = open_tab("/")
   for side in ["first", "second"] { enter_notes(tab, side, "C3 C6 C6 C6 C6 C6") }
   expect tab.texts(css(".total"))[0] == "Cost 0"
-  tab.click("Save as MIDI")
-  cues = midi_notes(tab.downloads()[0].body)
+  cues = midi_notes(saved_midi(tab))
   expect Set.of(cues.map(it => "{it.instrument.name} {it.pitch}"))
     == Set.of(["flute 60", "flute 96", "strings 36", "strings 72"].map(it => "{it}"))
 
@@ -94,9 +91,7 @@ test "the real instruments are in tune, and are recorded apart and then together
   enter_notes(tab, "first", "A4:2")
   enter_notes(tab, "second", "A4:2")
   tab.type("Pace", "120")
-  tab.click("Save a recording")
-  expect becomes_true(60s, () => tab.downloads().size == 1)
-  wav = tab.downloads()[0].body
+  wav = saved_recording(tab)
   expect loudness(wav, 200, 880.0) > 0.08 and loudness(wav, 200, 220.0) < 0.01
   expect loudness(wav, 200, 831.0) < 0.02 and loudness(wav, 200, 932.0) < 0.02
   expect loudness(wav, 2200, 220.0) > 0.05 and loudness(wav, 2200, 880.0) < 0.05
@@ -113,9 +108,7 @@ test "a recording has every repeat, and the closing bar as the walk ends" {
   for side in ["first", "second"] { enter_notes(tab, side, "A4:2 E5:2") }
   tab.type("Pace", "120")
   enter_walk(tab, "0:20")
-  tab.click("Save a recording")
-  expect becomes_true(60s, () => tab.downloads().size == 1)
-  wav = tab.downloads()[0].body
+  wav = saved_recording(tab)
   for second in 4..=20 {
     (flute, strings) = if second % 2 == 0 and second < 20 { (440.0, 110.0) } else { (659.3, 164.8) }
     expect loudness(wav, 1000 * second + 200, flute) > 0.08
@@ -138,9 +131,7 @@ test "a recording has the repaired note in place of the written one, alone and t
 
   expect tab.texts(css(".tally li > span")) == ["Note 1: B4 → C5"]
   tab.type("Pace", "120")
-  tab.click("Save a recording")
-  expect becomes_true(60s, () => tab.downloads().size == 1)
-  wav = tab.downloads()[0].body
+  wav = saved_recording(tab)
   for from_ms in [200, 4200] {
     expect loudness(wav, from_ms, 523.0) > 0.08 and loudness(wav, from_ms, 494.0) < 0.02
   }
@@ -153,9 +144,7 @@ test "a recording follows the move, through to the closing bar" {
   for side in ["first", "second"] { enter_notes(tab, side, "A4:2") }
   tab.type("Pace", "120")
   choose_move(tab, 1)
-  tab.click("Save a recording")
-  expect becomes_true(60s, () => tab.downloads().size == 1)
-  wav = tab.downloads()[0].body
+  wav = saved_recording(tab)
   for ms in [200, 4200, 6200] {
     expect loudness(wav, ms, 932.3) > 0.08 and loudness(wav, ms, 880.0) < 0.02
   }
@@ -198,9 +187,7 @@ test "the longest tunes are recorded without a long wait, and with every note on
   tab = open_tab("/")
   for side in ["first", "second"] { enter_notes(tab, side, "A4 C#5 E5 ".repeat(32)) }
   tab.type("Pace", "150")
-  tab.click("Save a recording")
-  expect becomes_true(60s, () => tab.downloads().size == 1)
-  wav = tab.downloads()[0].body
+  wav = saved_recording(tab)
   for note in 0..96 {
     (ms, hertz) = (250 + 400 * note, [440.0, 554.4, 659.3][note % 3])
     for section in [0, 76_800] { expect loudness(wav, section + ms, hertz) > 0.08 }

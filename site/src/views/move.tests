@@ -5,16 +5,12 @@ import ../entering { choose_move, enter_notes, enter_walk, settle_on }
 import ../processional/examples { sample_pairing }
 import ../processional/model
 import ../reading { fit_of, move_of }
+import ../saving { saved_midi }
 import ../sound/passage { Cue }
 import ../sound/reading_back { midi_counts, midi_notes, midi_signs }
 import ../targets { field }
 
 with test_tabs
-
-fn saved_midi(tab: BrowserTab) -> List<u8> {
-  tab.click("Save as MIDI")
-  tab.downloads().last()?.body else panic("there should be a file")
-}
 
 fn open_steps(tab: BrowserTab) -> List<Text> {
   tab.texts(css(".move option:not([disabled])")).map(it => Text(it.cut('(').0.trim()))

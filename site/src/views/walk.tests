@@ -1,6 +1,7 @@
 import test_tabs { css, open_tab }
 import ../entering { Pointer, choose_song, enter_notes, enter_walk, settle_on }
 import ../reading { fit_of }
+import ../saving { saved_midi }
 import ../sound/reading_back { midi_counts }
 import ../targets { button, hear_buttons }
 
@@ -26,8 +27,7 @@ test "the times follow the tunes, and go when there's no pairing" {
 test "a walk sets the count, on the page and in the MIDI file, and a blank removes it" {
   tab = open_tab("/")
   enter_walk(tab, "2:00")
-  tab.click("Save as MIDI")
-  expect fit_of(tab) == "4 times, to 2:00" and midi_counts(tab.downloads()[0].body) == [121, 201]
+  expect fit_of(tab) == "4 times, to 2:00" and midi_counts(saved_midi(tab)) == [121, 201]
   enter_walk(tab, " 2:01 ")
   expect fit_of(tab) == "5 times, to 2:20" and tab.value("The walk") == "2:01"
   tab.type("Pace", "60")
