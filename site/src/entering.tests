@@ -1,5 +1,5 @@
 // Helpers that work the page's controls. A side is "first" or "second".
-import test_tabs { BrowserTab, css, wait }
+import test_tabs { BrowserTab }
 import ./targets { button, card }
 
 pub fn submit_notes(tab: BrowserTab, side: Str, notes: Str) {
@@ -38,16 +38,3 @@ pub fn enter_walk(tab: BrowserTab, text: Str) {
 }
 
 pub fn choose_move(tab: BrowserTab, semitones: Int) { tab.type("Move the piece", "{semitones}") }
-
-pub type Pointer = mouse | finger
-
-// Presses the target's middle, in Chromium. The mouse's button is down for long enough that the
-// page is redrawn, as it is for a person.
-pub fn Pointer.press(self, tab: BrowserTab, target: Str) {
-  if self == :finger { return tab.tap(target) }
-  box = tab.bounding_box(target)
-  tab.point_at(target, box.width / 2.0, box.height / 2.0)
-  tab.pointer_down()
-  wait(100ms)
-  tab.pointer_up()
-}

@@ -1,6 +1,7 @@
 import test_tabs { BrowserTab, css, open_tab }
-import ../entering { Pointer, choose_move, enter_notes, enter_walk, settle_on }
+import ../entering { choose_move, enter_notes, enter_walk, settle_on }
 import ../listening { FakeSpeaker, listen, tones }
+import ../pressing { Press }
 import ../processional/examples { one_bar_each }
 import ../processional/model
 import ../reading { fit_of }
@@ -95,13 +96,13 @@ test "it stops for Stop, or if the pairing, the count or the move changes, and d
 
 test "Stop, straight after typing a walk, enters the walk and leaves silence" {
   set_time_limit(300s)
-  (pointer, width) = each((Pointer.mouse, 1300), (Pointer.finger, 390))
+  (press, width) = each((Press.mouse, 1300), (Press.finger, 390))
   tab = open_tab("/")
   tab.resize(width, 800)
   tab.click(hear_by_score)
   listen(20s)
   tab.type("The walk", "2:00")
-  pointer.press(tab, hear_by_score)
+  press.click(tab, hear_by_score)
   sent = tones().size
   listen(2s)
   expect tab.texts(hear_buttons) == ["Hear the processional", "Hear the processional"]
@@ -112,7 +113,7 @@ test "Hear the processional, straight after typing a walk, plays it with that wa
   set_time_limit(120s)
   tab = open_tab("/")
   tab.type("The walk", "2:00")
-  each(Pointer.all).press(tab, hear_by_score)
+  each(Press.mouse, Press.finger).click(tab, hear_by_score)
   listen(1s)
   expect is_playing(tab) and tones()[0].pitch == 81 and fit_of(tab) == "4 times, to 2:00"
 }

@@ -1,8 +1,9 @@
 import math { tau }
 import test_tabs { css, open_tab }
-import ../entering { Pointer, choose_move, enter_notes, enter_walk }
+import ../entering { choose_move, enter_notes, enter_walk }
 import ../matching/search
 import ../music/wedding { sample_wedding }
+import ../pressing { Press }
 import ../processional/model
 import ../reading { fit_of }
 import ../saving { awaited_recording, saved_midi, saved_recording }
@@ -32,7 +33,7 @@ test "one click after typing a walk enters it, and saves the MIDI file that foll
   tab = open_tab("/")
   tab.resize(each(1300, 1920), 800)
   tab.type("The walk", typed)
-  Pointer.mouse.press(tab, "Save as MIDI")
+  Press.mouse.click(tab, "Save as MIDI")
   expect tab.downloads().size == 1 and midi_counts(tab.downloads()[0].body) == counts
   expect tab.has_text(css("#walk-advice"), "“9:99” wasn’t used.") == (typed == "9:99")
 }
@@ -42,7 +43,7 @@ test "one click after typing a walk prints the score with that walk" {
   tab = open_tab("/")
   tab.resize(1300, 800)
   tab.type("The walk", "2:00")
-  Pointer.mouse.press(tab, "Print the full score")
+  Press.mouse.click(tab, "Print the full score")
   tab.set_printing(true)
   expect tab.is_visible("Play 4 times") and not tab.is_visible(css(".score"))
 }
@@ -53,7 +54,7 @@ test "one click after typing a walk saves a recording with that walk" {
   tab = open_tab("/")
   tab.resize(1300, 800)
   tab.type("The walk", "2:00")
-  Pointer.mouse.press(tab, "Save a recording")
+  Press.mouse.click(tab, "Save a recording")
   wav = awaited_recording(tab)
   expect fit_of(tab) == "4 times, to 2:00" and wav.size / (4 * 32_000) == 124
 }

@@ -1,39 +1,13 @@
 import test_tabs { BrowserTab, css, open_tab }
 import ../entering { enter_notes }
 import ../listening { FakeSpeaker, listen, tones }
+import ../pressing { Press }
 import ../sound/speaker { Speaker }
 import ../targets { hear_at_top, hear_by_score, listen_button, play_button }
 
 with test_tabs, Speaker = FakeSpeaker {}
 
 const buttons: List<Text> = [hear_at_top, hear_by_score, play_button, listen_button("first")]
-
-type Hold = mouse | finger | space_bar
-
-fn Hold.begin(self, tab: BrowserTab, target: Str) {
-  match self {
-    :mouse => {
-      tab.hover(target)
-      tab.pointer_down()
-    }
-    :finger => tab.finger_down(target, 15.0, 15.0)
-    :space_bar => {
-      tab.focus(target)
-      tab.key_down("space")
-    }
-  }
-}
-
-fn Hold.end(self, tab: BrowserTab) {
-  match self {
-    :mouse => tab.pointer_up()
-    :finger => tab.finger_up()
-    :space_bar => {
-      tab.key_repeat("space")
-      tab.key_up("space")
-    }
-  }
-}
 
 fn open_short_tunes() -> BrowserTab {
   tab = open_tab("/")
@@ -50,14 +24,14 @@ fn let_the_music_end(tab: BrowserTab) {
 
 test "after any Stop, nothing plays, even if the music ended while it was held down" {
   set_time_limit(120s)
-  (tab, hold) = (open_short_tunes(), each(Hold.all))
+  (tab, press) = (open_short_tunes(), each(Press.all))
   for target in buttons {
     tab.click(target)
     expect tab.texts(target) == ["Stop"]
-    hold.begin(tab, target)
+    press.begin(tab, target)
     let_the_music_end(tab)
     sent = tones().size
-    hold.end(tab)
+    press.end(tab)
     listen(500ms)
     expect tones().size == sent and not tab.is_visible("Stop")
   }
@@ -69,7 +43,7 @@ test "a press of Stop that slides off the button doesn't count toward the next" 
   (tab, is_by_key) = (open_short_tunes(), each(true, false))
   for target in buttons {
     tab.click(target)
-    Hold.mouse.begin(tab, target)
+    Press.mouse.begin(tab, target)
     tab.point_at(target, -10.0, 15.0)
     tab.pointer_up()
     expect tab.texts(target) == ["Stop"]

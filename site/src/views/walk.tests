@@ -1,5 +1,6 @@
 import test_tabs { css, open_tab }
-import ../entering { Pointer, choose_song, enter_notes, enter_walk, settle_on }
+import ../entering { choose_song, enter_notes, enter_walk, settle_on }
+import ../pressing { Press }
 import ../reading { fit_of }
 import ../saving { saved_midi }
 import ../sound/reading_back { midi_counts }
@@ -79,7 +80,7 @@ test "Fit the pace needs a walk, and says if no pace fits" {
 // With these tunes a repeat takes one more line, so losing it scrolls a page that's at its end.
 test "the press that ends an entry does its own job too, whatever the entry moves" {
   set_time_limit(300s)
-  (pointer, width) = (each(Pointer.all), each(390, 1300))
+  (press, width) = (each(Press.mouse, Press.finger), each(390, 1300))
   rambling = "about two minutes, or maybe a little more if Grandmother walks with us ".repeat(2)
   tab = open_tab("/")
   tab.resize(width, 1400)
@@ -90,7 +91,7 @@ test "the press that ends an entry does its own job too, whatever the entry move
       tab.type("The walk", typed)
       tab.scroll_by("The walk", 0.0, 5000.0)
       saved = tab.downloads().size
-      pointer.press(tab, target)
+      press.click(tab, target)
       expect tab.value("The walk") == walk and tab.is_focused(target)
       expect tab.is_visible(css(".sheet-music h4 em")) == (walk == "2:00")
       if target == "Flute part" {
