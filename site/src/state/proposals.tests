@@ -1,11 +1,12 @@
 import json
 import test_tabs { css, open_blank_tab, open_tab }
-import ../entering { choose_move, enter_walk, settle_on }
+import ../entering { settle_on }
 import ../listening { FakeSpeaker, listen, tones }
 import ../music/wedding { sample_wedding }
 import ../processional/model
-import ../reading { choice_of, fit_of, idea_of, move_of }
+import ../reading { choice_of, idea_of, move_of }
 import ../saving { saved_midi }
+import ../settings { Setting }
 import ../sound/reading_back { midi_notes }
 import ../sound/speaker { Speaker }
 import ../targets { card, padlock }
@@ -38,16 +39,18 @@ test "an older save, which has only the tunes, opens at No. 1 and 104" {
   expect tab.value("Name of the first family") == "The Okafors" and choice_of(tab) == "No. 1 at 104"
 }
 
-test "choosing and changing the pace aren't steps for Undo, in this tab or another" {
+test "each setting survives a reload, is shared by a browser's tabs, and is no step for Undo" {
   set_time_limit(120s)
-  (hers, his) = (open_tab("/"), open_tab("/"))
-  settle_on(hers, 2, 120)
-  expect hers.is_disabled("Undo")
+  (setting, hers, his) = (each(Setting.all), open_tab("/"), open_tab("/"))
+  setting.set_to_hers(hers)
+  expect hers.is_disabled("Undo") and setting.shown_on(his) == setting.hers
   hers.type("Name of the first family", "The Okafors")
-  settle_on(his, 4, 60)
+  setting.set_to_his(his)
   hers.click("Undo")
   expect hers.value("Name of the first family") == "The Lins" and hers.is_disabled("Undo")
-  expect choice_of(hers) == "No. 4 at 60" and choice_of(his) == "No. 4 at 60"
+  expect setting.shown_on(hers) == setting.his and setting.shown_on(his) == setting.his
+  hers.reload()
+  expect setting.shown_on(hers) == setting.his
 }
 
 test "a pairing and a pace can be chosen even when they can't be saved" {
@@ -57,43 +60,13 @@ test "a pairing and a pace can be chosen even when they can't be saved" {
   expect choice_of(tab) == "No. 3 at 80"
 }
 
-test "the walk survives a reload, is shared by a browser's tabs, and is no step for Undo" {
-  (hers, his) = (open_tab("/"), open_tab("/"))
-  enter_walk(hers, "1:00")
-  expect hers.is_disabled("Undo") and his.value("The walk") == "1:00"
-  hers.type("Name of the first family", "The Okafors")
-  enter_walk(his, "2:00")
-  hers.click("Undo")
-  expect hers.value("Name of the first family") == "The Lins"
-  hers.reload()
-  expect hers.value("The walk") == "2:00" and fit_of(hers) == "4 times, to 2:00"
-}
-
-test "a choice that was saved before there were walks keeps its pace, and has no walk" {
+test "a choice that was saved before there were walks or moves keeps what it has, and gains neither" {
+  (json_text, walk) =
+    each((`{"timing":null,"tempo":80}`, ""), (`{"timing":null,"tempo":80,"walk":45}`, "0:45"))
   tab = open_blank_tab()
-  tab.store(:local, "choice", `{"timing":null,"tempo":80}`)
+  tab.store(:local, "choice", json_text)
   tab.visit("/")
-  expect choice_of(tab) == "No. 1 at 80" and tab.value("The walk") == ""
-}
-
-test "the move survives a reload, is shared by a browser's tabs, and is no step for Undo" {
-  set_time_limit(120s)
-  (hers, his) = (open_tab("/"), open_tab("/"))
-  choose_move(hers, 1)
-  expect hers.is_disabled("Undo") and move_of(his) == "Up 1 (3 flats)"
-  hers.type("Name of the first family", "The Okafors")
-  choose_move(his, -1)
-  hers.click("Undo")
-  expect hers.value("Name of the first family") == "The Lins"
-  hers.reload()
-  expect move_of(hers) == "Down 1 (5 flats)"
-}
-
-test "a choice that was saved before there were moves keeps its pace and walk, and has no move" {
-  tab = open_blank_tab()
-  tab.store(:local, "choice", `{"timing":null,"tempo":80,"walk":45}`)
-  tab.visit("/")
-  expect choice_of(tab) == "No. 1 at 80" and tab.value("The walk") == "0:45"
+  expect choice_of(tab) == "No. 1 at 80" and tab.value("The walk") == walk
   expect move_of(tab) == "No move (2 sharps)"
 }
 

@@ -1,7 +1,8 @@
-import test_tabs { BrowserTab, css, open_tab }
+import test_tabs { BrowserTab, open_blank_tab, open_tab }
 import ../entering { choose_move, enter_notes, enter_walk, notes_of, settle_on }
-import ../reading { choice_of, fit_of, idea_of, move_of }
+import ../reading { choice_of, fit_of, move_of }
 import ../saving { saved_midi }
+import ../settings { Setting }
 
 with test_tabs
 
@@ -38,36 +39,40 @@ test "a damaged link says so" {
   expect tab.is_visible("That link is damaged, so its tunes couldn’t be opened.")
 }
 
-test "whoever accepts a link sees and hears the sender's pairing, at the sender's pace" {
+test "a fresh page takes each setting from a link, unasked, and saves the sender's processional" {
   set_time_limit(120s)
+  (setting, is_open_already) = (each(Setting.all), each(false, true))
   sender = open_tab("/")
-  settle_on(sender, 3, 80)
-  reader = open_tab(link_from(sender), browser: "phone")
-  expect choice_of(reader) == "No. 3 at 80"
-  expect idea_of(reader) == "The Bakers lead by 10 beats"
+  setting.set_to_hers(sender)
+  reader = if is_open_already {
+    open_tab("/", browser: "phone")
+  } else {
+    open_blank_tab(browser: "phone")
+  }
+
+  reader.visit(link_from(sender))
+  expect setting.shown_on(reader) == setting.hers
   reader.reload()
   expect saved_midi(reader) == saved_midi(sender)
 }
 
-test "a link's choice replaces the reader's, even with the same tunes, unless it's declined" {
-  set_time_limit(120s)
-  (own_notes, answer, kept) = each(
-    ("C4 E G:2", "Open", "No. 3 at 80"),
-    ("C4 E G:2", "Cancel", "No. 2 at 140"),
-    ("D4 F A:2", "Open", "No. 3 at 80"),
-    ("D4 F A:2", "Cancel", "No. 2 at 140"),
-  )
+test "a link's setting replaces the reader's, even with the same tunes, unless it's declined" {
+  set_time_limit(300s)
+  (setting, answer) = (each(Setting.all), each("Open", "Cancel"))
   (sender, reader) = (open_tab("/"), open_tab("/", browser: "phone"))
   enter_notes(sender, "first", "C4 E G:2")
-  settle_on(sender, 3, 80)
-  enter_notes(reader, "first", own_notes)
-  settle_on(reader, 2, 140)
+  enter_notes(reader, "first", each("C4 E G:2", "D4 F A:2"))
+  setting.set_to_hers(sender)
+  setting.set_to_his(reader)
+  (hers, his) = (setting.shown_on(sender), setting.shown_on(reader))
+  expect hers != his
+  kept = if answer == "Open" { hers } else { his }
 
   reader.visit(link_from(sender))
   reader.click(answer)
-  expect choice_of(reader) == kept
+  expect setting.shown_on(reader) == kept
   reader.reload()
-  expect choice_of(reader) == kept
+  expect setting.shown_on(reader) == kept
 }
 
 // The page made this before links had a choice in them.
@@ -79,30 +84,6 @@ const older_link = "/#tunes="
   + "Zm91cl9mb3VyIiwicGlja3VwIjowLCJhbGxvd2FuY2UiOjMsIm1heV9jaGFuZ2Vfa2V5Ijp0cnVlLCJtYXlfc2xvd19k"
   + "b3duIjp0cnVlfX0sIm5vdGVzIjoiRTQgRjQgRzQgQTQgfCBHNDoyIEM1OjIgfCBFNTo0In1d"
 
-test "an older link opens its tunes at No. 1 and 104" {
-  tab = open_tab("/")
-  settle_on(tab, 3, 80)
-  tab.visit(older_link)
-  tab.click("Open")
-  expect notes_of(tab, "first") == "C4! D4 E4 F4 | G4:2 E4:2 | C4:4"
-  expect choice_of(tab) == "No. 1 at 104"
-}
-
-test "a link's walk replaces the reader's, unless it's declined" {
-  (answer, kept) = each(("", "2:00"), ("Open", "2:00"), ("Cancel", "0:45"))
-  (sender, reader) = (open_tab("/"), open_tab("/", browser: "phone"))
-  enter_walk(sender, "2:00")
-  if not answer.is_empty() {
-    enter_walk(reader, "0:45")
-    reader.type("Name of the first family", "The Okafors")
-  }
-
-  reader.visit(link_from(sender))
-  if not answer.is_empty() { reader.click(answer) }
-  expect reader.value("The walk") == kept
-  expect fit_of(reader) == if kept == "2:00" { "4 times, to 2:00" } else { "once, to 0:57" }
-}
-
 // The page made this, at a pace of 80, before links had a walk in them.
 const link_without_walk = "/#tunes="
   + "eyJmYW1pbGllcyI6W3siZmFtaWx5Ijp7Im5hbWUiOiJUaGUgTGlucyIsInRpdGxlIjoiSmFzbWluZSBGbG93ZXIiLCJ0"
@@ -111,32 +92,6 @@ const link_without_walk = "/#tunes="
   + "OnsibmFtZSI6IlRoZSBCYWtlcnMiLCJ0aXRsZSI6IkxvbmRvbiBCcmlkZ2UiLCJ0dW5lIjp7Im5vdGVzIjpbXSwibWV0"
   + "ZXIiOiJmb3VyX2ZvdXIiLCJwaWNrdXAiOjAsImFsbG93YW5jZSI6MywibWF5X2NoYW5nZV9rZXkiOnRydWUsIm1heV9z"
   + "bG93X2Rvd24iOnRydWV9fSwibm90ZXMiOiJDNCBFNCBHNDoyIn1dLCJjaG9pY2UiOnsidGVtcG8iOjgwfX0"
-
-test "a link from before there were walks leaves none" {
-  (address, pace) = each((older_link, "104"), (link_without_walk, "80"))
-  tab = open_tab("/")
-  enter_walk(tab, "2:00")
-  tab.visit(address)
-  tab.click("Open")
-  expect tab.value("The walk") == "" and tab.value("Pace") == pace
-  expect tab.texts(css(".timetable b")) == ["once"]
-}
-
-test "a link's move replaces the reader's, unless it's declined" {
-  set_time_limit(120s)
-  (answer, kept) =
-    each(("", "Up 1 (3 flats)"), ("Open", "Up 1 (3 flats)"), ("Cancel", "Down 1 (5 flats)"))
-  (sender, reader) = (open_tab("/"), open_tab("/", browser: "phone"))
-  choose_move(sender, 1)
-  if not answer.is_empty() {
-    choose_move(reader, -1)
-    reader.type("Name of the first family", "The Okafors")
-  }
-
-  reader.visit(link_from(sender))
-  if not answer.is_empty() { reader.click(answer) }
-  expect move_of(reader) == kept
-}
 
 // The page made this, with a walk of 0:45, before links had a move in them.
 const link_without_move = "/#tunes="
@@ -148,13 +103,20 @@ const link_without_move = "/#tunes="
   + "bG93X2Rvd24iOnRydWV9fSwibm90ZXMiOiJDNCBFNCBHNDoyIn1dLCJjaG9pY2UiOnsidGVtcG8iOjEwNCwid2FsayI6"
   + "NDV9fQ"
 
-test "a link from before there were moves leaves none" {
-  (address, walk) = each((older_link, ""), (link_without_move, "0:45"))
+test "an older link opens its tunes, and what it lacks is as on a fresh page" {
+  set_time_limit(120s)
+  (address, notes, choice, walk) = each(
+    (older_link, "C4! D4 E4 F4 | G4:2 E4:2 | C4:4", "No. 1 at 104", ""),
+    (link_without_walk, "C4 E4 G4:2", "No. 1 at 80", ""),
+    (link_without_move, "C4 E4 G4:2", "No. 1 at 104", "0:45"),
+  )
   tab = open_tab("/")
-  choose_move(tab, 1)
+  each(Setting.all).set_to_hers(tab)
   tab.visit(address)
   tab.click("Open")
-  expect move_of(tab).starts_with("No move") and tab.value("The walk") == walk
+  expect notes_of(tab, "first") == notes and choice_of(tab) == choice
+  expect tab.value("The walk") == walk and move_of(tab).starts_with("No move")
+  expect fit_of(tab).starts_with("once") == walk.is_empty()
 }
 
 const question = "Open the tunes in this link?"
