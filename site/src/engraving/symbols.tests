@@ -1,7 +1,7 @@
 import random
 import ../matching/pairing { Pairing }
 import ../matching/part { Part, Placement }
-import ../matching/samples { repaired, tune_of, wild_pairing, wild_tune }
+import ../matching/samples { repaired, tune_of, wild_pairing }
 import ../music/key { Key }
 import ../music/tune { Meter, Note, Pitch, Tune }
 import ./sight_reading { Habits }
@@ -75,73 +75,91 @@ test "a musician reads the pitches played and given up, wherever the lines break
   }
 }
 
-// Every note that may be altered is, and half of the notes are dotted.
-fn ringed_staff(seed: Int, has_ghosts: Bool) -> Staff {
-  wild = wild_tune(seed, 16)
-  notes = wild.notes.map(it => Note { ..it, length: [3, 1, 6, 2, 12, 4, 24, 8][it.length % 8] })
-  var part = Part(Tune { ..wild, notes, allowance: 8 }, Placement {})
-  for index in 0..notes.size { _ = part.alter(index, 1) }
-  Staff { ..Staff.of(part, :treble, Key { sharps: seed % 12 - 5 }), has_ghosts }
-}
+// A crowded staff has short notes on a few neighboring pitches, so that dots and signs of every
+// kind come together. A roomy one has up to sixteen notes of any pitch, and rings its first eight.
+type Texture = crowded | roomy
 
-// A ring reaches 10 from its center, and a dot 1.5. A double bar is 4 wide.
-test "no dot touches a ring, and a ringed note's dot has room before what follows" (
-  seed: u32,
-  has_ghosts: Bool,
-) {
-  staves = List.filled_by(1 + seed % 2, i => ringed_staff(Int(seed) + i, has_ghosts))
-  for system in systems.lay_out(staves, 320.0 + F64(seed % 400)) {
-    placed = place(staves[0], system)
-    for symbol in placed {
-      (x, y) = symbol.dot() else continue
-      for ringed in placed.filter(it => it.piece.mark() is not none) {
-        expect (x - ringed.x).hypot(y - ringed.y) >= 10.0 + 1.5 + 1.0
-      }
-
-      if symbol.piece.mark() is not none {
-        expect x + 1.5 + 4.0 <= system.edge_at(symbol.piece.start + symbol.piece.length)
-      }
-    }
-  }
-}
-
-// Short notes on a few neighboring pitches, so that dots and signs of every kind come together.
-fn chromatic_staff(seed: Int, key: Key, has_ghosts: Bool) -> Staff {
+// Half or more of its notes are dotted.
+fn dotted_staff(texture: Texture, seed: Int, key: Key, has_ghosts: Bool) -> Staff {
   var dice = random.new(u64.wrap(seed))
-  notes = List.filled_by(24, _ => Note {
-    pitch: if dice.below(10) == 0 { none } else { Pitch.of(64 + dice.below(4)) },
-    length: [3, 3, 3, 1, 1, 2, 6, 12][dice.below(8)],
+  (size, lowest, span, lengths) = match texture {
+    :crowded => (24, 64, 4, [3, 3, 3, 1, 1, 2, 6, 12])
+    :roomy => (1 + dice.below(16), 48, 37, [3, 1, 6, 2, 12, 4, 24, 8])
+  }
+
+  notes = List.filled_by(size, _ => Note {
+    pitch: if dice.below(10) == 0 { none } else { Pitch.of(lowest + dice.below(span)) },
+    length: lengths[dice.below(8)],
   })
 
-  tune = Tune { notes, meter: Meter.all[dice.below(4)], pickup: dice.below(8), allowance: 8 }
-  var part = Part(tune, Placement {})
-  for _ in 0..8 { _ = part.alter(dice.below(24), [-1, 1][dice.below(2)]) }
+  meter = Meter.all[dice.below(4)]
+  pickup = dice.below(if texture == :crowded { 8 } else { meter.bar })
+  var part = Part(Tune { notes, meter, pickup, allowance: 8 }, Placement {})
+  match texture {
+    :crowded => for _ in 0..8 { _ = part.alter(dice.below(size), [-1, 1][dice.below(2)]) }
+    :roomy => for index in 0..size { _ = part.alter(index, 1) }
+  }
+
   Staff { ..Staff.of(part, :treble, key), has_ghosts }
 }
 
-// Where the ink of a note begins, as views/staff.stet and views/score.stet draw it. A sharp is the
-// widest sign, and reaches 3.2 from its center. A gray note and its sign are four fifths the size.
+// These tests measure the ink for themselves, and mustn't take their figures from room.stet.
+const dot_reach = 1.5
+const ring_reach = 10.0
+const double_bar = 4.0
+const least_gap = 1.0
+
+// Where the ink of a note begins. A sharp is the widest sign, and reaches 3.2 from its center. A
+// gray note and its sign are four fifths the size.
 fn left_edge(symbol: Symbol) -> F64 {
   if symbol.ghost is some(ghost) {
     return ghost.x - (if ghost.accidental is none { 6.0 } else { 8.0 + 0.8 * 3.2 })
   }
 
   if symbol.accidental is not none { return symbol.x - 10.5 - 3.2 }
-  symbol.x - (if symbol.piece.mark() is none { 8.0 } else { 10.0 })
+  symbol.x - (if symbol.piece.mark() is none { 8.0 } else { ring_reach })
 }
 
-test "every dot is clear of all that's drawn after it, wherever the lines break" (seed: u32) {
+fn expect_clear_dots_on(staff: Staff, system: System) {
+  placed = place(staff, system)
+  line_end = system.right - (if system.to == staff.end { double_bar } else { 0.0 })
+  for at, symbol in placed {
+    (x, y) = symbol.dot() else continue
+    expect x + dot_reach + least_gap <= (placed.get(at + 1).map(it => left_edge(it)) else line_end)
+    for ringed in placed.filter(it => it.piece.mark() is not none) {
+      expect (x - ringed.x).hypot(y - ringed.y) >= ring_reach + dot_reach + least_gap
+    }
+
+    if symbol.piece.mark() is not none {
+      expect x + dot_reach + double_bar <= system.edge_at(symbol.piece.start + symbol.piece.length)
+    }
+  }
+}
+
+fn expect_clear_dots(texture: Texture, seed: u32) {
+  key = Key { sharps: seed % 12 - 5 }
+  for (count, has_ghosts) in [(1, false), (1, true), (2, false), (2, true)] {
+    staves = List.filled_by(count, i => dotted_staff(texture, Int(seed) + i, key, has_ghosts))
+    for system in systems.lay_out(staves, 320.0 + F64(seed % 400)) {
+      for staff in staves { expect_clear_dots_on(staff, system) }
+    }
+  }
+}
+
+test "every dot is clear of the rings and of all that follows, wherever the lines break" (
+  seed: u32,
+) {
   set_time_limit(120s)
-  expect_dots_to_be_clear(seed)
+  for texture in Texture.all { expect_clear_dots(texture, seed) }
 }
 
 // In each of these, one staff's bar line ends a line in the middle of the other's note.
 test "a line has room for the pieces that its last note is cut into" {
-  expect_dots_to_be_clear(each(21, 99))
+  expect_clear_dots(:crowded, each(21, 99))
 }
 
 test "a ringed dot stays on the line when the other staff ends just after its own" {
-  expect_dots_to_be_clear(1_448_776_682)
+  expect_clear_dots(:crowded, 1_448_776_682)
 }
 
 test "a last dotted eighth's dot is clear of the double bar, on a line that's just full" {
@@ -149,24 +167,6 @@ test "a last dotted eighth's dot is clear of the double bar, on a line that's ju
   for width in 160..200 {
     last = systems.lay_out([staff], F64(width)).last() else panic("there's always a line")
     (x, _) = place(staff, last).last()?.dot() else panic("the last note is dotted")
-    expect x + 1.5 + 1.0 <= last.right - 4.0
-  }
-}
-
-// A dot reaches 1.5 from its center, and a double bar is 4 wide.
-fn expect_dots_to_be_clear(seed: u32) {
-  key = Key { sharps: seed % 12 - 5 }
-  for (count, has_ghosts) in [(1, false), (1, true), (2, false), (2, true)] {
-    staves = List.filled_by(count, i => chromatic_staff(Int(seed) + i, key, has_ghosts))
-    for system in systems.lay_out(staves, 320.0 + F64(seed % 400)) {
-      for staff in staves {
-        placed = place(staff, system)
-        line_end = system.right - (if system.to == staff.end { 4.0 } else { 0.0 })
-        for at, symbol in placed {
-          (x, _) = symbol.dot() else continue
-          expect x + 1.5 + 1.0 <= (placed.get(at + 1).map(it => left_edge(it)) else line_end)
-        }
-      }
-    }
+    expect x + dot_reach + least_gap <= last.right - double_bar
   }
 }
