@@ -5,7 +5,7 @@ import widgets/toasts
 import ../matching/pairing { Side }
 import ../music/editing { Edit }
 import ../music/tune { Tune, max_notes }
-import ../music/wedding { Family, Wedding, sample_wedding }
+import ../wedding/wedding { Family, Wedding, sample_wedding }
 
 var history = undo.History<Wedding>.new()
 

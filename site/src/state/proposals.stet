@@ -3,11 +3,11 @@ import storage
 import ../matching/pairing { Pairing }
 import ../matching/search
 import ../matching/trials { Timing }
-import ../music/choice { Choice }
 import ../processional/form { Processional }
 import ../processional/moving { Move }
 import ../processional/walk { Walk }
 import ../sound/passage { Tempo }
+import ../wedding/choice { Choice }
 import ./couple
 
 pub live pairings = search.best_pairings(couple.first_tune, couple.second_tune)

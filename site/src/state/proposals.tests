@@ -2,7 +2,6 @@ import json
 import test_tabs { css, open_blank_tab, open_tab }
 import ../entering { settle_on }
 import ../listening { FakeSpeaker, listen, tones }
-import ../music/wedding { sample_wedding }
 import ../processional/model
 import ../reading { choice_of, idea_of, move_of }
 import ../saving { saved_midi }
@@ -10,6 +9,7 @@ import ../settings { Setting }
 import ../sound/reading_back { midi_notes }
 import ../sound/speaker { Speaker }
 import ../targets { card, padlock }
+import ../wedding/wedding { sample_wedding }
 
 with test_tabs, Speaker = FakeSpeaker {}
 

@@ -2,8 +2,8 @@
 import browser
 import router
 import widgets/toasts
-import ../music/link
-import ../music/opening { Opening }
+import ../wedding/link
+import ../wedding/opening { Opening }
 import ./couple
 import ./proposals
 

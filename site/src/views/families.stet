@@ -1,10 +1,10 @@
 // A card for each family, with its name and its tune.
 import icons { Icon }
 import ../matching/pairing { Side }
-import ../music/wedding { Family }
 import ../state/couple
 import ../state/player
 import ../state/sharing
+import ../wedding/wedding { Family }
 import ./editor { Editor }
 import ./sources { Sources }
 import ./terms { Terms }

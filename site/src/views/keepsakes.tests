@@ -2,13 +2,13 @@ import math { tau }
 import test_tabs { css, open_tab }
 import ../entering { choose_move, enter_notes, enter_walk }
 import ../matching/search
-import ../music/wedding { sample_wedding }
 import ../pressing { Press }
 import ../processional/model
 import ../reading { fit_of }
 import ../saving { awaited_recording, saved_midi, saved_recording }
 import ../sound/reading_back { midi_counts, midi_notes }
 import ../targets { card, field }
+import ../wedding/wedding { sample_wedding }
 
 with test_tabs
 

@@ -4,9 +4,9 @@ import ../entering { choose_song, enter_notes }
 import ../matching/model
 import ../matching/samples { tune_of }
 import ../music/songbook
-import ../music/wedding { sample_wedding }
 import ../reading { expect_honest_figures, numbers }
 import ../targets { card, chosen_card, field }
+import ../wedding/wedding { sample_wedding }
 
 with test_tabs
 

@@ -1,8 +1,8 @@
 // All that a couple has entered.
 import json { Json }
 import ../matching/pairing { Side }
-import ./songbook
-import ./tune { Tune }
+import ../music/songbook
+import ../music/tune { Tune }
 
 pub data Family { name: Text, title: Text, tune: Tune }
 pub Family is Json

@@ -2,9 +2,9 @@
 // form, which is far shorter than their JSON.
 import codec
 import json { Json }
+import ../music/notation
+import ../music/tune { Tune }
 import ./choice { Choice }
-import ./notation
-import ./tune { Tune }
 import ./wedding { Family, Wedding }
 
 pub data Contents { entered: Wedding, choice: Choice }
