@@ -17,9 +17,9 @@ test "every walk reads back as it's shown" {
 }
 
 // As in "4 times, to 2:00".
-fn outcome(piece: Processional, walk: Walk?, tempo: Tempo) -> Text {
-  fitted = repeated_for(piece, walk, tempo)
-  "{fitted.times} times, to {clock_text(seconds_in(fitted.closing_start(), tempo))}"
+fn outcome(piece: Processional, walk: Walk?, pace: Pace) -> Text {
+  fitted = repeated_for(piece, walk, pace)
+  "{fitted.times} times, to {clock_text(seconds_in(fitted.closing_start(), pace))}"
 }
 
 test "Together is repeated until the walk is over, and no further" {
@@ -54,7 +54,7 @@ test "a wait of exactly three seconds fits" {
 test "the count and the pace are those that trying each in turn gives" (
   seed: u32,
   walk: Walk,
-  tempo: Tempo,
+  current: Pace,
 ) {
   piece = piece_of(wild_duet(seed, [2, 12, 40][seed % 3]))
   var good = List<Int>()
@@ -65,10 +65,10 @@ test "the count and the pace are those that trying each in turn gives" (
       beats += F64(piece.together.length()) / 4.0
     }
 
-    if pace == tempo { expect repeated_for(piece, walk, tempo).times == times }
+    if pace == current { expect repeated_for(piece, walk, current).times == times }
     if pace % 2 == 0 and beats * 60.0 / F64(pace) <= F64(walk + 3) { good.push(pace) }
   }
 
-  nearest = good.min_by(pace => ((pace - tempo).abs(), pace))
-  expect nearest_pace(piece, walk, tempo).map(it => Int(it)) == nearest
+  nearest = good.min_by(pace => ((pace - current).abs(), pace))
+  expect nearest_pace(piece, walk, current).map(it => Int(it)) == nearest
 }

@@ -2,9 +2,10 @@
 import ../matching/pairing { Instrument }
 import ../music/bars { TimeSignature }
 import ../music/key { Key }
+import ../music/pace { Pace }
 import ../music/tune { ticks_per_beat }
 import ../processional/form { Processional }
-import ./passage { Heard, Passage, Tempo, heard, played_out }
+import ./passage { Heard, Passage, heard, played_out }
 
 const note_off = 0x80
 const note_on = 0x90
@@ -17,13 +18,13 @@ table program(instrument: Instrument) -> u8 {
   :strings => 48
 }
 
-// There's a track for the tempo, the key and the meters, and then one for each instrument.
-pub fn write(piece: Processional, tempo: Tempo) -> List<u8> {
+// There's a track for the pace, the key and the meters, and then one for each instrument.
+pub fn write(piece: Processional, pace: Pace) -> List<u8> {
   claim result
     == chunk("MThd", [0, 1, 0, 3, 0, 4])
       + track(
         [0, 0xFF, 0x51, 3]
-          + big_endian_bytes(60_000_000 / tempo, 3)
+          + big_endian_bytes(60_000_000 / pace, 3)
           + [0, 0xFF, 0x59, 2, u8.wrap(piece.key.sharps), 0]
           + meters_of(piece)
       )
@@ -34,7 +35,7 @@ pub fn write(piece: Processional, tempo: Tempo) -> List<u8> {
   var file = concat(["MThd"])
   file.put_be32(6)
   for field in [1, 1 + Instrument.all.size, ticks_per_beat] { file.put_be16(u16(field)) }
-  add_track(edit file, tempo_event(tempo) + key_event(piece.key) + meter_events(piece))
+  add_track(edit file, pace_event(pace) + key_event(piece.key) + meter_events(piece))
   for instrument in Instrument.all { add_track(edit file, note_events(music, instrument)) }
   file
 }
@@ -84,10 +85,11 @@ fn add_track(edit file: List<u8>, events: [u8]) {
   file.extend(end_of_track)
 }
 
-fn tempo_event(tempo: Tempo) -> List<u8> {
-  claim result == [0, 0xFF, 0x51, 3] + big_endian_bytes(60_000_000 / tempo, 3)
+// MIDI calls this the tempo.
+fn pace_event(pace: Pace) -> List<u8> {
+  claim result == [0, 0xFF, 0x51, 3] + big_endian_bytes(60_000_000 / pace, 3)
 
-  microseconds = 60_000_000 / tempo
+  microseconds = 60_000_000 / pace
   [0, 0xFF, 0x51, 3, u8(microseconds >> 16), u8.wrap(microseconds >> 8), u8.wrap(microseconds)]
 }
 

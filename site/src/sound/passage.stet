@@ -1,14 +1,9 @@
 // What the instruments play, and when.
 import ../matching/pairing { Instrument, Pairing, Side }
 import ../matching/part { Part, Played }
-import ../music/tune { ticks_per_beat }
+import ../music/pace { Pace, seconds_per_tick }
 import ../processional/form { Processional }
 import ../processional/movement { Movement, is_melody }
-
-// In beats a minute.
-pub type Tempo = Int where 60 <= it <= 160
-
-pub fn seconds_per_tick(tempo: Tempo) -> F64 { 60.0 / F64(tempo * ticks_per_beat) }
 
 // The pause after each section of the loop, in ticks.
 const breath = 6
@@ -158,7 +153,7 @@ pub spec fn Passage.has_exact_times(self) -> Bool { @to <= 1_000_000_000 }
 
 // The tones from one tick on, if that's heard at the time `begin`. A note that's already under way
 // is sounded for what's left of it.
-pub fn Passage.tones(self, from: F64, tempo: Tempo, begin: F64) -> List<Tone> {
+pub fn Passage.tones(self, from: F64, pace: Pace, begin: F64) -> List<Tone> {
   spec left = @cues.filter(cue => F64(cue.start + cue.length) > from)
   claim result.size == left.size and every i in 0..left.size { result[i].sounds(left[i]) }
 
@@ -167,7 +162,7 @@ pub fn Passage.tones(self, from: F64, tempo: Tempo, begin: F64) -> List<Tone> {
     result.size == @cues.size and every i in 0..@cues.size { result[i].sounds(@cues[i]) }
   }
 
-  seconds = seconds_per_tick(tempo)
+  seconds = seconds_per_tick(pace)
   @cues.filter(cue => F64(cue.start + cue.length) > from).map(cue => {
     start = max(F64(cue.start), from)
     Tone {

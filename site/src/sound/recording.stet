@@ -1,6 +1,7 @@
 // Plays a passage into a WAV file.
 import browser
-import ./passage { Passage, Tempo, Tone, seconds_per_tick }
+import ../music/pace { Pace, seconds_per_tick }
+import ./passage { Passage, Tone }
 import ./synth { Hall }
 
 const sample_rate = 32_000
@@ -10,11 +11,11 @@ const bytes_per_frame = 4
 // haven't begun. So with one hall, the time would grow as the square of the music's length.
 const tones_per_hall = 16
 
-pub fn seconds_of(music: Passage, tempo: Tempo) -> F64 {
-  F64(music.to - music.from) * seconds_per_tick(tempo) + synth.reverberation
+pub fn seconds_of(music: Passage, pace: Pace) -> F64 {
+  F64(music.to - music.from) * seconds_per_tick(pace) + synth.reverberation
 }
 
-pub fn record(music: Passage, tempo: Tempo) -> List<u8> {
+pub fn record(music: Passage, pace: Pace) -> List<u8> {
   // The instruments are given each of its notes once, in order, and no others.
   claim before Hall.play(_, tone, _) {
     if music.has_exact_times() {
@@ -25,8 +26,8 @@ pub fn record(music: Passage, tempo: Tempo) -> List<u8> {
   claim if succeeds and music.has_exact_times() { Hall.play.calls.size == music.cues.size }
   claim before Hall.play(_, _, _) { Hall.play.calls.size < tones_per_hall * Hall.new.calls.size }
 
-  tones = music.tones(F64(music.from), tempo, 0.1)
-  var left = List.filled(frames_in(seconds_of(music, tempo)), F32(0.0)), right = copy left
+  tones = music.tones(F64(music.from), pace, 0.1)
+  var left = List.filled(frames_in(seconds_of(music, pace)), F32(0.0)), right = copy left
   for from in 0..tones.size by tones_per_hall {
     await overdub(edit left, edit right, tones[from..min(from + tones_per_hall, tones.size)])
   }

@@ -2,8 +2,9 @@
 import widgets/toasts
 import ../matching/pairing { Side }
 import ../matching/part { Part, Placement }
+import ../music/pace { seconds_per_tick }
 import ../processional/form { Spot }
-import ../sound/passage { Passage, Section, Tempo, Tone, seconds_per_tick }
+import ../sound/passage { Passage, Section, Tone }
 import ../sound/speaker { Speaker }
 import ./couple
 import ./proposals
@@ -23,8 +24,6 @@ pub live section: Section? = if @program is :pairing(part) { part } else { none 
 
 // The family whose tune is being played as they wrote it.
 pub live soloist: Side? = if @program is :solo(side) { side } else { none }
-
-pub live tempo: Tempo = proposals.wanted.tempo
 
 // Whether the next pairing follows this one.
 pub var is_touring = false
@@ -101,7 +100,7 @@ task perform {
   music = copy (@current else return stop())
   @position = F64(music.from)
   while @position < F64(music.to) {
-    if not await play_at_one_tempo(music) {
+    if not await play_at_one_pace(music) {
       toasts.show("This browser can’t make sound.", kind: :warning)
       return stop()
     }
@@ -112,9 +111,9 @@ task perform {
   move_on()
 }
 
-// Plays on from the position until the passage ends or the tempo is changed. Returns false if
+// Plays on from the position until the passage ends or the pace is changed. Returns false if
 // there's no sound.
-fn play_at_one_tempo(music: Passage) -> Bool {
+fn play_at_one_pace(music: Passage) -> Bool {
   // The speaker gets the passage's tones in order, with none skipped, repeated or added.
   claim Passage.tones.calls.size <= 1
   claim before Speaker.play(tone) {
@@ -125,11 +124,11 @@ fn play_at_one_tempo(music: Passage) -> Bool {
 
   // The first note may be a long way off, and would never come due on a clock that has stopped.
   Speaker.wake()
-  (pace, from) = (@tempo, @position)
+  (pace, from) = (proposals.wanted.pace, @position)
   begin = (Speaker.now() else return false) + lead_in
   tones = music.tones(from, pace, begin)
   var sent = 0
-  while @tempo == pace and @position < F64(music.to) {
+  while proposals.wanted.pace == pace and @position < F64(music.to) {
     invariant sent == Speaker.play.calls.size
 
     now = Speaker.now() else return false

@@ -3,10 +3,10 @@ import storage
 import ../matching/pairing { Pairing }
 import ../matching/search
 import ../matching/trials { Timing }
+import ../music/pace { Pace }
 import ../processional/form { Processional }
 import ../processional/moving { Move }
 import ../processional/walk { Walk }
-import ../sound/passage { Tempo }
 import ../wedding/choice { Choice }
 import ./couple
 
@@ -26,7 +26,7 @@ pub live unmoved: Processional? = fitted(@chosen, @wanted)
 pub live processional: Processional? = moved(@chosen, @unmoved, @wanted.move)
 
 fn fitted(pairing: Pairing?, choice: Choice) -> Processional? {
-  walk.repeated_for(try Processional.of(try pairing), choice.walk, choice.tempo)
+  walk.repeated_for(try Processional.of(try pairing), choice.walk, choice.pace)
 }
 
 fn moved(pairing: Pairing?, piece: Processional?, move: Move) -> Processional? {
@@ -38,7 +38,7 @@ pub fn choose(index: Int) {
   @saved.change(it => it.timing = timing)
 }
 
-pub fn set_tempo(tempo: Tempo) { @saved.change(it => it.tempo = tempo) }
+pub fn set_pace(pace: Pace) { @saved.change(it => it.pace = pace) }
 
 pub fn set_walk(seconds: Walk?) { @saved.change(it => it.walk = seconds) }
 

@@ -3,9 +3,10 @@ import browser
 import icons { Icon }
 import widgets/toasts
 import ../engraving/edition { Edition }
+import ../music/pace { Pace }
 import ../processional/form { Processional }
 import ../sound/midi
-import ../sound/passage { Passage, Tempo }
+import ../sound/passage { Passage }
 import ../sound/recording
 import ../state/paper
 import ../state/player
@@ -18,12 +19,12 @@ pub view Keepsakes(piece: Processional, shown: Edition) {
   <div class="row keepsakes">
     <button
       aria-busy={save_recording.running}
-      on.click={save_recording(Passage.whole(piece), player.tempo)}
+      on.click={save_recording(Passage.whole(piece), proposals.wanted.pace)}
     >
       <Icon name={icons.audio_lines}/>
       if save_recording.running { "Recording…" } else { "Save a recording" }
     </button>
-    <button on.click={save(midi.write(piece, player.tempo), "processional.mid")}>
+    <button on.click={save(midi.write(piece, proposals.wanted.pace), "processional.mid")}>
       <Icon name={icons.file_music}/>
       "Save as MIDI"
     </button>
@@ -34,10 +35,10 @@ pub view Keepsakes(piece: Processional, shown: Edition) {
   </div>
 }
 
-action save_recording(music: Passage, tempo: Tempo) {
+action save_recording(music: Passage, pace: Pace) {
   skip if running
 
-  if recording.seconds_of(music, tempo) > F64(60 * most_minutes) {
+  if recording.seconds_of(music, pace) > F64(60 * most_minutes) {
     shorter = if proposals.wanted.walk is none { "" } else { "a shorter walk, " }
     toasts.show(
       "A recording can last up to {most_minutes} minutes. Try {shorter}a faster pace, or MIDI."
@@ -45,7 +46,7 @@ action save_recording(music: Passage, tempo: Tempo) {
     return
   }
 
-  save(await recording.record(music, tempo), "processional.wav")
+  save(await recording.record(music, pace), "processional.wav")
 }
 
 fn save(bytes: [u8], name: Str) { Files.download(File([Uint8Array(bytes)], name)) }

@@ -10,8 +10,8 @@
 
 .primary { min-width: 6rem; }
 .hear { min-width: 11.5rem; }
-.tempo { display: flex; align-items: center; gap: 0.5rem; white-space: nowrap; }
-.tempo input { width: 8rem; }
-.tempo .muted { min-width: 5.5rem; }
+.pace { display: flex; align-items: center; gap: 0.5rem; white-space: nowrap; }
+.pace input { width: 8rem; }
+.pace .muted { min-width: 5.5rem; }
 
-@media (min-width: 900px) { .tempo { margin-inline-start: auto; } }
+@media (min-width: 900px) { .pace { margin-inline-start: auto; } }

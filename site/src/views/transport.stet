@@ -1,6 +1,6 @@
 // The controls for listening to a pairing, and to its processional.
 import icons { Icon }
-import ../processional/walk { pace_step }
+import ../music/pace { Pace, fastest_pace, pace_step, slowest_pace }
 import ../sound/passage { Section }
 import ../state/player
 import ../state/proposals
@@ -72,18 +72,18 @@ pub view Transport() {
       />
       "Play each pairing in turn"
     </label>
-    <div class="tempo">
+    <div class="pace">
       <span aria-hidden="true">"Pace"</span>
       <input
         type="range"
         aria-label="Pace"
-        min="60"
-        max="160"
+        min={slowest_pace}
+        max={fastest_pace}
         step={pace_step}
-        value={player.tempo}
-        on.input={proposals.set_tempo(value)}
+        value={proposals.wanted.pace}
+        on.input={proposals.set_pace(value)}
       />
-      <span class="muted">"{player.tempo} a minute"</span>
+      <span class="muted">"{proposals.wanted.pace} a minute"</span>
     </div>
   </div>
 }

@@ -63,7 +63,7 @@ fn fit_pace() {
     return
   }
 
-  pace = walk.nearest_pace(piece, seconds, proposals.wanted.tempo) else {
+  pace = walk.nearest_pace(piece, seconds, proposals.wanted.pace) else {
     toasts.show(
       "No pace brings the closing bar within three seconds after a walk of {clock_text(seconds)}.",
       kind: :warning,
@@ -71,14 +71,14 @@ fn fit_pace() {
     return
   }
 
-  proposals.set_tempo(pace)
+  proposals.set_pace(pace)
   toasts.show("A pace of {pace} fits the walk.", kind: :success)
 }
 
 pub view Timetable(piece: Processional) {
   <div class="timetable">
     <p class="count">
-      "At {proposals.wanted.tempo} a minute, Together is played "
+      "At {proposals.wanted.pace} a minute, Together is played "
       <b>
         if piece.times == 1 { "once" } else { "{piece.times} times" }
       </b>
@@ -95,5 +95,5 @@ pub view Timetable(piece: Processional) {
 }
 
 view Time(label: Str, ticks: Int) {
-  <div><dt>{label}</dt><dd>{clock_text(seconds_in(ticks, proposals.wanted.tempo))}</dd></div>
+  <div><dt>{label}</dt><dd>{clock_text(seconds_in(ticks, proposals.wanted.pace))}</dd></div>
 }

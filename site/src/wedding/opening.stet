@@ -9,7 +9,7 @@ pub type Opening = needless | at_once | after_asking
 // Whether two choices give the same pairing, pace, walk and move on the page.
 spec fn look_alike(a: Choice, b: Choice, proposed: [Timing]) -> Bool {
   shown_for(a, proposed) == shown_for(b, proposed)
-    and a.tempo == b.tempo
+    and a.pace == b.pace
     and a.walk == b.walk
     and a.move == b.move
 }
