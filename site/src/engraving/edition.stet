@@ -1,9 +1,9 @@
 // The processional's staves, for the full score or for one player.
 import ../matching/pairing { Instrument }
-import ../matching/part { Played }
+import ../matching/played { Played, struck }
 import ../processional/form { Processional }
 import ../processional/movement { Movement }
-import ../sound/passage { Section, struck }
+import ../processional/section { Section }
 import ./pieces { Clef, Staff, are_in_order }
 
 pub table Edition | title: Str {

@@ -1,6 +1,7 @@
 // Cuts a staff's notes and silences into pieces that can each be written as one symbol.
 import ../matching/pairing { Instrument }
-import ../matching/part { Part, Played }
+import ../matching/part { Part }
+import ../matching/played { Played }
 import ../music/bars { TimeSignature }
 import ../music/key { Key }
 

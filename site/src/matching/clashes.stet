@@ -1,5 +1,6 @@
 // Where two parts meet on a strong beat, and how badly they clash there.
-import ./part { Part, Played }
+import ./part { Part }
+import ./played { Played }
 
 pub table Interval | title: Str      | points: Int {
   unison           | "unison"        | 0

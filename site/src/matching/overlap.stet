@@ -1,7 +1,8 @@
 // How long two tunes sound at once. Without a rule about that, the way to avoid every clash would
 // be to take turns.
 import ../music/tune { Tune }
-import ./part { Part, Placement, Played }
+import ./part { Part, Placement }
+import ./played { Played }
 
 // A tune's place in time, whatever its key and repairs. `pace` is 2 at half speed.
 pub spec data Rhythm { tune: Tune, start: Int, pace: Int }

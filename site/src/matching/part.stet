@@ -2,6 +2,7 @@
 import json { Json }
 import ../music/bars { TimeSignature }
 import ../music/tune { Tune }
+import ./played { Played }
 
 // Three octaves can take any tune to either instrument, and leave every note within MIDI's range.
 pub type Shift = Int where -36 <= it <= 36
@@ -34,23 +35,6 @@ pub type Part {
     if @tune.notes[i].is_locked or @tune.notes[i].pitch is none { @moves[i] == 0 }
   }
   claim @moves.count(move => move != 0) <= @tune.allowance
-
-// One note as it's heard and drawn. `altered_from` is its mark: the pitch that it would have had.
-pub data Played {
-  index: Int,
-  start: Int,
-  length: Int,
-  pitch: Int?,
-  altered_from: Int?,
-  is_locked: Bool,
-}
-
-// The index of a note or a rest that's no part of either tune.
-pub const no_index = -1
-
-pub fn Played.added(pitch: Int?, start: Int, length: Int) -> Played {
-  Played { index: no_index, start, length, pitch, altered_from: none, is_locked: false }
-}
 
 pub fn Part.new(tune: Tune, placement: Placement) -> Part {
   proved require placement.is_allowed_for(tune)

@@ -1,8 +1,8 @@
 // The whole piece: each tune alone, both together as often as is needed, and a closing bar.
 import ../matching/pairing { Instrument, Pairing }
 import ../music/key { Key }
-import ../sound/passage { Section }
 import ./movement { Movement }
+import ./section { Section }
 
 pub type Times = Int where it >= 1
 

@@ -1,8 +1,9 @@
 // The sections of a processional and its closing bar, each as whole bars that both staves share.
 import ../matching/pairing { Instrument, Pairing, Side }
-import ../matching/part { Part, Played }
+import ../matching/part { Part }
+import ../matching/played { Played, is_melody }
 import ../music/bars { TimeSignature }
-import ../sound/passage { Section }
+import ./section { Section }
 
 // Its times count from its own first bar line. The score and the sound are both made from these
 // lists, and only this file can make one.
@@ -15,17 +16,6 @@ pub type Movement {
   claim @bars >= 1
   claim is_melody(@flute, @bars * @signature.bar())
   claim is_melody(@strings, @bars * @signature.bar())
-
-// The notes come one after another, within this many ticks.
-pub spec fn is_melody(notes: [Played], ticks: Int) -> Bool {
-  (every note in notes { 0 <= note.start < note.start + note.length <= ticks })
-    and (every note in notes {
-      if note.pitch is some(pitch) { 0 <= pitch <= 127 }
-    })
-    and every j in 0..notes.size {
-      every i in 0..j { notes[i].start + notes[i].length <= notes[j].start }
-    }
-}
 
 pub fn Movement.length(self) -> Int { @bars * @signature.bar() }
 

@@ -1,11 +1,12 @@
 // Writes a Standard MIDI File, for the musicians' own software.
 import ../matching/pairing { Instrument }
+import ../matching/played { Heard }
 import ../music/bars { TimeSignature }
 import ../music/key { Key }
 import ../music/pace { Pace }
 import ../music/tune { ticks_per_beat }
 import ../processional/form { Processional }
-import ./passage { Heard, Passage, heard, played_out }
+import ./passage { Passage, heard, played_out }
 
 const note_off = 0x80
 const note_on = 0x90

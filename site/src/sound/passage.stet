@@ -1,19 +1,14 @@
 // What the instruments play, and when.
-import ../matching/pairing { Instrument, Pairing, Side }
-import ../matching/part { Part, Played }
+import ../matching/pairing { Instrument, Pairing }
+import ../matching/part { Part }
+import ../matching/played { Heard, Played, is_melody, struck }
 import ../music/pace { Pace, seconds_per_tick }
 import ../processional/form { Processional }
-import ../processional/movement { Movement, is_melody }
+import ../processional/movement { Movement }
+import ../processional/section { Section }
 
 // The pause after each section of the loop, in ticks.
 const breath = 6
-
-// A pairing is played in this order.
-pub table Section | title: Str {
-  flute           | "Flute alone"
-  strings         | "Strings alone"
-  together        | "Together"
-}
 
 pub data Cue { instrument: Instrument, pitch: Int, start: Int, length: Int }
 
@@ -39,9 +34,6 @@ pub spec fn Passage.cues_for(self, instrument: Instrument) -> List<Cue> {
   @cues.filter(cue => cue.instrument == instrument)
 }
 
-// The claims compare the score with the sound as lists of these.
-pub spec data Heard { pitch: Int, start: Int, length: Int }
-
 pub spec fn heard(cues: [Cue], delay: Int) -> List<Heard> {
   cues.map(cue => Heard { pitch: cue.pitch, start: cue.start + delay, length: cue.length })
 }
@@ -50,23 +42,8 @@ pub spec fn Passage.heard_on(self, instrument: Instrument) -> List<Heard> {
   heard(@cues_for(instrument), 0)
 }
 
-// The notes on a staff, with their repairs and without the rests, `delay` ticks late.
-pub spec fn struck(notes: [Played], delay: Int) -> List<Heard> {
-  notes
-    .filter(note => note.pitch is not none)
-    .map(note => Heard { pitch: note.pitch else 0, start: note.start + delay, length: note.length })
-}
-
 spec fn part_for(instrument: Instrument, pairing: Pairing) -> Part {
   if (instrument == :flute) == (pairing.flute == :first) { pairing.first } else { pairing.second }
-}
-
-pub fn Section.sides(self, pairing: Pairing) -> List<Side> {
-  match self {
-    :flute => [pairing.side_on(:flute)]
-    :strings => [pairing.side_on(:strings)]
-    :together => Instrument.all.map(it => pairing.side_on(it))
-  }
 }
 
 pub fn Passage.solo(part: Part, instrument: Instrument) -> Passage {

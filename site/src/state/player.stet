@@ -4,7 +4,8 @@ import ../matching/pairing { Side }
 import ../matching/part { Part, Placement }
 import ../music/pace { seconds_per_tick }
 import ../processional/form { Spot }
-import ../sound/passage { Passage, Section, Tone }
+import ../processional/section { Section }
+import ../sound/passage { Passage, Tone }
 import ../sound/speaker { Speaker }
 import ./couple
 import ./proposals

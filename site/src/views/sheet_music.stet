@@ -6,7 +6,7 @@ import ../engraving/symbols { Height, Symbol }
 import ../engraving/systems { System }
 import ../matching/pairing { Instrument, Pairing, Side }
 import ../processional/form { Processional }
-import ../sound/passage { Section }
+import ../processional/section { Section }
 import ../state/couple
 import ../state/player
 import ../state/proposals

@@ -1,7 +1,8 @@
 // What each family gives up in a pairing, and the friction that's left.
 import icons { Icon }
 import ../matching/pairing { Concessions, Instrument, Pairing, Side }
-import ../matching/part { Part, Played }
+import ../matching/part { Part }
+import ../matching/played { Played }
 import ../music/editing
 import ../music/key { Key }
 import ../music/tune { beats_text }

@@ -1,7 +1,7 @@
 // The controls for listening to a pairing, and to its processional.
 import icons { Icon }
 import ../music/pace { Pace, fastest_pace, pace_step, slowest_pace }
-import ../sound/passage { Section }
+import ../processional/section { Section }
 import ../state/player
 import ../state/proposals
 

@@ -2,8 +2,8 @@
 import browser
 import widgets/toasts
 import ../processional/form { Processional }
+import ../processional/section { Section }
 import ../processional/walk { clock_text, seconds_in }
-import ../sound/passage { Section }
 import ../state/proposals
 
 pub view WalkField() {
