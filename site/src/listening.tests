@@ -1,7 +1,7 @@
 // A loudspeaker that only keeps time, so that a test can read back what it was asked to play.
 import test_tabs { wait }
-import ./sound/passage { Tone }
 import ./sound/speaker { Speaker }
+import ./sound/tone { Tone }
 
 pub data FakeSpeaker {}
 

@@ -6,7 +6,8 @@ import ../music/key { Key }
 import ../music/pace { Pace }
 import ../music/tune { ticks_per_beat }
 import ../processional/form { Processional }
-import ./passage { Passage, heard, played_out }
+import ./passage { Passage, heard }
+import ./whole_piece { played_out }
 
 const note_off = 0x80
 const note_on = 0x90
@@ -32,7 +33,7 @@ pub fn write(piece: Processional, pace: Pace) -> List<u8> {
       + track([0, 0xC0, 73] + events_for(played_out(piece, :flute), 0, 0))
       + track([0, 0xC1, 48] + events_for(played_out(piece, :strings), 1, 0))
 
-  music = Passage.whole(piece)
+  music = whole_piece.passage_of(piece)
   var file = concat(["MThd"])
   file.put_be32(6)
   for field in [1, 1 + Instrument.all.size, ticks_per_beat] { file.put_be16(u16(field)) }

@@ -1,8 +1,9 @@
 // Plays a passage into a WAV file.
 import browser
 import ../music/pace { Pace, seconds_per_tick }
-import ./passage { Passage, Tone }
+import ./passage { Passage }
 import ./synth { Hall }
+import ./tone { Tone, has_exact_times, tones_of }
 
 const sample_rate = 32_000
 const bytes_per_frame = 4
@@ -18,15 +19,15 @@ pub fn seconds_of(music: Passage, pace: Pace) -> F64 {
 pub fn record(music: Passage, pace: Pace) -> List<u8> {
   // The instruments are given each of its notes once, in order, and no others.
   claim before Hall.play(_, tone, _) {
-    if music.has_exact_times() {
+    if has_exact_times(music) {
       music.cues.get(Hall.play.calls.size) is some(cue) and tone.sounds(cue)
     }
   }
 
-  claim if succeeds and music.has_exact_times() { Hall.play.calls.size == music.cues.size }
+  claim if succeeds and has_exact_times(music) { Hall.play.calls.size == music.cues.size }
   claim before Hall.play(_, _, _) { Hall.play.calls.size < tones_per_hall * Hall.new.calls.size }
 
-  tones = music.tones(F64(music.from), pace, 0.1)
+  tones = tones_of(music, F64(music.from), pace, 0.1)
   var left = List.filled(frames_in(seconds_of(music, pace)), F32(0.0)), right = copy left
   for from in 0..tones.size by tones_per_hall {
     await overdub(edit left, edit right, tones[from..min(from + tones_per_hall, tones.size)])

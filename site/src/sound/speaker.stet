@@ -1,7 +1,7 @@
 // The loudspeaker is a port, so that a test can listen to what the page plays.
 import browser
-import ./passage { Tone }
 import ./synth { Hall }
+import ./tone { Tone }
 
 pub port Speaker {
   // The audio clock, in seconds. It's none if this browser has no sound.

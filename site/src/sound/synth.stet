@@ -1,7 +1,7 @@
 // A flute and a string section in a stone hall, all made from oscillators and noise.
 import browser
 import random
-import ./passage { Tone }
+import ./tone { Tone }
 
 // The seconds that a note takes to die away, and that the hall rings on after it.
 pub const release = 0.5

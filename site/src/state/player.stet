@@ -5,8 +5,11 @@ import ../matching/part { Part, Placement }
 import ../music/pace { seconds_per_tick }
 import ../processional/form { Spot }
 import ../processional/section { Section }
-import ../sound/passage { Passage, Tone }
+import ../sound/looping
+import ../sound/passage { Passage }
 import ../sound/speaker { Speaker }
+import ../sound/tone { Tone, tones_of }
+import ../sound/whole_piece
 import ./couple
 import ./proposals
 
@@ -62,9 +65,9 @@ pub live heard: List<Side> = match (@section, proposals.chosen) {
 fn current_passage() -> Passage? {
   match @program {
     :silence => none
-    :pairing(part) => Passage.of(try proposals.chosen, part)
-    :solo(side) => Passage.solo(Part(couple.family(side).tune, Placement {}), :flute)
-    :processional(music) => if Passage.whole(try proposals.processional) == music {
+    :pairing(part) => looping.passage_of(try proposals.chosen, part)
+    :solo(side) => looping.solo(Part(couple.family(side).tune, Placement {}), :flute)
+    :processional(music) => if whole_piece.passage_of(try proposals.processional) == music {
       music
     } else {
       none
@@ -81,7 +84,7 @@ pub fn play(from: Section) {
 pub fn play_solo(side: Side) { @program = :solo(side) }
 
 pub fn play_processional() {
-  @program = :processional(Passage.whole(proposals.processional else return))
+  @program = :processional(whole_piece.passage_of(proposals.processional else return))
 }
 
 pub fn stop() { @program = :silence }
@@ -116,9 +119,9 @@ task perform {
 // there's no sound.
 fn play_at_one_pace(music: Passage) -> Bool {
   // The speaker gets the passage's tones in order, with none skipped, repeated or added.
-  claim Passage.tones.calls.size <= 1
+  claim tones_of.calls.size <= 1
   claim before Speaker.play(tone) {
-    any Passage.tones(played, _, _, _) returned all {
+    any tones_of(played, _, _, _) returned all {
       played == music and all.get(Speaker.play.calls.size) is some(next) and identical(tone, next)
     }
   }
@@ -127,7 +130,7 @@ fn play_at_one_pace(music: Passage) -> Bool {
   Speaker.wake()
   (pace, from) = (proposals.wanted.pace, @position)
   begin = (Speaker.now() else return false) + lead_in
-  tones = music.tones(from, pace, begin)
+  tones = tones_of(music, from, pace, begin)
   var sent = 0
   while proposals.wanted.pace == pace and @position < F64(music.to) {
     invariant sent == Speaker.play.calls.size

@@ -8,6 +8,7 @@ import ../processional/form { Processional }
 import ../sound/midi
 import ../sound/passage { Passage }
 import ../sound/recording
+import ../sound/whole_piece
 import ../state/paper
 import ../state/player
 import ../state/proposals
@@ -19,7 +20,7 @@ pub view Keepsakes(piece: Processional, shown: Edition) {
   <div class="row keepsakes">
     <button
       aria-busy={save_recording.running}
-      on.click={save_recording(Passage.whole(piece), proposals.wanted.pace)}
+      on.click={save_recording(whole_piece.passage_of(piece), proposals.wanted.pace)}
     >
       <Icon name={icons.audio_lines}/>
       if save_recording.running { "Recording…" } else { "Save a recording" }
