@@ -2,8 +2,8 @@
 import ../matching/pairing { Instrument }
 import ../matching/played { Played, struck }
 import ../processional/form { Processional }
-import ../processional/movement { Movement }
 import ../processional/section { Section }
+import ../processional/segment { Segment }
 import ./pieces { Clef, Staff, are_in_order }
 
 pub table Edition | title: Str {
@@ -23,7 +23,7 @@ pub fn Edition.instruments(self) -> List<Instrument> {
 // Each section begins a line, and the closing bar follows Together on the same staff. A tune's own
 // rests are left out, so that they join the silence round them.
 pub fn Edition.staff(self, piece: Processional, section: Section, instrument: Instrument) -> Staff {
-  spec played = piece.movement(section)
+  spec played = piece.segment(section)
   spec bars = played.bars + (if section == :together { piece.closing.bars } else { 0 })
   spec closing = if section == :together {
     struck(piece.closing.notes(instrument), played.length())
@@ -43,7 +43,7 @@ pub fn Edition.staff(self, piece: Processional, section: Section, instrument: In
   claim result.repeat_until
     == if section == :together and piece.times > 1 { some(played.length()) } else { none }
 
-  written = piece.movement(section)
+  written = piece.segment(section)
   var notes = sounding(written, instrument, 0), end = written.length()
   if section == :together {
     notes += sounding(piece.closing, instrument, end)
@@ -65,7 +65,7 @@ pub fn Edition.staff(self, piece: Processional, section: Section, instrument: In
   }
 }
 
-fn sounding(written: Movement, instrument: Instrument, delay: Int) -> List<Played> {
+fn sounding(written: Segment, instrument: Instrument, delay: Int) -> List<Played> {
   spec end = delay + written.bars * written.signature.bar()
   claim struck(result, 0) == struck(written.notes(instrument), delay)
   claim are_in_order(result) and every note in result { delay <= note.start < end }

@@ -1,18 +1,18 @@
 // The whole piece: each tune alone, both together as often as is needed, and a closing bar.
 import ../matching/pairing { Instrument, Pairing }
 import ../music/key { Key }
-import ./movement { Movement }
 import ./section { Section }
+import ./segment { Segment }
 
 pub type Times = Int where it >= 1
 
 // `times` is how often Together is played, and `moved_by` is its semitones above the pairing.
 pub data Processional {
   key: Key,
-  flute_alone: Movement,
-  strings_alone: Movement,
-  together: Movement,
-  closing: Movement,
+  flute_alone: Segment,
+  strings_alone: Segment,
+  together: Segment,
+  closing: Segment,
   times: Times = 1,
   moved_by: Int = 0,
 } where closing.signature == together.signature
@@ -44,17 +44,17 @@ pub fn Processional.of(pairing: Pairing) -> Processional? {
 
   claim if result is some(piece) and pairing.is_playable() { piece.is_playable(0) }
 
-  closing = try Movement.closing(pairing)
+  closing = try Segment.closing(pairing)
   Processional {
     key: pairing.key,
-    flute_alone: Movement.of(pairing, :flute),
-    strings_alone: Movement.of(pairing, :strings),
-    together: Movement.of(pairing, :together),
+    flute_alone: Segment.of(pairing, :flute),
+    strings_alone: Segment.of(pairing, :strings),
+    together: Segment.of(pairing, :together),
     closing,
   }
 }
 
-pub fn Processional.movement(self, section: Section) -> read Movement {
+pub fn Processional.segment(self, section: Section) -> read Segment {
   match section {
     :flute => @flute_alone
     :strings => @strings_alone

@@ -5,13 +5,13 @@ import ../sound/midi
 import ../sound/reading_back { midi_notes, midi_signs }
 import ./examples { mixed_meters, piece_of, sample_pairing, wild_duet }
 import ./model
-import ./movement { Movement }
+import ./segment { Segment }
 
 fn piece_moved(pairing: Pairing, move: Move) -> Processional {
   moved(pairing, piece_of(pairing), move)
 }
 
-fn first_note(piece: Processional, written: Movement, instrument: Instrument) -> Text {
+fn first_note(piece: Processional, written: Segment, instrument: Instrument) -> Text {
   piece.key.name_of(written.notes(instrument).filter_map(it => it.pitch)[0])
 }
 

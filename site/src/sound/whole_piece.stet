@@ -2,17 +2,17 @@
 import ../matching/pairing { Instrument }
 import ../matching/played { Heard, Played, struck }
 import ../processional/form { Processional }
-import ../processional/movement { Movement }
+import ../processional/segment { Segment }
 import ./passage { Cue, Passage, heard }
 
-// What's written for an instrument in a movement that begins at the tick `start`.
-spec fn written_notes(written: Movement, instrument: Instrument, start: Int) -> List<Heard> {
+// What's written for an instrument in a segment that begins at the tick `start`.
+spec fn written_notes(written: Segment, instrument: Instrument, start: Int) -> List<Heard> {
   struck(written.notes(instrument), start)
 }
 
-// The same for a movement that's played several times, end to end.
+// The same for a segment that's played several times, end to end.
 spec fn repeated_notes(
-  written: Movement,
+  written: Segment,
   instrument: Instrument,
   start: Int,
   times: Int,
@@ -39,7 +39,7 @@ pub fn passage_of(piece: Processional) -> Passage {
   claim result.from == 0 and result.to == piece.length()
 
   var music = written_passage(piece.flute_alone)
-  add_movement(edit music, piece.strings_alone)
+  add_segment(edit music, piece.strings_alone)
   spec solos = music
   for done in 0..piece.times {
     invariant music.from == 0 and music.to == solos.to + done * piece.together.length()
@@ -48,14 +48,14 @@ pub fn passage_of(piece: Processional) -> Passage {
         == solos.heard_on(instrument) + repeated_notes(piece.together, instrument, solos.to, done)
     }
 
-    add_movement(edit music, piece.together)
+    add_segment(edit music, piece.together)
   }
 
-  add_movement(edit music, piece.closing)
+  add_segment(edit music, piece.closing)
   music
 }
 
-fn written_passage(written: Movement) -> Passage {
+fn written_passage(written: Segment) -> Passage {
   claim result.from == 0 and result.to == written.length()
   claim every instrument: Instrument {
     result.heard_on(instrument) == written_notes(written, instrument, 0)
@@ -67,7 +67,7 @@ fn written_passage(written: Movement) -> Passage {
   )
 }
 
-fn add_movement(edit music: Passage, written: Movement) {
+fn add_segment(edit music: Passage, written: Segment) {
   claim music.from == old music.from and music.to == old music.to + written.length()
   claim every instrument: Instrument {
     music.heard_on(instrument)

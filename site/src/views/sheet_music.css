@@ -21,7 +21,7 @@ h4 em { margin-inline-start: 0.75rem; }
 /* A line stays whole, with its section's name, and dark enough to read from a stand. */
 @media print {
   .sheet-music { display: block; --staff-line: #555; --muted-foreground: #333; }
-  .movement, .footnote { margin-top: 1rem; }
+  .section, .footnote { margin-top: 1rem; }
   h4 { break-after: avoid; }
   .line { break-inside: avoid; }
   .footnote { break-before: avoid; }

@@ -83,7 +83,7 @@ view Lines(
 ) {
   live lines = systems.lay_out(staves, width, is_ragged: true)
 
-  <div class="movement" data-section={section.name}>
+  <div class="section" data-section={section.name}>
     <h4>
       <span>{section.title}</span>
       if times > 1 { " " <em>"Play {times} times"</em> }

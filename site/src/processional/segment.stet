@@ -1,4 +1,5 @@
-// The sections of a processional and its closing bar, each as whole bars that both staves share.
+// A segment is a section of the processional, or its closing bar, as whole bars that both staves
+// share.
 import ../matching/pairing { Instrument, Pairing, Side }
 import ../matching/part { Part }
 import ../matching/played { Played, is_melody }
@@ -7,7 +8,7 @@ import ./section { Section }
 
 // Its times count from its own first bar line. The score and the sound are both made from these
 // lists, and only this file can make one.
-pub type Movement {
+pub type Segment {
   pub readonly signature: TimeSignature,
   pub readonly bars: Int,
   pub readonly flute: List<Played>,
@@ -17,22 +18,22 @@ pub type Movement {
   claim is_melody(@flute, @bars * @signature.bar())
   claim is_melody(@strings, @bars * @signature.bar())
 
-pub fn Movement.length(self) -> Int { @bars * @signature.bar() }
+pub fn Segment.length(self) -> Int { @bars * @signature.bar() }
 
-pub fn Movement.notes(self, instrument: Instrument) -> read List<Played> {
+pub fn Segment.notes(self, instrument: Instrument) -> read List<Played> {
   if instrument == :flute { @flute } else { @strings }
 }
 
 // Whether the flute's notes would be from C4 to C7, or the strings' from C2 to C6, this many
 // semitones higher.
-pub spec fn Movement.is_in_range(self, instrument: Instrument, semitones: Int) -> Bool {
+pub spec fn Segment.is_in_range(self, instrument: Instrument, semitones: Int) -> Bool {
   (lowest, highest) = if instrument == :flute { (60, 96) } else { (36, 84) }
   every note in @notes(instrument) {
     if note.pitch is some(pitch) { lowest <= pitch + semitones <= highest }
   }
 }
 
-pub fn Movement.suits(self, instrument: Instrument, semitones: Int) -> Bool {
+pub fn Segment.suits(self, instrument: Instrument, semitones: Int) -> Bool {
   claim result == @is_in_range(instrument, semitones)
 
   @notes(instrument).all(note => {
@@ -42,7 +43,7 @@ pub fn Movement.suits(self, instrument: Instrument, semitones: Int) -> Bool {
 
 // Whether it has another's meter, bars, rhythms, rests and rings, with every pitch this much
 // higher.
-pub spec fn Movement.is_above(self, other: Movement, semitones: Int) -> Bool {
+pub spec fn Segment.is_above(self, other: Segment, semitones: Int) -> Bool {
   @signature == other.signature
     and @bars == other.bars
     and are_above(@flute, other.flute, semitones)
@@ -62,12 +63,12 @@ spec fn is_above(pitch: Int?, other: Int?, semitones: Int) -> Bool {
   if other is some(was) { pitch is some(now) and now == was + semitones } else { pitch is none }
 }
 
-pub fn Movement.moved(self, semitones: Int) -> Movement {
+pub fn Segment.moved(self, semitones: Int) -> Segment {
   proved require @is_in_range(:flute, semitones) and @is_in_range(:strings, semitones)
   claim result.is_above(self, semitones)
   claim result.is_in_range(:flute, 0) and result.is_in_range(:strings, 0)
 
-  Movement { ..self, flute: raised(@flute, semitones), strings: raised(@strings, semitones) }
+  Segment { ..self, flute: raised(@flute, semitones), strings: raised(@strings, semitones) }
 }
 
 fn raised(notes: [Played], semitones: Int) -> List<Played> {
@@ -91,7 +92,7 @@ fn host(pairing: Pairing, section: Section) -> read Part {
   }
 }
 
-// Whether a movement has a tune's notes, repairs and marks as the pairing does, `delay` ticks late.
+// Whether a segment has a tune's notes, repairs and marks as the pairing does, `delay` ticks late.
 spec fn is_copied(notes: [Played], part: Part, delay: Int) -> Bool {
   played = part.played()
   notes.size == played.size and every i in 0..notes.size {
@@ -102,7 +103,7 @@ spec fn is_copied(notes: [Played], part: Part, delay: Int) -> Bool {
 
 // Whether it has the host's meter and bar lines, and the fewest bars that hold the pairing's music
 // from `entry` to the host's end, if that's put `delay` ticks late.
-spec fn Movement.is_barred_for(self, hosting: Part, entry: Int, delay: Int) -> Bool {
+spec fn Segment.is_barred_for(self, hosting: Part, entry: Int, delay: Int) -> Bool {
   bar = hosting.bar()
   @signature == TimeSignature { meter: hosting.tune.meter, is_slow: hosting.placement.is_slow }
     and (hosting.first_downbeat() + delay).floor_mod(bar) == 0
@@ -111,7 +112,7 @@ spec fn Movement.is_barred_for(self, hosting: Part, entry: Int, delay: Int) -> B
 }
 
 // Whether it's that section of the pairing, as README.md describes it.
-pub spec fn Movement.is_section_of(self, pairing: Pairing, section: Section) -> Bool {
+pub spec fn Segment.is_section_of(self, pairing: Pairing, section: Section) -> Bool {
   (flute, strings) = (pairing.part(pairing.flute), pairing.part(pairing.flute.other()))
   delay = if section == :strings { lag(@strings, strings) } else { lag(@flute, flute) }
   match section {
@@ -140,7 +141,7 @@ spec fn last_to_end(pairing: Pairing) -> Part {
   if flute.end() == pairing.end() { flute } else { pairing.part(pairing.flute.other()) }
 }
 
-pub fn Movement.of(pairing: Pairing, section: Section) -> Movement {
+pub fn Segment.of(pairing: Pairing, section: Section) -> Segment {
   proved require not pairing.first.tune.notes.is_empty()
     and not pairing.second.tune.notes.is_empty()
   claim result.is_section_of(pairing, section)
@@ -155,7 +156,7 @@ pub fn Movement.of(pairing: Pairing, section: Section) -> Movement {
   }
 
   (delay, bars) = fill_out(entry, hosting.end(), hosting.first_downbeat(), hosting.bar())
-  Movement {
+  Segment {
     signature: hosting.signature(),
     bars,
     flute: if section == :strings { [] } else { delayed(flute, delay) },
@@ -186,7 +187,7 @@ fn delayed(part: Part, delay: Int) -> List<Played> {
 }
 
 // Whether it's one bar in Together's meter, in which both players hold its host's last pitch.
-pub spec fn Movement.closes(self, pairing: Pairing) -> Bool {
+pub spec fn Segment.closes(self, pairing: Pairing) -> Bool {
   hosting = last_to_end(pairing)
   @bars == 1 and @signature == hosting.signature() and every side: Side {
     instrument = pairing.instrument(side)
@@ -213,7 +214,7 @@ spec fn is_nearest_octave(pitch: Int, held: Int, own: Int, instrument: Instrumen
 }
 
 // It's none if a tune has no note, and the search proposes no such pairing.
-pub fn Movement.closing(pairing: Pairing) -> Movement? {
+pub fn Segment.closing(pairing: Pairing) -> Segment? {
   claim (result is none) == (pairing.first.tune.is_silent() or pairing.second.tune.is_silent())
   claim if result is some(bar) { bar.closes(pairing) }
 
@@ -221,7 +222,7 @@ pub fn Movement.closing(pairing: Pairing) -> Movement? {
   held = try last_pitch(hosting)
   flute = nearest_octave(held, try last_pitch(pairing.part_on(:flute)), :flute)
   strings = nearest_octave(held, try last_pitch(pairing.part_on(:strings)), :strings)
-  Movement {
+  Segment {
     signature: hosting.signature(),
     bars: 1,
     flute: [Played.added(flute, 0, hosting.bar())],
