@@ -30,9 +30,9 @@ pub fn Meeting.interval(self) -> Interval { Interval.between(@first.pitch, @seco
 
 pub fn Meeting.points(self) -> Int { @points_after(0, 0) }
 
-// The points that it would cost if its notes were moved by these semitones.
-pub fn Meeting.points_after(self, first_move: Int, second_move: Int) -> Int {
-  interval = Interval.between(@first.pitch + first_move, @second.pitch + second_move)
+// The points that it would cost if its notes were altered by these semitones.
+pub fn Meeting.points_after(self, first_alteration: Int, second_alteration: Int) -> Int {
+  interval = Interval.between(@first.pitch + first_alteration, @second.pitch + second_alteration)
   if @is_downbeat { 2 * interval.points } else { interval.points }
 }
 

@@ -2,18 +2,18 @@
 // the next. Repairs in different knots affect each other only by using up the allowances.
 import ./clashes { Meeting, Sounding }
 import ./pairing { Pairing, Side }
-import ./plan { Change, Plan, is_movable, price_of_altering }
+import ./plan { Change, Plan, is_alterable, price_of_altering }
 
-// What may be done with one side's note at a meeting. Only an unlocked note that clashes may move,
-// and that's decided when it's `fresh`. It's `held` at any later meetings.
+// What may be done with one side's note at a meeting. Only an unlocked note that clashes may be
+// altered, and that's decided when it's `fresh`. It's `held` at any later meetings.
 type Role = fixed | fresh | held
 
 type Link { meeting: Meeting, first: Role, second: Role }
 
 pub type Knot { links: List<Link> }
 
-// A plan for the meetings so far, with the moves of the two notes that are sounding.
-type Draft { plan: Plan, first_move: Int = 0, second_move: Int = 0 }
+// A plan for the meetings so far, with the alterations of the two notes that are sounding.
+type Draft { plan: Plan, first_alteration: Int = 0, second_alteration: Int = 0 }
 
 pub fn note_of(meeting: Meeting, side: Side) -> Sounding {
   if side == :first { meeting.first } else { meeting.second }
@@ -23,15 +23,15 @@ spec fn Link.role(self, side: Side) -> Role {
   if side == :first { @first } else { @second }
 }
 
-// Whether this is where it's decided how a change's note moves.
+// Whether this is where it's decided how a change's note is altered.
 spec fn Link.decides(self, change: Change) -> Bool {
   @role(change.side) == :fresh and note_of(@meeting, change.side).index == change.index
 }
 
-// Its fresh notes are ones that their families allow to move.
+// Its fresh notes are ones that their families allow to be altered.
 spec fn Link.is_open_in(self, pairing: Pairing) -> Bool {
-  (@first != :fresh or is_movable(pairing, :first, @meeting.first.index))
-    and (@second != :fresh or is_movable(pairing, :second, @meeting.second.index))
+  (@first != :fresh or is_alterable(pairing, :first, @meeting.first.index))
+    and (@second != :fresh or is_alterable(pairing, :second, @meeting.second.index))
 }
 
 // Its fresh notes weren't yet sounding at an earlier meeting, so no note is decided twice.
@@ -51,7 +51,7 @@ pub spec fn Knot.decides(self, change: Change) -> Bool {
   any link in @links { link.decides(change) }
 }
 
-// It decides only notes that may move, and each of them once.
+// It decides only notes that may be altered, and each of them once.
 pub spec fn Knot.is_sound(self, pairing: Pairing) -> Bool {
   (every link in @links { link.is_open_in(pairing) }) and every j in 0..@links.size {
     every i in 0..j { @links[j].is_after(@links[i].meeting) }
@@ -96,22 +96,22 @@ fn roles(pairing: Pairing, side: Side, meetings: [Meeting]) -> List<Role> {
   claim every at in 0..meetings.size {
     index = note_of(meetings[at], side).index
     if result[at] == :fresh {
-      is_movable(pairing, side, index)
+      is_alterable(pairing, side, index)
         and (at == 0 or note_of(meetings[at - 1], side).index < index)
     }
   }
 
   notes = pairing.part(side).tune.notes
-  var may_move = List.filled(notes.size, false)
+  var may_alter = List.filled(notes.size, false)
   for meeting in meetings {
     index = note_of(meeting, side).index
-    if meeting.points() > 0 { may_move[index] = not notes[index].is_locked }
+    if meeting.points() > 0 { may_alter[index] = not notes[index].is_locked }
   }
 
   List.filled_by(meetings.size, at => {
     index = note_of(meetings[at], side).index
     is_held = at > 0 and note_of(meetings[at - 1], side).index == index
-    if not may_move[index] { Role.fixed } else if is_held { Role.held } else { Role.fresh }
+    if not may_alter[index] { Role.fixed } else if is_held { Role.held } else { Role.fresh }
   })
 }
 
@@ -149,14 +149,14 @@ pub fn Knot.plans(self, pairing: Pairing) -> List<Plan> {
 
     for edit draft in drafts {
       draft.plan.saving += meeting.points()
-        - meeting.points_after(draft.first_move, draft.second_move)
+        - meeting.points_after(draft.first_alteration, draft.second_alteration)
     }
   }
 
   drafts.filter(draft => draft.plan.saving > 0).map(draft => draft.plan)
 }
 
-// A plan for each way to move a side's note.
+// A plan for each way to alter a side's note.
 fn options(pairing: Pairing, link: Link, side: Side) -> List<Plan> {
   proved require link.is_open_in(pairing) and link.role(side) != :held
   claim every choice in result {
@@ -169,7 +169,7 @@ fn options(pairing: Pairing, link: Link, side: Side) -> List<Plan> {
   steps = [-1, 1].map(way => Change {
     side,
     index: note.index,
-    move: pairing.key.step_from(note.pitch, way),
+    alteration: pairing.key.step_from(note.pitch, way),
   })
 
   steps
@@ -201,7 +201,7 @@ fn begin_note(
       any earlier in given { kept.plan == earlier.plan }
     }
 
-    keep_if_best(edit next, draft.moving(side, 0))
+    keep_if_best(edit next, draft.with_alteration(side, 0))
   }
 
   spec unaltered = next
@@ -219,7 +219,7 @@ fn begin_note(
 
       if not next[at].plan.fits_with(choice, pairing) { break }
       altered = Draft { ..next[at], plan: next[at].plan.plus(choice) }
-      next.push(altered.moving(side, choice.changes[0].move))
+      next.push(altered.with_alteration(side, choice.changes[0].alteration))
     }
   }
 
@@ -233,16 +233,16 @@ spec fn is_made_from(plan: Plan, drafts: [Draft], choices: [Plan]) -> Bool {
   }
 }
 
-fn Draft.moving(take self, side: Side, move: Int) -> Draft {
-  if side == :first { @first_move = move } else { @second_move = move }
+fn Draft.with_alteration(take self, side: Side, alteration: Int) -> Draft {
+  if side == :first { @first_alteration = alteration } else { @second_alteration = alteration }
   self
 }
 
 fn Draft.is_like(self, other: Draft) -> Bool {
   @plan.first_count == other.plan.first_count
     and @plan.second_count == other.plan.second_count
-    and @first_move == other.first_move
-    and @second_move == other.second_move
+    and @first_alteration == other.first_alteration
+    and @second_alteration == other.second_alteration
 }
 
 fn keep_if_best(edit kept: List<Draft>, take draft: Draft) {

@@ -21,44 +21,50 @@ pub spec fn Placement.is_allowed_for(self, tune: Tune) -> Bool {
   (tune.may_change_key or @shift % 12 == 0) and (tune.may_slow_down or not @is_slow)
 }
 
-// `moves` has the semitones by which each note is altered. Only this file can make a Part, so no
-// search can break these rules, however it's written.
+// `alterations` has the semitones by which each note is altered. Only this file can make a Part, so
+// no search can break these rules, however it's written.
 pub type Part {
   pub readonly tune: Tune,
   pub readonly placement: Placement,
-  pub readonly moves: List<Int>,
+  pub readonly alterations: List<Int>,
 }
   claim @placement.is_allowed_for(@tune)
-  claim @moves.size == @tune.notes.size
-  claim every i in 0..@moves.size { -2 <= @moves[i] <= 2 }
-  claim every i in 0..@moves.size {
-    if @tune.notes[i].is_locked or @tune.notes[i].pitch is none { @moves[i] == 0 }
+  claim @alterations.size == @tune.notes.size
+  claim every i in 0..@alterations.size { -2 <= @alterations[i] <= 2 }
+  claim every i in 0..@alterations.size {
+    if @tune.notes[i].is_locked or @tune.notes[i].pitch is none { @alterations[i] == 0 }
   }
-  claim @moves.count(move => move != 0) <= @tune.allowance
+  claim @alterations.count(alteration => alteration != 0) <= @tune.allowance
 
 pub fn Part.new(tune: Tune, placement: Placement) -> Part {
   proved require placement.is_allowed_for(tune)
   claim result.tune == tune and result.placement == placement and result.tally() == 0
 
-  Part { tune, placement, moves: List.filled(tune.notes.size, 0) }
+  Part { tune, placement, alterations: List.filled(tune.notes.size, 0) }
 }
 
 // Alters a note that hasn't been altered yet, or returns false if its family wouldn't allow that.
-pub fn Part.alter(edit self, index: Int, move: Int) -> Bool {
-  require 0 <= index < @moves.size
+pub fn Part.alter(edit self, index: Int, alteration: Int) -> Bool {
+  require 0 <= index < @alterations.size
   claim @tune == old @tune and @placement == old @placement
-  claim if result { @moves[index] == move and @tally() == old @tally() + 1 }
+  claim if result {
+    @alterations[index] == alteration and @tally() == old @tally() + 1
+  }
+
   claim if not result { identical(self, old self) }
 
   note = @tune.notes[index]
-  if note.is_locked or note.pitch is none or @moves[index] != 0 { return false }
-  if move == 0 or move < -2 or move > 2 or @tally() >= @tune.allowance { return false }
-  @moves[index] = move
+  if note.is_locked or note.pitch is none or @alterations[index] != 0 { return false }
+  if alteration == 0 or alteration < -2 or alteration > 2 or @tally() >= @tune.allowance {
+    return false
+  }
+
+  @alterations[index] = alteration
   true
 }
 
 // The number of notes that the family has conceded.
-pub fn Part.tally(self) -> Int { @moves.count(move => move != 0) }
+pub fn Part.tally(self) -> Int { @alterations.count(alteration => alteration != 0) }
 
 // The score, the tallies, the costs and the sound are all made from this list.
 pub fn Part.played(self) -> List<Played> {
@@ -103,10 +109,10 @@ pub fn Part.played(self) -> List<Played> {
 
   claim result.count(note => note.altered_from is not none) == @tally()
 
-  // A note is heard where its tune's shift and its own move put it.
+  // A note is heard where its tune's shift and its own alteration put it.
   claim every i in 0..notes.size {
     if notes[i].pitch is some(written) {
-      result[i].pitch is some(heard) and heard == written + @placement.shift + @moves[i]
+      result[i].pitch is some(heard) and heard == written + @placement.shift + @alterations[i]
     }
   }
 
@@ -128,14 +134,14 @@ pub fn Part.played(self) -> List<Played> {
 
   var played = List<Played>(), elapsed = 0
   for index, note in @tune.notes {
-    move = @moves[index]
+    alteration = @alterations[index]
     unaltered = note.pitch.map(pitch => pitch + @placement.shift)
     played.push(Played {
       index,
       start: @placement.start + elapsed * @placement.stretch(),
       length: note.length * @placement.stretch(),
-      pitch: unaltered.map(pitch => pitch + move),
-      altered_from: if move == 0 { none } else { unaltered },
+      pitch: unaltered.map(pitch => pitch + alteration),
+      altered_from: if alteration == 0 { none } else { unaltered },
       is_locked: note.is_locked,
     })
 
@@ -162,18 +168,18 @@ pub spec fn Part.is_within(self, lowest: Int, highest: Int) -> Bool {
   }
 }
 
-// The same, said of the moves that the played notes are made from.
-pub spec fn Part.moves_are_within(self, lowest: Int, highest: Int) -> Bool {
-  every i in 0..@moves.size {
+// The same, said of the alterations that the played notes are made from.
+pub spec fn Part.alterations_are_within(self, lowest: Int, highest: Int) -> Bool {
+  every i in 0..@alterations.size {
     if @tune.notes[i].pitch is some(written) {
-      lowest <= written + @placement.shift + @moves[i] <= highest
+      lowest <= written + @placement.shift + @alterations[i] <= highest
     }
   }
 }
 
-pub proof fn range_follows_moves(part: Part, lowest: Int, highest: Int) {
+pub proof fn range_follows_alterations(part: Part, lowest: Int, highest: Int) {
   about part.is_within(lowest, highest)
-  claim part.is_within(lowest, highest) == part.moves_are_within(lowest, highest)
+  claim part.is_within(lowest, highest) == part.alterations_are_within(lowest, highest)
 }
 
 pub fn Part.pitches(self) -> List<Int> { @played().filter_map(note => note.pitch) }

@@ -2,10 +2,10 @@
 import ./clashes { Sounding }
 import ./pairing { Pairing, Side, points_per_altered_note, points_per_stray }
 
-pub data Change { side: Side, index: Int, move: Int }
+pub data Change { side: Side, index: Int, alteration: Int }
 
 // Whether a side has a note at this index that's neither locked nor a rest.
-pub spec fn is_movable(pairing: Pairing, side: Side, index: Int) -> Bool {
+pub spec fn is_alterable(pairing: Pairing, side: Side, index: Int) -> Bool {
   notes = if side == :first { pairing.first.tune.notes } else { pairing.second.tune.notes }
   0 <= index < notes.size and not notes[index].is_locked and notes[index].pitch is not none
 }
@@ -15,7 +15,7 @@ pub fn Change.is_playable_in(self, pairing: Pairing) -> Bool {
   (part, instrument) = (pairing.part(@side), pairing.instrument(@side))
   written = part.tune.notes.get(@index)?.pitch else return false
   from = written + part.placement.shift
-  instrument.lowest - from <= @move <= instrument.highest - from
+  instrument.lowest - from <= @alteration <= instrument.highest - from
 }
 
 // `saving` is what it takes off a pairing's total, and the counts are of each family's changes.
@@ -34,15 +34,15 @@ pub spec fn Plan.keeps_terms_of(self, pairing: Pairing) -> Bool {
     and @second_count <= pairing.second.tune.allowance
 }
 
-// Its counts are right, and it moves only notes that may move, each just once, by a step and
+// Its counts are right, and it alters only notes that may be altered, each just once, by a step and
 // within its instrument's range.
 pub spec fn Plan.is_sound_for(self, pairing: Pairing) -> Bool {
   @first_count == @changes.count(change => change.side == :first)
     and @second_count == @changes.count(change => change.side == :second)
     and every change in @changes {
-      is_movable(pairing, change.side, change.index)
-        and change.move != 0
-        and -2 <= change.move <= 2
+      is_alterable(pairing, change.side, change.index)
+        and change.alteration != 0
+        and -2 <= change.alteration <= 2
         and change.is_playable_in(pairing)
     }
     and every j in 0..@changes.size {
@@ -67,7 +67,7 @@ pub fn Plan.of(change: Change, price: Int) -> Plan {
   first_count = if change.side == :first { 1 } else { 0 }
   Plan {
     saving: -price,
-    distance: change.move.abs(),
+    distance: change.alteration.abs(),
     first_count,
     second_count: 1 - first_count,
     changes: [change],
@@ -91,7 +91,8 @@ pub fn Plan.plus(self, other: Plan) -> Plan {
   }
 }
 
-// Of two plans that alter as many notes and save the same, the one with smaller moves is better.
+// Of two plans that alter as many notes and save the same, the one with smaller alterations is
+// better.
 pub fn Plan.is_beaten_by(self, saving: Int, distance: Int) -> Bool {
   saving > @saving or (saving == @saving and distance < @distance)
 }
@@ -118,16 +119,16 @@ pub fn Plan.carry_out(self, take pairing: Pairing) -> Pairing {
     invariant if plain.is_playable() {
       every side: Side {
         instrument = plain.instrument(side)
-        pairing.part(side).moves_are_within(instrument.lowest, instrument.highest)
+        pairing.part(side).alterations_are_within(instrument.lowest, instrument.highest)
       }
     }
 
     invariant every i in at..@changes.size {
-      pairing.part(@changes[i].side).moves.get(@changes[i].index) == 0
+      pairing.part(@changes[i].side).alterations.get(@changes[i].index) == 0
     }
 
     edit part = if change.side == :first { pairing.first } else { pairing.second }
-    if not part.alter(change.index, change.move) { panic("a repair broke a family's terms") }
+    if not part.alter(change.index, change.alteration) { panic("a repair broke a family's terms") }
   }
 
   pairing

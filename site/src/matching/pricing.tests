@@ -15,7 +15,7 @@ fn ticks_of(part: Part) -> List<Tick> {
     for _ in 0..note.length * pace {
       ticks.push(Tick {
         index,
-        pitch: note.pitch.map(it => it + part.placement.shift + part.moves[index]),
+        pitch: note.pitch.map(it => it + part.placement.shift + part.alterations[index]),
         is_strong: time % (pace * stride_of(tune)) == 0,
         is_down: time % (pace * bar) == 0,
       })
@@ -46,8 +46,8 @@ fn beats_of(pairing: Pairing) -> List<Beat> {
   beats
 }
 
-fn Beat.cost(self, moves: [Int; 2]) -> Int {
-  @weight * match (@pitches[0] + moves[0] - @pitches[1] - moves[1]).abs() % 12 {
+fn Beat.cost(self, alterations: [Int; 2]) -> Int {
+  @weight * match (@pitches[0] + alterations[0] - @pitches[1] - alterations[1]).abs() % 12 {
     1 | 6 | 11 => 4
     2 | 10 => 3
     5 => 1
@@ -56,7 +56,7 @@ fn Beat.cost(self, moves: [Int; 2]) -> Int {
 }
 
 fn conceded(part: Part) -> Int {
-  2 * part.moves.count(it => it != 0)
+  2 * part.alterations.count(it => it != 0)
     + (if part.placement.shift % 12 == 0 { 0 } else { 1 })
     + (if part.placement.is_slow { 2 } else { 0 })
     + part.placement.start / 16
@@ -79,7 +79,7 @@ pub fn costs_of(pairing: Pairing) -> Costs {
 
 // All that later beats need to know of the repairs so far: how the sounding notes have moved, and
 // how many notes each family has given up.
-data Choices { moves: [Int; 2] = [0, 0], counts: [Int; 2] = [0, 0] }
+data Choices { alterations: [Int; 2] = [0, 0], counts: [Int; 2] = [0, 0] }
 
 // The lowest total that repairs can give a pairing, and the fewest repairs that give it.
 pub fn cheapest_repairs(plain: Pairing) -> (Int, Int) {
@@ -94,7 +94,7 @@ pub fn cheapest_repairs(plain: Pairing) -> (Int, Int) {
       totals = after_new_note(totals, plain, beat, side, clashes)
     }
 
-    totals = Map.of(totals.keys(), it => (it, totals[it] + beat.cost(it.moves)))
+    totals = Map.of(totals.keys(), it => (it, totals[it] + beat.cost(it.alterations)))
   }
 
   totals.map((choices, total) => (total, choices.counts[0] + choices.counts[1])).sorted()[0]
@@ -108,20 +108,20 @@ fn after_new_note(
   clashes: Bool,
 ) -> Map<Choices, Int> {
   (tune, pitch) = (if side == 0 { plain.first.tune } else { plain.second.tune }, beat.pitches[side])
-  may_move = clashes and not tune.notes[beat.indexes[side]].is_locked
+  may_alter = clashes and not tune.notes[beat.indexes[side]].is_locked
   steps = [-1, 1].map(way => if is_in_scale(plain.key, pitch + way) { way } else { 2 * way })
   is_flute = Int(plain.flute) == side
   price = if is_in_scale(plain.key, pitch) { 2 } else { 2 - 1 }
   var next = Map<Choices, Int>()
   for choices, total in totals {
     var chosen = choices
-    chosen.moves[side] = 0
+    chosen.alterations[side] = 0
     keep_lower(edit next, chosen, total)
-    if not may_move or choices.counts[side] == tune.allowance { continue }
+    if not may_alter or choices.counts[side] == tune.allowance { continue }
     chosen.counts[side] += 1
     for step in steps {
       if not is_in_range(pitch + step, is_flute) { continue }
-      chosen.moves[side] = step
+      chosen.alterations[side] = step
       keep_lower(edit next, chosen, total + price)
     }
   }

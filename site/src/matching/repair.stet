@@ -54,7 +54,7 @@ spec fn is_from(kept: Plan?, done: [Knot], pairing: Pairing) -> Bool {
 }
 
 // Among plans that save the same, fewer changes are better, then a fairer split, then smaller
-// moves.
+// alterations.
 fn rank(plan: Plan) -> (Int, Int, Int, Int) {
   (-plan.saving, plan.changes.size, max(plan.first_count, plan.second_count), plan.distance)
 }

@@ -6,7 +6,7 @@ import ./samples { plain_pairing, random_tune, repaired, tune_of, wild_pairing }
 
 test "the note that isn't locked gives way" {
   mended = repaired(plain_pairing(tune_of("B4:2!"), tune_of("C4:2")))
-  expect mended.first.moves == [0] and mended.second.tally() == 1
+  expect mended.first.alterations == [0] and mended.second.tally() == 1
   expect mended.total() == 2
 }
 
@@ -17,7 +17,7 @@ test "a clash between locked notes stays" {
 
 test "a small allowance is spent on the worst clash" {
   mended = repaired(plain_pairing(tune_of("D5:2 E:2 B4:2", allowance: 1), tune_of("C4:6!")))
-  expect mended.first.moves.map(it => it != 0) == [false, false, true]
+  expect mended.first.alterations.map(it => it != 0) == [false, false, true]
 }
 
 test "a repair that saves nothing isn't made" {
@@ -32,20 +32,22 @@ test "the families share the repairs when it costs no more" {
 
 test "a semitone is preferred to a whole tone" {
   mended = repaired(plain_pairing(tune_of("B4:2"), tune_of("C4:2!")))
-  expect mended.first.moves == [1]
+  expect mended.first.alterations == [1]
 }
 
 test "a repair can reach the end of its instrument's range, but can't pass it" {
-  // C to B is the smaller move, but the flute has no B3, and the strings have no B1.
-  flute_moves = ["C5:2", "C4:2"].map(notes => {
-    repaired(plain_pairing(tune_of(notes), tune_of("B3:2!"))).first.moves[0]
+  // C to B is the smaller alteration, but the flute has no B3, and the strings have no B1.
+  flute_alterations = ["C5:2", "C4:2"].map(notes => {
+    repaired(plain_pairing(tune_of(notes), tune_of("B3:2!"))).first.alterations[0]
   })
 
-  strings_moves = [0, -12].map(shift => {
-    repaired(plain_pairing(tune_of("B4:2!"), tune_of("C3:2"), Placement { shift })).second.moves[0]
+  strings_alterations = [0, -12].map(shift => {
+    repaired(plain_pairing(tune_of("B4:2!"), tune_of("C3:2"), Placement {
+      shift,
+    })).second.alterations[0]
   })
 
-  expect flute_moves == [-1, 2] and strings_moves == [-1, 2]
+  expect flute_alterations == [-1, 2] and strings_alterations == [-1, 2]
   expect repaired(plain_pairing(tune_of("C#4:2"), tune_of("C3:2!"))).first.pitches() == [60]
 }
 

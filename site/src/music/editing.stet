@@ -2,7 +2,8 @@
 // last of those is the selected one.
 import ./tune { Length, Meter, Note, Pitch, Tune, max_notes, ticks_per_beat }
 
-pub type Edit = add(Pitch) | add_rest | delete | move(Int) | set_length(Length) | toggle_lock
+// A nudge raises or lowers the selected note by some semitones.
+pub type Edit = add(Pitch) | add_rest | delete | nudge(Int) | set_length(Length) | toggle_lock
 
 pub table Refusal | advice: Str {
   full            | "That’s as many notes as a tune can have."
@@ -27,7 +28,7 @@ pub fn apply(edit tune: Tune, cursor: Int, change: Edit) -> Int {
 
   // A lock refuses just the edits that would touch its own note.
   claim (fails Refusal.locked)
-    == (cursor > 0 and was[cursor - 1].is_locked and change is :delete | :move(_) | :set_length(_))
+    == (cursor > 0 and was[cursor - 1].is_locked and change is :delete | :nudge(_) | :set_length(_))
 
   // A note can be added until the tune is full.
   claim if change is :add(_) | :add_rest { fails == (was.size == 96) }
@@ -39,7 +40,7 @@ pub fn apply(edit tune: Tune, cursor: Int, change: Edit) -> Int {
       _ = tune.notes.remove(unlocked_index(tune, cursor))
       return cursor - 1
     }
-    :move(semitones) => {
+    :nudge(semitones) => {
       index = unlocked_index(tune, cursor)
       pitch = tune.notes[index].pitch else fail Refusal.rest
       tune.notes[index].pitch = Pitch.of(pitch + semitones) else fail Refusal.out_of_range
@@ -70,7 +71,7 @@ spec fn is_result_of(change: Edit, was: [Note], cursor: Int, now: [Note]) -> Boo
     (:add_rest, _) => cursor < now.size and now[cursor].pitch is none and now.without(cursor) == was
     (_, none) => false
     (:delete, _) => now == was.without(at)
-    (:move(semitones), some(note)) => note.pitch is some(from)
+    (:nudge(semitones), some(note)) => note.pitch is some(from)
       and Pitch.of(from + semitones) is some(pitch)
       and now == was.with_item_at(at, Note { ..note, pitch })
     (:set_length(length), some(note)) => now == was.with_item_at(at, Note { ..note, length })

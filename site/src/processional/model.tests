@@ -106,7 +106,7 @@ pub fn notes_from(begin: Int, part: Part, instrument: Instrument) -> List<Cue> {
   for index, note in part.tune.notes {
     length = slowness(part) * note.length
     if note.pitch is some(written) {
-      pitch = written + part.placement.shift + part.moves[index]
+      pitch = written + part.placement.shift + part.alterations[index]
       cues.push(Cue { instrument, pitch, start, length })
     }
 

@@ -62,8 +62,8 @@ view Tools(selected: Note?, on.change: Edit) {
       }
     </div>
     <div>
-      <Tool label="Higher" on.click={on.change(:move(1))}><Icon name={icons.arrow_up}/></Tool>
-      <Tool label="Lower" on.click={on.change(:move(-1))}><Icon name={icons.arrow_down}/></Tool>
+      <Tool label="Higher" on.click={on.change(:nudge(1))}><Icon name={icons.arrow_up}/></Tool>
+      <Tool label="Lower" on.click={on.change(:nudge(-1))}><Icon name={icons.arrow_down}/></Tool>
       <Tool label="Lock or unlock" on.click={on.change(:toggle_lock)}>
         <Icon name={icons.lock}/>
       </Tool>
@@ -92,7 +92,7 @@ fn run(side: Side, stroke: Stroke) {
 }
 
 fn apply(side: Side, step: Edit) {
-  if couple.edit_notes(side, step) and step is :add(_) | :move(_) { sound_selected(side) }
+  if couple.edit_notes(side, step) and step is :add(_) | :nudge(_) { sound_selected(side) }
 }
 
 fn select(side: Side, cursor: Int) {

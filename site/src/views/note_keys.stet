@@ -15,8 +15,8 @@ pub const strokes: List<Command<Stroke>> = [
   Command { id: :change(:add_rest), label: "Add a rest", keys: "r" },
   Command { id: :step(-1), label: "Previous note", keys: "left" },
   Command { id: :step(1), label: "Next note", keys: "right" },
-  Command { id: :change(:move(1)), label: "Higher", keys: "up" },
-  Command { id: :change(:move(-1)), label: "Lower", keys: "down" },
+  Command { id: :change(:nudge(1)), label: "Higher", keys: "up" },
+  Command { id: :change(:nudge(-1)), label: "Lower", keys: "down" },
   Command { id: :resize(1), label: "Longer", keys: "shift+right" },
   Command { id: :resize(-1), label: "Shorter", keys: "shift+left" },
   Command { id: :change(:toggle_lock), label: "Lock or unlock", keys: "l" },
