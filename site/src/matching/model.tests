@@ -38,10 +38,13 @@ pub fn every_timing(first: Tune, second: Tune) -> List<Timing> {
 data Span { sounds: List<Bool>, downbeat: Int, stride: Int }
 
 fn span_of(tune: Tune, placement: Placement) -> Span {
-  (start, pace) = (Int(placement.start), if placement.is_slow { 2 } else { 1 })
+  (start, stretch) = (Int(placement.start), if placement.is_slow { 2 } else { 1 })
   var sounds = List.filled(start, false)
-  for note in tune.notes { sounds.grow_by(pace * note.length, note.pitch is not none) }
-  Span { sounds, downbeat: start + pace * tune.pickup, stride: pace * stride_of(tune) }
+  for note in tune.notes {
+    sounds.grow_by(stretch * note.length, note.pitch is not none)
+  }
+
+  Span { sounds, downbeat: start + stretch * tune.pickup, stride: stretch * stride_of(tune) }
 }
 
 fn is_fair(first: Tune, second: Tune, timing: Timing) -> Bool {

@@ -4,24 +4,24 @@ import ../music/tune { Tune }
 import ./part { Part, Placement }
 import ./played { Played }
 
-// A tune's place in time, whatever its key and repairs. `pace` is 2 at half speed.
-pub spec data Rhythm { tune: Tune, start: Int, pace: Int }
+// A tune's place in time, whatever its key and repairs. `stretch` is 2 at half speed.
+pub spec data Rhythm { tune: Tune, start: Int, stretch: Int }
 
 pub spec fn Rhythm.of(tune: Tune, placement: Placement) -> Rhythm {
-  Rhythm { tune, start: placement.start, pace: if placement.is_slow { 2 } else { 1 } }
+  Rhythm { tune, start: placement.start, stretch: if placement.is_slow { 2 } else { 1 } }
 }
 
-spec fn Rhythm.end(self) -> Int { @start + @tune.notes.sum(note => note.length) * @pace }
+spec fn Rhythm.end(self) -> Int { @start + @tune.notes.sum(note => note.length) * @stretch }
 
 spec fn Rhythm.sounds_at(self, time: Int) -> Bool {
   any i in 0..@tune.notes.size {
-    from = @start + @tune.notes[..i].sum(note => note.length) * @pace
-    @tune.notes[i].pitch is not none and from <= time < from + @tune.notes[i].length * @pace
+    from = @start + @tune.notes[..i].sum(note => note.length) * @stretch
+    @tune.notes[i].pitch is not none and from <= time < from + @tune.notes[i].length * @stretch
   }
 }
 
 spec fn Rhythm.sounding_time(self) -> Int {
-  @tune.notes.filter(note => note.pitch is not none).sum(note => note.length) * @pace
+  @tune.notes.filter(note => note.pitch is not none).sum(note => note.length) * @stretch
 }
 
 spec fn Rhythm.time_with(self, other: Rhythm) -> Int {
@@ -113,7 +113,10 @@ pub spec fn has_no_rests(tune: Tune) -> Bool {
 
 // Without rests, it's just a matter of where each tune starts and ends.
 pub proof fn without_rests(a: Rhythm, b: Rhythm) {
-  require has_no_rests(a.tune) and has_no_rests(b.tune) and 1 <= a.pace <= 2 and 1 <= b.pace <= 2
+  require has_no_rests(a.tune)
+    and has_no_rests(b.tune)
+    and 1 <= a.stretch <= 2
+    and 1 <= b.stretch <= 2
 
   spec shared = max(min(a.end(), b.end()) - max(a.start, b.start), 0)
   claim is_duet(a, b) == (3 * shared >= 2 * min(a.end() - a.start, b.end() - b.start))
@@ -122,7 +125,10 @@ pub proof fn without_rests(a: Rhythm, b: Rhythm) {
 }
 
 proof fn sounds_throughout_until(a: Rhythm, b: Rhythm, end: Int) {
-  require has_no_rests(a.tune) and has_no_rests(b.tune) and 1 <= a.pace <= 2 and 1 <= b.pace <= 2
+  require has_no_rests(a.tune)
+    and has_no_rests(b.tune)
+    and 1 <= a.stretch <= 2
+    and 1 <= b.stretch <= 2
   require a.start <= end <= a.end()
   decreases end - a.start
   claim range_list(a.start, end).count(time => a.sounds_at(time) and b.sounds_at(time))
@@ -138,7 +144,7 @@ proof fn sounds_throughout_until(a: Rhythm, b: Rhythm, end: Int) {
 }
 
 proof fn sounds_throughout(rhythm: Rhythm, time: Int) {
-  require has_no_rests(rhythm.tune) and 1 <= rhythm.pace <= 2
+  require has_no_rests(rhythm.tune) and 1 <= rhythm.stretch <= 2
   claim rhythm.sounds_at(time) == (rhythm.start <= time < rhythm.end())
 
   if rhythm.start <= time < rhythm.end() { sounds_within(rhythm, time, rhythm.tune.notes.size) }
@@ -147,12 +153,12 @@ proof fn sounds_throughout(rhythm: Rhythm, time: Int) {
 proof fn sounds_within(rhythm: Rhythm, time: Int, count: Int) {
   spec notes = rhythm.tune.notes
 
-  require has_no_rests(rhythm.tune) and 1 <= rhythm.pace <= 2 and 0 <= count <= notes.size
-  require 0 <= time - rhythm.start < notes[..count].sum(note => note.length) * rhythm.pace
+  require has_no_rests(rhythm.tune) and 1 <= rhythm.stretch <= 2 and 0 <= count <= notes.size
+  require 0 <= time - rhythm.start < notes[..count].sum(note => note.length) * rhythm.stretch
 
   claim rhythm.sounds_at(time)
 
-  if time - rhythm.start < notes[..count - 1].sum(note => note.length) * rhythm.pace {
+  if time - rhythm.start < notes[..count - 1].sum(note => note.length) * rhythm.stretch {
     sounds_within(rhythm, time, count - 1)
   }
 }

@@ -12,6 +12,7 @@ pub type Shift = Int where -36 <= it <= 36
 pub data Placement { shift: Shift = 0, is_slow: Bool = false, start: Size = 0 }
 pub Placement is Json
 
+// How many times longer than written its notes are.
 pub fn Placement.stretch(self) -> Int {
   if @is_slow { 2 } else { 1 }
 }
@@ -69,15 +70,15 @@ pub fn Part.tally(self) -> Int { @alterations.count(alteration => alteration != 
 // The score, the tallies, the costs and the sound are all made from this list.
 pub fn Part.played(self) -> List<Played> {
   spec notes = @tune.notes
-  spec pace = if @placement.is_slow { 2 } else { 1 }
+  spec stretch = if @placement.is_slow { 2 } else { 1 }
   claim never panics
   claim result.size == notes.size
 
   // No note is dropped, reordered or given another rhythm.
   claim every i in 0..notes.size {
     result[i].index == i
-      and result[i].length == notes[i].length * pace
-      and result[i].start == @placement.start + notes[..i].sum(note => note.length) * pace
+      and result[i].length == notes[i].length * stretch
+      and result[i].start == @placement.start + notes[..i].sum(note => note.length) * stretch
   }
 
   // A note ends before any later one begins.
@@ -192,11 +193,11 @@ pub fn Part.signature(self) -> TimeSignature {
   TimeSignature { meter: @tune.meter, is_slow: @placement.is_slow }
 }
 
-pub fn Part.bar(self) -> Int { @tune.meter.bar * @placement.stretch() }
-
 pub fn Part.first_downbeat(self) -> Int { @placement.start + @tune.pickup * @placement.stretch() }
 
-pub fn Part.is_downbeat(self, time: Int) -> Bool { (time - @first_downbeat()) % @bar() == 0 }
+pub fn Part.is_downbeat(self, time: Int) -> Bool {
+  (time - @first_downbeat()) % @signature().bar() == 0
+}
 
 pub fn Part.is_strong_beat(self, time: Int) -> Bool {
   (time - @first_downbeat()) % (@tune.meter.stride * @placement.stretch()) == 0

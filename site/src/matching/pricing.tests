@@ -8,16 +8,16 @@ import ./part { Part }
 data Tick { index: Int = -1, pitch: Int? = none, is_strong: Bool = false, is_down: Bool = false }
 
 fn ticks_of(part: Part) -> List<Tick> {
-  (tune, pace) = (part.tune, if part.placement.is_slow { 2 } else { 1 })
+  (tune, stretch) = (part.tune, if part.placement.is_slow { 2 } else { 1 })
   bar = 16 * tune.meter.count / tune.meter.unit
-  var ticks = List.filled(part.placement.start, Tick {}), time = -pace * tune.pickup
+  var ticks = List.filled(part.placement.start, Tick {}), time = -stretch * tune.pickup
   for index, note in tune.notes {
-    for _ in 0..note.length * pace {
+    for _ in 0..note.length * stretch {
       ticks.push(Tick {
         index,
         pitch: note.pitch.map(it => it + part.placement.shift + part.alterations[index]),
-        is_strong: time % (pace * stride_of(tune)) == 0,
-        is_down: time % (pace * bar) == 0,
+        is_strong: time % (stretch * stride_of(tune)) == 0,
+        is_down: time % (stretch * bar) == 0,
       })
 
       time += 1

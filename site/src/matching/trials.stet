@@ -25,12 +25,12 @@ pub fn Timing.of(pairing: Pairing) -> Timing {
 pub spec fn Timing.is_allowed_for(self, first: Tune, second: Tune) -> Bool {
   opaque
 
-  (first_pace, second_pace) = (pace_of(@first), pace_of(@second))
+  (first_stretch, second_stretch) = (stretch_of(@first), stretch_of(@second))
   delay = @delay(first, second)
   stride = if delay >= 0 {
-    first.meter.stride * first_pace
+    first.meter.stride * first_stretch
   } else {
-    second.meter.stride * second_pace
+    second.meter.stride * second_stretch
   }
 
   (first.may_slow_down or not @first.is_slow)
@@ -46,7 +46,10 @@ pub spec fn Timing.is_allowed_for(self, first: Tune, second: Tune) -> Bool {
 
 // The ticks from the first tune's first downbeat to the second's.
 spec fn Timing.delay(self, first: Tune, second: Tune) -> Int {
-  @second.start + second.pickup * pace_of(@second) - @first.start - first.pickup * pace_of(@first)
+  @second.start
+    + second.pickup * stretch_of(@second)
+    - @first.start
+    - first.pickup * stretch_of(@first)
 }
 
 spec fn Timing.is_allowed_at_speeds_of(self, first: Part, second: Part) -> Bool {
@@ -55,7 +58,7 @@ spec fn Timing.is_allowed_at_speeds_of(self, first: Part, second: Part) -> Bool 
     and @second.is_slow == second.placement.is_slow
 }
 
-spec fn pace_of(placement: Placement) -> Int {
+spec fn stretch_of(placement: Placement) -> Int {
   if placement.is_slow { 2 } else { 1 }
 }
 

@@ -104,7 +104,7 @@ spec fn is_copied(notes: [Played], part: Part, delay: Int) -> Bool {
 // Whether it has the host's meter and bar lines, and the fewest bars that hold the pairing's music
 // from `entry` to the host's end, if that's put `delay` ticks late.
 spec fn Segment.is_barred_for(self, hosting: Part, entry: Int, delay: Int) -> Bool {
-  bar = hosting.bar()
+  bar = @signature.bar()
   @signature == TimeSignature { meter: hosting.tune.meter, is_slow: hosting.placement.is_slow }
     and (hosting.first_downbeat() + delay).floor_mod(bar) == 0
     and 0 <= entry + delay < bar
@@ -155,9 +155,10 @@ pub fn Segment.of(pairing: Pairing, section: Section) -> Segment {
     hosting.placement.start
   }
 
-  (delay, bars) = fill_out(entry, hosting.end(), hosting.first_downbeat(), hosting.bar())
+  signature = hosting.signature()
+  (delay, bars) = fill_out(entry, hosting.end(), hosting.first_downbeat(), signature.bar())
   Segment {
-    signature: hosting.signature(),
+    signature,
     bars,
     flute: if section == :strings { [] } else { delayed(flute, delay) },
     strings: if section == :flute { [] } else { delayed(strings, delay) },
@@ -193,7 +194,7 @@ pub spec fn Segment.closes(self, pairing: Pairing) -> Bool {
     instrument = pairing.instrument(side)
     @notes(instrument) is [note]
       and note.start == 0
-      and note.length == hosting.bar()
+      and note.length == @signature.bar()
       and note.altered_from is none
       and note.pitch is some(pitch)
       and last_pitch(hosting) is some(held)
@@ -222,11 +223,12 @@ pub fn Segment.closing(pairing: Pairing) -> Segment? {
   held = try last_pitch(hosting)
   flute = nearest_octave(held, try last_pitch(pairing.part_on(:flute)), :flute)
   strings = nearest_octave(held, try last_pitch(pairing.part_on(:strings)), :strings)
+  signature = hosting.signature()
   Segment {
-    signature: hosting.signature(),
+    signature,
     bars: 1,
-    flute: [Played.added(flute, 0, hosting.bar())],
-    strings: [Played.added(strings, 0, hosting.bar())],
+    flute: [Played.added(flute, 0, signature.bar())],
+    strings: [Played.added(strings, 0, signature.bar())],
   }
 }
 
