@@ -46,7 +46,7 @@ h2 { font-size: 1.75rem; }
   html, body { background: none; }
   main { display: block; padding: 0; }
   .prints-pairing #processional, .prints-processional #pairings,
-  .invitation, .families, .choices, .transport, .listening, .plans, .editions, .playhead,
+  .invitation, .families, .pairing-cards, .transport, .listening, .controls, .editions, .playhead,
   section > hgroup, details, button { display: none !important; }
   .sheet { padding: 0; border: 0; background: none; box-shadow: none; }
 }

@@ -24,7 +24,7 @@ view Page() {
   var listener = shortcuts.Listener()
 
   <main
-    class="prints-{paper.wanted.name}"
+    class="prints-{paper.printout.name}"
     on.keydown={match @listener.press(event, steps) else return {
       :back => couple.step_back()
       :forward => couple.step_forward()

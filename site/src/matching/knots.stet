@@ -159,9 +159,9 @@ pub fn Knot.plans(self, pairing: Pairing) -> List<Plan> {
 // A plan for each way to alter a side's note.
 fn options(pairing: Pairing, link: Link, side: Side) -> List<Plan> {
   proved require link.is_open_in(pairing) and link.role(side) != :held
-  claim every choice in result {
-    choice.is_sound_for(pairing)
-      and every change in choice.changes { change.side == side and link.decides(change) }
+  claim every offer in result {
+    offer.is_sound_for(pairing)
+      and every change in offer.changes { change.side == side and link.decides(change) }
   }
 
   if (if side == :first { link.first } else { link.second }) == :fixed { return [] }
@@ -181,17 +181,16 @@ fn options(pairing: Pairing, link: Link, side: Side) -> List<Plan> {
 fn begin_note(
   take drafts: List<Draft>,
   side: Side,
-  choices: [Plan],
+  offers: [Plan],
   pairing: Pairing,
 ) -> List<Draft> {
   proved require every draft in drafts { draft.plan.keeps_terms_of(pairing) }
-  proved require every choice in choices {
-    choice.is_sound_for(pairing)
-      and every draft in drafts { draft.plan.shares_no_note_with(choice) }
+  proved require every offer in offers {
+    offer.is_sound_for(pairing) and every draft in drafts { draft.plan.shares_no_note_with(offer) }
   }
 
   claim every draft in result {
-    draft.plan.keeps_terms_of(pairing) and is_made_from(draft.plan, old drafts, choices)
+    draft.plan.keeps_terms_of(pairing) and is_made_from(draft.plan, old drafts, offers)
   }
 
   var next = List<Draft>()
@@ -208,28 +207,28 @@ fn begin_note(
   for at in 0..next.size {
     invariant unaltered.is_prefix_of(next)
     invariant every draft in next {
-      draft.plan.keeps_terms_of(pairing) and is_made_from(draft.plan, given, choices)
+      draft.plan.keeps_terms_of(pairing) and is_made_from(draft.plan, given, offers)
     }
 
-    for choice in choices {
+    for offer in offers {
       invariant unaltered.is_prefix_of(next)
       invariant every draft in next {
-        draft.plan.keeps_terms_of(pairing) and is_made_from(draft.plan, given, choices)
+        draft.plan.keeps_terms_of(pairing) and is_made_from(draft.plan, given, offers)
       }
 
-      if not next[at].plan.fits_with(choice, pairing) { break }
-      altered = Draft { ..next[at], plan: next[at].plan.plus(choice) }
-      next.push(altered.with_alteration(side, choice.changes[0].alteration))
+      if not next[at].plan.fits_with(offer, pairing) { break }
+      altered = Draft { ..next[at], plan: next[at].plan.plus(offer) }
+      next.push(altered.with_alteration(side, offer.changes[0].alteration))
     }
   }
 
   next
 }
 
-spec fn is_made_from(plan: Plan, drafts: [Draft], choices: [Plan]) -> Bool {
+spec fn is_made_from(plan: Plan, drafts: [Draft], offers: [Plan]) -> Bool {
   every change in plan.changes {
     (any draft in drafts { draft.plan.changes.has(change) })
-      or any choice in choices { choice.changes.has(change) }
+      or any offer in offers { offer.changes.has(change) }
   }
 }
 

@@ -83,8 +83,8 @@ fn shifts(tune: Tune, is_flute: Bool) -> List<Int> {
   lowest = if is_flute { 70 } else { 48 }
   centered = List.filled_by(12, i => lowest + i - average)
   centered.filter(it => tune.may_change_key or it % 12 == 0).filter_map(shift => {
-    choices = [0, 1, -1, 2, -2, 3, -3].map(octaves => shift + 12 * octaves)
-    choices.first_where(moved => tune.pitches().all(it => is_in_range(it + moved, is_flute)))
+    candidates = [0, 1, -1, 2, -2, 3, -3].map(octaves => shift + 12 * octaves)
+    candidates.first_where(moved => tune.pitches().all(it => is_in_range(it + moved, is_flute)))
   })
 }
 

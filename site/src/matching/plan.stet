@@ -1,4 +1,4 @@
-// A set of repairs that haven't been made yet.
+// A plan is a set of repairs that haven't been made yet.
 import ./clashes { Sounding }
 import ./pairing { Pairing, Side, points_per_altered_note, points_per_stray }
 

@@ -79,13 +79,13 @@ pub fn costs_of(pairing: Pairing) -> Costs {
 
 // All that later beats need to know of the repairs so far: how the sounding notes have moved, and
 // how many notes each family has given up.
-data Choices { alterations: [Int; 2] = [0, 0], counts: [Int; 2] = [0, 0] }
+data Repairs { alterations: [Int; 2] = [0, 0], counts: [Int; 2] = [0, 0] }
 
 // The lowest total that repairs can give a pairing, and the fewest repairs that give it.
 pub fn cheapest_repairs(plain: Pairing) -> (Int, Int) {
   (beats, costs) = (beats_of(plain), costs_of(plain))
-  var totals = Map<Choices, Int>()
-  totals[Choices {}] = costs.strays + costs.first + costs.second
+  var totals = Map<Repairs, Int>()
+  totals[Repairs {}] = costs.strays + costs.first + costs.second
   for at, beat in beats {
     for side in 0..2 {
       index = beat.indexes[side]
@@ -97,38 +97,38 @@ pub fn cheapest_repairs(plain: Pairing) -> (Int, Int) {
     totals = Map.of(totals.keys(), it => (it, totals[it] + beat.cost(it.alterations)))
   }
 
-  totals.map((choices, total) => (total, choices.counts[0] + choices.counts[1])).sorted()[0]
+  totals.map((repairs, total) => (total, repairs.counts[0] + repairs.counts[1])).sorted()[0]
 }
 
 fn after_new_note(
-  totals: Map<Choices, Int>,
+  totals: Map<Repairs, Int>,
   plain: Pairing,
   beat: Beat,
   side: Int,
   clashes: Bool,
-) -> Map<Choices, Int> {
+) -> Map<Repairs, Int> {
   (tune, pitch) = (if side == 0 { plain.first.tune } else { plain.second.tune }, beat.pitches[side])
   may_alter = clashes and not tune.notes[beat.indexes[side]].is_locked
   steps = [-1, 1].map(way => if is_in_scale(plain.key, pitch + way) { way } else { 2 * way })
   is_flute = Int(plain.flute) == side
   price = if is_in_scale(plain.key, pitch) { 2 } else { 2 - 1 }
-  var next = Map<Choices, Int>()
-  for choices, total in totals {
-    var chosen = choices
-    chosen.alterations[side] = 0
-    keep_lower(edit next, chosen, total)
-    if not may_alter or choices.counts[side] == tune.allowance { continue }
-    chosen.counts[side] += 1
+  var next = Map<Repairs, Int>()
+  for repairs, total in totals {
+    var further = repairs
+    further.alterations[side] = 0
+    keep_lower(edit next, further, total)
+    if not may_alter or repairs.counts[side] == tune.allowance { continue }
+    further.counts[side] += 1
     for step in steps {
       if not is_in_range(pitch + step, is_flute) { continue }
-      chosen.alterations[side] = step
-      keep_lower(edit next, chosen, total + price)
+      further.alterations[side] = step
+      keep_lower(edit next, further, total + price)
     }
   }
 
   next
 }
 
-fn keep_lower(edit totals: Map<Choices, Int>, choices: Choices, total: Int) {
-  totals[choices] = min(totals.get(choices) else total, total)
+fn keep_lower(edit totals: Map<Repairs, Int>, repairs: Repairs, total: Int) {
+  totals[repairs] = min(totals.get(repairs) else total, total)
 }

@@ -97,8 +97,8 @@ fn unlocked_index(tune: Tune, cursor: Int) -> Int {
 // The pitch that's `semitone` above a C, in the octave nearest to the last one before the cursor.
 pub fn nearest_pitch(tune: Tune, cursor: Int, semitone: Int) -> Pitch {
   previous = tune.notes[..cursor].filter_map(note => note.pitch).last() else 65
-  choices = [48, 60, 72, 84].filter_map(octave => Pitch.of(octave + semitone))
-  choices.min_by(pitch => (pitch - previous).abs()) else panic("the range has every note")
+  candidates = [48, 60, 72, 84].filter_map(octave => Pitch.of(octave + semitone))
+  candidates.min_by(pitch => (pitch - previous).abs()) else panic("the range has every note")
 }
 
 // Locks a note that a repair would alter. It keeps its written pitch, and not the repaired one.

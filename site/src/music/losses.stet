@@ -32,27 +32,27 @@ pub fn keeps_locks(was: [Note], now: [Note]) -> Bool {
   found == locked.size
 }
 
-// Whether some of `notes` can be struck out so as to leave `wanted`.
-spec fn is_among(wanted: [Note], notes: [Note]) -> Bool {
-  if wanted.is_empty() { return true }
+// Whether some of `notes` can be struck out so as to leave `sought`.
+spec fn is_among(sought: [Note], notes: [Note]) -> Bool {
+  if sought.is_empty() { return true }
   first = notes.first() else return false
-  is_among(wanted, notes[1..]) or (first == wanted[0] and is_among(wanted[1..], notes[1..]))
+  is_among(sought, notes[1..]) or (first == sought[0] and is_among(sought[1..], notes[1..]))
 }
 
 // So it never hurts to take the first match.
-proof fn fewer_are_among(wanted: [Note], notes: [Note]) {
-  claim if not wanted.is_empty() and is_among(wanted, notes) { is_among(wanted[1..], notes) }
+proof fn fewer_are_among(sought: [Note], notes: [Note]) {
+  claim if not sought.is_empty() and is_among(sought, notes) { is_among(sought[1..], notes) }
 
-  if not notes.is_empty() { fewer_are_among(wanted, notes[1..]) }
+  if not notes.is_empty() { fewer_are_among(sought, notes[1..]) }
 }
 
-proof fn among_has_as_many(wanted: [Note], notes: [Note], note: Note) {
-  claim if is_among(wanted, notes) {
-    wanted.count(it => it == note) <= notes.count(it => it == note)
+proof fn among_has_as_many(sought: [Note], notes: [Note], note: Note) {
+  claim if is_among(sought, notes) {
+    sought.count(it => it == note) <= notes.count(it => it == note)
   }
 
-  if not wanted.is_empty() and not notes.is_empty() {
-    among_has_as_many(wanted, notes[1..], note)
-    among_has_as_many(wanted[1..], notes[1..], note)
+  if not sought.is_empty() and not notes.is_empty() {
+    among_has_as_many(sought, notes[1..], note)
+    among_has_as_many(sought[1..], notes[1..], note)
   }
 }

@@ -5,14 +5,14 @@ pub type Printout = pairing | processional
 
 // This outlasts the printing, since a phone may say that it's over before it has drawn the pages.
 // So the browser's own Print command gives whichever was last asked for.
-pub var wanted = Printout.pairing
+pub var printout = Printout.pairing
 
-pub fn choose(printout: Printout) { @wanted = printout }
+pub fn choose(next: Printout) { @printout = next }
 
-pub action print(printout: Printout) {
+pub action print(next: Printout) {
   skip if running
 
-  @wanted = printout
+  @printout = next
 
   // Nothing can be redrawn once `print` has been called, so this can't wait for its event.
   screen.lay_out_for_paper()

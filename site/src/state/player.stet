@@ -57,7 +57,7 @@ pub live place = @position + F64(@tick - @whole_ticks)
 live current: Passage? = current_passage()
 
 // The families whose parts of the score are being heard.
-pub live heard: List<Side> = match (@section, proposals.chosen) {
+pub live heard: List<Side> = match (@section, proposals.pairing) {
   (some(part), some(pairing)) => part.sides(pairing)
   else => []
 }
@@ -65,7 +65,7 @@ pub live heard: List<Side> = match (@section, proposals.chosen) {
 fn current_passage() -> Passage? {
   match @program {
     :silence => none
-    :pairing(part) => looping.passage_of(try proposals.chosen, part)
+    :pairing(part) => looping.passage_of(try proposals.pairing, part)
     :solo(side) => looping.solo(Part(couple.family(side).tune, Placement {}), :flute)
     :processional(music) => if whole_piece.passage_of(try proposals.processional) == music {
       music
@@ -128,11 +128,11 @@ fn play_at_one_pace(music: Passage) -> Bool {
 
   // The first note may be a long way off, and would never come due on a clock that has stopped.
   Speaker.wake()
-  (pace, from) = (proposals.wanted.pace, @position)
+  (pace, from) = (proposals.choice.pace, @position)
   begin = (Speaker.now() else return false) + lead_in
   tones = tones_of(music, from, pace, begin)
   var sent = 0
-  while proposals.wanted.pace == pace and @position < F64(music.to) {
+  while proposals.choice.pace == pace and @position < F64(music.to) {
     invariant sent == Speaker.play.calls.size
 
     now = Speaker.now() else return false
@@ -156,7 +156,7 @@ fn move_on() {
     :strings => play(:together)
     :together => {
       if @is_touring {
-        proposals.choose((proposals.chosen_index + 1) % proposals.pairings.size)
+        proposals.choose((proposals.pairing_index + 1) % proposals.pairings.size)
       }
 
       play(:flute)

@@ -16,14 +16,15 @@ pub live timings = @pairings.map(it => Timing.of(it))
 // It's saved apart from the tunes, so that it's no step for Undo, and clears no other tab's steps.
 live saved = storage.slot("choice", Choice {})
 
-pub live wanted = @saved.value
+pub live choice = @saved.value
 
-pub live chosen_index = @wanted.index_among(@timings)
-pub live chosen: Pairing? = @pairings.get(@chosen_index)
+// The pairing that's shown, which is No. 1 while none has the choice's timing.
+pub live pairing_index = @choice.index_among(@timings)
+pub live pairing: Pairing? = @pairings.get(@pairing_index)
 
 // The processional in its pairing's key, and then as it's written and heard.
-pub live unmoved: Processional? = fitted(@chosen, @wanted)
-pub live processional: Processional? = moved(@chosen, @unmoved, @wanted.move)
+pub live unmoved: Processional? = fitted(@pairing, @choice)
+pub live processional: Processional? = moved(@pairing, @unmoved, @choice.move)
 
 fn fitted(pairing: Pairing?, choice: Choice) -> Processional? {
   walk.repeated_for(try Processional.of(try pairing), choice.walk, choice.pace)

@@ -10,7 +10,7 @@ import ./proposals
 // The tunes are in the fragment, which a browser never sends to a server.
 const prefix = "tunes="
 
-live own = link.Contents { entered: couple.entered, choice: proposals.wanted }
+live own = link.Contents { entered: couple.entered, choice: proposals.choice }
 
 // What a link holds, while the couple decides whether to give up their own work for it.
 pub var offered: link.Contents? = none

@@ -122,11 +122,11 @@ test "an older link opens its tunes, and what it lacks is as on a fresh page" {
 const question = "Open the tunes in this link?"
 
 // As in "No. 3 at 120, walk 2:00, move 2".
-fn plans_of(tab: BrowserTab) -> Text {
+fn whole_choice_of(tab: BrowserTab) -> Text {
   "{choice_of(tab)}, walk {tab.value("The walk")}, move {tab.value("Move the piece")}"
 }
 
-test "reopening an older link asks before it erases the plans for the day" {
+test "reopening an older link asks before it erases the couple's choice" {
   set_time_limit(120s)
   tab = open_tab("/")
   address = link_from(tab)
@@ -137,13 +137,13 @@ test "reopening an older link asks before it erases the plans for the day" {
   tab.visit(address)
   expect tab.is_visible(question)
   tab.click("Cancel")
-  expect plans_of(tab) == "No. 3 at 120, walk 2:00, move 2"
+  expect whole_choice_of(tab) == "No. 3 at 120, walk 2:00, move 2"
   tab.reload()
-  expect plans_of(tab) == "No. 3 at 120, walk 2:00, move 2" and not tab.is_visible(question)
+  expect whole_choice_of(tab) == "No. 3 at 120, walk 2:00, move 2" and not tab.is_visible(question)
 
   tab.visit(address)
   tab.click("Open")
-  expect plans_of(tab) == "No. 1 at 104, walk , move 0"
+  expect whole_choice_of(tab) == "No. 1 at 104, walk , move 0"
 }
 
 test "having clicked No. 1 is no reason to ask" {
@@ -155,7 +155,8 @@ test "having clicked No. 1 is no reason to ask" {
   for rank in [3, 1] { settle_on(reader, rank, 104) }
   for tab in [sender, reader] {
     tab.visit(address)
-    expect not tab.is_visible(question) and plans_of(tab) == "No. 1 at 104, walk 2:00, move 0"
+    expect not tab.is_visible(question)
+      and whole_choice_of(tab) == "No. 1 at 104, walk 2:00, move 0"
   }
 }
 
@@ -176,13 +177,13 @@ test "any one change makes a link ask, even in a new tab, unless the link would 
   tab = open_tab("/")
   before = link_from(tab)
   make(each(Change.all), tab)
-  (after, plans) = (link_from(tab), plans_of(tab))
+  (after, choice) = (link_from(tab), whole_choice_of(tab))
   tab.close()
   for (address, asks) in [(after, false), (before, true), (older_link, true)] {
     reopened = open_tab(address)
     expect reopened.is_visible(question) == asks
     if asks { reopened.click("Cancel") }
-    expect plans_of(reopened) == plans and link_from(reopened) == after
+    expect whole_choice_of(reopened) == choice and link_from(reopened) == after
     reopened.close()
   }
 }

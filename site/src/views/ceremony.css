@@ -15,7 +15,7 @@ section { scroll-margin-top: 1rem; }
 
 @media screen and (min-width: 900px) {
   .spread { grid-template-columns: minmax(0, 1fr) 16.5rem; }
-  .plans { grid-area: 1 / 2; }
+  .controls { grid-area: 1 / 2; }
 }
 
 @media print {

@@ -14,7 +14,7 @@ import ./walk { Timetable, WalkField }
 var shown = Edition.full
 
 pub view Ceremony() {
-  (some(pairing), some(piece)) = (proposals.chosen, proposals.processional) else return
+  (some(pairing), some(piece)) = (proposals.pairing, proposals.processional) else return
 
   <section class="stack" id="processional">
     <hgroup>
@@ -32,7 +32,7 @@ pub view Ceremony() {
         }
       </div>
       <div class="spread">
-        <div class="stack plans">
+        <div class="stack controls">
           <WalkField/>
           if proposals.unmoved is some(unmoved) { <MoveField pairing={pairing} unmoved={unmoved}/> }
           <Timetable piece={piece}/>

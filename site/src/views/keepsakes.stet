@@ -20,12 +20,12 @@ pub view Keepsakes(piece: Processional, shown: Edition) {
   <div class="row keepsakes">
     <button
       aria-busy={save_recording.running}
-      on.click={save_recording(whole_piece.passage_of(piece), proposals.wanted.pace)}
+      on.click={save_recording(whole_piece.passage_of(piece), proposals.choice.pace)}
     >
       <Icon name={icons.audio_lines}/>
       if save_recording.running { "Recording…" } else { "Save a recording" }
     </button>
-    <button on.click={save(midi.write(piece, proposals.wanted.pace), "processional.mid")}>
+    <button on.click={save(midi.write(piece, proposals.choice.pace), "processional.mid")}>
       <Icon name={icons.file_music}/>
       "Save as MIDI"
     </button>
@@ -40,7 +40,7 @@ action save_recording(music: Passage, pace: Pace) {
   skip if running
 
   if recording.seconds_of(music, pace) > F64(60 * most_minutes) {
-    shorter = if proposals.wanted.walk is none { "" } else { "a shorter walk, " }
+    shorter = if proposals.choice.walk is none { "" } else { "a shorter walk, " }
     toasts.show(
       "A recording can last up to {most_minutes} minutes. Try {shorter}a faster pace, or MIDI."
     )

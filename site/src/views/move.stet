@@ -6,13 +6,17 @@ import ../state/couple
 import ../state/proposals
 
 pub view MoveField(pairing: Pairing, unmoved: Processional) {
-  wanted = proposals.wanted.move
-  is_refused = obstacle(pairing, unmoved, wanted) is not none
+  saved_move = proposals.choice.move
+  is_refused = obstacle(pairing, unmoved, saved_move) is not none
 
   <div class="move">
     <label>
       "Move the piece"
-      <select aria-describedby="move-advice" value={wanted} on.change={proposals.set_move(value)}>
+      <select
+        aria-describedby="move-advice"
+        value={saved_move}
+        on.change={proposals.set_move(value)}
+      >
         for move in -widest_move..=widest_move {
           <option value={move} disabled={obstacle(pairing, unmoved, move) is not none}>
             "{step_name(move)} ({unmoved.key.moved(move).signature_text()})"
@@ -22,7 +26,7 @@ pub view MoveField(pairing: Pairing, unmoved: Processional) {
     </label>
     <p id="move-advice" role="status" class={if is_refused { "danger" } else { "muted" }}>
       if is_refused {
-        "{step_name(wanted)} can’t be used, so the piece isn’t moved. "
+        "{step_name(saved_move)} can’t be used, so the piece isn’t moved. "
       }
       {advice(pairing, unmoved)}
     </p>

@@ -1,6 +1,6 @@
 section { scroll-margin-top: 1rem; }
 
-.choices {
+.pairing-cards {
   display: grid;
   grid-template-columns: repeat(5, minmax(11rem, 1fr));
   gap: 0.75rem;
@@ -12,7 +12,7 @@ section { scroll-margin-top: 1rem; }
   box-shadow: none;
 }
 
-.choices :global([role="tab"]) {
+.pairing-cards :global([role="tab"]) {
   display: flex;
   flex-direction: column;
   align-items: stretch;
@@ -28,9 +28,9 @@ section { scroll-margin-top: 1rem; }
   white-space: normal;
 }
 
-.choices :global([role="tab"]:hover) { background: var(--paper); }
+.pairing-cards :global([role="tab"]:hover) { background: var(--paper); }
 
-.choices :global([role="tab"][aria-selected="true"]) {
+.pairing-cards :global([role="tab"][aria-selected="true"]) {
   border-color: var(--gold);
   background: var(--paper);
   box-shadow: 0 0 0 1.5px var(--gold);

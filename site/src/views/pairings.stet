@@ -19,20 +19,20 @@ pub view Pairings() {
       <h2>"The proposals"</h2>
       <p>"The best ways to play them together, with the lowest cost first."</p>
     </hgroup>
-    if proposals.chosen is some(chosen) {
-      <Choices/>
+    if proposals.pairing is some(pairing) {
+      <PairingCards/>
       <tabs.Panel id="proposals" class="sheet">
         <Transport/>
         <div class="spread">
           <div class="stack">
-            <Score pairing={chosen} width={screen.score_width}/>
+            <Score pairing={pairing} width={screen.score_width}/>
             <div class="row">
               <button on.click={paper.print(:pairing)}>
                 <Icon name={icons.printer}/>"Print the score"
               </button>
             </div>
           </div>
-          <Tallies pairing={chosen}/>
+          <Tallies pairing={pairing}/>
         </div>
       </tabs.Panel>
       <PriceList/>
@@ -50,13 +50,13 @@ pub view Pairings() {
   </section>
 }
 
-view Choices() {
+view PairingCards() {
   <tabs.Tabs
     id="proposals"
-    class="choices"
+    class="pairing-cards"
     aria-label="Pairings"
     items={List.filled_by(proposals.pairings.size, index => Int(index))}
-    selected={proposals.chosen_index}
+    selected={proposals.pairing_index}
     on.select={proposals.choose(value)}
   >
     view label(index) {

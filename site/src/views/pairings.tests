@@ -12,7 +12,7 @@ with test_tabs
 
 test "each pairing's tallies match its marks, and add up to its rank's cost" {
   tab = open_tab("/")
-  expect tab.count(css(".choices [role=tab]")) == 5
+  expect tab.count(css(".pairing-cards [role=tab]")) == 5
   for rank in 1..=5 {
     tab.click(card("No. {rank}"))
     expect tab.has_text(chosen_card, "No. {rank}")

@@ -44,7 +44,7 @@ pub view SheetMusic(pairing: Pairing, piece: Processional, shown: Edition, width
           <svg viewBox="-6 -22 13 27" role="img" aria-label="A quarter note">
             <path d="{glyphs.filled_head}M3.9-1V-21H5V-1Z"/>
           </svg>
-          " = {proposals.wanted.pace}"
+          " = {proposals.choice.pace}"
         </p>
         <p class="players">
           for instrument in Instrument.all {

@@ -80,10 +80,10 @@ pub view Transport() {
         min={slowest_pace}
         max={fastest_pace}
         step={pace_step}
-        value={proposals.wanted.pace}
+        value={proposals.choice.pace}
         on.input={proposals.set_pace(value)}
       />
-      <span class="muted">"{proposals.wanted.pace} a minute"</span>
+      <span class="muted">"{proposals.choice.pace} a minute"</span>
     </div>
   </div>
 }

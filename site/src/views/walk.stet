@@ -23,7 +23,7 @@ pub view WalkField() {
         placeholder="m:ss"
         autocomplete="off"
         aria-describedby="walk-advice"
-        value={proposals.wanted.walk.map(it => clock_text(it)) else ""}
+        value={proposals.choice.walk.map(it => clock_text(it)) else ""}
         on.change={enter(value.trim())}
         on.mount={keep_focus_until_release(element)}
       />
@@ -58,12 +58,12 @@ fn button_at(event: MouseEvent) -> HTMLElement? {
 }
 
 fn fit_pace() {
-  (some(piece), some(seconds)) = (proposals.processional, proposals.wanted.walk) else {
+  (some(piece), some(seconds)) = (proposals.processional, proposals.choice.walk) else {
     toasts.show("Give the length of the walk first.")
     return
   }
 
-  pace = walk.nearest_pace(piece, seconds, proposals.wanted.pace) else {
+  pace = walk.nearest_pace(piece, seconds, proposals.choice.pace) else {
     toasts.show(
       "No pace brings the closing bar within three seconds after a walk of {clock_text(seconds)}.",
       kind: :warning,
@@ -78,7 +78,7 @@ fn fit_pace() {
 pub view Timetable(piece: Processional) {
   <div class="timetable">
     <p class="count">
-      "At {proposals.wanted.pace} a minute, Together is played "
+      "At {proposals.choice.pace} a minute, Together is played "
       <b>
         if piece.times == 1 { "once" } else { "{piece.times} times" }
       </b>
@@ -95,5 +95,5 @@ pub view Timetable(piece: Processional) {
 }
 
 view Time(label: Str, ticks: Int) {
-  <div><dt>{label}</dt><dd>{clock_text(seconds_in(ticks, proposals.wanted.pace))}</dd></div>
+  <div><dt>{label}</dt><dd>{clock_text(seconds_in(ticks, proposals.choice.pace))}</dd></div>
 }

@@ -49,7 +49,7 @@ fn read_parcel(text: Str) -> Parcel? {
   Parcel { families, choice: Choice {} }
 }
 
-test "a link carries all that was entered" (name: Text, chosen: Choice) {
+test "a link carries all that was entered" (name: Text, choice: Choice) {
   var entered = wedding.sample_wedding
   entered.first.name = name
   entered.second.tune = Tune {
@@ -60,7 +60,7 @@ test "a link carries all that was entered" (name: Text, chosen: Choice) {
     may_slow_down: false,
   }
 
-  sent = Contents { entered, choice: chosen }
+  sent = Contents { entered, choice }
   text = encode(sent)
   expect decode(text) == sent and decode(text[..text.size - 4]) is none
   expect decode(name) is none

@@ -14,8 +14,8 @@ spec fn look_alike(a: Choice, b: Choice, proposed: [Timing]) -> Bool {
     and a.move == b.move
 }
 
-spec fn shown_for(chosen: Choice, proposed: [Timing]) -> Timing? {
-  if chosen.timing is some(timing) and proposed.has(timing) { timing } else { proposed.first() }
+spec fn shown_for(choice: Choice, proposed: [Timing]) -> Timing? {
+  if choice.timing is some(timing) and proposed.has(timing) { timing } else { proposed.first() }
 }
 
 // `proposed` has the timings of the pairings for the reader's own tunes, from No. 1 on.
@@ -31,14 +31,18 @@ pub fn Opening.of(shared: Contents, own: Contents, proposed: [Timing]) -> Openin
   claim (result == :needless) == (keeps_tunes and look_alike(own.choice, shared.choice, proposed))
   claim if result == :after_asking { not loses_no_work }
 
-  plans = plans_of(own.choice, proposed)
+  own_choice = as_shown(own.choice, proposed)
   has_same_tunes = own.entered == shared.entered
-  if has_same_tunes and plans == plans_of(shared.choice, proposed) { return :needless }
+  if has_same_tunes and own_choice == as_shown(shared.choice, proposed) { return :needless }
   has_own_tunes = not has_same_tunes and own.entered != sample_wedding
-  if has_own_tunes or plans != plans_of(Choice {}, proposed) { :after_asking } else { :at_once }
+  if has_own_tunes or own_choice != as_shown(Choice {}, proposed) {
+    :after_asking
+  } else {
+    :at_once
+  }
 }
 
 // There's more than one way to have chosen No. 1, so this names whichever pairing is shown.
-fn plans_of(chosen: Choice, proposed: [Timing]) -> Choice {
-  Choice { ..chosen, timing: proposed.get(chosen.index_among(proposed)) }
+fn as_shown(choice: Choice, proposed: [Timing]) -> Choice {
+  Choice { ..choice, timing: proposed.get(choice.index_among(proposed)) }
 }
