@@ -6,6 +6,7 @@ import ./sound/speaker { Speaker, WebAudio }
 import ./state/couple
 import ./state/paper
 import ./state/sharing
+import ./views/buttons
 import ./views/ceremony { Ceremony }
 import ./views/families { Families }
 import ./views/invitation { Invitation }
@@ -25,6 +26,7 @@ view Page() {
 
   <main
     class="prints-{paper.printout.name}"
+    on.mount={buttons.keep_focus_until_release()}
     on.keydown={match @listener.press(event, steps) else return {
       :back => couple.step_back()
       :forward => couple.step_forward()

@@ -5,10 +5,10 @@ import ../state/couple
 import ../state/player
 import ../state/sharing
 import ../wedding/wedding { Family }
+import ./buttons { PlayButton }
 import ./editor { Editor }
 import ./sources { Sources }
 import ./terms { Terms }
-import ./transport { PlayButton }
 
 pub view Families() {
   <section class="stack families">

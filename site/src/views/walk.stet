@@ -1,5 +1,4 @@
 // The length of the walk, and how the processional fits it.
-import browser
 import widgets/toasts
 import ../processional/form { Processional }
 import ../processional/section { Section }
@@ -25,7 +24,8 @@ pub view WalkField() {
         aria-describedby="walk-advice"
         value={proposals.choice.walk.map(it => clock_text(it)) else ""}
         on.change={enter(value.trim())}
-        on.mount={keep_focus_until_release(element)}
+        // This is for buttons.keep_focus_until_release.
+        data-entered-on-leaving
       />
     </label>
     <button on.click={fit_pace()}>"Fit the pace"</button>
@@ -34,27 +34,6 @@ pub view WalkField() {
       "Give minutes:seconds, from 0:20 to 5:00, or leave it blank for no walk."
     </p>
   </div>
-}
-
-// The button that's being pressed, while the walk's field still has the focus.
-var pressed: HTMLElement? = none
-
-// Leaving the field enters the walk, which can move a button from under the pointer, and lose its
-// click. So a button takes the focus only when it's let go, just before the click.
-fn keep_focus_until_release(field: HTMLElement) {
-  document.on_mousedown(event => {
-    @pressed = if field.matches(":focus") { button_at(event) } else { none }
-    if @pressed is not none { event.prevent_default() }
-  })
-
-  document.on_mouseup(_ => {
-    button = @pressed.take() else return
-    if field.matches(":focus") { button.focus(prevent_scroll: true, focus_visible: false) }
-  })
-}
-
-fn button_at(event: MouseEvent) -> HTMLElement? {
-  event.target?.as<Element>()?.closest("button")?.as<HTMLElement>()
 }
 
 fn fit_pace() {

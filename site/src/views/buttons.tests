@@ -7,7 +7,7 @@ import ../targets { hear_at_top, hear_by_score, listen_button, play_button }
 
 with test_tabs, Speaker = FakeSpeaker {}
 
-const buttons: List<Text> = [hear_at_top, hear_by_score, play_button, listen_button("first")]
+const play_buttons: List<Text> = [hear_at_top, hear_by_score, play_button, listen_button("first")]
 
 fn open_short_tunes() -> BrowserTab {
   tab = open_tab("/")
@@ -25,7 +25,7 @@ fn let_the_music_end(tab: BrowserTab) {
 test "after any Stop, nothing plays, even if the music ended while it was held down" {
   set_time_limit(120s)
   (tab, press) = (open_short_tunes(), each(Press.all))
-  for target in buttons {
+  for target in play_buttons {
     tab.click(target)
     expect tab.texts(target) == ["Stop"]
     press.begin(tab, target)
@@ -41,7 +41,7 @@ test "after any Stop, nothing plays, even if the music ended while it was held d
 test "a press of Stop that slides off the button doesn't count toward the next" {
   set_time_limit(120s)
   (tab, is_by_key) = (open_short_tunes(), each(true, false))
-  for target in buttons {
+  for target in play_buttons {
     tab.click(target)
     Press.mouse.begin(tab, target)
     tab.point_at(target, -10.0, 15.0)
