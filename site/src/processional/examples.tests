@@ -1,4 +1,4 @@
-// Pairings and processionals for the tests, most of them from the ticket's cases.
+// Pairings and processionals for the tests, from the songbook or made at random.
 import ../matching/pairing { Pairing }
 import ../matching/samples { repaired, tune_of, wild_pairing }
 import ../matching/search

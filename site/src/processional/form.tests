@@ -65,7 +65,7 @@ test "there's no processional if a tune has no note" {
   expect Processional.of(plain_pairing(tune_of(first), tune_of(second))) is none
 }
 
-test "the bars and the notes are those that the ticket's words give" (seed: u32) {
+test "the bars and the notes are those that the model gives" (seed: u32) {
   pairing = wild_duet(seed, [2, 12, 96][seed % 3])
   (piece, meant) = (piece_of(pairing), model.perform(pairing, 1))
   starts = Section.all.map(it => piece.start(it)) + [piece.closing_start()]

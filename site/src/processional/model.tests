@@ -1,5 +1,5 @@
-// The processional as the ticket words it, worked out a tick at a time. It mustn't call the code in
-// this folder, or the code that plays a part.
+// The processional as README.md describes it, worked out a tick at a time. It mustn't call the code
+// in this folder, or the code that plays a part.
 import ../matching/pairing { Instrument, Pairing }
 import ../matching/part { Part }
 import ../sound/passage { Cue }

@@ -92,7 +92,7 @@ test "either family's refusal of a new key rules out every move" {
   }
 }
 
-test "the MIDI file has the notes and the key that the ticket's words give" (seed: u32) {
+test "the MIDI file has the notes and the key that the model gives" (seed: u32) {
   (pairing, times) = (wild_duet(seed, [2, 12, 96][seed % 3]), 1 + Int(seed % 2))
   piece = piece_of(pairing, times: times)
   meters = midi_signs(midi.write(piece, 104))[1..].list()
