@@ -125,6 +125,12 @@ def check(tab):
     tab.wait_until("!document.querySelector('dialog[open]')")
     expect_after_interruption(tab, ".family.side-first", "Listen", 4, [60, 64, 67])
 
+    # A piano key's note is no passage, so only playing it can wake the sound.
+    tab.run("audio.suspend().then(() => { notes = []; })")
+    tab.click(".family.side-second .piano", "C4")
+    tab.wait_until("notes.length == 1 && audio.currentTime > notes[0][1]")
+    assert tab.run("notes[0][0]") == 60
+
 
 if __name__ == "__main__":
     found = os.environ.get("CHROME_PATH") or shutil.which("chromium")

@@ -7,15 +7,22 @@ pub port Speaker {
   // The audio clock, in seconds. It's none if this browser has no sound.
   now() -> F64?
 
-  // A phone suspends sound for a call, and the clock then stands still until this or `play`.
+  // A phone suspends sound for a call, and the clock then stands still until it's woken. Each way
+  // of asking for sound has to wake it, and none of the three goes through another:
+  // - A single note, as from a piano key, is just played, so `play` wakes it too.
+  // - A passage that begins is woken by `player.play_at_one_pace`, since it may open with a rest.
+  // - A section that was cut off and is asked for again doesn't begin afresh, so `player.play`
+  //   wakes it.
   wake()
+
   play(tone: Tone)
 
   // Stops what's sounding, and what's waiting to.
   silence()
 }
 
-// A browser allows sound only after a click or a key press, so this is made for the first note.
+// A browser allows sound only after a click or a key press, so this is made when sound is first
+// asked for, by `now`, `wake` or `play`.
 var hall: Hall? = none
 
 // Every tone since the last silence goes through this, so they can all be faded at once.
@@ -32,10 +39,10 @@ fn play_tone(tone: Tone) {
   output.connect(room.input)
   room.play(tone, output)
   @fader = output
-  resume()
+  wake_hall()
 }
 
-action resume() {
+action wake_hall() {
   overlap if running
 
   context = open_hall()?.context.as<AudioContext>() else return
@@ -51,7 +58,7 @@ pub data WebAudio {}
 
 pub WebAudio is Speaker {
   fn now(self) -> F64? { open_hall()?.context.current_time }
-  fn wake(self) { resume() }
+  fn wake(self) { wake_hall() }
   fn play(self, tone: Tone) { play_tone(tone) }
   fn silence(self) { fade_out() }
 }

@@ -75,8 +75,8 @@ fn current_passage() -> Passage? {
   }
 }
 
-// If a call cut this very section off, it goes on from there.
 pub fn play(from: Section) {
+  // If a call cut this very section off, `perform` isn't restarted, and it goes on from there.
   Speaker.wake()
   @program = :pairing(from)
 }
