@@ -46,10 +46,9 @@ pub spec fn Timing.is_allowed_for(self, first: Tune, second: Tune) -> Bool {
 
 // The ticks from the first tune's first downbeat to the second's.
 spec fn Timing.delay(self, first: Tune, second: Tune) -> Int {
-  @second.start
-    + second.pickup * stretch_of(@second)
-    - @first.start
-    - first.pickup * stretch_of(@first)
+  first_downbeat = @first.start + first.pickup * stretch_of(@first)
+  second_downbeat = @second.start + second.pickup * stretch_of(@second)
+  second_downbeat - first_downbeat
 }
 
 spec fn Timing.is_allowed_at_speeds_of(self, first: Part, second: Part) -> Bool {
