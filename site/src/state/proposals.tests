@@ -60,7 +60,7 @@ test "a pairing and a pace can be chosen even when they can't be saved" {
   expect choice_of(tab) == "No. 3 at 80"
 }
 
-test "a choice that was saved before there were walks or moves keeps what it has, and gains neither" {
+test "a choice saved before there were walks or moves keeps the rest, and gains neither" {
   (json_text, walk) =
     each((`{"timing":null,"tempo":80}`, ""), (`{"timing":null,"tempo":80,"walk":45}`, "0:45"))
   tab = open_blank_tab()
